@@ -1,0 +1,64 @@
+// An outline is a flat copy of a tree's declarations and prefixes. Every operation works on one, so
+// none of them needs to know the user's types, or to recurse.
+
+part resolve
+
+// Maps each prefix to its namespace.
+pub type Bindings = Map<Text, Text>
+
+// Nodes are numbered in document order. The first isn't in the tree: it stands for the tree's
+// surroundings, and declares whatever is in scope there.
+pub const outside = 0
+pub const root = 1
+
+pub type Outline {
+  pub readonly parents: List<Size>,
+  pub readonly declared: List<Bindings>,
+  // The prefix of each name on each node.
+  pub readonly used: List<List<Text>>,
+}
+  claim is_tree(@parents) and @declared.size == @parents.size and @used.size == @parents.size
+
+pub fn Outline.new(take surroundings: Bindings) -> Outline {
+  Outline { parents: [outside], declared: [surroundings], used: [[]] }
+}
+
+// Adds the next node in document order, and returns its number.
+pub fn Outline.add(
+  edit self,
+  parent: Size,
+  take declared: Bindings,
+  take used: List<Text>,
+) -> Size {
+  require parent < @parents.size
+
+  @parents.push(parent)
+  @declared.push(declared)
+  @used.push(used)
+  @parents.size - 1
+}
+
+// The claims are written in terms of these definitions, which are never compiled.
+
+pub spec fn is_tree(parents: [Size]) -> Bool {
+  parents.size > 0 and every node in 1..parents.size { parents[node] < node }
+}
+
+// The nearest node that declares a prefix, looking first at `node` and then at its ancestors.
+pub spec fn declarer(parents: [Size], declared: [Bindings], node: Int, prefix: Text) -> Int? {
+  claim if result is some(found) {
+    0 <= found <= node and found < declared.size and declared[found].has(prefix)
+  }
+
+  decreases node
+
+  if not (0 <= node < parents.size and node < declared.size) { return none }
+  if declared[node].has(prefix) { return node }
+  if parents[node] >= node { return none }
+  declarer(parents, declared, parents[node], prefix)
+}
+
+// The namespace that a prefix stands for on a node.
+pub spec fn meaning(parents: [Size], declared: [Bindings], node: Int, prefix: Text) -> Text? {
+  declared[try declarer(parents, declared, node, prefix)].get(prefix)
+}

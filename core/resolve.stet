@@ -1,0 +1,101 @@
+// Finds the declaration that each name refers to, in one pass however deep the tree is.
+part of outline
+
+// Maps each prefix to the node whose declaration of it is in effect.
+pub type Scope = Map<Text, Size>
+
+pub data Resolution {
+  // For each name on each node, the node that declares its prefix, if any does.
+  sources: List<List<Size?>>,
+  // For each node, the declarations further up that its own ones hide.
+  hidden: List<Scope>,
+}
+
+pub fn Outline.resolve(self) -> Resolution {
+  claim result.sources.size == @parents.size and result.hidden.size == @parents.size
+  claim every node in 0..@parents.size { @are_sources(node, result.sources[node]) }
+  claim every node in 1..@parents.size { @is_hidden_by(node, result.hidden[node]) }
+
+  var scope = Scope(), sources = List<List<Size?>>(), hidden = List<Scope>()
+  for node in 0..@parents.size {
+    invariant sources.size == node and hidden.size == node
+    invariant if node == outside { scope.is_empty() } else { @is_scope_of(node - 1, scope) }
+    invariant every done in 0..node { @are_sources(done, sources[done]) }
+    invariant every done in 1..node { @is_hidden_by(done, hidden[done]) }
+
+    if node != outside {
+      var open: Size = node - 1
+      while open > @parents[node] {
+        invariant open < node and @is_scope_of(open, scope)
+        decreases open
+
+        leave(edit scope, @declared[open], hidden[open])
+        open = @parents[open]
+      }
+
+      if open != @parents[node] { panic("nodes are added in document order") }
+    }
+
+    hidden.push(enter(edit scope, node, @declared[node]))
+    sources.push(@used[node].map(prefix => scope.get(prefix)))
+  }
+
+  Resolution { sources, hidden }
+}
+
+// Brings a node's declarations into scope, and returns those that they hide.
+fn enter(edit scope: Scope, node: Size, declared: Bindings) -> Scope {
+  claim every prefix: Text {
+    if declared.has(prefix) {
+      scope.get(prefix) == node and result.get(prefix) == (old scope).get(prefix)
+    } else {
+      scope.get(prefix) == (old scope).get(prefix) and not result.has(prefix)
+    }
+  }
+
+  var hidden = Scope()
+  for prefix, _ in declared {
+    if scope.put(prefix, node) is some(outer) { hidden[prefix] = outer }
+  }
+
+  hidden
+}
+
+// Undoes `enter`.
+fn leave(edit scope: Scope, declared: Bindings, hidden: Scope) {
+  claim every prefix: Text {
+    scope.get(prefix)
+      == if declared.has(prefix) { hidden.get(prefix) } else { (old scope).get(prefix) }
+  }
+
+  for prefix, _ in declared {
+    if hidden.get(prefix) is some(outer) {
+      scope[prefix] = outer
+    } else {
+      scope.swap_remove(prefix)
+    }
+  }
+}
+
+spec fn Outline.is_scope_of(self, node: Int, scope: Scope) -> Bool {
+  every prefix: Text {
+    scope.get(prefix) == declarer(@parents, @declared, node, prefix)
+  }
+}
+
+pub spec fn Outline.are_sources(self, node: Int, sources: [Size?]) -> Bool {
+  sources.size == @used[node].size and every at, prefix in @used[node] {
+    sources[at] == declarer(@parents, @declared, node, prefix)
+  }
+}
+
+pub spec fn Outline.is_hidden_by(self, node: Int, hidden: Scope) -> Bool {
+  every prefix: Text {
+    hidden.get(prefix)
+      == if @declared[node].has(prefix) {
+        declarer(@parents, @declared, @parents[node], prefix)
+      } else {
+        none
+      }
+  }
+}
