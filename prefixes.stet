@@ -2,3 +2,61 @@
 // what any name means.
 
 pub module
+
+import ./core/trees
+
+// Tells the package where your nodes declare and use prefixes.
+pub trait Node: Owned {
+  children(self) -> [Self]
+
+  // The declarations on this node itself. They hold for its own names, and for its descendants'.
+  declarations(self) -> List<Declaration>
+
+  // The prefix of each name on this node itself. Leave out any name that needs no resolving.
+  prefixes(self) -> List<Text>
+}
+
+pub data Declaration { prefix: Text, namespace: Text }
+
+pub data Rules {
+  // Prefixes that have a meaning without being declared, and their namespaces.
+  built_in: Map<Text, Text> = Map(),
+}
+
+// A path is the index of the child to take at each level, so the root's is empty.
+pub data Name { path: List<Int>, prefix: Text, namespace: Text }
+
+pub data Problem { path: List<Int>, reason: Reason }
+
+pub type Reason =
+  // A name uses this prefix where it isn't declared.
+  | undeclared(Text)
+  // One node declares this prefix for two different namespaces.
+  | ambiguous(Text)
+
+Problem is Shown {
+  fn text(self) -> Text {
+    place = "/" + @path.map(index => "{index}").join("/")
+    match @reason {
+      :undeclared(prefix) => "the prefix \"{prefix}\" isn't declared at {place}"
+      :ambiguous(prefix) => "the prefix \"{prefix}\" is declared for two namespaces at {place}"
+    }
+  }
+}
+
+// Returns every name in the document with its namespace, in document order.
+pub fn resolve<T: Node>(document: T, rules: Rules = Rules {}) -> List<Name> fails Problem {
+  var names = List<Name>()
+  each_name(document, rules, (_, path, prefix, namespace) => {
+    names.push(Name { path, prefix, namespace })
+  })
+
+  names
+}
+
+// Calls `visit` with each name's node, path, prefix and namespace. Unlike `resolve`, it copies no
+// paths, which matters in a very deep tree. If the document has a problem, nothing is visited.
+pub fn each_name<T: Node, E>(document: T, rules: Rules, visit: fn(T, [Int], Str, Str) fails E)
+    fails Problem | E {
+  trees.each_name(document, rules.built_in, visit)
+}

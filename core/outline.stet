@@ -38,6 +38,21 @@ pub fn Outline.add(
   @parents.size - 1
 }
 
+// Returns the index of the child to take at each level, to get from the root to this node.
+pub fn Outline.path_to(self, node: Size) -> List<Int> {
+  require node < @parents.size
+
+  var path = List<Int>(), child = node
+  while child > root {
+    parent = @parents[child]
+    path.push(@parents[parent + 1..child].count(other => other == parent))
+    child = parent
+  }
+
+  path.reverse()
+  path
+}
+
 // The claims are written in terms of these definitions, which are never compiled.
 
 pub spec fn is_tree(parents: [Size]) -> Bool {

@@ -43,6 +43,24 @@ pub fn Outline.resolve(self) -> Resolution {
   Resolution { sources, hidden }
 }
 
+// Returns the first name that doesn't resolve, as its node and its position there.
+pub fn Outline.first_undeclared(self) -> (Size, Size)? {
+  claim match result {
+    some((node, at)) => node < @used.size
+      and at < @used[node].size
+      and meaning(@parents, @declared, node, @used[node][at]) is none
+    none => every node, prefixes in @used {
+      every prefix in prefixes { meaning(@parents, @declared, node, prefix) is not none }
+    }
+  }
+
+  for node, sources in @resolve().sources {
+    if sources.find_where(source => source is none) is some(at) { return (node, at) }
+  }
+
+  none
+}
+
 // Brings a node's declarations into scope, and returns those that they hide.
 fn enter(edit scope: Scope, node: Size, declared: Bindings) -> Scope {
   claim every prefix: Text {

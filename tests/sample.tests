@@ -1,0 +1,41 @@
+// A node type for the tests, and a short way to write a tree of them.
+//
+// In "(a=X a (b=Y a b))", each pair of brackets is a node, "a=X" declares the prefix a for the
+// namespace X, and a plain "a" is a name that uses it. "_" is the empty prefix.
+
+import prefixes { Declaration, Node }
+
+pub data Sample {
+  declared: List<Declaration> = [],
+  used: List<Text> = [],
+  below: List<Sample> = [],
+}
+
+pub Sample is Node {
+  fn children(self) -> [Sample] { @below }
+  fn declarations(self) -> List<Declaration> { @declared }
+  fn prefixes(self) -> List<Text> { @used }
+}
+
+pub fn tree(text: Str) -> Sample {
+  var open: List<Sample> = [Sample {}]
+  spaced = text.replace("(", " ( ").replace(")", " ) ")
+  for word in spaced.words() {
+    if word == "(" {
+      open.push(Sample {})
+    } else if word == ")" {
+      node = open.pop() else panic("the brackets match")
+      open[open.size - 1].below.push(node)
+    } else {
+      edit node = open[open.size - 1]
+      (written, rest) = word.cut('=')
+      prefix = written.trim_prefix("_")
+      match rest {
+        some(namespace) => node.declared.push(Declaration { prefix, namespace })
+        none => node.used.push(prefix)
+      }
+    }
+  }
+
+  open[0].below[0]
+}
