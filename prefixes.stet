@@ -14,11 +14,20 @@ pub trait Node: Owned {
 
   // The prefix of each name on this node itself. Leave out any name that needs no resolving.
   prefixes(self) -> List<Text>
+
+  // Calls `change` once on the list of children, or not at all if this node can't have any.
+  edit_children(edit self, change: fn(edit List<Self>))
+
+  // Replaces all of this node's declarations, and leaves its names and its children alone.
+  set_declarations(edit self, take declarations: List<Declaration>)
 }
 
 pub data Declaration { prefix: Text, namespace: Text }
 
 pub data Rules {
+  // Prefixes that are never renamed, and whose declarations are never moved or removed. Pin any
+  // that are used where the package can't see them, as in a query or a script.
+  pinned: Set<Text> = Set(),
   // Prefixes that have a meaning without being declared, and their namespaces.
   built_in: Map<Text, Text> = Map(),
 }
@@ -59,4 +68,11 @@ pub fn resolve<T: Node>(document: T, rules: Rules = Rules {}) -> List<Name> fail
 pub fn each_name<T: Node, E>(document: T, rules: Rules, visit: fn(T, [Int], Str, Str) fails E)
     fails Problem | E {
   trees.each_name(document, rules.built_in, visit)
+}
+
+// Removes each declaration that no name refers to.
+pub fn remove_unused<T: Node>(edit document: T, rules: Rules = Rules {}) fails Problem {
+  var outline = trees.read_outline(document, rules.built_in)
+  outline.remove_unused(rules.pinned)
+  trees.write_outline(edit document, outline)
 }

@@ -1,7 +1,7 @@
 // An outline is a flat copy of a tree's declarations and prefixes. Every operation works on one, so
 // none of them needs to know the user's types, or to recurse.
 
-part resolve
+part resolve, unused
 
 // Maps each prefix to its namespace.
 pub type Bindings = Map<Text, Text>
@@ -76,4 +76,37 @@ pub spec fn declarer(parents: [Size], declared: [Bindings], node: Int, prefix: T
 // The namespace that a prefix stands for on a node.
 pub spec fn meaning(parents: [Size], declared: [Bindings], node: Int, prefix: Text) -> Text? {
   declared[try declarer(parents, declared, node, prefix)].get(prefix)
+}
+
+// Each name that resolved in the earlier outline is still there, and has the same namespace.
+pub spec fn Outline.keeps_meanings(self, earlier: Outline) -> Bool {
+  @parents == earlier.parents and every node in 0..@parents.size {
+    @used[node].size == earlier.used[node].size and every at, prefix in earlier.used[node] {
+      if meaning(earlier.parents, earlier.declared, node, prefix) is some(namespace) {
+        meaning(@parents, @declared, node, @used[node][at]) == namespace
+      }
+    }
+  }
+}
+
+// The tree's surroundings aren't ours to change, so no name may come to depend on a change there.
+pub spec fn Outline.keeps_surroundings(self, earlier: Outline) -> Bool {
+  every prefix: Text {
+    @declared[outside].get(prefix) == earlier.declared[outside].get(prefix)
+  }
+}
+
+// Each pinned prefix is declared exactly as it was, and the names that had it still do.
+pub spec fn Outline.keeps_pins(self, earlier: Outline, pinned: Set<Text>) -> Bool {
+  @parents == earlier.parents and every node in 0..@parents.size {
+    (every prefix: Text {
+      if pinned.has(prefix) {
+        @declared[node].get(prefix) == earlier.declared[node].get(prefix)
+      }
+    })
+      and @used[node].size == earlier.used[node].size
+      and every at, prefix in earlier.used[node] {
+        if pinned.has(prefix) { @used[node][at] == prefix }
+      }
+  }
 }

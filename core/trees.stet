@@ -1,6 +1,6 @@
 // Connects the user's own trees to outlines. Nothing here recurses, so a tree may have any depth.
 
-import ../prefixes { Node, Problem }
+import ../prefixes { Declaration, Node, Problem }
 import ./outline as outlines { Bindings, Outline, outside, root }
 
 // Copies a tree's declarations and prefixes, and checks that every name resolves.
@@ -16,6 +16,30 @@ pub fn read_outline<T: Node>(tree: T, take surroundings: Bindings) -> Outline fa
   }
 
   outline
+}
+
+// Makes a tree match its outline. A node that already matches isn't edited.
+pub fn write_outline<T: Node>(edit tree: T, outline: Outline) {
+  var number = root
+  edit_each(edit tree, (edit node) => {
+    write_declarations(edit node, outline.declared[number])
+    number += 1
+  })
+}
+
+// The node is read back, since a declaration that it dropped would change what names mean.
+fn write_declarations<T: Node>(edit node: T, declared: Bindings) {
+  if declares_exactly(node, declared) { return }
+  node.set_declarations(declared.map((prefix, namespace) => Declaration { prefix, namespace }))
+  if not declares_exactly(node, declared) {
+    panic("a node didn't keep what its set_declarations was given")
+  }
+}
+
+fn declares_exactly<T: Node>(node: T, declared: Bindings) -> Bool {
+  declarations = node.declarations()
+  declarations.size == declared.size
+    and Map.of(declarations, each => (each.prefix, each.namespace)) == declared
 }
 
 pub fn each_name<T: Node, E>(tree: T, surroundings: Bindings, visit: fn(T, [Int], Str, Str) fails E)
@@ -61,4 +85,41 @@ fn walk<T: Node, E>(tree: T, visit: fn(T, [Int]) fails E) fails E {
       if not path.is_empty() { path[path.size - 1] += 1 }
     }
   }
+}
+
+// The children of one node, which are taken out of it while they're being edited.
+type Level<T: Owned> { siblings: List<T>, done: Size = 0 }
+
+// Edits each node, in document order.
+fn edit_each<T: Node>(edit tree: T, change: fn(edit T)) {
+  change(edit tree)
+
+  var level = Level { siblings: take_children(edit tree) }, above = List<Level<T>>()
+  loop {
+    if edit level.siblings.get(level.done) is some(node) {
+      change(edit node)
+      below = Level { siblings: take_children(edit node) }
+      above.push(replace(edit level, below))
+    } else {
+      parents = above.pop() else break
+      finished = replace(edit level, parents)
+      restore_children(edit level.siblings[level.done], finished.siblings)
+      level.done += 1
+    }
+  }
+
+  restore_children(edit tree, level.siblings)
+}
+
+fn take_children<T: Node>(edit node: T) -> List<T> {
+  count = node.children().size
+  var taken = List<T>()
+  node.edit_children((edit children) => { taken = children.take() })
+  if taken.size != count { panic("a node's children and edit_children disagree") }
+  taken
+}
+
+fn restore_children<T: Node>(edit node: T, take taken: List<T>) {
+  var rest = taken
+  node.edit_children((edit children) => { children = rest.take() })
 }

@@ -3,7 +3,7 @@
 // In "(a=X a (b=Y a b))", each pair of brackets is a node, "a=X" declares the prefix a for the
 // namespace X, and a plain "a" is a name that uses it. "_" is the empty prefix.
 
-import prefixes { Declaration, Node }
+import prefixes { Declaration, Node, Rules }
 
 pub data Sample {
   declared: List<Declaration> = [],
@@ -15,7 +15,11 @@ pub Sample is Node {
   fn children(self) -> [Sample] { @below }
   fn declarations(self) -> List<Declaration> { @declared }
   fn prefixes(self) -> List<Text> { @used }
+  fn edit_children(edit self, change: fn(edit List<Sample>)) { change(edit @below) }
+  fn set_declarations(edit self, take declarations: List<Declaration>) { @declared = declarations }
 }
+
+pub fn pinning(prefix: Str) -> Rules { Rules { pinned: Set.of([prefix]) } }
 
 pub fn tree(text: Str) -> Sample {
   var open: List<Sample> = [Sample {}]

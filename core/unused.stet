@@ -1,0 +1,76 @@
+// Removes the declarations that no name refers to.
+part of outline
+
+pub fn Outline.remove_unused(edit self, pinned: Set<Text>) {
+  claim @keeps_meanings(old self) and @keeps_surroundings(old self)
+  claim @keeps_pins(old self, pinned)
+
+  needed = @needed()
+  spec before = @declared
+  for node in root..@declared.size {
+    invariant @declared.size == before.size
+    invariant every other in 0..before.size {
+      every prefix: Text {
+        @declared[other].get(prefix)
+          == if root <= other < node and not (pinned.has(prefix) or needed.has((other, prefix))) {
+            none
+          } else {
+            before[other].get(prefix)
+          }
+      }
+    }
+
+    @declared[node].retain((prefix, _) => pinned.has(prefix) or needed.has((node, prefix)))
+  }
+
+  prove every node in 0..@parents.size {
+    every prefix in @used[node] {
+      meaning(@parents, @declared, node, prefix) == meaning(@parents, before, node, prefix)
+    }
+  } by {
+    same_declarer(@parents, before, @declared, node, prefix)
+  }
+}
+
+// Returns the declarations that names refer to, each as its node and its prefix.
+fn Outline.needed(self) -> Set<(Int, Text)> {
+  claim every node in 0..@parents.size { @are_among(node, @used[node], result) }
+
+  var needed = Set<(Int, Text)>()
+  for node, sources in @resolve().sources {
+    invariant every done in 0..node { @are_among(done, @used[done], needed) }
+
+    for at, prefix in @used[node] {
+      invariant every done in 0..node { @are_among(done, @used[done], needed) }
+      invariant @are_among(node, @used[node][..at], needed)
+
+      if sources[at] is some(source) { needed.add((source, prefix)) }
+    }
+  }
+
+  needed
+}
+
+// The set has the declaration that each of these prefixes refers to on this node.
+spec fn Outline.are_among(self, node: Int, prefixes: [Text], needed: Set<(Int, Text)>) -> Bool {
+  every prefix in prefixes {
+    if declarer(@parents, @declared, node, prefix) is some(source) { needed.has((source, prefix)) }
+  }
+}
+
+// Removing other declarations doesn't change which one is nearest.
+proof fn same_declarer(
+  parents: [Size],
+  before: [Bindings],
+  after: [Bindings],
+  node: Int,
+  prefix: Text,
+) {
+  require before.size == after.size
+  require every other in 0..after.size {
+    if after[other].has(prefix) { before[other].has(prefix) }
+  }
+
+  require if declarer(parents, before, node, prefix) is some(source) { after[source].has(prefix) }
+  claim declarer(parents, after, node, prefix) == declarer(parents, before, node, prefix)
+}
