@@ -20,6 +20,10 @@ pub trait Node: Owned {
 
   // Replaces all of this node's declarations, and leaves its names and its children alone.
   set_declarations(edit self, take declarations: List<Declaration>)
+
+  // Replaces each prefix that `prefixes` reports with what `renamed` returns for it, and leaves
+  // this node's declarations and children alone.
+  rename_prefixes(edit self, renamed: fn(Str) -> Text)
 }
 
 pub data Declaration { prefix: Text, namespace: Text }
@@ -28,9 +32,13 @@ pub data Rules {
   // Prefixes that are never renamed, and whose declarations are never moved or removed. Pin any
   // that are used where the package can't see them, as in a query or a script.
   pinned: Set<Text> = Set(),
-  // Prefixes that have a meaning without being declared, and their namespaces.
+  // Prefixes that have a meaning without being declared, and their namespaces. A node may declare
+  // one for another namespace. They're never renamed.
   built_in: Map<Text, Text> = Map(),
 }
+
+// The prefixes that no name may be moved from, or onto.
+fn Rules.reserved(self) -> Set<Text> { Set.of(@built_in.keys()).union(@pinned) }
 
 // A path is the index of the child to take at each level, so the root's is empty.
 pub data Name { path: List<Int>, prefix: Text, namespace: Text }
@@ -74,5 +82,13 @@ pub fn each_name<T: Node, E>(document: T, rules: Rules, visit: fn(T, [Int], Str,
 pub fn remove_unused<T: Node>(edit document: T, rules: Rules = Rules {}) fails Problem {
   var outline = trees.read_outline(document, rules.built_in)
   outline.remove_unused(rules.pinned)
+  trees.write_outline(edit document, outline)
+}
+
+// Leaves each prefix with the first namespace that it's declared for. Its other namespaces get a
+// prefix that the document already has for them, or else a new one, such as a2 in place of a.
+pub fn rename_clashes<T: Node>(edit document: T, rules: Rules = Rules {}) fails Problem {
+  var outline = trees.read_outline(document, rules.built_in)
+  outline.rename_clashes(rules.reserved())
   trees.write_outline(edit document, outline)
 }

@@ -1,7 +1,7 @@
 // An outline is a flat copy of a tree's declarations and prefixes. Every operation works on one, so
 // none of them needs to know the user's types, or to recurse.
 
-part resolve, unused
+part resolve, unused, rename
 
 // Maps each prefix to its namespace.
 pub type Bindings = Map<Text, Text>

@@ -23,6 +23,7 @@ pub fn write_outline<T: Node>(edit tree: T, outline: Outline) {
   var number = root
   edit_each(edit tree, (edit node) => {
     write_declarations(edit node, outline.declared[number])
+    write_prefixes(edit node, outline.used[number])
     number += 1
   })
 }
@@ -33,6 +34,19 @@ fn write_declarations<T: Node>(edit node: T, declared: Bindings) {
   node.set_declarations(declared.map((prefix, namespace) => Declaration { prefix, namespace }))
   if not declares_exactly(node, declared) {
     panic("a node didn't keep what its set_declarations was given")
+  }
+}
+
+// This reads the node back too. It may list its names in a new order once they're renamed.
+fn write_prefixes<T: Node>(edit node: T, wanted: [Text]) {
+  current = node.prefixes()
+  if current == wanted { return }
+
+  var renames = Map<Text, Text>()
+  for at, prefix in current { renames[prefix] = wanted[at] }
+  node.rename_prefixes(prefix => renames.get(prefix) else prefix)
+  if node.prefixes().sorted() != wanted.sorted() {
+    panic("a node's rename_prefixes didn't rename the names that its prefixes reports")
   }
 }
 

@@ -17,6 +17,9 @@ pub Sample is Node {
   fn prefixes(self) -> List<Text> { @used }
   fn edit_children(edit self, change: fn(edit List<Sample>)) { change(edit @below) }
   fn set_declarations(edit self, take declarations: List<Declaration>) { @declared = declarations }
+  fn rename_prefixes(edit self, renamed: fn(Str) -> Text) {
+    @used = @used.map(prefix => renamed(prefix))
+  }
 }
 
 pub fn pinning(prefix: Str) -> Rules { Rules { pinned: Set.of([prefix]) } }
