@@ -24,6 +24,9 @@ pub trait Node: Owned {
   // Replaces each prefix that `prefixes` reports with what `renamed` returns for it, and leaves
   // this node's declarations and children alone.
   rename_prefixes(edit self, renamed: fn(Str) -> Text)
+
+  // Return false from a node that has nowhere to keep a declaration, and it won't be given any.
+  can_declare(self) -> Bool { true }
 }
 
 pub data Declaration { prefix: Text, namespace: Text }
@@ -90,5 +93,14 @@ pub fn remove_unused<T: Node>(edit document: T, rules: Rules = Rules {}) fails P
 pub fn rename_clashes<T: Node>(edit document: T, rules: Rules = Rules {}) fails Problem {
   var outline = trees.read_outline(document, rules.built_in)
   outline.rename_clashes(rules.reserved())
+  trees.write_outline(edit document, outline)
+}
+
+// Merges the declarations of each prefix into one, on their nearest common ancestor that can hold
+// it. A prefix that stands for several namespaces isn't lifted, though it does lose any declaration
+// that only repeats what's already in scope.
+pub fn lift_repeated<T: Node>(edit document: T, rules: Rules = Rules {}) fails Problem {
+  var outline = trees.read_outline(document, rules.built_in)
+  outline.lift_repeated(rules.pinned)
   trees.write_outline(edit document, outline)
 }

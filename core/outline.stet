@@ -1,7 +1,7 @@
 // An outline is a flat copy of a tree's declarations and prefixes. Every operation works on one, so
 // none of them needs to know the user's types, or to recurse.
 
-part resolve, unused, rename
+part resolve, unused, rename, lift
 
 // Maps each prefix to its namespace.
 pub type Bindings = Map<Text, Text>
@@ -16,11 +16,15 @@ pub type Outline {
   pub readonly declared: List<Bindings>,
   // The prefix of each name on each node.
   pub readonly used: List<List<Text>>,
+  can_declare: List<Bool>,
 }
-  claim is_tree(@parents) and @declared.size == @parents.size and @used.size == @parents.size
+  claim is_tree(@parents)
+  claim @declared.size == @parents.size
+    and @used.size == @parents.size
+    and @can_declare.size == @parents.size
 
 pub fn Outline.new(take surroundings: Bindings) -> Outline {
-  Outline { parents: [outside], declared: [surroundings], used: [[]] }
+  Outline { parents: [outside], declared: [surroundings], used: [[]], can_declare: [false] }
 }
 
 // Adds the next node in document order, and returns its number.
@@ -29,12 +33,14 @@ pub fn Outline.add(
   parent: Size,
   take declared: Bindings,
   take used: List<Text>,
+  can_declare: Bool = true,
 ) -> Size {
   require parent < @parents.size
 
   @parents.push(parent)
   @declared.push(declared)
   @used.push(used)
+  @can_declare.push(can_declare)
   @parents.size - 1
 }
 

@@ -8,7 +8,8 @@ pub fn read_outline<T: Node>(tree: T, take surroundings: Bindings) -> Outline fa
   var outline = Outline.new(surroundings), ancestors: List<Size> = [outside]
   walk(tree, (node, path) => {
     ancestors.truncate(path.size + 1)
-    ancestors.push(outline.add(ancestors[path.size], bindings_of(node, path), node.prefixes()))
+    declared = bindings_of(node, path)
+    ancestors.push(outline.add(ancestors[path.size], declared, node.prefixes(), node.can_declare()))
   })
 
   if outline.first_undeclared() is some((node, at)) {

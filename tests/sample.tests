@@ -1,7 +1,8 @@
 // A node type for the tests, and a short way to write a tree of them.
 //
 // In "(a=X a (b=Y a b))", each pair of brackets is a node, "a=X" declares the prefix a for the
-// namespace X, and a plain "a" is a name that uses it. "_" is the empty prefix.
+// namespace X, and a plain "a" is a name that uses it. "_" is the empty prefix, and "!" marks a
+// node that can't declare.
 
 import prefixes { Declaration, Node, Rules }
 
@@ -9,12 +10,14 @@ pub data Sample {
   declared: List<Declaration> = [],
   used: List<Text> = [],
   below: List<Sample> = [],
+  is_bare: Bool = false,
 }
 
 pub Sample is Node {
   fn children(self) -> [Sample] { @below }
   fn declarations(self) -> List<Declaration> { @declared }
   fn prefixes(self) -> List<Text> { @used }
+  fn can_declare(self) -> Bool { not @is_bare }
   fn edit_children(edit self, change: fn(edit List<Sample>)) { change(edit @below) }
   fn set_declarations(edit self, take declarations: List<Declaration>) { @declared = declarations }
   fn rename_prefixes(edit self, renamed: fn(Str) -> Text) {
@@ -33,6 +36,8 @@ pub fn tree(text: Str) -> Sample {
     } else if word == ")" {
       node = open.pop() else panic("the brackets match")
       open[open.size - 1].below.push(node)
+    } else if word == "!" {
+      open[open.size - 1].is_bare = true
     } else {
       edit node = open[open.size - 1]
       (written, rest) = word.cut('=')
