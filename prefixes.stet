@@ -41,7 +41,13 @@ pub data Rules {
 }
 
 // The prefixes that no name may be moved from, or onto.
-fn Rules.reserved(self) -> Set<Text> { Set.of(@built_in.keys()).union(@pinned) }
+fn Rules.reserved(self) -> Set<Text> {
+  claim every prefix: Text {
+    result.has(prefix) == (@pinned.has(prefix) or @built_in.has(prefix))
+  }
+
+  Set.of(@built_in.keys()).union(@pinned)
+}
 
 // A path is the index of the child to take at each level, so the root's is empty.
 pub data Name { path: List<Int>, prefix: Text, namespace: Text }
@@ -79,6 +85,14 @@ pub fn resolve<T: Node>(document: T, rules: Rules = Rules {}) -> List<Name> fail
 pub fn each_name<T: Node, E>(document: T, rules: Rules, visit: fn(T, [Int], Str, Str) fails E)
     fails Problem | E {
   trees.each_name(document, rules.built_in, visit)
+}
+
+// Removes unused declarations, renames the prefixes that clash, and lifts repeated declarations.
+// Tidying the result again changes nothing.
+pub fn tidy<T: Node>(edit document: T, rules: Rules = Rules {}) fails Problem {
+  var outline = trees.read_outline(document, rules.built_in)
+  outline.tidy(rules.pinned, rules.reserved())
+  trees.write_outline(edit document, outline)
 }
 
 // Removes each declaration that no name refers to.

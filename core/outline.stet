@@ -59,6 +59,17 @@ pub fn Outline.path_to(self, node: Size) -> List<Int> {
   path
 }
 
+// The order matters. An unused declaration mustn't cause a rename, and a clash would stop a lift.
+pub fn Outline.tidy(edit self, pinned: Set<Text>, reserved: Set<Text>) {
+  proved require every prefix in pinned { reserved.has(prefix) }
+  claim @keeps_meanings(old self) and @keeps_surroundings(old self)
+  claim @keeps_pins(old self, pinned)
+
+  @remove_unused(pinned)
+  @rename_clashes(reserved)
+  @lift_repeated(pinned)
+}
+
 // The claims are written in terms of these definitions, which are never compiled.
 
 pub spec fn is_tree(parents: [Size]) -> Bool {
