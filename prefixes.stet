@@ -3,6 +3,7 @@
 
 pub module
 
+import ./core/outline as outlines
 import ./core/trees
 
 // Tells the package where your nodes declare and use prefixes.
@@ -59,6 +60,10 @@ pub type Reason =
   | undeclared(Text)
   // One node declares this prefix for two different namespaces.
   | ambiguous(Text)
+  // A branch has to take this prefix's declaration with it, but its root can't declare.
+  | cannot_declare(Text)
+  // The path leads nowhere.
+  | no_such_place
 
 Problem is Shown {
   fn text(self) -> Text {
@@ -66,6 +71,9 @@ Problem is Shown {
     match @reason {
       :undeclared(prefix) => "the prefix \"{prefix}\" isn't declared at {place}"
       :ambiguous(prefix) => "the prefix \"{prefix}\" is declared for two namespaces at {place}"
+      :cannot_declare(prefix) =>
+        "the node at {place} needs the prefix \"{prefix}\", but can't declare it"
+      :no_such_place => "the document has no place {place}"
     }
   }
 }
@@ -85,6 +93,13 @@ pub fn resolve<T: Node>(document: T, rules: Rules = Rules {}) -> List<Name> fail
 pub fn each_name<T: Node, E>(document: T, rules: Rules, visit: fn(T, [Int], Str, Str) fails E)
     fails Problem | E {
   trees.each_name(document, rules.built_in, visit)
+}
+
+// Returns each prefix that's in scope on a node, with its namespace.
+pub fn scope_at<T: Node>(document: T, path: [Int], rules: Rules = Rules {}) -> Map<Text, Text>
+    fails Problem {
+  (node, surroundings) = trees.locate(document, path, rules.built_in)
+  trees.scope_inside(node, path, surroundings)
 }
 
 // Removes unused declarations, renames the prefixes that clash, and lifts repeated declarations.
@@ -117,4 +132,19 @@ pub fn lift_repeated<T: Node>(edit document: T, rules: Rules = Rules {}) fails P
   var outline = trees.read_outline(document, rules.built_in)
   outline.lift_repeated(rules.pinned)
   trees.write_outline(edit document, outline)
+}
+
+// Returns a copy of the branch at `path` that stands alone. Its root is given each declaration from
+// above that the branch uses, or that's pinned.
+pub fn extract<T: Node + Copy>(document: T, path: [Int], rules: Rules = Rules {}) -> T
+    fails Problem {
+  (original, surroundings) = trees.locate(document, path, rules.built_in)
+  var outline = trees.read_outline(original, surroundings, base: path)
+  outline.relocate(rules.built_in, rules.pinned) catch outlines.NowhereToDeclare { prefix } {
+    fail Problem { path, reason: :cannot_declare(prefix) }
+  }
+
+  var branch: T = copy original
+  trees.write_outline(edit branch, outline)
+  branch
 }

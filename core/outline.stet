@@ -1,7 +1,7 @@
 // An outline is a flat copy of a tree's declarations and prefixes. Every operation works on one, so
 // none of them needs to know the user's types, or to recurse.
 
-part resolve, unused, rename, lift
+part resolve, unused, rename, lift, relocate
 
 // Maps each prefix to its namespace.
 pub type Bindings = Map<Text, Text>
@@ -19,9 +19,11 @@ pub type Outline {
   can_declare: List<Bool>,
 }
   claim is_tree(@parents)
+  claim every node in root + 1..@parents.size { @parents[node] != outside }
   claim @declared.size == @parents.size
     and @used.size == @parents.size
     and @can_declare.size == @parents.size
+  claim @used[outside].is_empty()
 
 pub fn Outline.new(take surroundings: Bindings) -> Outline {
   Outline { parents: [outside], declared: [surroundings], used: [[]], can_declare: [false] }
@@ -35,7 +37,7 @@ pub fn Outline.add(
   take used: List<Text>,
   can_declare: Bool = true,
 ) -> Size {
-  require parent < @parents.size
+  require parent < @parents.size and (parent != outside or @parents.size == root)
 
   @parents.push(parent)
   @declared.push(declared)

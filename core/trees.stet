@@ -3,17 +3,22 @@
 import ../prefixes { Declaration, Node, Problem }
 import ./outline as outlines { Bindings, Outline, outside, root }
 
-// Copies a tree's declarations and prefixes, and checks that every name resolves.
-pub fn read_outline<T: Node>(tree: T, take surroundings: Bindings) -> Outline fails Problem {
+// Copies a tree's declarations and prefixes, and checks that every name resolves. `base` is the
+// tree's own path in a larger document, which a problem's path starts with.
+pub fn read_outline<T: Node>(tree: T, take surroundings: Bindings, base: [Int] = []) -> Outline
+    fails Problem {
   var outline = Outline.new(surroundings), ancestors: List<Size> = [outside]
   walk(tree, (node, path) => {
     ancestors.truncate(path.size + 1)
-    declared = bindings_of(node, path)
+    declared = bindings_of(node) catch Contradiction { prefix } {
+      fail Problem { path: base + path, reason: :ambiguous(prefix) }
+    }
+
     ancestors.push(outline.add(ancestors[path.size], declared, node.prefixes(), node.can_declare()))
   })
 
   if outline.first_undeclared() is some((node, at)) {
-    fail Problem { path: outline.path_to(node), reason: :undeclared(outline.used[node][at]) }
+    fail Problem { path: base + outline.path_to(node), reason: :undeclared(outline.used[node][at]) }
   }
 
   outline
@@ -72,11 +77,36 @@ pub fn each_name<T: Node, E>(tree: T, surroundings: Bindings, visit: fn(T, [Int]
   })
 }
 
-fn bindings_of<T: Node>(node: T, path: [Int]) -> Bindings fails Problem {
+// Returns the node at a path, and what's in scope around it.
+pub fn locate<T: Node>(document: T, path: [Int], take built_in: Bindings) -> (read T, Bindings)
+    fails Problem {
+  var node: read T = document, scope = built_in
+  for depth, index in path {
+    scope = scope_inside(node, path[..depth], scope)
+    node = node.children().get(index) else fail Problem { path, reason: :no_such_place }
+  }
+
+  (node, scope)
+}
+
+pub fn scope_inside<T: Node>(node: T, path: [Int], take surroundings: Bindings) -> Bindings
+    fails Problem {
+  declared = bindings_of(node) catch Contradiction { prefix } {
+    fail Problem { path, reason: :ambiguous(prefix) }
+  }
+
+  var scope = surroundings
+  outlines.declare_all(edit scope, declared)
+  scope
+}
+
+data Contradiction { prefix: Text }
+
+fn bindings_of<T: Node>(node: T) -> Bindings fails Contradiction {
   var bindings = Bindings()
   for declaration in node.declarations() {
     if bindings.get_or_insert(declaration.prefix, declaration.namespace) != declaration.namespace {
-      fail Problem { path, reason: :ambiguous(declaration.prefix) }
+      fail Contradiction { prefix: declaration.prefix }
     }
   }
 

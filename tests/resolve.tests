@@ -30,9 +30,13 @@ test "a node may repeat a declaration, but may not contradict it" {
 
 test "a problem says what and where" {
   undeclared = Problem { path: [1, 2], reason: :undeclared("b") }
+  bare = Problem { path: [0], reason: :cannot_declare("a") }
+  nowhere = Problem { path: [0, 9], reason: :no_such_place }
   ambiguous = Problem { path: [], reason: :ambiguous("a") }
   expect "{undeclared}" == `the prefix "b" isn't declared at /1/2`
   expect "{ambiguous}" == `the prefix "a" is declared for two namespaces at /`
+  expect "{bare}" == `the node at /0 needs the prefix "a", but can't declare it`
+  expect "{nowhere}" == "the document has no place /0/9"
 }
 
 data Found { name_count: Int }

@@ -1,0 +1,98 @@
+// Moves a branch into new surroundings.
+part of outline
+
+pub data NowhereToDeclare { prefix: Text }
+
+// The root takes over whatever the branch needs from its old surroundings and won't get from its
+// new ones. It needs each pinned prefix, since those may be used where we can't see them.
+pub fn Outline.relocate(edit self, surroundings: Bindings, pinned: Set<Text>)
+    fails NowhereToDeclare {
+  require @parents.size > root
+  claim if (old self).can_declare[root] { succeeds }
+  claim if succeeds {
+    @keeps_meanings(old self)
+      and @carries_pins(old self, pinned)
+      and @declared[outside] == surroundings
+  }
+
+  needed = @needed()
+  carried = @declared[outside].filter((prefix, namespace) => {
+    (pinned.has(prefix) or needed.has((outside, prefix)))
+      and not @declared[root].has(prefix)
+      and surroundings.get(prefix) != namespace
+  })
+
+  if not carried.is_empty() and not @can_declare[root] {
+    fail NowhereToDeclare { prefix: carried.key_at(0) }
+  }
+
+  spec before = @declared
+  declare_all(edit @declared[root], carried)
+  @declared[outside] = surroundings
+
+  prove every node in root..@parents.size {
+    every prefix: Text {
+      if meaning(@parents, before, node, prefix) is some(namespace)
+          and (pinned.has(prefix) or @used[node].has(prefix)) {
+        meaning(@parents, @declared, node, prefix) == namespace
+      }
+    }
+  } by {
+    carrying_keeps_meaning(@parents, before, @declared, node, prefix)
+  }
+}
+
+pub fn declare_all(edit bindings: Bindings, more: Bindings) {
+  claim every prefix: Text {
+    bindings.get(prefix) == (more.get(prefix) else (old bindings).get(prefix))
+  }
+
+  for prefix, namespace in more { bindings[prefix] = namespace }
+}
+
+// In the branch, each pinned prefix keeps its declarations and its names, and wherever it had a
+// meaning, it has the same one.
+pub spec fn Outline.carries_pins(self, earlier: Outline, pinned: Set<Text>) -> Bool {
+  @parents == earlier.parents and every node in root..@parents.size {
+    every prefix in pinned {
+      (if earlier.declared[node].has(prefix) {
+        @declared[node].get(prefix) == earlier.declared[node].get(prefix)
+      })
+        and (if meaning(@parents, earlier.declared, node, prefix) is some(namespace) {
+          meaning(@parents, @declared, node, prefix) == namespace
+        })
+        and every at, name in earlier.used[node] {
+          if name == prefix { @used[node].get(at) == prefix }
+        }
+    }
+  }
+}
+
+proof fn carrying_keeps_meaning(
+  parents: [Size],
+  before: [Bindings],
+  after: [Bindings],
+  node: Int,
+  prefix: Text,
+) {
+  require is_tree(parents) and before.size == parents.size and after.size == parents.size
+  require root <= node < parents.size
+  require every other in root + 1..parents.size {
+    parents[other] != outside and after[other].get(prefix) == before[other].get(prefix)
+  }
+
+  require if before[root].has(prefix) { after[root].get(prefix) == before[root].get(prefix) }
+  claim meaning(parents, after, node, prefix)
+    == if declarer(parents, before, node, prefix) is some(source) and source != outside {
+      meaning(parents, before, node, prefix)
+    } else {
+      after[root].get(prefix) else after[outside].get(prefix)
+    }
+
+  claim if declarer(parents, before, node, prefix) == outside { not before[root].has(prefix) }
+  decreases node
+
+  if node > root {
+    carrying_keeps_meaning(parents, before, after, parents[node], prefix)
+  }
+}
