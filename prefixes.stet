@@ -148,3 +148,23 @@ pub fn extract<T: Node + Copy>(document: T, path: [Int], rules: Rules = Rules {}
   trees.write_outline(edit branch, outline)
   branch
 }
+
+// Inserts a branch that stands alone, so that its path in the document is `path`. The document's
+// own nodes don't change. In the branch, prefixes are renamed if they clash with those in scope
+// there or with each other, and declarations are dropped if they only repeat what's in scope.
+pub fn graft<T: Node>(edit document: T, path: [Int], take branch: T, rules: Rules = Rules {})
+    fails Problem {
+  surroundings = trees.surroundings_of_gap(document, path, rules.built_in)
+  var outline = trees.read_outline(branch, rules.built_in, base: path)
+  outline.graft(
+    surroundings,
+    rules.pinned,
+    rules.reserved(),
+  ) catch outlines.NowhereToDeclare { prefix } {
+    fail Problem { path, reason: :cannot_declare(prefix) }
+  }
+
+  var adapted = branch
+  trees.write_outline(edit adapted, outline)
+  trees.insert(edit document, path, adapted)
+}

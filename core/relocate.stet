@@ -42,6 +42,32 @@ pub fn Outline.relocate(edit self, surroundings: Bindings, pinned: Set<Text>)
   }
 }
 
+// Relocates a branch, and then has it share its prefixes with its new surroundings.
+pub fn Outline.graft(edit self, surroundings: Bindings, pinned: Set<Text>, reserved: Set<Text>)
+    fails NowhereToDeclare {
+  require @parents.size > root
+  proved require every prefix in pinned { reserved.has(prefix) }
+  claim if (old self).can_declare[root] { succeeds }
+  claim if succeeds {
+    @keeps_meanings(old self)
+      and @carries_pins(old self, pinned)
+      and @declared[outside] == surroundings
+  }
+
+  @relocate(surroundings, pinned)
+  spec relocated = @declared
+  @rename_clashes(reserved)
+  @remove_redundant(pinned)
+
+  prove every node in 0..@parents.size {
+    every prefix in pinned {
+      meaning(@parents, @declared, node, prefix) == meaning(@parents, relocated, node, prefix)
+    }
+  } by {
+    same_declarer(@parents, relocated, @declared, node, prefix)
+  }
+}
+
 pub fn declare_all(edit bindings: Bindings, more: Bindings) {
   claim every prefix: Text {
     bindings.get(prefix) == (more.get(prefix) else (old bindings).get(prefix))

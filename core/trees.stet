@@ -156,6 +156,53 @@ fn edit_each<T: Node>(edit tree: T, change: fn(edit T)) {
   restore_children(edit tree, level.siblings)
 }
 
+// Returns what would be in scope around a branch that was inserted at `path`.
+pub fn surroundings_of_gap<T: Node>(document: T, path: [Int], built_in: Bindings) -> Bindings
+    fails Problem {
+  index = path.last() else fail Problem { path, reason: :no_such_place }
+  parent_path = path[..path.size - 1]
+  (parent, surroundings) = locate(
+    document, parent_path, built_in,
+  ) catch Problem { reason: :no_such_place, .. } {
+    fail Problem { path, reason: :no_such_place }
+  }
+
+  if not 0 <= index <= parent.children().size { fail Problem { path, reason: :no_such_place } }
+  scope_inside(parent, parent_path, surroundings)
+}
+
+// Inserts a branch at a path that `surroundings_of_gap` accepted. It fails if the parent turns out
+// to be a node that can't have children.
+pub fn insert<T: Node>(edit document: T, path: [Int], take branch: T) fails Problem {
+  var waiting: T? = branch
+  edit_at(edit document, path[..path.size - 1], (edit parent) => {
+    parent.edit_children((edit children) => {
+      if waiting.take() is some(child) { children.insert(path[path.size - 1], child) }
+    })
+  })
+
+  if waiting is not none { fail Problem { path, reason: :no_such_place } }
+}
+
+fn edit_at<T: Node>(edit tree: T, path: [Int], change: fn(edit T)) {
+  last = path.last() else return change(edit tree)
+  steps = path[..path.size - 1]
+
+  var siblings = take_children(edit tree), above = List<List<T>>()
+  for index in steps {
+    below = take_children(edit siblings[index])
+    above.push(replace(edit siblings, below))
+  }
+
+  change(edit siblings[last])
+  while above.pop() is some(parents) {
+    finished = replace(edit siblings, parents)
+    restore_children(edit siblings[steps[above.size]], finished)
+  }
+
+  restore_children(edit tree, siblings)
+}
+
 fn take_children<T: Node>(edit node: T) -> List<T> {
   count = node.children().size
   var taken = List<T>()
