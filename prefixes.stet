@@ -41,6 +41,15 @@ pub data Rules {
   built_in: Map<Text, Text> = Map(),
 }
 
+// The rules of XML, where `xml` is built in, and the empty prefix means no namespace until it's
+// declared. Report an element's empty prefix, but not an attribute's, which is never resolved.
+pub fn Rules.xml(pinned: [Str] = []) -> Rules {
+  Rules {
+    pinned: Set.of(pinned.map(prefix => "{prefix}")),
+    built_in: Map.of_pairs([("xml", "http://www.w3.org/XML/1998/namespace"), ("", "")]),
+  }
+}
+
 // The prefixes that no name may be moved from, or onto.
 fn Rules.reserved(self) -> Set<Text> {
   claim every prefix: Text {
