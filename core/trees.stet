@@ -28,8 +28,9 @@ pub fn read_outline<T: Node>(tree: T, take surroundings: Bindings, base: [Int] =
 pub fn write_outline<T: Node>(edit tree: T, outline: Outline) {
   var number = root
   edit_each(edit tree, (edit node) => {
-    write_declarations(edit node, outline.declared[number])
+    // Names are matched by position, so they go first, before an edit can reorder them.
     write_prefixes(edit node, outline.used[number])
+    write_declarations(edit node, outline.declared[number])
     number += 1
   })
 }
@@ -43,7 +44,7 @@ fn write_declarations<T: Node>(edit node: T, declared: Bindings) {
   }
 }
 
-// This reads the node back too. It may list its names in a new order once they're renamed.
+// This reads the node back too. It may list its prefixes in a new order, or each only once.
 fn write_prefixes<T: Node>(edit node: T, wanted: [Text]) {
   current = node.prefixes()
   if current == wanted { return }
@@ -51,7 +52,7 @@ fn write_prefixes<T: Node>(edit node: T, wanted: [Text]) {
   var renames = Map<Text, Text>()
   for at, prefix in current { renames[prefix] = wanted[at] }
   node.rename_prefixes(prefix => renames.get(prefix) else prefix)
-  if node.prefixes().sorted() != wanted.sorted() {
+  if Set.of(node.prefixes()) != Set.of(wanted) {
     panic("a node's rename_prefixes didn't rename the names that its prefixes reports")
   }
 }

@@ -4,6 +4,9 @@ part of outline
 pub fn Outline.remove_unused(edit self, pinned: Set<Text>) {
   claim @keeps_meanings(old self) and @keeps_surroundings(old self)
   claim @keeps_pins(old self, pinned)
+  claim every node in root..@parents.size {
+    every prefix, _ in @declared[node] { pinned.has(prefix) or (old self).is_used(node, prefix) }
+  }
 
   needed = @needed()
   spec before = @declared
@@ -35,20 +38,30 @@ pub fn Outline.remove_unused(edit self, pinned: Set<Text>) {
 // Returns the declarations that names refer to, each as its node and its prefix.
 fn Outline.needed(self) -> Set<(Int, Text)> {
   claim every node in 0..@parents.size { @are_among(node, @used[node], result) }
+  claim every (source, prefix) in result { @is_used(source, prefix) }
 
   var needed = Set<(Int, Text)>()
   for node, sources in @resolve().sources {
     invariant every done in 0..node { @are_among(done, @used[done], needed) }
+    invariant every (source, its_prefix) in needed { @is_used(source, its_prefix) }
 
     for at, prefix in @used[node] {
       invariant every done in 0..node { @are_among(done, @used[done], needed) }
       invariant @are_among(node, @used[node][..at], needed)
+      invariant every (source, its_prefix) in needed { @is_used(source, its_prefix) }
 
       if sources[at] is some(source) { needed.add((source, prefix)) }
     }
   }
 
   needed
+}
+
+// Some name refers to this node's declaration of the prefix.
+pub spec fn Outline.is_used(self, source: Int, prefix: Text) -> Bool {
+  any node in 0..@parents.size {
+    @used[node].has(prefix) and declarer(@parents, @declared, node, prefix) == source
+  }
 }
 
 // The set has the declaration that each of these prefixes refers to on this node.

@@ -1,0 +1,80 @@
+// Runs every operation on trees that are very wide, very deep, or full of clashes.
+
+import prefixes { Declaration, Node, Rules }
+
+const node_count = 200_000
+
+data Item { declared: List<Declaration> = [], used: List<Text> = [], below: List<Item> = [] }
+
+Item is Node {
+  fn children(self) -> [Item] { @below }
+  fn declarations(self) -> List<Declaration> { @declared }
+  fn prefixes(self) -> List<Text> { @used }
+  fn edit_children(edit self, change: fn(edit List<Item>)) { change(edit @below) }
+  fn set_declarations(edit self, take declarations: List<Declaration>) { @declared = declarations }
+  fn rename_prefixes(edit self, renamed: fn(Str) -> Text) {
+    @used = @used.map(prefix => renamed(prefix))
+  }
+}
+
+type Shape = wide | deep
+
+// Says how many different prefixes and namespaces the nodes take turns to declare.
+data Mix { prefix_count: Int, namespace_count: Int }
+
+fn build(shape: Shape, mix: Mix) -> Item {
+  var top = Item {}
+  for number in 0..node_count {
+    prefix = "p{number % mix.prefix_count}x"
+    namespace = "urn:example:{number % mix.namespace_count}"
+    var item = Item { declared: [Declaration { prefix, namespace }], used: [prefix] }
+    match shape {
+      :wide => top.below.push(item)
+      :deep => {
+        item.below = top.below.take()
+        top.below.push(item)
+      }
+    }
+  }
+
+  top
+}
+
+fn meanings(document: Item) -> List<Text> {
+  var found = List<Text>()
+  prefixes.each_name(document, Rules {}, (_, _, _, namespace) => found.push(namespace))
+  found
+}
+
+// Every namespace has a single prefix in these mixes, so a tidy document declares each just once.
+fn count_declarations(document: Item) -> Int {
+  var count = document.declared.size
+  prefixes.each_name(document, Rules {}, (item, _, _, _) => { count += item.declared.size })
+  count
+}
+
+fn run(shape: Shape, mix: Mix) {
+  var document = build(shape, mix)
+  before = meanings(document)
+  start = Clock.monotonic()
+  prefixes.tidy(edit document)
+  Console.print("{shape}, {mix}: tidied in {Clock.monotonic() - start}")
+  if meanings(document) != before { panic("tidying changed a meaning") }
+  if count_declarations(document) != mix.namespace_count { panic("tidying left too much") }
+
+  last_path: List<Int> = if shape == :deep { List.filled(node_count, 0) } else { [node_count - 1] }
+  if meanings(prefixes.extract(document, last_path)) != before.last_items(1) {
+    panic("extracting changed a meaning")
+  }
+
+  prefixes.graft(edit document, last_path + [0], build(shape, mix))
+  if meanings(document) != before + before { panic("grafting changed a meaning") }
+}
+
+fn main() {
+  for shape in Shape.all {
+    run(shape, Mix { prefix_count: 10, namespace_count: 30 })
+    run(shape, Mix { prefix_count: 1, namespace_count: node_count })
+    run(shape, Mix { prefix_count: node_count / 2, namespace_count: node_count / 2 })
+  }
+}

@@ -1,0 +1,62 @@
+// A Node that doesn't do as it's told would change what names mean, so that has to be noticed.
+
+import prefixes { Declaration, Node, tidy }
+import sim
+import tasks
+import ./sample { Sample, tree }
+
+type Habit = reorders | lists_once | drops_declarations | misses_a_name | hides_children
+
+type Careless { habit: Habit, declared: List<Declaration>, used: List<Text>, below: List<Careless> }
+
+Careless is Node {
+  fn children(self) -> [Careless] { @below }
+  fn declarations(self) -> List<Declaration> { @declared }
+
+  fn prefixes(self) -> List<Text> {
+    if @habit == :lists_once { Set.of(@used).keys() } else { @used }
+  }
+
+  fn edit_children(edit self, change: fn(edit List<Careless>)) {
+    if @habit != :hides_children { change(edit @below) }
+  }
+
+  fn set_declarations(edit self, take declarations: List<Declaration>) {
+    if @habit != :drops_declarations { @declared = declarations }
+    if @habit == :reorders {
+      @declared.reverse()
+      @used.sort()
+    }
+  }
+
+  fn rename_prefixes(edit self, renamed: fn(Str) -> Text) {
+    for at in 0..@used.size {
+      if at > 0 or @habit != :misses_a_name { @used[at] = renamed(@used[at]) }
+    }
+
+    if @habit == :reorders { @used.sort() }
+  }
+}
+
+fn careless(node: Sample, habit: Habit) -> Careless {
+  below = node.below.map(child => careless(child, habit))
+  Careless { habit, declared: node.declared, used: node.used, below }
+}
+
+fn tidied(habit: Habit) -> Careless {
+  var document = careless(tree("(z=X b=Y z b (z=Y y=V z z y b))"), habit)
+  tidy(edit document)
+  document
+}
+
+test "a node that doesn't take a change causes a panic" {
+  habit: Habit = each(:drops_declarations, :misses_a_name, :hides_children)
+  sim.allow_panics(1)
+  expect tasks.isolated(() => tidied(habit)) fails tasks.StopReport { .. }
+}
+
+test "a node may reorder its names whenever it's edited, or list each prefix once" {
+  child = tidied(each(:reorders, :lists_once)).below[0]
+  expect child.used.sorted() == ["b", "b", "b", "y"]
+  expect child.declared == [Declaration { prefix: "y", namespace: "V" }]
+}
