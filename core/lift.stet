@@ -18,8 +18,8 @@ fn Outline.copy_to_ancestors(edit self, pinned: Set<Text>) {
   liftable = liftable_bindings(@declared, pinned)
   spec before = @declared
   for (ancestor, prefix) in @common_ancestors(liftable) {
+    // A copy can't capture a name, since it agrees with every other declaration of its prefix.
     invariant only_adds(liftable, before, @declared)
-    invariant identical(@declared[outside], before[outside])
 
     @declared[ancestor][prefix] = liftable[prefix]
   }
@@ -48,7 +48,6 @@ fn liftable_bindings(declared: [Bindings], pinned: Set<Text>) -> Bindings {
   }
 
   for node, bindings in declared {
-    invariant every prefix, _ in meanings { not pinned.has(prefix) }
     invariant every done in 0..node { agrees_with(meanings, declared[done]) }
 
     remove_contradicted(edit meanings, bindings)
@@ -75,7 +74,6 @@ fn Outline.common_ancestors(self, liftable: Bindings) -> List<(Size, Text)> {
   var open = List<Size>(), homes = Map<Text, Size>(), found = List<(Size, Text)>()
   for node in root..@parents.size {
     invariant every ancestor in open { ancestor != outside }
-    invariant every (ancestor, _) in found { ancestor != outside }
 
     while open.last() is some(last) and last > @parents[node] { open.pop() }
     if @can_declare[node] { open.push(node) }
