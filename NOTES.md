@@ -13,3 +13,16 @@
 4. Tidying a second time changes nothing.
 5. If I use a prefix that isn't declared, I'm told which and where, and my document is left as it was.
 6. Nothing in my tree changes but its declarations and prefixes, and the branch that I graft.
+
+## Other rules that a user would notice
+- A namespace that loses a clash takes the first prefix that the document has for it alone, unless that's empty, pinned or built in. Otherwise it gets the old prefix plus the next free number from 2, or `ns2` and so on for the empty prefix.
+- Prefixes and namespaces are compared byte for byte, and any text is allowed, even an empty one.
+- A declaration that's made only once isn't moved. One that's lifted or carried goes after its new node's own.
+- If no common ancestor can hold a declaration, each branch is lifted by itself.
+- The same declaration twice on one node counts as one, and any call that edits the tree merges them, even if the prefix is pinned.
+- Only the first problem is reported. Contradictory declarations come before undeclared prefixes, and each kind is in document order.
+- A problem's path starts at the document's root. For a graft, it's where the node would have ended up.
+- `extract` and `graft` don't mind an undeclared prefix outside the branch, and `scope_at` doesn't mind one anywhere.
+- A branch with an undeclared prefix can't be grafted, even where the document declares that prefix.
+- A graft keeps the branch's unused declarations, and only avoids the document's prefixes that are in scope where it lands. Tidying afterward settles the rest.
+- A branch whose root can't declare, such as a text, can't be extracted from under a declaration of a pinned prefix, since it might be using it.
