@@ -23,7 +23,8 @@ pub trait Node: Owned {
   set_declarations(edit self, take declarations: List<Declaration>)
 
   // Replaces each prefix that `prefixes` reports with what `renamed` returns for it, and leaves
-  // this node's declarations and children alone.
+  // this node's declarations and children alone. A swap takes two calls, and in between the names
+  // have spare prefixes such as ns1.
   rename_prefixes(edit self, renamed: fn(Str) -> Text)
 
   // Return false from a node that has nowhere to keep a declaration, and it won't be given any.

@@ -44,11 +44,44 @@ fn write_declarations<T: Node>(edit node: T, declared: Bindings) {
   }
 }
 
-// This reads the node back too. It may list its prefixes in a new order, or each only once.
+// A node may list its prefixes in a new order, or each only once, so all that can be read back is
+// the set of them. That only shows a missed name if no other name is taking over its prefix. So
+// when one is, as in a swap, the names get there by way of spare prefixes.
 fn write_prefixes<T: Node>(edit node: T, wanted: [Text]) {
   current = node.prefixes()
   if current == wanted { return }
 
+  if hands_over_a_prefix(current, wanted) {
+    spares = spare_prefixes(current, wanted)
+    rename(edit node, current, spares)
+    rename(edit node, spares, wanted)
+  } else {
+    rename(edit node, current, wanted)
+  }
+}
+
+fn hands_over_a_prefix(current: [Text], wanted: [Text]) -> Bool {
+  if current.size < 2 { return false }
+  targets = Set.of(wanted)
+  any at, prefix in current { prefix != wanted[at] and targets.has(prefix) }
+}
+
+// Replaces each of the current prefixes with one that's in neither list.
+fn spare_prefixes(current: [Text], wanted: [Text]) -> List<Text> {
+  taken = Set.of(current + wanted)
+  var spares = Map<Text, Text>(), number = 0
+  for prefix in current {
+    while not spares.has(prefix) {
+      number += 1
+      spare = "ns{number}"
+      if not taken.has(spare) { spares[prefix] = spare }
+    }
+  }
+
+  current.map(prefix => spares[prefix])
+}
+
+fn rename<T: Node>(edit node: T, current: [Text], wanted: [Text]) {
   var renames = Map<Text, Text>()
   for at, prefix in current { renames[prefix] = wanted[at] }
   node.rename_prefixes(prefix => renames.get(prefix) else prefix)

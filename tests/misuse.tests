@@ -1,11 +1,17 @@
 // A Node that doesn't do as it's told would change what names mean, so that has to be noticed.
 
-import prefixes { Declaration, Node, tidy }
+import prefixes { Declaration, Node, graft, tidy }
 import sim
 import tasks
 import ./sample { Sample, tree }
 
-type Habit = reorders | lists_once | drops_declarations | misses_a_name | hides_children
+type Habit =
+  | reorders
+  | lists_once
+  | drops_declarations
+  | misses_a_name
+  | ignores_renames
+  | hides_children
 
 type Careless { habit: Habit, declared: List<Declaration>, used: List<Text>, below: List<Careless> }
 
@@ -30,6 +36,7 @@ Careless is Node {
   }
 
   fn rename_prefixes(edit self, renamed: fn(Str) -> Text) {
+    if @habit == :ignores_renames { return }
     for at in 0..@used.size {
       if at > 0 or @habit != :misses_a_name { @used[at] = renamed(@used[at]) }
     }
@@ -50,7 +57,7 @@ fn tidied(habit: Habit) -> Careless {
 }
 
 test "a node that doesn't take a change causes a panic" {
-  habit: Habit = each(:drops_declarations, :misses_a_name, :hides_children)
+  habit: Habit = each(:drops_declarations, :misses_a_name, :ignores_renames, :hides_children)
   sim.allow_panics(1)
   expect tasks.isolated(() => tidied(habit)) fails tasks.StopReport { .. }
 }
@@ -59,4 +66,27 @@ test "a node may reorder its names whenever it's edited, or list each prefix onc
   child = tidied(each(:reorders, :lists_once)).below[0]
   expect child.used.sorted() == ["b", "b", "b", "y"]
   expect child.declared == [Declaration { prefix: "y", namespace: "V" }]
+}
+
+fn grafted(host: Str, branch: Str, habit: Habit) -> Careless {
+  var document = careless(tree(host), habit)
+  graft(edit document, [0], careless(tree(branch), habit))
+  document
+}
+
+test "a missed rename causes a panic, even if the node is left with the right set of prefixes" {
+  (host, branch, habit) = each(
+    ("(a=X b=Y)", "(a=Y b=X a b)", Habit.ignores_renames),
+    ("(a=X b=Y)", "(a=Y b=X a a b)", Habit.misses_a_name),
+    ("(a=X b=Y c=Z)", "(a=Y b=Z b b a)", Habit.misses_a_name),
+    ("(a=X b=Y c=Z)", "(a=Y b=Z c=X a b c)", Habit.ignores_renames),
+  )
+
+  sim.allow_panics(1)
+  expect tasks.isolated(() => grafted(host, branch, habit)) fails tasks.StopReport { .. }
+}
+
+test "a node that reorders its names, or lists each prefix once, can still swap two" {
+  branch = grafted("(a=X b=Y)", "(a=Y b=X a a b)", each(:reorders, :lists_once)).below[0]
+  expect branch.used.sorted() == ["a", "b", "b"]
 }

@@ -25,6 +25,11 @@ test "two prefixes can swap on one node" {
   expect renamed("(a=X b=Y (a=Y b=X a b))") == tree("(a=X b=Y (b=Y a=X b a))")
 }
 
+test "a swap doesn't disturb a prefix that's like the spare ones it goes through" {
+  expect renamed("(a=X b=Y (a=Y b=X ns1=Z ns2=W a ns1 b ns2))")
+    == tree("(a=X b=Y (b=Y a=X ns1=Z ns2=W b ns1 a ns2))")
+}
+
 test "a new prefix isn't one that's declared later, pinned or built in" {
   rules = Rules { pinned: Set.of(["a3"]), built_in: Map.of_pairs([("a4", "W")]) }
   expect renamed("(a=X (a=Y a) (a2=Z a2))", rules) == tree("(a=X (a5=Y a5) (a2=Z a2))")
