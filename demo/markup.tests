@@ -1,4 +1,5 @@
 import prefixes { Problem, Rules }
+import random
 
 test "an element in no namespace stays in none under a default one" {
   var page = element("html", [("xmlns", "urn:html")])
@@ -26,4 +27,71 @@ test "text can be grafted and extracted, but can't be grafted into" {
   }
 
   expect page == element("p", [], [:text("hello")])
+}
+
+// Values and texts look like names, and every local name is different, so any mix-up shows.
+fn random_markup(edit rng: random.Rng, depth: Int) -> Markup {
+  var declarations = List<(Text, Text)>(), attributes = List<(Text, Text)>()
+  for key in ["xmlns", "xmlns:a", "xmlns:b"] {
+    if depth == 0 or rng.below(3) == 0 { declarations.push((key, "urn:{rng.below(3)}")) }
+  }
+
+  for _ in 0..rng.below(4) {
+    attributes.push((random_name(edit rng), random_name(edit rng)))
+  }
+
+  var content = List<Markup>()
+  for _ in 0..rng.below(4 - depth) {
+    if rng.below(3) == 0 { content.push(:text(random_name(edit rng))) }
+    content.push(random_markup(edit rng, depth + 1))
+  }
+
+  pairs = declarations + attributes
+  element(random_name(edit rng), pairs.map(pair => (pair.0[..], pair.1[..])), content)
+}
+
+fn random_name(edit rng: random.Rng) -> Text {
+  ["", "a:", "b:", "xml:"][rng.below(4)] + "n{rng.below(1_000_000_000)}"
+}
+
+// Returns what a reader of the XML would see, with a namespace in place of each prefix. It doesn't
+// use the package, or Markup's line for Node.
+fn expanded(node: Markup, outer: Map<Text, Text> = Rules.xml().built_in) -> Markup {
+  :element(original) = node else return node
+  var tag = copy original, scope = copy outer
+  for each in tag.namespaces.take() { scope[each.prefix] = each.namespace }
+  tag.name.prefix = scope[tag.name.prefix]
+  for edit each in tag.attributes {
+    if each.name.prefix != "" { each.name.prefix = scope[each.name.prefix] }
+  }
+
+  tag.content = tag.content.map(child => expanded(child, scope))
+  :element(tag)
+}
+
+test "tidying random XML changes nothing that a reader would see" (seed: u64) {
+  var rng = random.new(seed)
+  var page = random_markup(edit rng, 0)
+  before = expanded(page)
+  prefixes.tidy(edit page, Rules.xml())
+  expect expanded(page) == before
+}
+
+test "a branch of random XML reads the same in its page, alone and in another page" (seed: u64) {
+  var rng = random.new(seed)
+  source = random_markup(edit rng, 0)
+  var page = random_markup(edit rng, 0)
+  :element(source_tag) = expanded(source) else panic("a page is an element")
+  :element(page_tag) = expanded(page) else panic("a page is an element")
+
+  var wanted = copy page_tag
+  for index, child in source_tag.content {
+    branch = prefixes.extract(source, [index], Rules.xml())
+    expect expanded(branch) == child
+
+    at = rng.below(wanted.content.size + 1)
+    prefixes.graft(edit page, [at], branch, Rules.xml())
+    wanted.content.insert(at, child)
+    expect expanded(page) == :element(wanted)
+  }
 }

@@ -56,7 +56,9 @@ test "each node's scope is as the model says" (seed: u64) {
   }
 }
 
-test "every branch of a random tree keeps its meanings and pins when it stands alone" (seed: u64) {
+test "every branch of a random tree keeps its meanings, pins and content when it stands alone" (
+  seed: u64,
+) {
   var rng = random.new(seed)
   rules = random_rules(edit rng)
   document = random_tree(edit rng, rules)
@@ -73,6 +75,8 @@ test "every branch of a random tree keeps its meanings and pins when it stands a
     expect after.map(view => (top.path + view.path, view.used, view.meanings()))
       == before.map(view => (view.path, view.used, view.meanings()))
     for at, was in before {
+      expect after[at].content == was.content and after[at].is_bare == was.is_bare
+      expect not was.is_bare or after[at].declared.is_empty()
       expect rules.pinned.all(prefix => after[at].meaning(prefix) == was.meaning(prefix))
       expect after[at].declared.first_items(was.declared.size) == was.declared
     }

@@ -65,7 +65,9 @@ test "a branch that's cut out and grafted back is as it was" {
   expect document == original
 }
 
-test "a random graft keeps the meanings of both trees, and the branch's pins" (seed: u64) {
+test "a random graft keeps the meanings and content of both trees, and the branch's pins" (
+  seed: u64,
+) {
   var rng = random.new(seed)
   rules = random_rules(edit rng)
   host = random_tree(edit rng, rules)
@@ -90,6 +92,8 @@ test "a random graft keeps the meanings of both trees, and the branch's pins" (s
     == before.map(view => (path + view.path, view.meanings()))
   for at, was in before {
     now = after[at]
+    expect now.content == was.content and now.is_bare == was.is_bare
+    expect not now.is_bare or now.declared.is_empty()
     for prefix in rules.pinned {
       expect now.declares(prefix) or not was.declares(prefix)
       expect now.meaning(prefix) == was.meaning(prefix) or was.meaning(prefix) is none

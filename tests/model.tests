@@ -12,6 +12,7 @@ pub data View {
   declared: List<Declaration>,
   used: List<Text>,
   is_bare: Bool,
+  content: Text,
   scope: Map<Text, (Text, List<Int>?)>,
 }
 
@@ -35,10 +36,22 @@ fn views_from(
   var scope = outer
   for each in node.declared { scope[each.prefix] = (each.namespace, some(path)) }
   var found: List<View> = [
-    View { path, declared: node.declared, used: node.used, is_bare: node.is_bare, scope },
+    View {
+      path,
+      declared: node.declared,
+      used: node.used,
+      is_bare: node.is_bare,
+      content: node.content,
+      scope,
+    },
   ]
   for index, child in node.below { found.append(views_from(child, path + [index], scope)) }
   found
+}
+
+// Returns the tree without its declarations and with blank prefixes, which is all that has to stay.
+pub fn rest_of(node: Sample) -> Sample {
+  Sample { ..node, declared: [], used: node.used.map(_ => ""), below: node.below.map(rest_of) }
 }
 
 // There are few of these so that they collide, and two are ones that a rename would make up.
@@ -57,13 +70,14 @@ pub fn random_rules(edit rng: random.Rng) -> Rules {
   rules
 }
 
-// Every name in the tree is declared.
+// Every name in the tree is declared, and each node has its own content.
 pub fn random_tree(edit rng: random.Rng, rules: Rules) -> Sample {
   random_branch(edit rng, Set.of(rules.built_in.keys()), 1 + rng.below(4))
 }
 
 fn random_branch(edit rng: random.Rng, take outer: Set<Text>, depth: Int) -> Sample {
-  var node = Sample { is_bare: rng.below(6) == 0 }, in_scope = outer
+  var node = Sample { is_bare: rng.below(6) == 0, content: "{rng.below(1_000_000_000)}" }
+  var in_scope = outer
   for prefix in all_prefixes {
     if not node.is_bare and rng.below(4) == 0 {
       node.declared.push(Declaration { prefix, namespace: any_namespace(edit rng) })

@@ -11,6 +11,8 @@ pub data Sample {
   used: List<Text> = [],
   below: List<Sample> = [],
   is_bare: Bool = false,
+  // Stands for all that a real node holds and the package can't see.
+  content: Text = "",
 }
 
 pub Sample is Node {

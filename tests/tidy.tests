@@ -2,7 +2,7 @@ import prefixes {
   Declaration, Problem, Rules, lift_repeated, remove_unused, rename_clashes, resolve, tidy,
 }
 import random
-import ./model { View, random_rules, random_tree, views }
+import ./model { View, random_rules, random_tree, rest_of, views }
 import ./sample { Sample, pinning, tree }
 
 fn tidied(take messy: Sample, rules: Rules = Rules {}) -> Sample {
@@ -45,7 +45,7 @@ fn Step.apply(self, edit document: Sample, rules: Rules) {
   }
 }
 
-test "no step changes a meaning or a pin, or does more the second time" (
+test "no step changes a meaning, a pin or any content, or does more the second time" (
   seed: u64,
   steps: [Step; 3],
 ) {
@@ -53,9 +53,10 @@ test "no step changes a meaning or a pin, or does more the second time" (
   rules = random_rules(edit rng)
   var document = random_tree(edit rng, rules)
   for step in steps {
-    before = views(document, rules)
+    before = copy document
     step.apply(edit document, rules)
-    expect_no_harm(before, views(document, rules), rules)
+    expect_no_harm(views(before, rules), views(document, rules), rules)
+    expect rest_of(document) == rest_of(before)
 
     once = copy document
     step.apply(edit document, rules)
