@@ -5,7 +5,7 @@ part of outline
 
 pub fn Outline.lift_repeated(edit self, pinned: Set<Text>) {
   claim @keeps_meanings(old self) and @keeps_surroundings(old self)
-  claim @keeps_pins(old self, pinned)
+  claim @keeps_pins(old self, pinned) and @keeps_bare_nodes(old self)
 
   @copy_to_ancestors(pinned)
   @remove_redundant(pinned)
@@ -13,13 +13,13 @@ pub fn Outline.lift_repeated(edit self, pinned: Set<Text>) {
 
 fn Outline.copy_to_ancestors(edit self, pinned: Set<Text>) {
   claim @keeps_meanings(old self) and @keeps_surroundings(old self)
-  claim @keeps_pins(old self, pinned)
+  claim @keeps_pins(old self, pinned) and @keeps_bare_nodes(old self)
 
   liftable = liftable_bindings(@declared, pinned)
   spec before = @declared
   for (ancestor, prefix) in @common_ancestors(liftable) {
     // A copy can't capture a name, since it agrees with every other declaration of its prefix.
-    invariant only_adds(liftable, before, @declared)
+    invariant only_adds(liftable, before, @declared) and @keeps_bare_nodes(old self)
 
     @declared[ancestor][prefix] = liftable[prefix]
   }
@@ -68,12 +68,14 @@ fn remove_contradicted(edit meanings: Bindings, bindings: Bindings) {
 // Each time that a liftable prefix is declared again, this lists the nearest node that can declare
 // it for all of its declarations so far.
 fn Outline.common_ancestors(self, liftable: Bindings) -> List<(Size, Text)> {
-  claim every (ancestor, _) in result { ancestor != outside }
+  claim every (ancestor, _) in result {
+    root <= ancestor < @parents.size and @can_declare[ancestor]
+  }
 
   // `open` has those of the current node and its ancestors that can declare, from the top down.
   var open = List<Size>(), homes = Map<Text, Size>(), found = List<(Size, Text)>()
   for node in root..@parents.size {
-    invariant every ancestor in open { ancestor != outside }
+    invariant every ancestor in open { root <= ancestor < node and @can_declare[ancestor] }
 
     while open.last() is some(last) and last > @parents[node] { open.pop() }
     if @can_declare[node] { open.push(node) }
@@ -97,7 +99,7 @@ fn Outline.common_ancestors(self, liftable: Bindings) -> List<(Size, Text)> {
 // Removes each declaration that says what was already so on its node's parent.
 fn Outline.remove_redundant(edit self, pinned: Set<Text>) {
   claim @keeps_meanings(old self) and @keeps_surroundings(old self)
-  claim @keeps_pins(old self, pinned)
+  claim @keeps_pins(old self, pinned) and @keeps_bare_nodes(old self)
 
   hidden = @resolve().hidden
   var declared: List<Bindings> = [@declared[outside]]

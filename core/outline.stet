@@ -16,7 +16,7 @@ pub type Outline {
   pub readonly declared: List<Bindings>,
   // The prefix of each name on each node.
   pub readonly used: List<List<Text>>,
-  can_declare: List<Bool>,
+  pub readonly can_declare: List<Bool>,
 }
   claim is_tree(@parents)
   claim every node in root + 1..@parents.size { @parents[node] != outside }
@@ -65,7 +65,7 @@ pub fn Outline.path_to(self, node: Size) -> List<Int> {
 pub fn Outline.tidy(edit self, pinned: Set<Text>, reserved: Set<Text>) {
   proved require every prefix in pinned { reserved.has(prefix) }
   claim @keeps_meanings(old self) and @keeps_surroundings(old self)
-  claim @keeps_pins(old self, pinned)
+  claim @keeps_pins(old self, pinned) and @keeps_bare_nodes(old self)
 
   @remove_unused(pinned)
   @rename_clashes(reserved)
@@ -127,5 +127,12 @@ pub spec fn Outline.keeps_pins(self, earlier: Outline, pinned: Set<Text>) -> Boo
       and every at, prefix in earlier.used[node] {
         if pinned.has(prefix) { @used[node][at] == prefix }
       }
+  }
+}
+
+// A node that has nowhere to keep a declaration isn't given one.
+pub spec fn Outline.keeps_bare_nodes(self, earlier: Outline) -> Bool {
+  @can_declare == earlier.can_declare and every node in root..@parents.size {
+    if not @can_declare[node] and earlier.declared[node].is_empty() { @declared[node].is_empty() }
   }
 }

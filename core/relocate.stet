@@ -12,6 +12,7 @@ pub fn Outline.relocate(edit self, surroundings: Bindings, pinned: Set<Text>)
   claim if succeeds {
     @keeps_meanings(old self)
       and @carries_pins(old self, pinned)
+      and @keeps_bare_nodes(old self)
       and @declared[outside] == surroundings
   }
 
@@ -51,6 +52,7 @@ pub fn Outline.graft(edit self, surroundings: Bindings, pinned: Set<Text>, reser
   claim if succeeds {
     @keeps_meanings(old self)
       and @carries_pins(old self, pinned)
+      and @keeps_bare_nodes(old self)
       and @declared[outside] == surroundings
   }
 

@@ -14,7 +14,7 @@ type Naming {
 
 pub fn Outline.rename_clashes(edit self, reserved: Set<Text>) {
   claim @keeps_meanings(old self) and @keeps_surroundings(old self)
-  claim @keeps_pins(old self, reserved)
+  claim @keeps_pins(old self, reserved) and @keeps_bare_nodes(old self)
   claim every prefix: Text { reserved.has(prefix) or has_one_meaning(@declared, prefix) }
 
   naming = choose_naming(@declared, reserved)

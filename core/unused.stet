@@ -3,7 +3,7 @@ part of outline
 
 pub fn Outline.remove_unused(edit self, pinned: Set<Text>) {
   claim @keeps_meanings(old self) and @keeps_surroundings(old self)
-  claim @keeps_pins(old self, pinned)
+  claim @keeps_pins(old self, pinned) and @keeps_bare_nodes(old self)
   claim every node in root..@parents.size {
     every prefix, _ in @declared[node] { pinned.has(prefix) or (old self).is_used(node, prefix) }
   }
