@@ -6,6 +6,7 @@ part of outline
 pub fn Outline.lift_repeated(edit self, pinned: Set<Text>) {
   claim @keeps_meanings(old self) and @keeps_surroundings(old self)
   claim @keeps_pins(old self, pinned) and @keeps_bare_nodes(old self)
+  claim @lifts_no_higher(old self)
 
   @copy_to_ancestors(pinned)
   @remove_redundant(pinned)
@@ -14,12 +15,14 @@ pub fn Outline.lift_repeated(edit self, pinned: Set<Text>) {
 fn Outline.copy_to_ancestors(edit self, pinned: Set<Text>) {
   claim @keeps_meanings(old self) and @keeps_surroundings(old self)
   claim @keeps_pins(old self, pinned) and @keeps_bare_nodes(old self)
+  claim @lifts_no_higher(old self)
 
   liftable = liftable_bindings(@declared, pinned)
   spec before = @declared
   for (ancestor, prefix) in @common_ancestors(liftable) {
     // A copy can't capture a name, since it agrees with every other declaration of its prefix.
     invariant only_adds(liftable, before, @declared) and @keeps_bare_nodes(old self)
+    invariant @lifts_no_higher(old self)
 
     @declared[ancestor][prefix] = liftable[prefix]
   }
@@ -66,40 +69,85 @@ fn remove_contradicted(edit meanings: Bindings, bindings: Bindings) {
 }
 
 // Each time that a liftable prefix is declared again, this lists the nearest node that can declare
-// it for all of its declarations so far.
+// it for both that declaration and the one before.
 fn Outline.common_ancestors(self, liftable: Bindings) -> List<(Size, Text)> {
-  claim every (ancestor, _) in result {
-    root <= ancestor < @parents.size and @can_declare[ancestor]
-  }
+  claim every (ancestor, prefix) in result { @is_home_for(ancestor, prefix) }
 
-  // `open` has those of the current node and its ancestors that can declare, from the top down.
-  var open = List<Size>(), homes = Map<Text, Size>(), found = List<(Size, Text)>()
+  var open = List<Size>(), latest = Map<Text, Size>(), found = List<(Size, Text)>()
   for node in root..@parents.size {
-    invariant every ancestor in open { root <= ancestor < node and @can_declare[ancestor] }
+    invariant @are_holders(node - 1, open)
+    invariant every prefix, previous in latest {
+      root <= previous < node and @declared[previous].has(prefix)
+    }
 
-    while open.last() is some(last) and last > @parents[node] { open.pop() }
-    if @can_declare[node] { open.push(node) }
+    invariant every (ancestor, prefix) in found { @is_home_for(ancestor, prefix) }
 
-    for prefix, _ in @declared[node] {
-      if not liftable.has(prefix) { continue }
-      home = homes.put(prefix, node) else continue
-
-      // A branch is a run of numbers, so an open node that starts no later than `home` contains it.
-      shared_count = open.partition_point(ancestor => ancestor <= home)
-      if shared_count > 0 {
-        homes[prefix] = open[shared_count - 1]
-        found.push((open[shared_count - 1], prefix))
+    @step_to(node, edit open)
+    bindings = @declared[node]
+    for prefix, _ in bindings {
+      invariant every its_prefix, previous in latest {
+        root <= previous <= node
+          and @declared[previous].has(its_prefix)
+          and (previous < node or not _rest.has(its_prefix))
       }
+
+      invariant every (ancestor, its_prefix) in found { @is_home_for(ancestor, its_prefix) }
+
+      if not liftable.has(prefix) { continue }
+      previous = latest.put(prefix, node) else continue
+      if @nearest_holder(previous, node, open) is some(ancestor) { found.push((ancestor, prefix)) }
     }
   }
 
   found
 }
 
+// Turns the holders of the node before this one into its own.
+fn Outline.step_to(self, node: Size, edit open: List<Size>) {
+  proved require root <= node < @parents.size and @are_holders(node - 1, open)
+  claim @are_holders(node, open)
+
+  while open.last() is some(last) and last > @parents[node] {
+    invariant open.size <= (old open).size and open == (old open)[..open.size]
+    invariant every at in open.size..(old open).size { (old open)[at] > @parents[node] }
+
+    open.pop()
+  }
+
+  prove every top in 0..=@parents[node] {
+    is_within(@parents, node - 1, top) == is_within(@parents, @parents[node], top)
+  } by {
+    branch_is_run(@parents, node - 1, top)
+    branch_is_run(@parents, node, top)
+    branch_is_run(@parents, @parents[node], top)
+  }
+
+  if @can_declare[node] { open.push(node) }
+}
+
+fn Outline.nearest_holder(self, first: Size, second: Size, open: [Size]) -> Size? {
+  proved require root <= first < second < @parents.size and @are_holders(second, open)
+  claim match result {
+    some(ancestor) => @is_nearest_holder(ancestor, first, second)
+    none => every top in root..@parents.size { not @holds_both(top, first, second) }
+  }
+
+  // A branch is a run of numbers, so an open node that starts no later than `first` contains it.
+  prove every top in open {
+    if top <= first { is_within(@parents, first, top) }
+  } by {
+    between_is_within(@parents, top, first, second)
+  }
+
+  shared_count = open.partition_point(ancestor => ancestor <= first)
+  if shared_count == 0 { none } else { open[shared_count - 1] }
+}
+
 // Removes each declaration that says what was already so on its node's parent.
 fn Outline.remove_redundant(edit self, pinned: Set<Text>) {
   claim @keeps_meanings(old self) and @keeps_surroundings(old self)
   claim @keeps_pins(old self, pinned) and @keeps_bare_nodes(old self)
+  claim only_removes((old self).declared, @declared)
 
   hidden = @resolve().hidden
   var declared: List<Bindings> = [@declared[outside]]
@@ -126,6 +174,55 @@ fn Outline.remove_redundant(edit self, pinned: Set<Text>) {
   }
 
   @declared = declared
+}
+
+// Each new declaration is on the nearest common ancestor of two that were there before.
+pub spec fn Outline.lifts_no_higher(self, earlier: Outline) -> Bool {
+  @parents == earlier.parents and every node in root..@parents.size {
+    every prefix, _ in @declared[node] {
+      earlier.declared[node].has(prefix) or earlier.is_home_for(node, prefix)
+    }
+  }
+}
+
+pub spec fn Outline.is_home_for(self, top: Int, prefix: Text) -> Bool {
+  any second in root..@parents.size {
+    any first in root..second {
+      @declared[first].has(prefix)
+        and @declared[second].has(prefix)
+        and @is_nearest_holder(top, first, second)
+    }
+  }
+}
+
+// Of two ancestors, the one with the higher number is the nearer.
+pub spec fn Outline.is_nearest_holder(self, top: Int, first: Int, second: Int) -> Bool {
+  @holds_both(top, first, second)
+    and every lower in top + 1..@parents.size { not @holds_both(lower, first, second) }
+}
+
+pub spec fn Outline.holds_both(self, top: Int, first: Int, second: Int) -> Bool {
+  @holds(top, first) and @holds(top, second)
+}
+
+// `top` can make a declaration that would be in scope on the node.
+pub spec fn Outline.holds(self, top: Int, node: Int) -> Bool {
+  root <= top < @parents.size and @can_declare[top] and is_within(@parents, node, top)
+}
+
+// The list has just the nodes that hold this one, from the top down.
+spec fn Outline.are_holders(self, node: Int, open: [Size]) -> Bool {
+  open.is_sorted()
+    and (every top in open { @holds(top, node) })
+    and every top in root..@parents.size {
+      if @holds(top, node) { open.has(top) }
+    }
+}
+
+spec fn only_removes(before: [Bindings], after: [Bindings]) -> Bool {
+  after.size == before.size and every node in 0..after.size {
+    every prefix, namespace in after[node] { before[node].get(prefix) == namespace }
+  }
 }
 
 spec fn agrees_with(meanings: Bindings, bindings: Bindings) -> Bool {

@@ -2,6 +2,7 @@
 // none of them needs to know the user's types, or to recurse.
 
 part resolve, unused, rename, lift, relocate
+part proofs/branches
 
 // Maps each prefix to its namespace.
 pub type Bindings = Map<Text, Text>
@@ -18,7 +19,7 @@ pub type Outline {
   pub readonly used: List<List<Text>>,
   pub readonly can_declare: List<Bool>,
 }
-  claim is_tree(@parents)
+  claim is_tree(@parents) and is_in_document_order(@parents)
   claim every node in root + 1..@parents.size { @parents[node] != outside }
   claim @declared.size == @parents.size
     and @used.size == @parents.size
@@ -38,6 +39,7 @@ pub fn Outline.add(
   can_declare: Bool = true,
 ) -> Size {
   require parent < @parents.size and (parent != outside or @parents.size == root)
+  proved require is_open(@parents, parent)
 
   @parents.push(parent)
   @declared.push(declared)
@@ -76,6 +78,27 @@ pub fn Outline.tidy(edit self, pinned: Set<Text>, reserved: Set<Text>) {
 
 pub spec fn is_tree(parents: [Size]) -> Bool {
   parents.size > 0 and every node in 1..parents.size { parents[node] < node }
+}
+
+// Each branch is a run of numbers.
+pub spec fn is_in_document_order(parents: [Size]) -> Bool {
+  every node in 1..parents.size {
+    every between in parents[node] + 1..node { parents[between] >= parents[node] }
+  }
+}
+
+// Every later node is in this one's branch, so the next may be its child.
+pub spec fn is_open(parents: [Size], node: Int) -> Bool {
+  0 <= node < parents.size and every later in node + 1..parents.size { parents[later] >= node }
+}
+
+// The node is `top`, or a descendant of it.
+pub spec fn is_within(parents: [Size], node: Int, top: Int) -> Bool {
+  claim if result { 0 <= top <= node < parents.size }
+  decreases node
+
+  if not 0 <= node < parents.size { return false }
+  node == top or (parents[node] < node and is_within(parents, parents[node], top))
 }
 
 // The nearest node that declares a prefix, looking first at `node` and then at its ancestors.

@@ -9,6 +9,9 @@ pub fn read_outline<T: Node>(tree: T, take surroundings: Bindings, base: [Int] =
     fails Problem {
   var outline = Outline.new(surroundings), ancestors: List<Size> = [outside]
   walk(tree, (node, path) => {
+    invariant ancestors.is_sorted()
+    invariant every ancestor in ancestors { outlines.is_open(outline.parents, ancestor) }
+
     ancestors.truncate(path.size + 1)
     declared = bindings_of(node) catch Contradiction { prefix } {
       fail Problem { path: base + path, reason: :ambiguous(prefix) }

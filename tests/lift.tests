@@ -1,4 +1,6 @@
-import prefixes { Rules, lift_repeated }
+import prefixes { Rules, lift_repeated, rename_clashes }
+import random
+import ./model { random_rules, random_tree, views }
 import ./sample { Sample, pinning, tree }
 
 fn lifted(text: Str, rules: Rules = Rules {}) -> Sample {
@@ -35,4 +37,23 @@ test "a node that can't declare is passed over" {
 test "if no common ancestor can declare, each branch is lifted by itself" {
   expect lifted("(! ((a=X a) (a=X a)) (a=X a) ((a=X a) (a=X a)))")
     == tree("(! (a=X (a) (a)) (a=X a) (a=X (a) (a)))")
+}
+
+test "in a random tree, no lower node could hold a lifted declaration" (seed: u64) {
+  var rng = random.new(seed)
+  rules = random_rules(edit rng)
+  var document = random_tree(edit rng, rules)
+  if rng.below(2) == 0 { rename_clashes(edit document, rules) }
+
+  before = views(document, rules)
+  lift_repeated(edit document, rules)
+  for at, home in views(document, rules) {
+    for each in home.declared.filter(each => not before[at].declares(each.prefix)) {
+      merged = before.filter(view => view.is_under(home.path) and view.declares(each.prefix))
+      nearest =
+        before.last_where(top => not top.is_bare and merged.all(view => view.is_under(top.path)))
+
+      expect merged.size >= 2 and nearest?.path == home.path
+    }
+  }
 }

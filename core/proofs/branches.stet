@@ -1,0 +1,21 @@
+// Lemmas about which nodes are in which branches.
+part of outline
+
+proof fn branch_is_run(parents: [Size], node: Int, top: Int) {
+  require is_tree(parents) and is_in_document_order(parents)
+  require 0 <= node < parents.size and 0 <= top
+  claim is_within(parents, node, top)
+    == (top <= node and every between in top + 1..=node { parents[between] >= top })
+  decreases node
+
+  if top < node { branch_is_run(parents, parents[node], top) }
+}
+
+proof fn between_is_within(parents: [Size], top: Int, between: Int, node: Int) {
+  require is_tree(parents) and is_in_document_order(parents)
+  require is_within(parents, node, top) and top <= between <= node
+  claim is_within(parents, between, top)
+
+  branch_is_run(parents, node, top)
+  branch_is_run(parents, between, top)
+}
