@@ -2,7 +2,7 @@
 // none of them needs to know the user's types, or to recurse.
 
 part resolve, unused, rename, lift, relocate
-part proofs/branches
+part proofs/branches, proofs/lifting
 
 // Maps each prefix to its namespace.
 pub type Bindings = Map<Text, Text>
