@@ -6,25 +6,45 @@ part of outline
 pub fn Outline.lift_repeated(edit self, pinned: Set<Text>) {
   claim @keeps_meanings(old self) and @keeps_surroundings(old self)
   claim @keeps_pins(old self, pinned) and @keeps_bare_nodes(old self)
-  claim @lifts_no_higher(old self)
+  claim @lifts_no_higher(old self) and @has_no_repeats(pinned)
+  claim if (old self).has_no_repeats(pinned) { identical(self, old self) }
+  claim @has_same_clashes(old self)
 
   @copy_to_ancestors(pinned)
+  spec copied = self
   @remove_redundant(pinned)
+  proof no_repeat_is_left(copied, self, pinned)
 }
 
 fn Outline.copy_to_ancestors(edit self, pinned: Set<Text>) {
   claim @keeps_meanings(old self) and @keeps_surroundings(old self)
   claim @keeps_pins(old self, pinned) and @keeps_bare_nodes(old self)
-  claim @lifts_no_higher(old self)
+  claim @lifts_no_higher(old self) and @only_copies(old self)
+  claim @has_same_clashes(old self)
+
+  claim every prefix: Text {
+    if not pinned.has(prefix) and has_one_meaning(@declared, prefix) { @hides_repeats(prefix) }
+  }
+
+  claim if (old self).has_no_repeats(pinned) { identical(self, old self) }
 
   liftable = liftable_bindings(@declared, pinned)
+  copies = @common_ancestors(liftable)
+  prove if @has_no_repeats(pinned) { copies.is_empty() }
+
   spec before = @declared
-  for (ancestor, prefix) in @common_ancestors(liftable) {
+  for at, (ancestor, prefix) in copies {
     // A copy can't capture a name, since it agrees with every other declaration of its prefix.
     invariant only_adds(liftable, before, @declared) and @keeps_bare_nodes(old self)
     invariant @lifts_no_higher(old self)
+    invariant every (top, its_prefix) in copies[..at] { @declared[top].has(its_prefix) }
+    invariant if at == 0 { identical(@declared, before) }
 
     @declared[ancestor][prefix] = liftable[prefix]
+  }
+
+  prove every prefix, _ in liftable { @hides_repeats(prefix) } by {
+    copies_hide_repeats(old self, self, copies, prefix)
   }
 
   prove every node in 0..@parents.size {
@@ -42,16 +62,30 @@ fn Outline.copy_to_ancestors(edit self, pinned: Set<Text>) {
 fn liftable_bindings(declared: [Bindings], pinned: Set<Text>) -> Bindings {
   claim every prefix, _ in result { not pinned.has(prefix) }
   claim every bindings in declared { agrees_with(result, bindings) }
+  claim every bindings in declared { has_all_liftable(result, bindings, declared, pinned) }
 
   var meanings = Bindings()
-  for bindings in declared {
+  for node, bindings in declared {
+    invariant every prefix, namespace in meanings {
+      not pinned.has(prefix) and any source in declared { source.get(prefix) == namespace }
+    }
+
+    invariant every done in 0..node {
+      every prefix, _ in declared[done] { pinned.has(prefix) or meanings.has(prefix) }
+    }
+
     for prefix, namespace in bindings {
       if not pinned.has(prefix) { meanings[prefix] = namespace }
     }
   }
 
+  spec candidates = meanings
   for node, bindings in declared {
     invariant every done in 0..node { agrees_with(meanings, declared[done]) }
+    invariant every prefix, namespace in meanings { candidates.get(prefix) == namespace }
+    invariant every prefix, _ in candidates {
+      meanings.has(prefix) or not has_one_meaning(declared, prefix)
+    }
 
     remove_contradicted(edit meanings, bindings)
   }
@@ -62,6 +96,9 @@ fn liftable_bindings(declared: [Bindings], pinned: Set<Text>) -> Bindings {
 fn remove_contradicted(edit meanings: Bindings, bindings: Bindings) {
   claim agrees_with(meanings, bindings)
   claim every prefix, namespace in meanings { (old meanings).get(prefix) == namespace }
+  claim every prefix, namespace in old meanings {
+    meanings.has(prefix) or (bindings.has(prefix) and bindings.get(prefix) != namespace)
+  }
 
   for prefix, namespace in bindings {
     if meanings.get(prefix) != namespace { meanings.swap_remove(prefix) }
@@ -71,35 +108,79 @@ fn remove_contradicted(edit meanings: Bindings, bindings: Bindings) {
 // Each time that a liftable prefix is declared again, this lists the nearest node that can declare
 // it for both that declaration and the one before.
 fn Outline.common_ancestors(self, liftable: Bindings) -> List<(Size, Text)> {
-  claim every (ancestor, prefix) in result { @is_home_for(ancestor, prefix) }
+  claim every (ancestor, prefix) in result {
+    liftable.has(prefix) and @is_home_for(ancestor, prefix)
+  }
+
+  claim every node in root..@parents.size {
+    every prefix, _ in liftable { @is_paired(node, prefix, result) }
+  }
 
   var open = List<Size>(), latest = Map<Text, Size>(), found = List<(Size, Text)>()
   for node in root..@parents.size {
     invariant @are_holders(node - 1, open)
-    invariant every prefix, previous in latest {
-      root <= previous < node and @declared[previous].has(prefix)
+    invariant every prefix, _ in liftable {
+      latest.get(prefix) == previous_declarer(@declared, node, prefix)
     }
 
-    invariant every (ancestor, prefix) in found { @is_home_for(ancestor, prefix) }
+    invariant every (ancestor, prefix) in found {
+      liftable.has(prefix) and @is_home_for(ancestor, prefix)
+    }
+
+    invariant every done in root..node {
+      every prefix, _ in liftable { @is_paired(done, prefix, found) }
+    }
 
     @step_to(node, edit open)
-    bindings = @declared[node]
-    for prefix, _ in bindings {
-      invariant every its_prefix, previous in latest {
-        root <= previous <= node
-          and @declared[previous].has(its_prefix)
-          and (previous < node or not _rest.has(its_prefix))
-      }
-
-      invariant every (ancestor, its_prefix) in found { @is_home_for(ancestor, its_prefix) }
-
-      if not liftable.has(prefix) { continue }
-      previous = latest.put(prefix, node) else continue
-      if @nearest_holder(previous, node, open) is some(ancestor) { found.push((ancestor, prefix)) }
-    }
+    @pair_with_previous(node, liftable, open, edit latest, edit found)
   }
 
   found
+}
+
+fn Outline.pair_with_previous(
+  self,
+  node: Size,
+  liftable: Bindings,
+  open: [Size],
+  edit latest: Map<Text, Size>,
+  edit found: List<(Size, Text)>,
+) {
+  proved require root <= node < @parents.size and @are_holders(node, open)
+  proved require every prefix, _ in liftable {
+    latest.get(prefix) == previous_declarer(@declared, node, prefix)
+  }
+
+  claim every prefix, _ in liftable {
+    latest.get(prefix) == previous_declarer(@declared, node + 1, prefix)
+      and @is_paired(node, prefix, found)
+  }
+
+  claim (old found).is_prefix_of(found)
+  claim every (ancestor, prefix) in found[(old found).size..] {
+    liftable.has(prefix) and @is_home_for(ancestor, prefix)
+  }
+
+  bindings = @declared[node]
+  for prefix, _ in bindings {
+    invariant every other, _ in liftable {
+      if _rest.has(other) {
+        latest.get(other) == previous_declarer(@declared, node, other)
+      } else {
+        latest.get(other) == previous_declarer(@declared, node + 1, other)
+          and @is_paired(node, other, found)
+      }
+    }
+
+    invariant (old found).is_prefix_of(found)
+    invariant every (ancestor, other) in found[(old found).size..] {
+      liftable.has(other) and @is_home_for(ancestor, other)
+    }
+
+    if not liftable.has(prefix) { continue }
+    previous = latest.put(prefix, node) else continue
+    if @nearest_holder(previous, node, open) is some(ancestor) { found.push((ancestor, prefix)) }
+  }
 }
 
 // Turns the holders of the node before this one into its own.
@@ -147,17 +228,24 @@ fn Outline.nearest_holder(self, first: Size, second: Size, open: [Size]) -> Size
 fn Outline.remove_redundant(edit self, pinned: Set<Text>) {
   claim @keeps_meanings(old self) and @keeps_surroundings(old self)
   claim @keeps_pins(old self, pinned) and @keeps_bare_nodes(old self)
-  claim only_removes((old self).declared, @declared)
+  claim @drops_just_redundant(old self, pinned)
+  claim every node in 0..@parents.size {
+    every prefix: Text {
+      meaning(@parents, @declared, node, prefix)
+        == meaning(@parents, (old self).declared, node, prefix)
+    }
+  }
 
+  claim @has_same_clashes(old self)
+  claim if (old self).has_no_repeats(pinned) { identical(self, old self) }
+
+  proof maps_go_by_entries()
   hidden = @resolve().hidden
   var declared: List<Bindings> = [@declared[outside]]
   for node in root..@declared.size {
     invariant declared.size == node and identical(declared[outside], @declared[outside])
-    invariant every done in root..node {
-      only_drops_redundant(@parents, @declared, done, declared[done]) and every prefix: Text {
-        if pinned.has(prefix) { declared[done].get(prefix) == @declared[done].get(prefix) }
-      }
-    }
+    invariant every done in root..node { @is_without_redundant(done, pinned, declared[done]) }
+    invariant if @has_no_repeats(pinned) { identical(declared, @declared[..node]) }
 
     declared.push(@declared[node].filter((prefix, namespace) => {
       outer = hidden[node].get(prefix) else return true
@@ -166,7 +254,7 @@ fn Outline.remove_redundant(edit self, pinned: Set<Text>) {
   }
 
   prove every node in 0..@parents.size {
-    every prefix in @used[node] {
+    every prefix: Text {
       meaning(@parents, declared, node, prefix) == meaning(@parents, @declared, node, prefix)
     }
   } by {
@@ -174,6 +262,42 @@ fn Outline.remove_redundant(edit self, pinned: Set<Text>) {
   }
 
   @declared = declared
+  prove every prefix: Text {
+    has_one_meaning(@declared, prefix) == has_one_meaning((old self).declared, prefix)
+  } by {
+    dropping_keeps_clashes(@parents, (old self).declared, @declared, prefix)
+  }
+}
+
+// Apart from the pinned ones, no declaration could be dropped, and no two could be merged.
+pub spec fn Outline.has_no_repeats(self, pinned: Set<Text>) -> Bool {
+  every node in root..@parents.size {
+    every prefix, _ in @declared[node] {
+      pinned.has(prefix) or not (@is_redundant(node, prefix) or @could_merge(node, prefix))
+    }
+  }
+}
+
+pub spec fn Outline.is_redundant(self, node: Int, prefix: Text) -> Bool {
+  @declared[node].get(prefix) == meaning(@parents, @declared, @parents[node], prefix)
+}
+
+// One declaration could stand for this node's and an earlier one, and it would capture no name.
+pub spec fn Outline.could_merge(self, node: Int, prefix: Text) -> Bool {
+  has_one_meaning(@declared, prefix) and @shares_a_holder(node, prefix)
+}
+
+pub spec fn Outline.shares_a_holder(self, node: Int, prefix: Text) -> Bool {
+  any first in root..node {
+    @declared[first].has(prefix)
+      and any top in root..@parents.size { @holds_both(top, first, node) }
+  }
+}
+
+pub spec fn Outline.has_same_clashes(self, earlier: Outline) -> Bool {
+  every prefix: Text {
+    has_one_meaning(@declared, prefix) == has_one_meaning(earlier.declared, prefix)
+  }
 }
 
 // Each new declaration is on the nearest common ancestor of two that were there before.

@@ -19,3 +19,17 @@ proof fn between_is_within(parents: [Size], top: Int, between: Int, node: Int) {
   branch_is_run(parents, node, top)
   branch_is_run(parents, between, top)
 }
+
+proof fn within_is_transitive(parents: [Size], node: Int, middle: Int, top: Int) {
+  require is_within(parents, node, middle) and is_within(parents, middle, top)
+  claim is_within(parents, node, top)
+}
+
+// A prefix that's declared on or above a node resolves there, or nearer.
+proof fn declared_above(parents: [Size], declared: [Bindings], node: Int, top: Int, prefix: Text) {
+  require declared.size == parents.size
+    and is_within(parents, node, top)
+    and declared[top].has(prefix)
+  claim declarer(parents, declared, node, prefix) is some(source)
+    and is_within(parents, source, top)
+}

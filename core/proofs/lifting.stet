@@ -10,9 +10,82 @@ spec fn Outline.are_holders(self, node: Int, open: [Size]) -> Bool {
     }
 }
 
-spec fn only_removes(before: [Bindings], after: [Bindings]) -> Bool {
-  after.size == before.size and every node in 0..after.size {
-    every prefix, namespace in after[node] { before[node].get(prefix) == namespace }
+// The last node before this one, in document order, that declares the prefix.
+spec fn previous_declarer(declared: [Bindings], node: Int, prefix: Text) -> Int? {
+  claim match result {
+    some(found) => root <= found < node <= declared.size
+      and declared[found].has(prefix)
+      and every between in found + 1..node { not declared[between].has(prefix) }
+    none => node > declared.size
+      or every earlier in root..node { not declared[earlier].has(prefix) }
+  }
+
+  decreases node
+
+  if not root < node <= declared.size { return none }
+  if declared[node - 1].has(prefix) {
+    node - 1
+  } else {
+    previous_declarer(declared, node - 1, prefix)
+  }
+}
+
+// If one copy could stand for this node's declaration and the one before, the list has such a copy.
+spec fn Outline.is_paired(self, node: Int, prefix: Text, copies: [(Size, Text)]) -> Bool {
+  if @declared[node].has(prefix) and previous_declarer(@declared, node, prefix) is some(previous) {
+    (every top in root..@parents.size { not @holds_both(top, previous, node) })
+      or any (top, its_prefix) in copies {
+        its_prefix == prefix and @holds_both(top, previous, node)
+      }
+  } else {
+    true
+  }
+}
+
+// Any declaration that could be merged with an earlier one has another above it.
+spec fn Outline.hides_repeats(self, prefix: Text) -> Bool {
+  every node in root..@parents.size {
+    if @declared[node].has(prefix) and @shares_a_holder(node, prefix) {
+      declarer(@parents, @declared, @parents[node], prefix) is not none
+    }
+  }
+}
+
+// Nothing is removed, and only a prefix that has one meaning is added.
+spec fn Outline.only_copies(self, earlier: Outline) -> Bool {
+  @parents == earlier.parents and every node in 0..@parents.size {
+    every prefix: Text {
+      @declared[node].get(prefix) == earlier.declared[node].get(prefix)
+        or (@declared[node].has(prefix) and has_one_meaning(earlier.declared, prefix))
+    }
+  }
+}
+
+spec fn Outline.is_without_redundant(self, node: Int, pinned: Set<Text>, kept: Bindings) -> Bool {
+  every prefix: Text {
+    kept.get(prefix)
+      == if not pinned.has(prefix) and @is_redundant(node, prefix) {
+        none
+      } else {
+        @declared[node].get(prefix)
+      }
+  }
+}
+
+spec fn Outline.drops_just_redundant(self, earlier: Outline, pinned: Set<Text>) -> Bool {
+  @parents == earlier.parents and every node in root..@parents.size {
+    earlier.is_without_redundant(node, pinned, @declared[node])
+  }
+}
+
+spec fn has_all_liftable(
+  liftable: Bindings,
+  bindings: Bindings,
+  declared: [Bindings],
+  pinned: Set<Text>,
+) -> Bool {
+  every prefix, _ in bindings {
+    liftable.has(prefix) or pinned.has(prefix) or not has_one_meaning(declared, prefix)
   }
 }
 
@@ -84,5 +157,166 @@ proof fn dropping_keeps_meaning(
 
   if parents[node] < node {
     dropping_keeps_meaning(parents, before, after, parents[node], prefix)
+  }
+}
+
+proof fn copies_hide_repeats(
+  before: Outline,
+  after: Outline,
+  copies: [(Size, Text)],
+  prefix: Text,
+) {
+  require after.lifts_no_higher(before) and after.can_declare == before.can_declare
+  require every node in root..before.parents.size { before.is_paired(node, prefix, copies) }
+  require every (top, its_prefix) in copies {
+    top < after.parents.size and after.declared[top].has(its_prefix)
+  }
+
+  claim after.hides_repeats(prefix)
+
+  spec parents = before.parents
+  prove every node in root..parents.size {
+    every first in root..node {
+      every top in root..parents.size {
+        if after.declared[node].has(prefix)
+            and after.declared[first].has(prefix)
+            and after.holds_both(top, first, node) {
+          declarer(parents, after.declared, parents[node], prefix) is not none
+        }
+      }
+    }
+  } by {
+    early = before.original_of(first, prefix)
+    late = before.original_of(node, prefix)
+    within_is_transitive(parents, early, first, top)
+    within_is_transitive(parents, late, node, top)
+    if early >= node {
+      between_is_within(parents, first, node, early)
+      declared_above(parents, after.declared, parents[node], first, prefix)
+    } else {
+      cut_is_covered(before, after, copies, prefix, top, early, node, late)
+    }
+  }
+}
+
+// A declaration in the node's branch, if there is one.
+spec fn Outline.original_of(self, top: Int, prefix: Text) -> Int {
+  claim if any node in root..@parents.size {
+    @declared[node].has(prefix) and is_within(@parents, node, top)
+  } {
+    root <= result < @parents.size
+      and @declared[result].has(prefix)
+      and is_within(@parents, result, top)
+  }
+
+  for node in root..@parents.size {
+    if @declared[node].has(prefix) and is_within(@parents, node, top) { return node }
+  }
+
+  top
+}
+
+// Somewhere from `first` to `second`, one declaration is before `cut` and the next isn't. The copy
+// that they share is above `cut`.
+proof fn cut_is_covered(
+  before: Outline,
+  after: Outline,
+  copies: [(Size, Text)],
+  prefix: Text,
+  top: Int,
+  first: Int,
+  cut: Int,
+  second: Int,
+) {
+  require after.parents == before.parents
+  require every node in root..before.parents.size { before.is_paired(node, prefix, copies) }
+  require every (home, its_prefix) in copies {
+    home < after.parents.size and after.declared[home].has(its_prefix)
+  }
+
+  require root <= first < cut <= second < before.parents.size
+    and before.holds_both(top, first, second)
+  require before.declared[first].has(prefix) and before.declared[second].has(prefix)
+  claim declarer(after.parents, after.declared, after.parents[cut], prefix) is not none
+  decreases second
+
+  spec parents = before.parents
+  if previous_declarer(before.declared, second, prefix) is some(previous) {
+    between_is_within(parents, top, previous, second)
+    if previous >= cut {
+      cut_is_covered(before, after, copies, prefix, top, first, cut, previous)
+    } else {
+      prove before.is_paired(second, prefix, copies) and before.holds_both(top, previous, second)
+      prove every (home, its_prefix) in copies {
+        if its_prefix == prefix and before.holds_both(home, previous, second) {
+          declarer(parents, after.declared, parents[cut], prefix) is not none
+        }
+      } by {
+        between_is_within(parents, home, cut, second)
+        declared_above(parents, after.declared, parents[cut], home, prefix)
+      }
+    }
+  }
+}
+
+proof fn dropping_keeps_clashes(
+  parents: [Size],
+  before: [Bindings],
+  after: [Bindings],
+  prefix: Text,
+) {
+  require before.size == parents.size and after.size == parents.size
+  require every node in 0..parents.size {
+    meaning(parents, after, node, prefix) == meaning(parents, before, node, prefix)
+  }
+
+  claim has_one_meaning(after, prefix) == has_one_meaning(before, prefix)
+
+  if has_one_meaning(after, prefix) { same_meanings_agree(parents, after, before, prefix) }
+  if has_one_meaning(before, prefix) { same_meanings_agree(parents, before, after, prefix) }
+}
+
+proof fn same_meanings_agree(parents: [Size], one: [Bindings], other: [Bindings], prefix: Text) {
+  require one.size == parents.size and other.size == parents.size and has_one_meaning(one, prefix)
+  require every node in 0..parents.size {
+    meaning(parents, one, node, prefix) == meaning(parents, other, node, prefix)
+  }
+
+  claim has_one_meaning(other, prefix)
+
+  prove every node, bindings in other {
+    if bindings.has(prefix) {
+      declarer(parents, one, node, prefix) is some(source)
+        and one[source].get(prefix) == bindings.get(prefix)
+    }
+  }
+}
+
+proof fn no_repeat_is_left(copied: Outline, after: Outline, pinned: Set<Text>) {
+  require after.drops_just_redundant(copied, pinned) and after.has_same_clashes(copied)
+  require after.can_declare == copied.can_declare
+  require every node in 0..after.parents.size {
+    every prefix: Text {
+      meaning(after.parents, after.declared, node, prefix)
+        == meaning(after.parents, copied.declared, node, prefix)
+    }
+  }
+
+  require every prefix: Text {
+    if not pinned.has(prefix) and has_one_meaning(copied.declared, prefix) {
+      copied.hides_repeats(prefix)
+    }
+  }
+
+  claim after.has_no_repeats(pinned)
+
+  prove every node in root..after.parents.size {
+    every prefix, _ in after.declared[node] {
+      if not pinned.has(prefix) { not after.could_merge(node, prefix) }
+    }
+  } by {
+    prove copied.declared[node].has(prefix) and not copied.is_redundant(node, prefix)
+    prove has_one_meaning(copied.declared, prefix) and copied.shares_a_holder(node, prefix)
+    prove declarer(copied.parents, copied.declared, copied.parents[node], prefix) is not none
   }
 }
