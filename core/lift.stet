@@ -8,7 +8,7 @@ pub fn Outline.lift_repeated(edit self, pinned: Set<Text>) {
   claim @keeps_pins(old self, pinned) and @keeps_bare_nodes(old self)
   claim @lifts_no_higher(old self) and @has_no_repeats(pinned)
   claim if (old self).has_no_repeats(pinned) { identical(self, old self) }
-  claim @has_same_clashes(old self)
+  claim @has_same_clashes(old self) and identical(@used, (old self).used)
 
   @copy_to_ancestors(pinned)
   spec copied = self
@@ -300,11 +300,13 @@ pub spec fn Outline.has_same_clashes(self, earlier: Outline) -> Bool {
   }
 }
 
-// Each new declaration is on the nearest common ancestor of two that were there before.
+// Each new declaration is on the nearest common ancestor of two that were there before, and its
+// prefix had only one meaning.
 pub spec fn Outline.lifts_no_higher(self, earlier: Outline) -> Bool {
   @parents == earlier.parents and every node in root..@parents.size {
     every prefix, _ in @declared[node] {
-      earlier.declared[node].has(prefix) or earlier.is_home_for(node, prefix)
+      earlier.declared[node].has(prefix)
+        or (has_one_meaning(earlier.declared, prefix) and earlier.is_home_for(node, prefix))
     }
   }
 }

@@ -2,7 +2,7 @@
 // none of them needs to know the user's types, or to recurse.
 
 part resolve, unused, rename, lift, relocate
-part proofs/branches, proofs/lifting
+part proofs/branches, proofs/renaming, proofs/lifting, proofs/tidying
 
 // Maps each prefix to its namespace.
 pub type Bindings = Map<Text, Text>
@@ -69,12 +69,23 @@ pub fn Outline.tidy(edit self, pinned: Set<Text>, reserved: Set<Text>) {
   claim @keeps_meanings(old self) and @keeps_surroundings(old self)
   claim @keeps_pins(old self, pinned) and @keeps_bare_nodes(old self)
 
+  // Together, these say that tidying a second time changes nothing.
+  claim @is_tidy(pinned, reserved)
+  claim if (old self).is_tidy(pinned, reserved) { identical(self, old self) }
+
   @remove_unused(pinned)
+  spec trimmed = self
   @rename_clashes(reserved)
+  spec renamed = self
   @lift_repeated(pinned)
+  proof nothing_becomes_unused(trimmed, renamed, self, pinned, reserved)
 }
 
 // The claims are written in terms of these definitions, which are never compiled.
+
+pub spec fn Outline.is_tidy(self, pinned: Set<Text>, reserved: Set<Text>) -> Bool {
+  @has_nothing_unused(pinned) and @has_no_clashes(reserved) and @has_no_repeats(pinned)
+}
 
 pub spec fn is_tree(parents: [Size]) -> Bool {
   parents.size > 0 and every node in 1..parents.size { parents[node] < node }

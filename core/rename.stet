@@ -15,7 +15,9 @@ type Naming {
 pub fn Outline.rename_clashes(edit self, reserved: Set<Text>) {
   claim @keeps_meanings(old self) and @keeps_surroundings(old self)
   claim @keeps_pins(old self, reserved) and @keeps_bare_nodes(old self)
-  claim every prefix: Text { reserved.has(prefix) or has_one_meaning(@declared, prefix) }
+  claim @has_no_clashes(reserved)
+  claim if (old self).has_no_clashes(reserved) { identical(self, old self) }
+  claim if (old self).has_nothing_unused(reserved) { @has_names_below(reserved) }
 
   naming = choose_naming(@declared, reserved)
   declared = @declared.map(bindings => naming.renamed(bindings))
@@ -33,6 +35,10 @@ pub fn Outline.rename_clashes(edit self, reserved: Set<Text>) {
 
   @declared = declared
   @used = used
+
+  prove if (old self).has_nothing_unused(reserved) { @has_names_below(reserved) } by {
+    renaming_keeps_names_below(naming, old self, self)
+  }
 }
 
 fn choose_naming(declared: [Bindings], reserved: Set<Text>) -> Naming {
@@ -40,6 +46,7 @@ fn choose_naming(declared: [Bindings], reserved: Set<Text>) -> Naming {
   claim identical(result.reserved, reserved)
   claim every bindings in declared { result.covers_all(bindings) }
   claim result.can_keep_all(declared[outside])
+  claim every bindings in declared { result.can_keep_unrivaled(bindings, declared) }
 
   // Every existing prefix gets its owner first, so that a new one can't be the same as any of them.
   var naming = Naming { reserved }, next_numbers = Map<Text, Int>()
@@ -51,12 +58,19 @@ fn choose_naming(declared: [Bindings], reserved: Set<Text>) -> Naming {
       naming.can_keep_all(declared[outside])
     }
 
+    invariant every prefix, namespace in naming.owners {
+      any bindings_before in declared { bindings_before.get(prefix) == namespace }
+    }
+
+    invariant every done in 0..node { naming.can_keep_unrivaled(declared[done], declared) }
+
     naming.offer_all(bindings)
   }
 
   for node, bindings in declared {
     invariant identical(naming.reserved, reserved) and naming.can_keep_all(declared[outside])
     invariant every done in 0..node { naming.covers_all(declared[done]) }
+    invariant every any_bindings in declared { naming.can_keep_unrivaled(any_bindings, declared) }
 
     naming.add_stand_ins(bindings, edit next_numbers)
   }
@@ -68,6 +82,10 @@ fn Naming.offer_all(edit self, bindings: Bindings) {
   claim @extends(old self)
   claim every prefix, namespace in bindings {
     if (old self).is_free(prefix) { @owners.get(prefix) == namespace }
+  }
+
+  claim every prefix, namespace in @owners {
+    (old self).owners.has(prefix) or bindings.get(prefix) == namespace
   }
 
   for prefix, namespace in bindings { @offer(prefix, namespace) }
@@ -130,6 +148,10 @@ fn Naming.prefix_for(self, prefix: Text, namespace: Text) -> Text {
 fn Naming.renamed(self, bindings: Bindings) -> Bindings {
   proved require @covers_all(bindings)
   claim @renames(bindings, result)
+  claim if @can_keep_all(bindings) { identical(result, bindings) }
+  claim @only_renames(bindings, result)
+
+  if bindings.all((prefix, namespace) => @can_keep(prefix, namespace)) { return bindings }
 
   var renamed = Bindings()
   for prefix, namespace in bindings { renamed[@prefix_for(prefix, namespace)] = namespace }
@@ -156,73 +178,15 @@ fn Outline.renamed_names(self, naming: Naming) -> List<List<Text>> {
   used
 }
 
+pub spec fn Outline.has_no_clashes(self, reserved: Set<Text>) -> Bool {
+  every prefix: Text { reserved.has(prefix) or has_one_meaning(@declared, prefix) }
+}
+
 // All of a prefix's declarations are for the same namespace.
 pub spec fn has_one_meaning(declared: [Bindings], prefix: Text) -> Bool {
   every first in declared {
     every second in declared {
       if first.has(prefix) and second.has(prefix) { first.get(prefix) == second.get(prefix) }
     }
-  }
-}
-
-spec fn Naming.extends(self, earlier: Naming) -> Bool {
-  identical(@reserved, earlier.reserved)
-    and (every prefix, namespace in earlier.owners { @owners.get(prefix) == namespace })
-    and every namespace, _ in earlier.stand_ins { @stand_ins.has(namespace) }
-}
-
-spec fn Naming.can_keep_all(self, bindings: Bindings) -> Bool {
-  every prefix, namespace in bindings { @can_keep(prefix, namespace) }
-}
-
-spec fn Naming.covers_all(self, bindings: Bindings) -> Bool {
-  every prefix, namespace in bindings { @covers(prefix, namespace) }
-}
-
-spec fn Naming.renames(self, before: Bindings, after: Bindings) -> Bool {
-  @covers_all(before)
-    and (every prefix, namespace in before {
-      after.get(@prefix_for(prefix, namespace)) == namespace
-    })
-    and (every prefix, namespace in after {
-      if @reserved.has(prefix) {
-        before.get(prefix) == namespace
-      } else {
-        @owners.get(prefix) == namespace
-      }
-    })
-    and if @can_keep_all(before) {
-      every prefix, _ in after { before.has(prefix) }
-    }
-}
-
-spec fn Outline.are_renamed(self, node: Int, naming: Naming, renamed: [Text]) -> Bool {
-  renamed.size == @used[node].size and every at, prefix in @used[node] {
-    match meaning(@parents, @declared, node, prefix) {
-      some(namespace) => renamed[at] == naming.prefix_for(prefix, namespace)
-      none => renamed[at] == prefix
-    }
-  }
-}
-
-proof fn renaming_keeps_meaning(
-  naming: Naming,
-  parents: [Size],
-  before: [Bindings],
-  after: [Bindings],
-  node: Int,
-  prefix: Text,
-) {
-  require is_tree(parents) and before.size == parents.size and after.size == parents.size
-  require 0 <= node < parents.size
-  require every other in 0..parents.size { naming.renames(before[other], after[other]) }
-  claim if meaning(parents, before, node, prefix) is some(namespace) {
-    meaning(parents, after, node, naming.prefix_for(prefix, namespace)) == namespace
-  }
-
-  decreases node
-
-  if parents[node] < node {
-    renaming_keeps_meaning(naming, parents, before, after, parents[node], prefix)
   }
 }

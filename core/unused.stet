@@ -8,10 +8,15 @@ pub fn Outline.remove_unused(edit self, pinned: Set<Text>) {
     every prefix, _ in @declared[node] { pinned.has(prefix) or (old self).is_used(node, prefix) }
   }
 
+  claim @has_nothing_unused(pinned)
+  claim if (old self).has_nothing_unused(pinned) { identical(self, old self) }
+
+  proof maps_go_by_entries()
   needed = @needed()
   spec before = @declared
   for node in root..@declared.size {
     invariant @declared.size == before.size
+    invariant if (old self).has_nothing_unused(pinned) { identical(@declared, before) }
     invariant every other in 0..before.size {
       every prefix: Text {
         @declared[other].get(prefix)
@@ -28,7 +33,7 @@ pub fn Outline.remove_unused(edit self, pinned: Set<Text>) {
 
   prove every node in 0..@parents.size {
     every prefix in @used[node] {
-      meaning(@parents, @declared, node, prefix) == meaning(@parents, before, node, prefix)
+      declarer(@parents, @declared, node, prefix) == declarer(@parents, before, node, prefix)
     }
   } by {
     same_declarer(@parents, before, @declared, node, prefix)
@@ -55,6 +60,12 @@ fn Outline.needed(self) -> Set<(Int, Text)> {
   }
 
   needed
+}
+
+pub spec fn Outline.has_nothing_unused(self, pinned: Set<Text>) -> Bool {
+  every node in root..@parents.size {
+    every prefix, _ in @declared[node] { pinned.has(prefix) or @is_used(node, prefix) }
+  }
 }
 
 // Some name refers to this node's declaration of the prefix.

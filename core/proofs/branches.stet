@@ -33,3 +33,9 @@ proof fn declared_above(parents: [Size], declared: [Bindings], node: Int, top: I
   claim declarer(parents, declared, node, prefix) is some(source)
     and is_within(parents, source, top)
 }
+
+proof fn declarer_is_above(parents: [Size], declared: [Bindings], node: Int, prefix: Text) {
+  claim if declarer(parents, declared, node, prefix) is some(source) {
+    is_within(parents, node, source)
+  }
+}

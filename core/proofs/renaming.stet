@@ -1,0 +1,99 @@
+// The terms and lemmas that only the proofs in rename.stet use.
+part of outline
+
+spec fn Naming.extends(self, earlier: Naming) -> Bool {
+  identical(@reserved, earlier.reserved)
+    and (every prefix, namespace in earlier.owners { @owners.get(prefix) == namespace })
+    and every namespace, _ in earlier.stand_ins { @stand_ins.has(namespace) }
+}
+
+spec fn Naming.can_keep_all(self, bindings: Bindings) -> Bool {
+  every prefix, namespace in bindings { @can_keep(prefix, namespace) }
+}
+
+spec fn Naming.can_keep_unrivaled(self, bindings: Bindings, declared: [Bindings]) -> Bool {
+  every prefix, namespace in bindings {
+    if has_one_meaning(declared, prefix) { @can_keep(prefix, namespace) }
+  }
+}
+
+spec fn Naming.covers_all(self, bindings: Bindings) -> Bool {
+  every prefix, namespace in bindings { @covers(prefix, namespace) }
+}
+
+spec fn Naming.renames(self, before: Bindings, after: Bindings) -> Bool {
+  @covers_all(before)
+    and (every prefix, namespace in before {
+      after.get(@prefix_for(prefix, namespace)) == namespace
+    })
+    and (every prefix, namespace in after {
+      if @reserved.has(prefix) {
+        before.get(prefix) == namespace
+      } else {
+        @owners.get(prefix) == namespace
+      }
+    })
+    and if @can_keep_all(before) {
+      every prefix, _ in after { before.has(prefix) }
+    }
+}
+
+spec fn Naming.only_renames(self, before: Bindings, after: Bindings) -> Bool {
+  @covers_all(before) and every prefix, _ in after {
+    any original, namespace in before { @prefix_for(original, namespace) == prefix }
+  }
+}
+
+spec fn Outline.are_renamed(self, node: Int, naming: Naming, renamed: [Text]) -> Bool {
+  renamed.size == @used[node].size and every at, prefix in @used[node] {
+    match meaning(@parents, @declared, node, prefix) {
+      some(namespace) => renamed[at] == naming.prefix_for(prefix, namespace)
+      none => renamed[at] == prefix
+    }
+  }
+}
+
+proof fn renaming_keeps_meaning(
+  naming: Naming,
+  parents: [Size],
+  before: [Bindings],
+  after: [Bindings],
+  node: Int,
+  prefix: Text,
+) {
+  require is_tree(parents) and before.size == parents.size and after.size == parents.size
+  require 0 <= node < parents.size
+  require every other in 0..parents.size { naming.renames(before[other], after[other]) }
+  claim if meaning(parents, before, node, prefix) is some(namespace) {
+    meaning(parents, after, node, naming.prefix_for(prefix, namespace)) == namespace
+  }
+
+  decreases node
+
+  if parents[node] < node {
+    renaming_keeps_meaning(naming, parents, before, after, parents[node], prefix)
+  }
+}
+
+proof fn renaming_keeps_names_below(naming: Naming, before: Outline, after: Outline) {
+  require after.parents == before.parents and before.has_nothing_unused(naming.reserved)
+  require every node in 0..before.parents.size {
+    naming.only_renames(before.declared[node], after.declared[node])
+      and before.are_renamed(node, naming, after.used[node])
+  }
+
+  claim after.has_names_below(naming.reserved)
+
+  prove every top in root..before.parents.size {
+    every node in 0..before.parents.size {
+      every at, prefix in before.used[node] {
+        if declarer(before.parents, before.declared, node, prefix) == top {
+          after.has_name_below(top, naming.prefix_for(prefix, before.declared[top][prefix]))
+        }
+      }
+    }
+  } by {
+    declarer_is_above(before.parents, before.declared, node, prefix)
+    prove after.used[node][at] == naming.prefix_for(prefix, before.declared[top][prefix])
+  }
+}
