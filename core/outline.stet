@@ -1,7 +1,7 @@
 // An outline is a flat copy of a tree's declarations and prefixes. Every operation works on one, so
 // none of them needs to know the user's types, or to recurse.
 
-part resolve, unused, rename, lift, relocate
+part paths, resolve, unused, rename, lift, relocate
 part proofs/branches, proofs/renaming, proofs/lifting, proofs/tidying
 
 // Maps each prefix to its namespace.
@@ -14,6 +14,10 @@ pub const root = 1
 
 pub type Outline {
   pub readonly parents: List<Size>,
+  // Where each node is among its parent's children, and how many it has itself.
+  pub readonly positions: List<Size>,
+  pub readonly child_counts: List<Size>,
+  children: ProofOnly<List<List<Size>>>,
   pub readonly declared: List<Bindings>,
   // The prefix of each name on each node.
   pub readonly used: List<List<Text>>,
@@ -25,9 +29,19 @@ pub type Outline {
     and @used.size == @parents.size
     and @can_declare.size == @parents.size
   claim @used[outside].is_empty()
+  claim @positions.size == @parents.size and @child_counts.size == @parents.size
+  claim are_linked(@parents, @positions, @child_counts, @children)
 
 pub fn Outline.new(take surroundings: Bindings) -> Outline {
-  Outline { parents: [outside], declared: [surroundings], used: [[]], can_declare: [false] }
+  Outline {
+    parents: [outside],
+    positions: [0],
+    child_counts: [0],
+    children: proof_only([[]]),
+    declared: [surroundings],
+    used: [[]],
+    can_declare: [false],
+  }
 }
 
 // Adds the next node in document order, and returns its number.
@@ -41,26 +55,16 @@ pub fn Outline.add(
   require parent < @parents.size and (parent != outside or @parents.size == root)
   proved require is_open(@parents, parent)
 
+  node = @parents.size
   @parents.push(parent)
+  @positions.push(@child_counts[parent])
+  @child_counts[parent] += 1
+  @child_counts.push(0)
+  @children = proof_only(@children.with_item_at(parent, @children[parent] + [node]) + [[]])
   @declared.push(declared)
   @used.push(used)
   @can_declare.push(can_declare)
-  @parents.size - 1
-}
-
-// Returns the index of the child to take at each level, to get from the root to this node.
-pub fn Outline.path_to(self, node: Size) -> List<Int> {
-  require node < @parents.size
-
-  var path = List<Int>(), child = node
-  while child > root {
-    parent = @parents[child]
-    path.push(@parents[parent + 1..child].count(other => other == parent))
-    child = parent
-  }
-
-  path.reverse()
-  path
+  node
 }
 
 // The order matters. An unused declaration mustn't cause a rename, and a clash would stop a lift.

@@ -1,0 +1,63 @@
+// Converts between a node's number and its path, which is the index of the child to take at each
+// level to get to it from the root.
+part of outline
+
+pub fn Outline.path_to(self, node: Size) -> List<Int> {
+  require root <= node < @parents.size
+  claim result == @path_of(node)
+
+  var path = List<Int>(), child = node
+  while child > root {
+    invariant root <= child <= node and @path_of(child) + path.reversed() == @path_of(node)
+
+    path.push(@positions[child])
+    child = @parents[child]
+  }
+
+  path.reverse()
+  path
+}
+
+pub spec fn Outline.path_of(self, node: Int) -> [Int] {
+  claim result.size <= max(node, 0) and every index in result { 0 <= index <= 1 << 56 }
+  decreases node
+
+  if not root < node < @parents.size { return [] }
+  @path_of(@parents[node]) + [Int(@positions[node])]
+}
+
+pub spec fn Outline.number_at(self, path: [Int]) -> Int? {
+  claim if result is some(node) { root <= node < @parents.size and @path_of(node) == path }
+
+  index = path.last() else return if @parents.size > root { root } else { none }
+  @children[try @number_at(path[..path.size - 1])].get(index)
+}
+
+// A node's path leads to it, and so no two nodes have the same one.
+pub proof fn path_leads_back(outline: Outline, node: Int) {
+  require root <= node < outline.parents.size
+  claim outline.number_at(outline.path_of(node)) == node
+  decreases node
+
+  if node > root { path_leads_back(outline, outline.parents[node]) }
+}
+
+// Each node is listed among its parent's children, at its position, and nowhere else.
+spec fn are_linked(
+  parents: [Size],
+  positions: [Size],
+  child_counts: [Size],
+  children: [List<Size>],
+) -> Bool {
+  children.size == parents.size
+    and positions.size == parents.size
+    and child_counts.size == parents.size
+    and (every node in root..parents.size {
+      parents[node] < node and children[parents[node]].get(positions[node]) == node
+    })
+    and every parent, listed in children {
+      listed.size == child_counts[parent] and every position, node in listed {
+        root <= node < parents.size and parents[node] == parent and positions[node] == position
+      }
+    }
+}
