@@ -18,6 +18,19 @@ pub fn Outline.path_to(self, node: Size) -> List<Int> {
   path
 }
 
+// Turns the path of the node before this one into its own.
+pub fn Outline.advance(self, edit path: List<Int>, node: Size) {
+  require root < node < @parents.size
+
+  var open: Size = node - 1
+  while open > @parents[node] {
+    path.pop()
+    open = @parents[open]
+  }
+
+  path.push(@positions[node])
+}
+
 pub spec fn Outline.path_of(self, node: Int) -> [Int] {
   claim result.size <= max(node, 0) and every index in result { 0 <= index <= 1 << 56 }
   decreases node
@@ -31,6 +44,14 @@ pub spec fn Outline.number_at(self, path: [Int]) -> Int? {
 
   index = path.last() else return if @parents.size > root { root } else { none }
   @children[try @number_at(path[..path.size - 1])].get(index)
+}
+
+pub proof fn path_extends_parents(outline: Outline, node: Int) {
+  require root < node < outline.parents.size
+
+  spec path = outline.path_of(node)
+  claim path.last() == outline.positions[node]
+    and path[..path.size - 1] == outline.path_of(outline.parents[node])
 }
 
 // A node's path leads to it, and so no two nodes have the same one.

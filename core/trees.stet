@@ -1,30 +1,99 @@
 // Connects the user's own trees to outlines. Nothing here recurses, so a tree may have any depth.
 
-import ../prefixes { Declaration, Node, Problem }
-import ./outline as outlines { Bindings, Outline, outside, root }
+part proofs/mirroring
+
+import ../prefixes { Declaration, Name, Node, Problem }
+import ./documents {
+  declared_on, has_name, has_problem, is_ambiguous, is_well_formed, namespace_at, node_at,
+}
+import ./outline as outlines { Bindings, Outline, is_open, meaning, outside, root }
 
 // Copies a tree's declarations and prefixes, and checks that every name resolves. `base` is the
 // tree's own path in a larger document, which a problem's path starts with.
 pub fn read_outline<T: Node>(tree: T, take surroundings: Bindings, base: [Int] = []) -> Outline
     fails Problem {
-  var outline = Outline.new(surroundings), ancestors: List<Size> = [outside]
-  walk(tree, (node, path) => {
-    invariant ancestors.is_sorted()
-    invariant every ancestor in ancestors { outlines.is_open(outline.parents, ancestor) }
+  claim if succeeds {
+    mirrors(result, tree)
+      and identical(result.declared[outside], old surroundings)
+      and is_well_formed(tree, old surroundings)
+  }
 
-    ancestors.truncate(path.size + 1)
-    declared = bindings_of(node) catch Contradiction { prefix } {
-      fail Problem { path: base + path, reason: :ambiguous(prefix) }
-    }
+  claim if fails problem {
+    base.is_prefix_of(problem.path)
+      and has_problem(tree, old surroundings, problem.path[base.size..], problem.reason)
+  }
 
-    ancestors.push(outline.add(ancestors[path.size], declared, node.prefixes(), node.can_declare()))
-  })
-
+  outline = copy_outline(tree, surroundings, base)
+  proof mirrors_every_path(outline, tree)
   if outline.first_undeclared() is some((node, at)) {
+    proof mirrors_meaning(outline, tree, node, outline.used[node][at])
+    prove (base + outline.path_of(node))[base.size..] == outline.path_of(node)
     fail Problem { path: base + outline.path_to(node), reason: :undeclared(outline.used[node][at]) }
   }
 
   outline
+}
+
+fn copy_outline<T: Node>(tree: T, take surroundings: Bindings, base: [Int]) -> Outline
+    fails Problem {
+  claim if succeeds {
+    mirrors(result, tree) and identical(result.declared[outside], old surroundings)
+  }
+
+  claim if fails Problem { path, reason } {
+    base.is_prefix_of(path)
+      and reason is :ambiguous(prefix)
+      and node_at(tree, path[base.size..]) is some(node)
+      and is_ambiguous(node, prefix)
+  }
+
+  var outline = Outline.new(surroundings)
+  add_node(edit outline, outside, tree) catch Contradiction { prefix } {
+    fail Problem { path: base, reason: :ambiguous(prefix) }
+  }
+
+  // `nodes` is indexed by number, so its first item only fills the place of the surroundings.
+  var nodes: List<read T> = [tree, tree], parent: Size = root
+  while parent != outside {
+    invariant identical(outline.declared[outside], old surroundings)
+    invariant are_nodes(outline, tree, nodes)
+      and nodes.size == outline.parents.size
+      and is_open(outline.parents, parent)
+    invariant every number in root..nodes.size { describes(outline, number, nodes[number]) }
+
+    // A node has all of its children once the walk has left it.
+    invariant every number in root..nodes.size {
+      outline.child_counts[number] == nodes[number].children().size
+        or (outline.child_counts[number] < nodes[number].children().size
+          and number <= parent
+          and is_open(outline.parents, number))
+    }
+
+    position = outline.child_counts[parent]
+    if nodes[parent].children().get(position) is some(node) {
+      add_node(edit outline, parent, node) catch Contradiction { prefix } {
+        proof is_at_its_path(outline, tree, nodes, parent)
+        path = outline.path_to(parent) + [position]
+        prove (base + path)[base.size..] == path
+          and path[..path.size - 1] == outline.path_of(parent)
+        fail Problem { path: base + path, reason: :ambiguous(prefix) }
+      }
+
+      parent = nodes.size
+      nodes.push(node)
+    } else {
+      parent = outline.parents[parent]
+    }
+  }
+
+  proof nodes_make_a_mirror(outline, tree, nodes)
+  outline
+}
+
+fn add_node<T: Node>(edit outline: Outline, parent: Size, node: T) fails Contradiction {
+  proved require is_open(outline.parents, parent)
+
+  _ = outline.add(parent, bindings_of(node), node.prefixes(), node.can_declare())
 }
 
 // Makes a tree match its outline. A node that already matches isn't edited.
@@ -103,15 +172,18 @@ pub fn each_name<T: Node, E>(tree: T, surroundings: Bindings, visit: fn(T, [Int]
     fails Problem | E {
   outline = read_outline(tree, surroundings)
   sources = outline.resolve().sources
-  var number = root
-  walk(tree, (node, path) => {
-    for at, prefix in outline.used[number] {
-      source = sources[number][at] else panic("read_outline refuses an undeclared prefix")
-      visit(node, path, prefix, outline.declared[source][prefix])
+  var nodes: List<read T> = [tree, tree], path = List<Int>()
+  for number in root..outline.parents.size {
+    if number > root {
+      nodes.push(nodes[outline.parents[number]].children()[outline.positions[number]])
+      outline.advance(edit path, number)
     }
 
-    number += 1
-  })
+    for at, prefix in outline.used[number] {
+      source = sources[number][at] else panic("read_outline refuses an undeclared prefix")
+      visit(nodes[number], path, prefix, outline.declared[source][prefix])
+    }
+  }
 }
 
 // Returns the node at a path, and what's in scope around it.
@@ -140,33 +212,23 @@ pub fn scope_inside<T: Node>(node: T, path: [Int], take surroundings: Bindings) 
 data Contradiction { prefix: Text }
 
 fn bindings_of<T: Node>(node: T) -> Bindings fails Contradiction {
+  claim if fails Contradiction { prefix } { is_ambiguous(node, prefix) }
+  claim if succeeds { declares(node, result) }
+
   var bindings = Bindings()
-  for declaration in node.declarations() {
+  declarations = node.declarations()
+  for at, declaration in declarations {
+    invariant every each in declarations[..at] { bindings.get(each.prefix) == each.namespace }
+    invariant every prefix, _ in bindings {
+      any each in declarations[..at] { each.prefix == prefix }
+    }
+
     if bindings.get_or_insert(declaration.prefix, declaration.namespace) != declaration.namespace {
       fail Contradiction { prefix: declaration.prefix }
     }
   }
 
   bindings
-}
-
-// Visits each node with its path, in document order.
-fn walk<T: Node, E>(tree: T, visit: fn(T, [Int]) fails E) fails E {
-  visit(tree, [])
-
-  // Each level has the children of one ancestor, and `path` says which of them is next.
-  var levels: List<[T]> = [tree.children()], path: List<Int> = [0]
-  while levels.last() is some(siblings) {
-    if siblings.get(path[path.size - 1]) is some(node) {
-      visit(node, path)
-      levels.push(node.children())
-      path.push(0)
-    } else {
-      levels.pop()
-      path.pop()
-      if not path.is_empty() { path[path.size - 1] += 1 }
-    }
-  }
 }
 
 // The children of one node, which are taken out of it while they're being edited.

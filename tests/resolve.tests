@@ -1,5 +1,7 @@
-import prefixes { Name, Problem, Rules, each_name, resolve }
-import ./sample { tree }
+import prefixes { Declaration, Name, Problem, Rules, each_name, resolve }
+import random
+import ./model { random_rules, random_tree, views }
+import ./sample { Sample, tree }
 
 test "a name means the namespace of the nearest declaration of its prefix" {
   expect resolve(tree("(a=X a (a=Y b=Z (a b)) (a))")) == [
@@ -45,4 +47,59 @@ test "each_name passes the node, and stops when its visitor fails" {
   expect each_name(tree("(a=X a (b=Y a b b) (a))"), Rules {}, (node, _, _, namespace) => {
     if namespace == "Y" { fail Found { name_count: node.used.size } }
   }) fails Found { name_count: 3 }
+}
+
+test "each_name visits a random tree's names in order, each with its own node" (seed: u64) {
+  var rng = random.new(seed)
+  rules = random_rules(edit rng)
+  document = random_tree(edit rng, rules)
+
+  var visits = List<(Text, List<Int>, Text, Text?)>()
+  each_name(document, rules, (node, path, prefix, namespace) => {
+    visits.push((node.content, copy path, "{prefix}", some("{namespace}")))
+  })
+
+  expect visits == views(document, rules).flat_map(view => {
+    view.used.map(prefix => (view.content, view.path, prefix, view.meaning(prefix)))
+  })
+}
+
+// Removes some declarations, and contradicts a few.
+fn damage(edit node: Sample, edit rng: random.Rng) {
+  if rng.below(4) == 0 { node.declared.pop() }
+  if rng.below(30) == 0 and node.declared.first() is some(first) {
+    node.declared.push(Declaration { prefix: first.prefix, namespace: "other" })
+  }
+
+  for edit child in node.below { damage(edit child, edit rng) }
+}
+
+test "a damaged tree is refused for its first contradiction, or else its first undeclared name" (
+  seed: u64,
+) {
+  var rng = random.new(seed)
+  rules = random_rules(edit rng)
+  var document = random_tree(edit rng, rules)
+  damage(edit document, edit rng)
+
+  all = views(document, rules)
+  contradictions = all.flat_map(view => {
+    view.declared
+      .filter(each => each.namespace == "other")
+      .map(each => Problem { path: view.path, reason: :ambiguous(each.prefix) })
+  })
+
+  undeclared = all.flat_map(view => {
+    view.used
+      .filter(prefix => view.meaning(prefix) is none)
+      .map(prefix => Problem { path: view.path, reason: :undeclared(prefix) })
+  })
+
+  match (contradictions + undeclared).first() {
+    some(first) => expect resolve(document, rules) fails Problem {
+      path: first.path,
+      reason: first.reason,
+    }
+    none => expect resolve(document, rules) succeeds
+  }
 }

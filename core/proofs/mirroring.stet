@@ -1,0 +1,115 @@
+// Ties an outline to the tree that it's a copy of, so that what's proved of one holds of the other.
+part of trees
+
+// The outline has the tree's shape, and describes each of its nodes.
+pub spec fn mirrors<T: Node>(outline: Outline, tree: T) -> Bool {
+  outline.parents.size > root and every number in root..outline.parents.size {
+    node_at(tree, outline.path_of(number)) is some(node)
+      and describes(outline, number, node)
+      and node.children().size == outline.child_counts[number]
+  }
+}
+
+// The order of a node's names is left out, since it may change when the node is edited.
+pub spec fn describes<T: Node>(outline: Outline, number: Int, node: T) -> Bool {
+  declares(node, outline.declared[number])
+    and node.can_declare() == outline.can_declare[number]
+    and every prefix: Text {
+      node.prefixes().has(prefix) == outline.used[number].has(prefix)
+    }
+}
+
+pub spec fn declares<T: Node>(node: T, bindings: Bindings) -> Bool {
+  every prefix: Text {
+    declared_on(node, prefix) == bindings.get(prefix) and not is_ambiguous(node, prefix)
+  }
+}
+
+// The list has the tree's nodes by their numbers, as far as it goes.
+spec fn are_nodes<T: Node>(outline: Outline, tree: T, nodes: [read T]) -> Bool {
+  root < nodes.size <= outline.parents.size
+    and identical(nodes[root], tree)
+    and every number in root + 1..nodes.size {
+      nodes[outline.parents[number]].children().get(outline.positions[number]) is some(node)
+        and identical(nodes[number], node)
+    }
+}
+
+proof fn is_at_its_path<T: Node>(outline: Outline, tree: T, nodes: [read T], number: Int) {
+  require are_nodes(outline, tree, nodes) and root <= number < nodes.size
+  claim node_at(tree, outline.path_of(number)) is some(node) and identical(nodes[number], node)
+  decreases number
+
+  if number > root {
+    is_at_its_path(outline, tree, nodes, outline.parents[number])
+    outlines.path_extends_parents(outline, number)
+  }
+}
+
+proof fn nodes_make_a_mirror<T: Node>(outline: Outline, tree: T, nodes: [read T]) {
+  require are_nodes(outline, tree, nodes) and nodes.size == outline.parents.size
+  require every number in root..nodes.size {
+    describes(outline, number, nodes[number])
+      and nodes[number].children().size == outline.child_counts[number]
+  }
+
+  claim mirrors(outline, tree)
+
+  prove every number in root..nodes.size {
+    node_at(tree, outline.path_of(number)) is some(node) and identical(nodes[number], node)
+  } by {
+    is_at_its_path(outline, tree, nodes, number)
+  }
+}
+
+// The outline leaves out none of the tree's nodes.
+pub proof fn mirrors_path<T: Node>(outline: Outline, tree: T, path: [Int]) {
+  require mirrors(outline, tree)
+  claim (node_at(tree, path) is none) == (outline.number_at(path) is none)
+  decreases path.size
+
+  if not path.is_empty() { mirrors_path(outline, tree, path[..path.size - 1]) }
+}
+
+pub proof fn mirrors_meaning<T: Node>(outline: Outline, tree: T, number: Int, prefix: Text) {
+  require mirrors(outline, tree) and root <= number < outline.parents.size
+  claim namespace_at(tree, outline.declared[outside], outline.path_of(number), prefix)
+    == meaning(outline.parents, outline.declared, number, prefix)
+  decreases number
+
+  if number > root {
+    mirrors_meaning(outline, tree, outline.parents[number], prefix)
+    outlines.path_extends_parents(outline, number)
+  }
+}
+
+// Whatever the path, the tree and the outline agree on what's there, and on what it means.
+pub spec fn agree_at<T: Node>(outline: Outline, tree: T, path: [Int]) -> Bool {
+  number = outline.number_at(path) else return node_at(tree, path) is none
+  node_at(tree, path) is some(node) and describes(outline, number, node) and every prefix: Text {
+    namespace_at(tree, outline.declared[outside], path, prefix)
+      == meaning(outline.parents, outline.declared, number, prefix)
+  }
+}
+
+pub proof fn mirrors_all_at<T: Node>(outline: Outline, tree: T, path: [Int]) {
+  require mirrors(outline, tree)
+  claim agree_at(outline, tree, path)
+
+  mirrors_path(outline, tree, path)
+  if outline.number_at(path) is some(number) {
+    prove every prefix: Text {
+      namespace_at(tree, outline.declared[outside], path, prefix)
+        == meaning(outline.parents, outline.declared, number, prefix)
+    } by {
+      mirrors_meaning(outline, tree, number, prefix)
+    }
+  }
+}
+
+pub proof fn mirrors_every_path<T: Node>(outline: Outline, tree: T) {
+  require mirrors(outline, tree)
+  claim every path: List<Int> { agree_at(outline, tree, path) } by {
+    mirrors_all_at(outline, tree, path)
+  }
+}
