@@ -108,9 +108,7 @@ fn remove_contradicted(edit meanings: Bindings, bindings: Bindings) {
 // Each time that a liftable prefix is declared again, this lists the nearest node that can declare
 // it for both that declaration and the one before.
 fn Outline.common_ancestors(self, liftable: Bindings) -> List<(Size, Text)> {
-  claim every (ancestor, prefix) in result {
-    liftable.has(prefix) and @is_home_for(ancestor, prefix)
-  }
+  claim @are_homes(result, liftable)
 
   claim every node in root..@parents.size {
     every prefix, _ in liftable { @is_paired(node, prefix, result) }
@@ -123,9 +121,7 @@ fn Outline.common_ancestors(self, liftable: Bindings) -> List<(Size, Text)> {
       latest.get(prefix) == previous_declarer(@declared, node, prefix)
     }
 
-    invariant every (ancestor, prefix) in found {
-      liftable.has(prefix) and @is_home_for(ancestor, prefix)
-    }
+    invariant @are_homes(found, liftable)
 
     invariant every done in root..node {
       every prefix, _ in liftable { @is_paired(done, prefix, found) }
@@ -146,35 +142,31 @@ fn Outline.pair_with_previous(
   edit latest: Map<Text, Size>,
   edit found: List<(Size, Text)>,
 ) {
-  proved require root <= node < @parents.size and @are_holders(node, open)
-  proved require every prefix, _ in liftable {
-    latest.get(prefix) == previous_declarer(@declared, node, prefix)
-  }
-
-  claim every prefix, _ in liftable {
-    latest.get(prefix) == previous_declarer(@declared, node + 1, prefix)
-      and @is_paired(node, prefix, found)
+  require root <= node < @parents.size
+  spec is_ready = @are_holders(node, open) and every prefix, _ in liftable {
+    (old latest).get(prefix) == previous_declarer(@declared, node, prefix)
   }
 
   claim (old found).is_prefix_of(found)
-  claim every (ancestor, prefix) in found[(old found).size..] {
-    liftable.has(prefix) and @is_home_for(ancestor, prefix)
+  claim if is_ready {
+    @are_homes(found[(old found).size..], liftable) and every prefix, _ in liftable {
+      latest.get(prefix) == previous_declarer(@declared, node + 1, prefix)
+        and @is_paired(node, prefix, found)
+    }
   }
 
   bindings = @declared[node]
   for prefix, _ in bindings {
-    invariant every other, _ in liftable {
-      if _rest.has(other) {
-        latest.get(other) == previous_declarer(@declared, node, other)
-      } else {
-        latest.get(other) == previous_declarer(@declared, node + 1, other)
-          and @is_paired(node, other, found)
-      }
-    }
-
     invariant (old found).is_prefix_of(found)
-    invariant every (ancestor, other) in found[(old found).size..] {
-      liftable.has(other) and @is_home_for(ancestor, other)
+    invariant if is_ready {
+      @are_homes(found[(old found).size..], liftable) and every other, _ in liftable {
+        if _rest.has(other) {
+          latest.get(other) == previous_declarer(@declared, node, other)
+        } else {
+          latest.get(other) == previous_declarer(@declared, node + 1, other)
+            and @is_paired(node, other, found)
+        }
+      }
     }
 
     if not liftable.has(prefix) { continue }
@@ -185,8 +177,8 @@ fn Outline.pair_with_previous(
 
 // Turns the holders of the node before this one into its own.
 fn Outline.step_to(self, node: Size, edit open: List<Size>) {
-  proved require root <= node < @parents.size and @are_holders(node - 1, open)
-  claim @are_holders(node, open)
+  require root <= node < @parents.size
+  claim if @are_holders(node - 1, old open) { @are_holders(node, open) }
 
   while open.last() is some(last) and last > @parents[node] {
     invariant open.size <= (old open).size and open == (old open)[..open.size]
@@ -207,15 +199,16 @@ fn Outline.step_to(self, node: Size, edit open: List<Size>) {
 }
 
 fn Outline.nearest_holder(self, first: Size, second: Size, open: [Size]) -> Size? {
-  proved require root <= first < second < @parents.size and @are_holders(second, open)
-  claim match result {
-    some(ancestor) => @is_nearest_holder(ancestor, first, second)
-    none => every top in root..@parents.size { not @holds_both(top, first, second) }
+  claim if root <= first < second < @parents.size and @are_holders(second, open) {
+    match result {
+      some(ancestor) => @is_nearest_holder(ancestor, first, second)
+      none => every top in root..@parents.size { not @holds_both(top, first, second) }
+    }
   }
 
   // A branch is a run of numbers, so an open node that starts no later than `first` contains it.
   prove every top in open {
-    if top <= first { is_within(@parents, first, top) }
+    if top <= first <= second and @holds(top, second) { is_within(@parents, first, top) }
   } by {
     between_is_within(@parents, top, first, second)
   }

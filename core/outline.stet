@@ -53,7 +53,16 @@ pub fn Outline.add(
   can_declare: Bool = true,
 ) -> Size {
   require parent < @parents.size and (parent != outside or @parents.size == root)
-  proved require is_open(@parents, parent)
+
+  var open: Size = @parents.size - 1
+  while open > parent {
+    invariant is_open(@parents, open)
+    decreases open
+
+    open = @parents[open]
+  }
+
+  if open != parent { panic("nodes are added in document order") }
 
   node = @parents.size
   @parents.push(parent)

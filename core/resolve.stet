@@ -26,14 +26,12 @@ pub fn Outline.resolve(self) -> Resolution {
     if node != outside {
       var open: Size = node - 1
       while open > @parents[node] {
-        invariant open < node and @is_scope_of(open, scope)
+        invariant @parents[node] <= open < node and @is_scope_of(open, scope)
         decreases open
 
         leave(edit scope, @declared[open], hidden[open])
         open = @parents[open]
       }
-
-      if open != @parents[node] { panic("nodes are added in document order") }
     }
 
     hidden.push(enter(edit scope, node, @declared[node]))

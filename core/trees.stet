@@ -91,8 +91,6 @@ fn copy_outline<T: Node>(tree: T, take surroundings: Bindings, base: [Int]) -> O
 }
 
 fn add_node<T: Node>(edit outline: Outline, parent: Size, node: T) fails Contradiction {
-  proved require is_open(outline.parents, parent)
-
   _ = outline.add(parent, bindings_of(node), node.prefixes(), node.can_declare())
 }
 

@@ -30,6 +30,10 @@ spec fn previous_declarer(declared: [Bindings], node: Int, prefix: Text) -> Int?
   }
 }
 
+spec fn Outline.are_homes(self, copies: [(Size, Text)], liftable: Bindings) -> Bool {
+  every (top, prefix) in copies { liftable.has(prefix) and @is_home_for(top, prefix) }
+}
+
 // If one copy could stand for this node's declaration and the one before, the list has such a copy.
 spec fn Outline.is_paired(self, node: Int, prefix: Text, copies: [(Size, Text)]) -> Bool {
   if @declared[node].has(prefix) and previous_declarer(@declared, node, prefix) is some(previous) {
