@@ -3,6 +3,7 @@
 
 pub module
 
+import ./core/documents { has_problem, is_well_formed, namespace_at, node_at }
 import ./core/outline as outlines
 import ./core/trees
 
@@ -90,12 +91,14 @@ Problem is Shown {
 
 // Returns every name in the document with its namespace, in document order.
 pub fn resolve<T: Node>(document: T, rules: Rules = Rules {}) -> List<Name> fails Problem {
-  var names = List<Name>()
-  each_name(document, rules, (_, path, prefix, namespace) => {
-    names.push(Name { path, prefix, namespace })
-  })
+  claim if succeeds {
+    is_well_formed(document, rules.built_in)
+      and documents.are_names_of(result, document, rules.built_in)
+  }
 
-  names
+  claim if fails Problem { path, reason } { has_problem(document, rules.built_in, path, reason) }
+
+  trees.names_in(document, rules.built_in)
 }
 
 // Calls `visit` with each name's node, path, prefix and namespace. Unlike `resolve`, it copies no
@@ -108,6 +111,14 @@ pub fn each_name<T: Node, E>(document: T, rules: Rules, visit: fn(T, [Int], Str,
 // Returns each prefix that's in scope on a node, with its namespace.
 pub fn scope_at<T: Node>(document: T, path: [Int], rules: Rules = Rules {}) -> Map<Text, Text>
     fails Problem {
+  claim if succeeds {
+    node_at(document, path) is not none and every prefix: Text {
+      result.get(prefix) == namespace_at(document, rules.built_in, path, prefix)
+    }
+  }
+
+  claim if fails problem { documents.blocks_the_way(problem, document, path) }
+
   (node, surroundings) = trees.locate(document, path, rules.built_in)
   trees.scope_inside(node, path, surroundings)
 }

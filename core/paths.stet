@@ -21,9 +21,13 @@ pub fn Outline.path_to(self, node: Size) -> List<Int> {
 // Turns the path of the node before this one into its own.
 pub fn Outline.advance(self, edit path: List<Int>, node: Size) {
   require root < node < @parents.size
+  claim if old path == @path_of(node - 1) { path == @path_of(node) }
 
   var open: Size = node - 1
   while open > @parents[node] {
+    invariant @parents[node] <= open < node
+    invariant if old path == @path_of(node - 1) { path == @path_of(open) }
+
     path.pop()
     open = @parents[open]
   }

@@ -41,6 +41,11 @@ pub fn Outline.resolve(self) -> Resolution {
   Resolution { sources, hidden }
 }
 
+// Returns the namespace of a name that resolves, given its source.
+pub fn Outline.namespace_of(self, source: Size?, prefix: Text) -> Str {
+  @declared[source else panic("an undeclared prefix has been refused already")][prefix]
+}
+
 // Returns the first name that doesn't resolve, as its node and its position there.
 pub fn Outline.first_undeclared(self) -> (Size, Size)? {
   claim match result {

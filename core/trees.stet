@@ -4,7 +4,8 @@ part proofs/mirroring
 
 import ../prefixes { Declaration, Name, Node, Problem }
 import ./documents {
-  declared_on, has_name, has_problem, is_ambiguous, is_well_formed, namespace_at, node_at,
+  declared_on, has_name, has_problem, is_ambiguous, is_well_formed, namespace_above, namespace_at,
+  node_at,
 }
 import ./outline as outlines { Bindings, Outline, is_open, meaning, outside, root }
 
@@ -166,6 +167,42 @@ fn declares_exactly<T: Node>(node: T, declared: Bindings) -> Bool {
     and Map.of(declarations, each => (each.prefix, each.namespace)) == declared
 }
 
+pub fn names_in<T: Node>(tree: T, surroundings: Bindings) -> List<Name> fails Problem {
+  claim if succeeds {
+    is_well_formed(tree, surroundings) and documents.are_names_of(result, tree, surroundings)
+  }
+
+  claim if fails Problem { path, reason } { has_problem(tree, surroundings, path, reason) }
+
+  outline = read_outline(tree, surroundings)
+  sources = outline.resolve().sources
+  var names = List<Name>(), path = List<Int>()
+  for number in root..outline.parents.size {
+    invariant path == outline.path_of(number - 1)
+    invariant every name in names { is_name_in(outline, name) }
+    invariant every done in root..number { lists_names_of(outline, done, names) }
+
+    if number > root { outline.advance(edit path, number) }
+    proof outlines.path_leads_back(outline, number)
+    for at, prefix in outline.used[number] {
+      invariant every name in names { is_name_in(outline, name) }
+      invariant every done in root..number { lists_names_of(outline, done, names) }
+      invariant every listed in outline.used[number][..at] {
+        any name in names { name.path == path and name.prefix == listed }
+      }
+
+      names.push(Name {
+        path,
+        prefix,
+        namespace: outline.namespace_of(sources[number][at], prefix),
+      })
+    }
+  }
+
+  proof mirrors_every_path(outline, tree)
+  names
+}
+
 pub fn each_name<T: Node, E>(tree: T, surroundings: Bindings, visit: fn(T, [Int], Str, Str) fails E)
     fails Problem | E {
   outline = read_outline(tree, surroundings)
@@ -178,8 +215,7 @@ pub fn each_name<T: Node, E>(tree: T, surroundings: Bindings, visit: fn(T, [Int]
     }
 
     for at, prefix in outline.used[number] {
-      source = sources[number][at] else panic("read_outline refuses an undeclared prefix")
-      visit(nodes[number], path, prefix, outline.declared[source][prefix])
+      visit(nodes[number], path, prefix, outline.namespace_of(sources[number][at], prefix))
     }
   }
 }
@@ -187,8 +223,26 @@ pub fn each_name<T: Node, E>(tree: T, surroundings: Bindings, visit: fn(T, [Int]
 // Returns the node at a path, and what's in scope around it.
 pub fn locate<T: Node>(document: T, path: [Int], take built_in: Bindings) -> (read T, Bindings)
     fails Problem {
+  claim if succeeds {
+    node_at(document, path) is some(found) and identical(result.0, found) and every prefix: Text {
+      result.1.get(prefix) == namespace_above(document, old built_in, path, prefix)
+    }
+  }
+
+  claim if fails problem { documents.blocks_the_way(problem, document, path) }
+
   var node: read T = document, scope = built_in
   for depth, index in path {
+    invariant node_at(document, path[..depth]) is some(found) and identical(node, found)
+    invariant every prefix: Text {
+      scope.get(prefix) == namespace_above(document, old built_in, path[..depth], prefix)
+    }
+
+    prove path[..depth + 1][..depth] == path[..depth]
+    proof if node_at(document, path[..depth + 1]) is none {
+      documents.nothing_is_below_nowhere(document, path, depth + 1)
+    }
+
     scope = scope_inside(node, path[..depth], scope)
     node = node.children().get(index) else fail Problem { path, reason: :no_such_place }
   }
@@ -198,6 +252,16 @@ pub fn locate<T: Node>(document: T, path: [Int], take built_in: Bindings) -> (re
 
 pub fn scope_inside<T: Node>(node: T, path: [Int], take surroundings: Bindings) -> Bindings
     fails Problem {
+  claim if succeeds {
+    every prefix: Text {
+      result.get(prefix) == (declared_on(node, prefix) else (old surroundings).get(prefix))
+    }
+  }
+
+  claim if fails problem {
+    problem.path == path and problem.reason is :ambiguous(prefix) and is_ambiguous(node, prefix)
+  }
+
   declared = bindings_of(node) catch Contradiction { prefix } {
     fail Problem { path, reason: :ambiguous(prefix) }
   }

@@ -113,3 +113,17 @@ pub proof fn mirrors_every_path<T: Node>(outline: Outline, tree: T) {
     mirrors_all_at(outline, tree, path)
   }
 }
+
+spec fn is_name_in(outline: Outline, name: Name) -> Bool {
+  outline.number_at(name.path) is some(number)
+    and outline.used[number].has(name.prefix)
+    and meaning(outline.parents, outline.declared, number, name.prefix) == name.namespace
+}
+
+spec fn lists_names_of(outline: Outline, number: Int, names: [Name]) -> Bool {
+  every prefix in outline.used[number] {
+    any name in names {
+      name.path == outline.path_of(number) and name.prefix == prefix
+    }
+  }
+}
