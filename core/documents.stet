@@ -55,6 +55,13 @@ pub spec fn is_ambiguous<T: Node>(node: T, prefix: Text) -> Bool {
   }
 }
 
+pub spec fn declares_each_once<T: Node>(node: T) -> Bool {
+  declarations = node.declarations()
+  every later in 0..declarations.size {
+    every earlier in 0..later { declarations[earlier].prefix != declarations[later].prefix }
+  }
+}
+
 // The node at `path` really has the problem that's given as the reason.
 pub spec fn has_problem<T: Node>(
   tree: T,

@@ -87,7 +87,7 @@ fn copy_outline<T: Node>(tree: T, take surroundings: Bindings, base: [Int]) -> O
     }
   }
 
-  proof nodes_make_a_mirror(outline, tree, nodes)
+  proof all_are_at_their_paths(outline, tree, nodes)
   outline
 }
 
@@ -95,8 +95,18 @@ fn add_node<T: Node>(edit outline: Outline, parent: Size, node: T) fails Contrad
   _ = outline.add(parent, bindings_of(node), node.prefixes(), node.can_declare())
 }
 
-// Makes a tree match its outline. A node that already matches isn't edited.
+// Makes a tree match its outline. A tree that already matches isn't edited, and nor are the
+// declarations and names of a node that does.
 pub fn write_outline<T: Node>(edit tree: T, outline: Outline) {
+  claim mirrors(outline, tree) and has_no_duplicates(outline, tree)
+  claim if mirrors(outline, old tree)
+      and has_no_duplicates(outline, old tree)
+      and keeps_order(outline, old tree) {
+    identical(tree, old tree)
+  }
+
+  if matches(tree, outline, in_order: true) { return }
+
   var number = root
   edit_each(edit tree, (edit node) => {
     // Names are matched by position, so they go first, before an edit can reorder them.
@@ -104,15 +114,75 @@ pub fn write_outline<T: Node>(edit tree: T, outline: Outline) {
     write_declarations(edit node, outline.declared[number])
     number += 1
   })
+
+  // The whole tree is read back, since a careless edit to one node can undo another.
+  if not matches(tree, outline, in_order: false) {
+    panic("a node didn't keep the declarations, prefixes or children that it was given")
+  }
 }
 
-// The node is read back, since a declaration that it dropped would change what names mean.
+fn matches<T: Node>(tree: T, outline: Outline, in_order: Bool) -> Bool {
+  claim result
+    == (mirrors(outline, tree)
+      and has_no_duplicates(outline, tree)
+      and (not in_order or keeps_order(outline, tree)))
+
+  if outline.parents.size == root { return false }
+
+  var nodes: List<read T> = [tree, tree]
+  for number in root..outline.parents.size {
+    invariant nodes.size == max(number, root + 1) and are_nodes(outline, tree, nodes)
+    invariant every done in root..number { is_match(outline, done, nodes[done], in_order) }
+
+    if number > root {
+      nodes.push(nodes[outline.parents[number]].children()[outline.positions[number]])
+    }
+
+    proof is_at_its_path(outline, tree, nodes, number)
+    if not node_matches(nodes[number], outline, number, in_order) { return false }
+  }
+
+  proof all_are_at_their_paths(outline, tree, nodes)
+  true
+}
+
+fn node_matches<T: Node>(node: T, outline: Outline, number: Size, in_order: Bool) -> Bool {
+  require number < outline.parents.size
+  claim result == is_match(outline, number, node, in_order)
+
+  found = node.prefixes()
+  wanted = outline.used[number]
+  (found == wanted or (not in_order and Set.of(found) == Set.of(wanted)))
+    and node.children().size == outline.child_counts[number]
+    and node.can_declare() == outline.can_declare[number]
+    and declares_exactly(node, outline.declared[number])
+}
+
+fn declares_exactly<T: Node>(node: T, declared: Bindings) -> Bool {
+  claim result == (declares(node, declared) and documents.declares_each_once(node))
+
+  var found = Bindings()
+  declarations = node.declarations()
+  for at, declaration in declarations {
+    invariant every each in declarations[..at] { found.get(each.prefix) == each.namespace }
+    invariant every prefix, _ in found {
+      any each in declarations[..at] { each.prefix == prefix }
+    }
+
+    invariant every later in 0..at {
+      every earlier in 0..later { declarations[earlier].prefix != declarations[later].prefix }
+    }
+
+    if found.put(declaration.prefix, declaration.namespace) is not none { return false }
+  }
+
+  prove declares(node, found)
+  found == declared
+}
+
 fn write_declarations<T: Node>(edit node: T, declared: Bindings) {
   if declares_exactly(node, declared) { return }
   node.set_declarations(declared.map((prefix, namespace) => Declaration { prefix, namespace }))
-  if not declares_exactly(node, declared) {
-    panic("a node didn't keep what its set_declarations was given")
-  }
 }
 
 // A node may list its prefixes in a new order, or each only once, so all that can be read back is
@@ -125,6 +195,10 @@ fn write_prefixes<T: Node>(edit node: T, wanted: [Text]) {
   if hands_over_a_prefix(current, wanted) {
     spares = spare_prefixes(current, wanted)
     rename(edit node, current, spares)
+    if Set.of(node.prefixes()) != Set.of(spares) {
+      panic("a node's rename_prefixes didn't rename the names that its prefixes reports")
+    }
+
     rename(edit node, spares, wanted)
   } else {
     rename(edit node, current, wanted)
@@ -156,15 +230,6 @@ fn rename<T: Node>(edit node: T, current: [Text], wanted: [Text]) {
   var renames = Map<Text, Text>()
   for at, prefix in current { renames[prefix] = wanted[at] }
   node.rename_prefixes(prefix => renames.get(prefix) else prefix)
-  if Set.of(node.prefixes()) != Set.of(wanted) {
-    panic("a node's rename_prefixes didn't rename the names that its prefixes reports")
-  }
-}
-
-fn declares_exactly<T: Node>(node: T, declared: Bindings) -> Bool {
-  declarations = node.declarations()
-  declarations.size == declared.size
-    and Map.of(declarations, each => (each.prefix, each.namespace)) == declared
 }
 
 pub fn names_in<T: Node>(tree: T, surroundings: Bindings) -> List<Name> fails Problem {

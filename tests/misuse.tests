@@ -12,6 +12,10 @@ type Habit =
   | misses_a_name
   | ignores_renames
   | hides_children
+  | lends_a_copy
+  | skips_an_empty_list
+  | loses_names
+  | loses_children
 
 type Careless { habit: Habit, declared: List<Declaration>, used: List<Text>, below: List<Careless> }
 
@@ -24,11 +28,21 @@ Careless is Node {
   }
 
   fn edit_children(edit self, change: fn(edit List<Careless>)) {
-    if @habit != :hides_children { change(edit @below) }
+    match @habit {
+      :hides_children => {}
+      :lends_a_copy => {
+        var lent = copy @below
+        change(edit lent)
+      }
+      :skips_an_empty_list if @below.is_empty() => {}
+      else => change(edit @below)
+    }
   }
 
   fn set_declarations(edit self, take declarations: List<Declaration>) {
     if @habit != :drops_declarations { @declared = declarations }
+    if @habit == :loses_names { @used.clear() }
+    if @habit == :loses_children { @below.clear() }
     if @habit == :reorders {
       @declared.reverse()
       @used.sort()
@@ -60,6 +74,20 @@ test "a node that doesn't take a change causes a panic" {
   habit: Habit = each(:drops_declarations, :misses_a_name, :ignores_renames, :hides_children)
   sim.allow_panics(1)
   expect tasks.isolated(() => tidied(habit)) fails tasks.StopReport { .. }
+}
+
+test "a node that loses its names, its children or their edits causes a panic" {
+  habit: Habit = each(:lends_a_copy, :skips_an_empty_list, :loses_names, :loses_children)
+  sim.allow_panics(1)
+  expect tasks.isolated(() => {
+    var document = careless(tree("(a=X b=Y a (c=Z a) (a))"), habit)
+    tidy(edit document)
+  }) fails tasks.StopReport { .. }
+}
+
+test "a document that's already tidy isn't edited at all" {
+  var document = careless(tree("(a=X a (b=Y a b))"), :hides_children)
+  expect tidy(edit document) succeeds
 }
 
 test "a node may reorder its names whenever it's edited, or list each prefix once" {

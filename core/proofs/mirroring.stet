@@ -25,6 +25,26 @@ pub spec fn declares<T: Node>(node: T, bindings: Bindings) -> Bool {
   }
 }
 
+pub spec fn has_no_duplicates<T: Node>(outline: Outline, tree: T) -> Bool {
+  every number in root..outline.parents.size {
+    node_at(tree, outline.path_of(number)) is some(node) and documents.declares_each_once(node)
+  }
+}
+
+// Each node lists its names just as the outline does.
+pub spec fn keeps_order<T: Node>(outline: Outline, tree: T) -> Bool {
+  every number in root..outline.parents.size {
+    node_at(tree, outline.path_of(number)) is some(node) and node.prefixes() == outline.used[number]
+  }
+}
+
+spec fn is_match<T: Node>(outline: Outline, number: Int, node: T, in_order: Bool) -> Bool {
+  describes(outline, number, node)
+    and node.children().size == outline.child_counts[number]
+    and documents.declares_each_once(node)
+    and (not in_order or node.prefixes() == outline.used[number])
+}
+
 // The list has the tree's nodes by their numbers, as far as it goes.
 spec fn are_nodes<T: Node>(outline: Outline, tree: T, nodes: [read T]) -> Bool {
   root < nodes.size <= outline.parents.size
@@ -46,16 +66,9 @@ proof fn is_at_its_path<T: Node>(outline: Outline, tree: T, nodes: [read T], num
   }
 }
 
-proof fn nodes_make_a_mirror<T: Node>(outline: Outline, tree: T, nodes: [read T]) {
-  require are_nodes(outline, tree, nodes) and nodes.size == outline.parents.size
-  require every number in root..nodes.size {
-    describes(outline, number, nodes[number])
-      and nodes[number].children().size == outline.child_counts[number]
-  }
-
-  claim mirrors(outline, tree)
-
-  prove every number in root..nodes.size {
+proof fn all_are_at_their_paths<T: Node>(outline: Outline, tree: T, nodes: [read T]) {
+  require are_nodes(outline, tree, nodes)
+  claim every number in root..nodes.size {
     node_at(tree, outline.path_of(number)) is some(node) and identical(nodes[number], node)
   } by {
     is_at_its_path(outline, tree, nodes, number)
