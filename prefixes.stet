@@ -3,7 +3,9 @@
 
 pub module
 
-import ./core/documents { has_problem, is_well_formed, namespace_at, node_at }
+import ./core/documents {
+  has_problem, is_harmless, is_refusal, is_well_formed, keeps_names, namespace_at, node_at,
+}
 import ./core/outline as outlines
 import ./core/trees
 
@@ -126,33 +128,61 @@ pub fn scope_at<T: Node>(document: T, path: [Int], rules: Rules = Rules {}) -> M
 // Removes unused declarations, renames the prefixes that clash, and lifts repeated declarations.
 // Tidying the result again changes nothing.
 pub fn tidy<T: Node>(edit document: T, rules: Rules = Rules {}) fails Problem {
+  claim if succeeds { is_harmless(old document, document, rules) }
+  claim if fails problem { is_refusal(old document, document, rules, problem) }
+
   var outline = trees.read_outline(document, rules.built_in)
+  spec original = outline
   outline.tidy(rules.pinned, rules.reserved())
   trees.write_outline(edit document, outline)
+  proof trees.change_is_harmless(old document, original, document, outline, rules)
 }
 
 // Removes each declaration that no name refers to.
 pub fn remove_unused<T: Node>(edit document: T, rules: Rules = Rules {}) fails Problem {
+  claim if succeeds {
+    is_harmless(old document, document, rules)
+      and keeps_names(old document, [], document, [], rules)
+  }
+
+  claim if fails problem { is_refusal(old document, document, rules, problem) }
+
   var outline = trees.read_outline(document, rules.built_in)
+  spec original = outline
   outline.remove_unused(rules.pinned)
   trees.write_outline(edit document, outline)
+  proof trees.change_is_harmless(old document, original, document, outline, rules)
 }
 
 // Leaves each prefix with the first namespace that it's declared for. Its other namespaces get a
 // prefix that the document already has for them, or else a new one, such as a2 in place of a.
 pub fn rename_clashes<T: Node>(edit document: T, rules: Rules = Rules {}) fails Problem {
+  claim if succeeds { is_harmless(old document, document, rules) }
+  claim if fails problem { is_refusal(old document, document, rules, problem) }
+
   var outline = trees.read_outline(document, rules.built_in)
+  spec original = outline
   outline.rename_clashes(rules.reserved())
   trees.write_outline(edit document, outline)
+  proof trees.change_is_harmless(old document, original, document, outline, rules)
 }
 
 // Merges the declarations of each prefix into one, on their nearest common ancestor that can hold
 // it. A prefix that stands for several namespaces isn't lifted, though it does lose any declaration
 // that only repeats what's already in scope.
 pub fn lift_repeated<T: Node>(edit document: T, rules: Rules = Rules {}) fails Problem {
+  claim if succeeds {
+    is_harmless(old document, document, rules)
+      and keeps_names(old document, [], document, [], rules)
+  }
+
+  claim if fails problem { is_refusal(old document, document, rules, problem) }
+
   var outline = trees.read_outline(document, rules.built_in)
+  spec original = outline
   outline.lift_repeated(rules.pinned)
   trees.write_outline(edit document, outline)
+  proof trees.change_is_harmless(old document, original, document, outline, rules)
 }
 
 // Returns a copy of the branch at `path` that stands alone. Its root is given each declaration from

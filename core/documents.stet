@@ -2,7 +2,7 @@
 // which know nothing of outlines, and are never compiled. `around` is what's in scope around a
 // tree.
 
-import ../prefixes { Name, Node, Problem, Reason }
+import ../prefixes { Name, Node, Problem, Reason, Rules }
 
 pub spec fn node_at<T: Node>(tree: T, path: [Int]) -> T? {
   index = path.last() else return tree
@@ -12,6 +12,10 @@ pub spec fn node_at<T: Node>(tree: T, path: [Int]) -> T? {
 // The namespace that a node itself declares for a prefix.
 pub spec fn declared_on<T: Node>(node: T, prefix: Text) -> Text? {
   node.declarations().first_where(each => each.prefix == prefix)?.namespace
+}
+
+pub spec fn declared_at<T: Node>(tree: T, path: [Int], prefix: Text) -> Text? {
+  declared_on(try node_at(tree, path), prefix)
 }
 
 // The namespace of the nearest declaration of a prefix, on the node at `path` or above it.
@@ -47,6 +51,17 @@ pub spec fn namespace_above<T: Node>(
 
 pub spec fn has_name<T: Node>(tree: T, path: [Int], prefix: Text) -> Bool {
   node_at(tree, path) is some(node) and node.prefixes().has(prefix)
+}
+
+pub spec fn uses_namespace<T: Node>(
+  tree: T,
+  around: Map<Text, Text>,
+  path: [Int],
+  namespace: Text,
+) -> Bool {
+  any prefix: Text {
+    has_name(tree, path, prefix) and namespace_at(tree, around, path, prefix) == namespace
+  }
 }
 
 pub spec fn is_ambiguous<T: Node>(node: T, prefix: Text) -> Bool {
@@ -113,6 +128,81 @@ pub spec fn blocks_the_way<T: Node>(problem: Problem, tree: T, path: [Int]) -> B
   }
 }
 
+// The document had this problem, and was left as it was.
+pub spec fn is_refusal<T: Node>(before: T, after: T, rules: Rules, problem: Problem) -> Bool {
+  has_problem(before, rules.built_in, problem.path, problem.reason) and identical(after, before)
+}
+
+// What tidying promises, and each of its steps.
+pub spec fn is_harmless<T: Node>(before: T, after: T, rules: Rules) -> Bool {
+  is_well_formed(before, rules.built_in)
+    and is_well_formed(after, rules.built_in)
+    and is_faithful(before, [], after, [], rules)
+    and every path: List<Int> {
+      every prefix in rules.pinned {
+        declared_at(after, path, prefix) == declared_at(before, path, prefix)
+      }
+    }
+}
+
+// Compares the branch at `from` in one tree with the branch at `to` in another, node by node.
+pub spec fn is_faithful<T: Node>(
+  before: T,
+  from: [Int],
+  after: T,
+  to: [Int],
+  rules: Rules,
+) -> Bool {
+  every path: List<Int> {
+    is_faithful_node(before, from + path, after, to + path, rules)
+  }
+}
+
+// The node is there in both or in neither, and its names stand for the same namespaces. A pinned
+// prefix keeps its declaration, its meaning and its use. If it can't declare, it's given nothing.
+pub spec fn is_faithful_node<T: Node>(
+  before: T,
+  from: [Int],
+  after: T,
+  to: [Int],
+  rules: Rules,
+) -> Bool {
+  was = node_at(before, from) else return node_at(after, to) is none
+  now = node_at(after, to) else return false
+  (every namespace: Text {
+    uses_namespace(after, rules.built_in, to, namespace)
+      == uses_namespace(before, rules.built_in, from, namespace)
+  })
+    and (every prefix in rules.pinned {
+      (if declared_on(was, prefix) is some(namespace) { declared_on(now, prefix) == namespace })
+        and (if namespace_at(before, rules.built_in, from, prefix) is some(namespace) {
+          namespace_at(after, rules.built_in, to, prefix) == namespace
+        })
+        and if has_name(before, from, prefix) { has_name(after, to, prefix) }
+    })
+    and if not was.can_declare() and was.declarations().is_empty() { now.declarations().is_empty() }
+}
+
+// Where nothing is renamed, there's more to say: each node has the same prefixes on its names, and
+// each of them stands for the same namespace.
+pub spec fn keeps_names<T: Node>(
+  before: T,
+  from: [Int],
+  after: T,
+  to: [Int],
+  rules: Rules,
+) -> Bool {
+  every path: List<Int> {
+    every prefix: Text {
+      has_name(after, to + path, prefix) == has_name(before, from + path, prefix)
+        and if has_name(before, from + path, prefix) {
+          namespace_at(after, rules.built_in, to + path, prefix)
+            == namespace_at(before, rules.built_in, from + path, prefix)
+        }
+    }
+  }
+}
+
 pub proof fn nothing_is_below_nowhere<T: Node>(tree: T, path: [Int], depth: Int) {
   require 0 <= depth <= path.size and node_at(tree, path[..depth]) is none
   claim node_at(tree, path) is none
@@ -121,5 +211,34 @@ pub proof fn nothing_is_below_nowhere<T: Node>(tree: T, path: [Int], depth: Int)
   if depth < path.size {
     prove path[..depth + 1][..depth] == path[..depth]
     nothing_is_below_nowhere(tree, path, depth + 1)
+  }
+}
+
+// A branch has the same nodes and meanings by itself, given what's in scope around it.
+pub proof fn branch_stands_alone<T: Node>(
+  tree: T,
+  around: Map<Text, Text>,
+  base: [Int],
+  branch: T,
+  scope: Map<Text, Text>,
+  path: [Int],
+) {
+  require node_at(tree, base) is some(found) and identical(branch, found)
+  require every prefix: Text {
+    scope.get(prefix) == namespace_above(tree, around, base, prefix)
+  }
+
+  claim identical(node_at(tree, base + path), node_at(branch, path))
+  claim every prefix: Text {
+    namespace_at(tree, around, base + path, prefix) == namespace_at(branch, scope, path, prefix)
+  }
+
+  decreases path.size
+
+  if path.is_empty() {
+    prove base + path == base
+  } else {
+    prove (base + path)[..base.size + path.size - 1] == base + path[..path.size - 1]
+    branch_stands_alone(tree, around, base, branch, scope, path[..path.size - 1])
   }
 }

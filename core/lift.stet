@@ -232,7 +232,6 @@ fn Outline.remove_redundant(edit self, pinned: Set<Text>) {
   claim @has_same_clashes(old self)
   claim if (old self).has_no_repeats(pinned) { identical(self, old self) }
 
-  proof maps_go_by_entries()
   hidden = @resolve().hidden
   var declared: List<Bindings> = [@declared[outside]]
   for node in root..@declared.size {
@@ -240,10 +239,13 @@ fn Outline.remove_redundant(edit self, pinned: Set<Text>) {
     invariant every done in root..node { @is_without_redundant(done, pinned, declared[done]) }
     invariant if @has_no_repeats(pinned) { identical(declared, @declared[..node]) }
 
-    declared.push(@declared[node].filter((prefix, namespace) => {
+    var kept = copy @declared[node]
+    keep_only(edit kept, (prefix, namespace) => {
       outer = hidden[node].get(prefix) else return true
       pinned.has(prefix) or @declared[outer][prefix] != namespace
-    }))
+    })
+
+    declared.push(kept)
   }
 
   prove every node in 0..@parents.size {

@@ -67,6 +67,20 @@ pub proof fn path_leads_back(outline: Outline, node: Int) {
   if node > root { path_leads_back(outline, outline.parents[node]) }
 }
 
+pub spec fn Outline.has_shape_of(self, other: Outline) -> Bool {
+  @parents == other.parents
+    and @positions == other.positions
+    and @child_counts == other.child_counts
+}
+
+pub proof fn same_shape_same_numbers(one: Outline, other: Outline, path: [Int]) {
+  require other.has_shape_of(one)
+  claim other.number_at(path) == one.number_at(path)
+  decreases path.size
+
+  if not path.is_empty() { same_shape_same_numbers(one, other, path[..path.size - 1]) }
+}
+
 // Each node is listed among its parent's children, at its position, and nowhere else.
 spec fn are_linked(
   parents: [Size],

@@ -124,3 +124,17 @@ proof fn carrying_keeps_meaning(
     carrying_keeps_meaning(parents, before, after, parents[node], prefix)
   }
 }
+
+pub proof fn kept_pins_are_carried(before: Outline, after: Outline, pinned: Set<Text>) {
+  require after.keeps_pins(before, pinned)
+  claim after.carries_pins(before, pinned)
+
+  prove every node in 0..after.parents.size {
+    every prefix in pinned {
+      meaning(after.parents, after.declared, node, prefix)
+        == meaning(after.parents, before.declared, node, prefix)
+    }
+  } by {
+    same_declarer(after.parents, before.declared, after.declared, node, prefix)
+  }
+}

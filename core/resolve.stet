@@ -52,9 +52,7 @@ pub fn Outline.first_undeclared(self) -> (Size, Size)? {
     some((node, at)) => node < @used.size
       and at < @used[node].size
       and meaning(@parents, @declared, node, @used[node][at]) is none
-    none => every node, prefixes in @used {
-      every prefix in prefixes { meaning(@parents, @declared, node, prefix) is not none }
-    }
+    none => @resolves_all()
   }
 
   for node, sources in @resolve().sources {
@@ -96,6 +94,17 @@ fn leave(edit scope: Scope, declared: Bindings, hidden: Scope) {
       scope.swap_remove(prefix)
     }
   }
+}
+
+pub spec fn Outline.resolves_all(self) -> Bool {
+  every node, prefixes in @used {
+    every prefix in prefixes { meaning(@parents, @declared, node, prefix) is not none }
+  }
+}
+
+pub proof fn all_still_resolve(before: Outline, after: Outline) {
+  require before.resolves_all() and after.keeps_meanings(before)
+  claim after.resolves_all()
 }
 
 spec fn Outline.is_scope_of(self, node: Int, scope: Scope) -> Bool {

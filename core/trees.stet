@@ -1,8 +1,8 @@
 // Connects the user's own trees to outlines. Nothing here recurses, so a tree may have any depth.
 
-part proofs/mirroring
+part proofs/mirroring, proofs/changes
 
-import ../prefixes { Declaration, Name, Node, Problem }
+import ../prefixes { Declaration, Name, Node, Problem, Rules }
 import ./documents {
   declared_on, has_name, has_problem, is_ambiguous, is_well_formed, namespace_above, namespace_at,
   node_at,
@@ -16,6 +16,7 @@ pub fn read_outline<T: Node>(tree: T, take surroundings: Bindings, base: [Int] =
   claim if succeeds {
     mirrors(result, tree)
       and identical(result.declared[outside], old surroundings)
+      and result.resolves_all()
       and is_well_formed(tree, old surroundings)
   }
 

@@ -11,7 +11,6 @@ pub fn Outline.remove_unused(edit self, pinned: Set<Text>) {
   claim @has_nothing_unused(pinned)
   claim if (old self).has_nothing_unused(pinned) { identical(self, old self) }
 
-  proof maps_go_by_entries()
   needed = @needed()
   spec before = @declared
   for node in root..@declared.size {
@@ -28,7 +27,7 @@ pub fn Outline.remove_unused(edit self, pinned: Set<Text>) {
       }
     }
 
-    @declared[node].retain((prefix, _) => pinned.has(prefix) or needed.has((node, prefix)))
+    keep_only(edit @declared[node], (prefix, _) => pinned.has(prefix) or needed.has((node, prefix)))
   }
 
   prove every node in 0..@parents.size {
@@ -38,6 +37,11 @@ pub fn Outline.remove_unused(edit self, pinned: Set<Text>) {
   } by {
     same_declarer(@parents, before, @declared, node, prefix)
   }
+}
+
+// Like `retain`, but the prover can see that it leaves a map untouched if it removes nothing.
+fn keep_only(edit bindings: Bindings, is_kept: pure fn(Text, Text) -> Bool) {
+  if not bindings.all(is_kept) { bindings.retain(is_kept) }
 }
 
 // Returns the declarations that names refer to, each as its node and its prefix.

@@ -96,18 +96,39 @@ pub proof fn mirrors_meaning<T: Node>(outline: Outline, tree: T, number: Int, pr
   }
 }
 
-// Whatever the path, the tree and the outline agree on what's there, and on what it means.
-pub spec fn agree_at<T: Node>(outline: Outline, tree: T, path: [Int]) -> Bool {
-  number = outline.number_at(path) else return node_at(tree, path) is none
+// The outline shows the branch at `base` in a document.
+pub spec fn stands_for<T: Node>(outline: Outline, document: T, base: [Int], rules: Rules) -> Bool {
+  every path: List<Int> { shows(outline, path, document, base + path, rules.built_in) }
+}
+
+// The outline at one path and the tree at another agree on what's there, and on what it means.
+pub spec fn shows<T: Node>(
+  outline: Outline,
+  path: [Int],
+  tree: T,
+  tree_path: [Int],
+  around: Bindings,
+) -> Bool {
+  number = outline.number_at(path) else return node_at(tree, tree_path) is none
+  shows_node(outline, number, tree, tree_path, around)
+}
+
+pub spec fn shows_node<T: Node>(
+  outline: Outline,
+  number: Int,
+  tree: T,
+  path: [Int],
+  around: Bindings,
+) -> Bool {
   node_at(tree, path) is some(node) and describes(outline, number, node) and every prefix: Text {
-    namespace_at(tree, outline.declared[outside], path, prefix)
+    namespace_at(tree, around, path, prefix)
       == meaning(outline.parents, outline.declared, number, prefix)
   }
 }
 
 pub proof fn mirrors_all_at<T: Node>(outline: Outline, tree: T, path: [Int]) {
   require mirrors(outline, tree)
-  claim agree_at(outline, tree, path)
+  claim shows(outline, path, tree, path, outline.declared[outside])
 
   mirrors_path(outline, tree, path)
   if outline.number_at(path) is some(number) {
@@ -122,7 +143,7 @@ pub proof fn mirrors_all_at<T: Node>(outline: Outline, tree: T, path: [Int]) {
 
 pub proof fn mirrors_every_path<T: Node>(outline: Outline, tree: T) {
   require mirrors(outline, tree)
-  claim every path: List<Int> { agree_at(outline, tree, path) } by {
+  claim every path: List<Int> { shows(outline, path, tree, path, outline.declared[outside]) } by {
     mirrors_all_at(outline, tree, path)
   }
 }
@@ -138,5 +159,34 @@ spec fn lists_names_of(outline: Outline, number: Int, names: [Name]) -> Bool {
     any name in names {
       name.path == outline.path_of(number) and name.prefix == prefix
     }
+  }
+}
+
+pub proof fn mirror_stands_for<T: Node>(
+  outline: Outline,
+  branch: T,
+  document: T,
+  base: [Int],
+  rules: Rules,
+) {
+  require mirrors(outline, branch)
+    and node_at(document, base) is some(found)
+    and identical(branch, found)
+  require every prefix: Text {
+    outline.declared[outside].get(prefix) == namespace_above(document, rules.built_in, base, prefix)
+  }
+
+  claim stands_for(outline, document, base, rules)
+
+  prove every path: List<Int> { shows(outline, path, document, base + path, rules.built_in) } by {
+    mirrors_all_at(outline, branch, path)
+    documents.branch_stands_alone(
+      document,
+      rules.built_in,
+      base,
+      branch,
+      outline.declared[outside],
+      path,
+    )
   }
 }
