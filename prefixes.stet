@@ -7,6 +7,7 @@ import ./core/documents {
   has_problem, is_harmless, is_refusal, is_well_formed, keeps_names, namespace_at, node_at,
 }
 import ./core/outline as outlines
+import ./core/tidiness { is_tidy }
 import ./core/trees
 
 // Tells the package where your nodes declare and use prefixes.
@@ -131,11 +132,17 @@ pub fn tidy<T: Node>(edit document: T, rules: Rules = Rules {}) fails Problem {
   claim if succeeds { is_harmless(old document, document, rules) }
   claim if fails problem { is_refusal(old document, document, rules, problem) }
 
+  // Together, these say that tidying a second time changes nothing.
+  claim if succeeds { is_tidy(document, rules) }
+  claim if is_tidy(old document, rules) { identical(document, old document) }
+
   var outline = trees.read_outline(document, rules.built_in)
   spec original = outline
   outline.tidy(rules.pinned, rules.reserved())
   trees.write_outline(edit document, outline)
   proof trees.change_is_harmless(old document, original, document, outline, rules)
+  proof trees.tidiness_is_mirrored(original, old document, rules)
+  proof trees.tidiness_is_mirrored(outline, document, rules)
 }
 
 // Removes each declaration that no name refers to.
@@ -146,12 +153,14 @@ pub fn remove_unused<T: Node>(edit document: T, rules: Rules = Rules {}) fails P
   }
 
   claim if fails problem { is_refusal(old document, document, rules, problem) }
+  claim if succeeds { tidiness.has_nothing_unused(document, rules) }
 
   var outline = trees.read_outline(document, rules.built_in)
   spec original = outline
   outline.remove_unused(rules.pinned)
   trees.write_outline(edit document, outline)
   proof trees.change_is_harmless(old document, original, document, outline, rules)
+  proof trees.tidiness_is_mirrored(outline, document, rules)
 }
 
 // Leaves each prefix with the first namespace that it's declared for. Its other namespaces get a
@@ -159,12 +168,14 @@ pub fn remove_unused<T: Node>(edit document: T, rules: Rules = Rules {}) fails P
 pub fn rename_clashes<T: Node>(edit document: T, rules: Rules = Rules {}) fails Problem {
   claim if succeeds { is_harmless(old document, document, rules) }
   claim if fails problem { is_refusal(old document, document, rules, problem) }
+  claim if succeeds { tidiness.has_no_clashes(document, rules) }
 
   var outline = trees.read_outline(document, rules.built_in)
   spec original = outline
   outline.rename_clashes(rules.reserved())
   trees.write_outline(edit document, outline)
   proof trees.change_is_harmless(old document, original, document, outline, rules)
+  proof trees.tidiness_is_mirrored(outline, document, rules)
 }
 
 // Merges the declarations of each prefix into one, on their nearest common ancestor that can hold
@@ -177,12 +188,14 @@ pub fn lift_repeated<T: Node>(edit document: T, rules: Rules = Rules {}) fails P
   }
 
   claim if fails problem { is_refusal(old document, document, rules, problem) }
+  claim if succeeds { tidiness.has_no_repeats(document, rules) }
 
   var outline = trees.read_outline(document, rules.built_in)
   spec original = outline
   outline.lift_repeated(rules.pinned)
   trees.write_outline(edit document, outline)
   proof trees.change_is_harmless(old document, original, document, outline, rules)
+  proof trees.tidiness_is_mirrored(outline, document, rules)
 }
 
 // Returns a copy of the branch at `path` that stands alone. Its root is given each declaration from

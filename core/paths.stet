@@ -67,6 +67,20 @@ pub proof fn path_leads_back(outline: Outline, node: Int) {
   if node > root { path_leads_back(outline, outline.parents[node]) }
 }
 
+pub proof fn branches_are_prefixes(outline: Outline, node: Int, top: Int) {
+  require root <= node < outline.parents.size and root <= top < outline.parents.size
+  claim is_within(outline.parents, node, top)
+    == outline.path_of(top).is_prefix_of(outline.path_of(node))
+  decreases node
+
+  path_leads_back(outline, node)
+  path_leads_back(outline, top)
+  if node > root {
+    path_extends_parents(outline, node)
+    branches_are_prefixes(outline, outline.parents[node], top)
+  }
+}
+
 pub spec fn Outline.has_shape_of(self, other: Outline) -> Bool {
   @parents == other.parents
     and @positions == other.positions

@@ -1,6 +1,6 @@
 // Connects the user's own trees to outlines. Nothing here recurses, so a tree may have any depth.
 
-part proofs/mirroring, proofs/changes
+part proofs/mirroring, proofs/changes, proofs/tidy_trees
 
 import ../prefixes { Declaration, Name, Node, Problem, Rules }
 import ./documents {
@@ -8,6 +8,7 @@ import ./documents {
   node_at,
 }
 import ./outline as outlines { Bindings, Outline, is_open, meaning, outside, root }
+import ./tidiness
 
 // Copies a tree's declarations and prefixes, and checks that every name resolves. `base` is the
 // tree's own path in a larger document, which a problem's path starts with.
@@ -16,6 +17,7 @@ pub fn read_outline<T: Node>(tree: T, take surroundings: Bindings, base: [Int] =
   claim if succeeds {
     mirrors(result, tree)
       and identical(result.declared[outside], old surroundings)
+      and keeps_order(result, tree)
       and result.resolves_all()
       and is_well_formed(tree, old surroundings)
   }
@@ -39,7 +41,9 @@ pub fn read_outline<T: Node>(tree: T, take surroundings: Bindings, base: [Int] =
 fn copy_outline<T: Node>(tree: T, take surroundings: Bindings, base: [Int]) -> Outline
     fails Problem {
   claim if succeeds {
-    mirrors(result, tree) and identical(result.declared[outside], old surroundings)
+    mirrors(result, tree)
+      and keeps_order(result, tree)
+      and identical(result.declared[outside], old surroundings)
   }
 
   claim if fails Problem { path, reason } {
@@ -61,7 +65,9 @@ fn copy_outline<T: Node>(tree: T, take surroundings: Bindings, base: [Int]) -> O
     invariant are_nodes(outline, tree, nodes)
       and nodes.size == outline.parents.size
       and is_open(outline.parents, parent)
-    invariant every number in root..nodes.size { describes(outline, number, nodes[number]) }
+    invariant every number in root..nodes.size {
+      describes(outline, number, nodes[number]) and nodes[number].prefixes() == outline.used[number]
+    }
 
     // A node has all of its children once the walk has left it.
     invariant every number in root..nodes.size {

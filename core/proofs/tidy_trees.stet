@@ -1,0 +1,199 @@
+// Shows that a tree is tidy just when its outline is.
+part of trees
+
+// The outline mirrors a whole document.
+pub spec fn mirrors_document<T: Node>(outline: Outline, tree: T, rules: Rules) -> Bool {
+  mirrors(outline, tree) and every prefix: Text {
+    outline.declared[outside].get(prefix) == rules.built_in.get(prefix)
+  }
+}
+
+pub proof fn tidiness_is_mirrored<T: Node>(outline: Outline, tree: T, rules: Rules) {
+  require mirrors_document(outline, tree, rules)
+  claim tidiness.has_nothing_unused(tree, rules) == outline.has_nothing_unused(rules.pinned)
+  claim tidiness.has_no_repeats(tree, rules) == outline.has_no_repeats(rules.pinned)
+  claim tidiness.has_no_duplicates(tree) == has_no_duplicates(outline, tree)
+  claim every prefix: Text {
+    tidiness.has_one_meaning(tree, rules, prefix)
+      == outlines.has_one_meaning(outline.declared, prefix)
+  } by {
+    one_meaning_is_mirrored(outline, tree, rules, prefix)
+  }
+
+  unused_is_mirrored(outline, tree, rules)
+  repeats_are_mirrored(outline, tree, rules)
+  paths_and_numbers_pair_up(outline, tree)
+}
+
+proof fn paths_and_numbers_pair_up<T: Node>(outline: Outline, tree: T) {
+  require mirrors(outline, tree)
+  claim every path: List<Int> {
+    (node_at(tree, path) is none) == (outline.number_at(path) is none)
+  } by {
+    mirrors_path(outline, tree, path)
+  }
+
+  claim every number in root..outline.parents.size {
+    outline.number_at(outline.path_of(number)) == number
+  } by {
+    outlines.path_leads_back(outline, number)
+  }
+}
+
+proof fn declarations_are_mirrored<T: Node>(outline: Outline, tree: T, prefix: Text) {
+  require mirrors(outline, tree)
+  claim every path: List<Int> {
+    documents.declared_at(tree, path, prefix) == match outline.number_at(path) {
+      some(number) => outline.declared[number].get(prefix)
+      none => none
+    }
+  } by {
+    mirrors_path(outline, tree, path)
+  }
+
+  claim every number in root..outline.parents.size {
+    documents.declared_at(tree, outline.path_of(number), prefix)
+      == outline.declared[number].get(prefix)
+  }
+}
+
+proof fn one_meaning_is_mirrored<T: Node>(outline: Outline, tree: T, rules: Rules, prefix: Text) {
+  require mirrors_document(outline, tree, rules)
+  claim tidiness.has_one_meaning(tree, rules, prefix)
+    == outlines.has_one_meaning(outline.declared, prefix)
+
+  declarations_are_mirrored(outline, tree, prefix)
+}
+
+proof fn source_is_mirrored<T: Node>(
+  outline: Outline,
+  tree: T,
+  number: Int,
+  prefix: Text,
+  source: Int,
+) {
+  require mirrors(outline, tree)
+  require root <= number < outline.parents.size and root <= source < outline.parents.size
+  claim tidiness.refers_to(tree, outline.path_of(number), prefix, outline.path_of(source))
+    == (outlines.declarer(outline.parents, outline.declared, number, prefix) == source)
+  decreases number
+
+  outlines.path_leads_back(outline, number)
+  outlines.path_leads_back(outline, source)
+  if number > root {
+    outlines.path_extends_parents(outline, number)
+    source_is_mirrored(outline, tree, outline.parents[number], prefix, source)
+  }
+}
+
+proof fn use_is_mirrored<T: Node>(outline: Outline, tree: T, source: Int, prefix: Text) {
+  require mirrors(outline, tree) and root <= source < outline.parents.size
+  claim tidiness.is_used(tree, outline.path_of(source), prefix) == outline.is_used(source, prefix)
+
+  paths_and_numbers_pair_up(outline, tree)
+  prove every number in root..outline.parents.size {
+    has_name(tree, outline.path_of(number), prefix) == outline.used[number].has(prefix)
+      and tidiness.refers_to(tree, outline.path_of(number), prefix, outline.path_of(source))
+        == (outlines.declarer(outline.parents, outline.declared, number, prefix) == source)
+  } by {
+    source_is_mirrored(outline, tree, number, prefix, source)
+  }
+}
+
+proof fn unused_is_mirrored<T: Node>(outline: Outline, tree: T, rules: Rules) {
+  require mirrors(outline, tree)
+  claim tidiness.has_nothing_unused(tree, rules) == outline.has_nothing_unused(rules.pinned)
+
+  paths_and_numbers_pair_up(outline, tree)
+  prove every number in root..outline.parents.size {
+    every prefix: Text {
+      documents.declared_at(tree, outline.path_of(number), prefix)
+          == outline.declared[number].get(prefix)
+        and tidiness.is_used(tree, outline.path_of(number), prefix)
+          == outline.is_used(number, prefix)
+    }
+  } by {
+    use_is_mirrored(outline, tree, number, prefix)
+  }
+}
+
+// The outline only compares a declaration with earlier ones, while a tree's paths have no order.
+proof fn holder_is_mirrored<T: Node>(outline: Outline, tree: T, number: Int, prefix: Text) {
+  require mirrors(outline, tree) and root <= number < outline.parents.size
+  claim tidiness.shares_a_holder(tree, outline.path_of(number), prefix)
+    == any other in root..outline.parents.size {
+      other != number
+        and outline.declared[other].has(prefix)
+        and any top in root..outline.parents.size { outline.holds_both(top, other, number) }
+    }
+
+  paths_and_numbers_pair_up(outline, tree)
+  declarations_are_mirrored(outline, tree, prefix)
+  prove every node in root..outline.parents.size {
+    every top in root..outline.parents.size {
+      outline.holds(top, node)
+        == (outline.path_of(top).is_prefix_of(outline.path_of(node))
+          and node_at(tree, outline.path_of(top)) is some(holder)
+          and holder.can_declare())
+    }
+  } by {
+    outlines.branches_are_prefixes(outline, node, top)
+  }
+}
+
+proof fn above_is_mirrored<T: Node>(
+  outline: Outline,
+  tree: T,
+  rules: Rules,
+  number: Int,
+  prefix: Text,
+) {
+  require mirrors_document(outline, tree, rules) and root <= number < outline.parents.size
+  claim namespace_above(tree, rules.built_in, outline.path_of(number), prefix)
+    == meaning(outline.parents, outline.declared, outline.parents[number], prefix)
+  decreases number
+
+  if number > root {
+    outlines.path_extends_parents(outline, number)
+    above_is_mirrored(outline, tree, rules, outline.parents[number], prefix)
+  }
+}
+
+proof fn repeats_are_mirrored<T: Node>(outline: Outline, tree: T, rules: Rules) {
+  require mirrors_document(outline, tree, rules)
+  claim tidiness.has_no_repeats(tree, rules) == outline.has_no_repeats(rules.pinned)
+
+  if outline.has_no_repeats(rules.pinned) {
+    prove every path: List<Int> {
+      every prefix: Text {
+        if tidiness.is_unpinned(tree, rules, path, prefix) {
+          documents.declared_at(tree, path, prefix)
+              != namespace_above(tree, rules.built_in, path, prefix)
+            and not (tidiness.has_one_meaning(tree, rules, prefix)
+              and tidiness.shares_a_holder(tree, path, prefix))
+        }
+      }
+    } by {
+      mirrors_path(outline, tree, path)
+      one_meaning_is_mirrored(outline, tree, rules, prefix)
+      if outline.number_at(path) is some(number) {
+        above_is_mirrored(outline, tree, rules, number, prefix)
+        holder_is_mirrored(outline, tree, number, prefix)
+      }
+    }
+  }
+
+  if tidiness.has_no_repeats(tree, rules) {
+    prove every number in root..outline.parents.size {
+      every prefix, _ in outline.declared[number] {
+        rules.pinned.has(prefix)
+          or not (outline.is_redundant(number, prefix) or outline.could_merge(number, prefix))
+      }
+    } by {
+      prove tidiness.is_unpinned(tree, rules, outline.path_of(number), prefix)
+      one_meaning_is_mirrored(outline, tree, rules, prefix)
+      above_is_mirrored(outline, tree, rules, number, prefix)
+      holder_is_mirrored(outline, tree, number, prefix)
+    }
+  }
+}
