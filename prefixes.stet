@@ -4,7 +4,8 @@
 pub module
 
 import ./core/documents {
-  has_problem, is_harmless, is_refusal, is_well_formed, keeps_names, namespace_at, node_at,
+  has_problem, is_faithful, is_harmless, is_refusal, is_well_formed, keeps_names, namespace_at,
+  node_at,
 }
 import ./core/outline as outlines
 import ./core/tidiness { is_tidy }
@@ -202,14 +203,41 @@ pub fn lift_repeated<T: Node>(edit document: T, rules: Rules = Rules {}) fails P
 // above that the branch uses, or that's pinned.
 pub fn extract<T: Node + Copy>(document: T, path: [Int], rules: Rules = Rules {}) -> T
     fails Problem {
+  claim if succeeds {
+    is_faithful(document, path, result, [], rules)
+      and keeps_names(document, path, result, [], rules)
+      and is_well_formed(result, rules.built_in)
+  }
+
+  claim if fails problem { documents.stops_extraction(problem, document, path, rules) }
+
   (original, surroundings) = trees.locate(document, path, rules.built_in)
-  var outline = trees.read_outline(original, surroundings, base: path)
+  spec scope = surroundings
+  var outline = trees.read_outline(original, surroundings, base: path) catch problem {
+    proof {
+      inside = problem.path[path.size..]
+      prove path + inside == problem.path
+      documents.branch_stands_alone(document, rules.built_in, path, original, scope, inside)
+    }
+
+    fail problem
+  }
+
+  spec in_place = outline
   outline.relocate(rules.built_in, rules.pinned) catch outlines.NowhereToDeclare { prefix } {
     fail Problem { path, reason: :cannot_declare(prefix) }
   }
 
   var branch: T = copy original
   trees.write_outline(edit branch, outline)
+  proof {
+    trees.mirror_stands_for(in_place, original, document, path, rules)
+    trees.mirror_stands_for(outline, branch, branch, [], rules)
+    trees.change_is_faithful(document, path, in_place, branch, [], outline, rules)
+    outlines.all_still_resolve(in_place, outline)
+    trees.mirror_is_well_formed(outline, branch, rules)
+  }
+
   branch
 }
 

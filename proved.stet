@@ -1,6 +1,6 @@
 // Laws about several calls, which no one function's claims can state.
 
-import ./prefixes { Node, Problem, Rules, tidy }
+import ./prefixes { Node, Problem, Rules, extract, resolve, tidy }
 
 // If a document can be tidied, it can be tidied again, and that leaves it exactly as it was.
 pub fn tidying_twice_changes_nothing<T: Node>(edit document: T, rules: Rules) -> ProofOnly<Bool>
@@ -11,4 +11,17 @@ pub fn tidying_twice_changes_nothing<T: Node>(edit document: T, rules: Rules) ->
   spec once = document
   tidy(edit document, rules) catch _ { return proof_only(false) }
   proof_only(identical(document, once))
+}
+
+// Whatever is extracted can be resolved with no document around it.
+pub fn an_extracted_branch_stands_alone<T: Node + Copy>(
+  document: T,
+  path: [Int],
+  rules: Rules,
+) -> Bool fails Problem {
+  claim if succeeds { result }
+
+  branch = extract(document, path, rules)
+  _ = resolve(branch, rules) catch _ { return false }
+  true
 }

@@ -203,6 +203,27 @@ pub spec fn keeps_names<T: Node>(
   }
 }
 
+// The branch at `path` can't be reached, has a problem inside it, or has a root that can't declare
+// a prefix whose meaning would otherwise be lost.
+pub spec fn stops_extraction<T: Node>(
+  problem: Problem,
+  tree: T,
+  path: [Int],
+  rules: Rules,
+) -> Bool {
+  if problem.reason is :cannot_declare(prefix) {
+    return problem.path == path
+      and node_at(tree, path) is some(node)
+      and not node.can_declare()
+      and namespace_above(tree, rules.built_in, path, prefix) is some(namespace)
+      and rules.built_in.get(prefix) != namespace
+  }
+
+  blocks_the_way(problem, tree, path)
+    or (path.is_prefix_of(problem.path)
+      and has_problem(tree, rules.built_in, problem.path, problem.reason))
+}
+
 pub proof fn nothing_is_below_nowhere<T: Node>(tree: T, path: [Int], depth: Int) {
   require 0 <= depth <= path.size and node_at(tree, path[..depth]) is none
   claim node_at(tree, path) is none

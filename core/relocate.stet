@@ -8,7 +8,10 @@ pub data NowhereToDeclare { prefix: Text }
 pub fn Outline.relocate(edit self, surroundings: Bindings, pinned: Set<Text>)
     fails NowhereToDeclare {
   require @parents.size > root
-  claim if (old self).can_declare[root] { succeeds }
+  claim if fails NowhereToDeclare { prefix } {
+    (old self).cannot_carry(prefix, surroundings, pinned)
+  }
+
   claim if succeeds {
     @keeps_meanings(old self)
       and @carries_pins(old self, pinned)
@@ -48,7 +51,10 @@ pub fn Outline.graft(edit self, surroundings: Bindings, pinned: Set<Text>, reser
     fails NowhereToDeclare {
   require @parents.size > root
   proved require every prefix in pinned { reserved.has(prefix) }
-  claim if (old self).can_declare[root] { succeeds }
+  claim if fails NowhereToDeclare { prefix } {
+    (old self).cannot_carry(prefix, surroundings, pinned)
+  }
+
   claim if succeeds {
     @keeps_meanings(old self)
       and @carries_pins(old self, pinned)
@@ -76,6 +82,19 @@ pub fn declare_all(edit bindings: Bindings, more: Bindings) {
   }
 
   for prefix, namespace in more { bindings[prefix] = namespace }
+}
+
+// The root can't declare, and the branch needs a meaning that its new surroundings won't give it.
+pub spec fn Outline.cannot_carry(
+  self,
+  prefix: Text,
+  surroundings: Bindings,
+  pinned: Set<Text>,
+) -> Bool {
+  @can_declare.get(root) == false
+    and (pinned.has(prefix) or @is_used(outside, prefix))
+    and @declared[outside].get(prefix) is some(namespace)
+    and surroundings.get(prefix) != namespace
 }
 
 // In the branch, each pinned prefix keeps its declarations and its names, and wherever it had a
