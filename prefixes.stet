@@ -246,8 +246,21 @@ pub fn extract<T: Node + Copy>(document: T, path: [Int], rules: Rules = Rules {}
 // there or with each other, and declarations are dropped if they only repeat what's in scope.
 pub fn graft<T: Node>(edit document: T, path: [Int], take branch: T, rules: Rules = Rules {})
     fails Problem {
+  claim if succeeds {
+    is_well_formed(old branch, rules.built_in)
+      and is_faithful(old branch, [], document, path, rules)
+  }
+
+  // Only trying shows that a parent can't have children, so no claim can say when that happens.
+  claim if fails problem {
+    problem == Problem { path, reason: :no_such_place }
+      or (documents.stops_graft(problem, old document, path, old branch, rules)
+        and identical(document, old document))
+  }
+
   surroundings = trees.surroundings_of_gap(document, path, rules.built_in)
   var outline = trees.read_outline(branch, rules.built_in, base: path)
+  spec alone = outline
   outline.graft(
     surroundings,
     rules.pinned,
@@ -256,7 +269,9 @@ pub fn graft<T: Node>(edit document: T, path: [Int], take branch: T, rules: Rule
     fail Problem { path, reason: :cannot_declare(prefix) }
   }
 
-  var adapted = branch
-  trees.write_outline(edit adapted, outline)
-  trees.insert(edit document, path, adapted)
+  trees.insert(edit document, path, branch, outline, rules)
+  proof {
+    trees.mirror_stands_for(alone, old branch, old branch, [], rules)
+    trees.change_is_faithful(old branch, [], alone, document, path, outline, rules)
+  }
 }

@@ -128,6 +128,15 @@ pub spec fn blocks_the_way<T: Node>(problem: Problem, tree: T, path: [Int]) -> B
   }
 }
 
+// The same, for a path that should lead to a gap among a node's children.
+pub spec fn blocks_the_gap<T: Node>(problem: Problem, tree: T, path: [Int]) -> Bool {
+  index = path.last() else return problem.path == path and problem.reason == :no_such_place
+  parent_path = path[..path.size - 1]
+  if problem.reason != :no_such_place { return blocks_the_way(problem, tree, parent_path) }
+  problem.path == path
+    and not (node_at(tree, parent_path) is some(parent) and 0 <= index <= parent.children().size)
+}
+
 // The document had this problem, and was left as it was.
 pub spec fn is_refusal<T: Node>(before: T, after: T, rules: Rules, problem: Problem) -> Bool {
   has_problem(before, rules.built_in, problem.path, problem.reason) and identical(after, before)
@@ -222,6 +231,27 @@ pub spec fn stops_extraction<T: Node>(
   blocks_the_way(problem, tree, path)
     or (path.is_prefix_of(problem.path)
       and has_problem(tree, rules.built_in, problem.path, problem.reason))
+}
+
+// The gap can't be reached, the branch has a problem inside it, or its root can't declare a
+// built-in prefix that the document has given another meaning.
+pub spec fn stops_graft<T: Node>(
+  problem: Problem,
+  tree: T,
+  path: [Int],
+  branch: T,
+  rules: Rules,
+) -> Bool {
+  if problem.reason is :cannot_declare(prefix) {
+    return problem.path == path
+      and not branch.can_declare()
+      and rules.built_in.get(prefix) is some(namespace)
+      and namespace_above(tree, rules.built_in, path, prefix) != namespace
+  }
+
+  blocks_the_gap(problem, tree, path)
+    or (path.is_prefix_of(problem.path)
+      and has_problem(branch, rules.built_in, problem.path[path.size..], problem.reason))
 }
 
 pub proof fn nothing_is_below_nowhere<T: Node>(tree: T, path: [Int], depth: Int) {

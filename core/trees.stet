@@ -114,6 +114,11 @@ pub fn write_outline<T: Node>(edit tree: T, outline: Outline) {
 
   if matches(tree, outline, in_order: true) { return }
 
+  edit_nodes(edit tree, outline)
+  read_back(tree, outline)
+}
+
+fn edit_nodes<T: Node>(edit tree: T, outline: Outline) {
   var number = root
   edit_each(edit tree, (edit node) => {
     // Names are matched by position, so they go first, before an edit can reorder them.
@@ -121,8 +126,12 @@ pub fn write_outline<T: Node>(edit tree: T, outline: Outline) {
     write_declarations(edit node, outline.declared[number])
     number += 1
   })
+}
 
-  // The whole tree is read back, since a careless edit to one node can undo another.
+// This comes after all of the edits, since a careless edit to one node can undo another.
+fn read_back<T: Node>(tree: T, outline: Outline) {
+  claim mirrors(outline, tree) and has_no_duplicates(outline, tree)
+
   if not matches(tree, outline, in_order: false) {
     panic("a node didn't keep the declarations, prefixes or children that it was given")
   }
@@ -392,6 +401,14 @@ fn edit_each<T: Node>(edit tree: T, change: fn(edit T)) {
 // Returns what would be in scope around a branch that was inserted at `path`.
 pub fn surroundings_of_gap<T: Node>(document: T, path: [Int], built_in: Bindings) -> Bindings
     fails Problem {
+  claim if succeeds {
+    not path.is_empty() and every prefix: Text {
+      result.get(prefix) == namespace_above(document, built_in, path, prefix)
+    }
+  }
+
+  claim if fails problem { documents.blocks_the_gap(problem, document, path) }
+
   index = path.last() else fail Problem { path, reason: :no_such_place }
   parent_path = path[..path.size - 1]
   (parent, surroundings) = locate(
@@ -404,17 +421,46 @@ pub fn surroundings_of_gap<T: Node>(document: T, path: [Int], built_in: Bindings
   scope_inside(parent, parent_path, surroundings)
 }
 
-// Inserts a branch at a path that `surroundings_of_gap` accepted. It fails if the parent turns out
-// to be a node that can't have children.
-pub fn insert<T: Node>(edit document: T, path: [Int], take branch: T) fails Problem {
+// Makes a branch match its outline, and inserts it at a path that `surroundings_of_gap` accepted.
+// It fails if the parent turns out to be a node that can't have children.
+pub fn insert<T: Node>(
+  edit document: T,
+  path: [Int],
+  take branch: T,
+  outline: Outline,
+  rules: Rules,
+) fails Problem {
+  claim if succeeds { stands_for(outline, document, path, rules) }
+  claim if fails problem { problem == Problem { path, reason: :no_such_place } }
+
+  var adapted = branch
+  edit_nodes(edit adapted, outline)
+  if not try_insert(edit document, path, adapted) { fail Problem { path, reason: :no_such_place } }
+
+  (inserted, surroundings) = locate(document, path, rules.built_in) catch _ {
+    panic("a node didn't keep the children that it was given")
+  }
+
+  if surroundings != outline.declared[outside] {
+    panic("a node's edit_children changed its declarations")
+  }
+
+  read_back(inserted, outline)
+  proof mirror_stands_for(outline, inserted, document, path, rules)
+}
+
+fn try_insert<T: Node>(edit document: T, path: [Int], take branch: T) -> Bool {
   var waiting: T? = branch
   edit_at(edit document, path[..path.size - 1], (edit parent) => {
+    count = parent.children().size
     parent.edit_children((edit children) => {
       if waiting.take() is some(child) { children.insert(path[path.size - 1], child) }
     })
+
+    if waiting is none and parent.children().size != count + 1 { children_disagree() }
   })
 
-  if waiting is not none { fail Problem { path, reason: :no_such_place } }
+  waiting is none
 }
 
 fn edit_at<T: Node>(edit tree: T, path: [Int], change: fn(edit T)) {
@@ -440,7 +486,7 @@ fn take_children<T: Node>(edit node: T) -> List<T> {
   count = node.children().size
   var taken = List<T>()
   node.edit_children((edit children) => { taken = children.take() })
-  if taken.size != count { panic("a node's children and edit_children disagree") }
+  if taken.size != count or not node.children().is_empty() { children_disagree() }
   taken
 }
 
@@ -448,3 +494,5 @@ fn restore_children<T: Node>(edit node: T, take taken: List<T>) {
   var rest = taken
   node.edit_children((edit children) => { children = rest.take() })
 }
+
+fn children_disagree() -> never { panic("a node's children and edit_children disagree") }

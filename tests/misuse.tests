@@ -114,6 +114,22 @@ test "a missed rename causes a panic, even if the node is left with the right se
   expect tasks.isolated(() => grafted(host, branch, habit)) fails tasks.StopReport { .. }
 }
 
+test "a graft that the document loses causes a panic, even beside a node that looks like it" {
+  (path, habit) = each(
+    ([0].list(), Habit.lends_a_copy),
+    ([0, 0].list(), Habit.lends_a_copy),
+    ([0, 0].list(), Habit.skips_an_empty_list),
+  )
+
+  sim.allow_panics(1)
+  expect tasks.isolated(() => {
+    var document = careless(tree("((()))"), :reorders)
+    document.habit = habit
+    if path.size == 1 { document.below[0].below.clear() }
+    graft(edit document, path, careless(tree("()"), habit))
+  }) fails tasks.StopReport { .. }
+}
+
 test "a node that reorders its names, or lists each prefix once, can still swap two" {
   branch = grafted("(a=X b=Y)", "(a=Y b=X a a b)", each(:reorders, :lists_once)).below[0]
   expect branch.used.sorted() == ["a", "b", "b"]
