@@ -62,6 +62,11 @@ fn run(shape: Shape, mix: Mix) {
   if meanings(document) != before { panic("tidying changed a meaning") }
   if count_declarations(document) != mix.namespace_count { panic("tidying left too much") }
 
+  // The paths of a deep tree's names would fill the memory, which is what each_name is for.
+  if shape == :wide and prefixes.resolve(document).map(name => name.namespace) != before {
+    panic("resolve and each_name disagree")
+  }
+
   last_path: List<Int> = if shape == :deep { List.filled(node_count, 0) } else { [node_count - 1] }
   if meanings(prefixes.extract(document, last_path)) != before.last_items(1) {
     panic("extracting changed a meaning")
