@@ -78,12 +78,12 @@ pub fn Outline.add(
 
 // The order matters. An unused declaration mustn't cause a rename, and a clash would stop a lift.
 pub fn Outline.tidy(edit self, pinned: Set<Text>, reserved: Set<Text>) {
-  proved require every prefix in pinned { reserved.has(prefix) }
-  claim @keeps_meanings(old self) and @keeps_surroundings(old self)
-  claim @keeps_pins(old self, pinned) and @keeps_bare_nodes(old self)
+  spec pins_are_reserved = every prefix in pinned { reserved.has(prefix) }
+  claim @keeps_meanings(old self) and @keeps_surroundings(old self) and @keeps_bare_nodes(old self)
+  claim if pins_are_reserved { @keeps_pins(old self, pinned) }
 
   // Together, these say that tidying a second time changes nothing.
-  claim @is_tidy(pinned, reserved)
+  claim if pins_are_reserved { @is_tidy(pinned, reserved) }
   claim if (old self).is_tidy(pinned, reserved) { identical(self, old self) }
 
   @remove_unused(pinned)
@@ -91,7 +91,9 @@ pub fn Outline.tidy(edit self, pinned: Set<Text>, reserved: Set<Text>) {
   @rename_clashes(reserved)
   spec renamed = self
   @lift_repeated(pinned)
-  proof nothing_becomes_unused(trimmed, renamed, self, pinned, reserved)
+  proof if pins_are_reserved {
+    nothing_becomes_unused(trimmed, renamed, self, pinned, reserved)
+  }
 }
 
 // The claims are written in terms of these definitions, which are never compiled.

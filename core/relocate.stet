@@ -50,29 +50,30 @@ pub fn Outline.relocate(edit self, surroundings: Bindings, pinned: Set<Text>)
 pub fn Outline.graft(edit self, surroundings: Bindings, pinned: Set<Text>, reserved: Set<Text>)
     fails NowhereToDeclare {
   require @parents.size > root
-  proved require every prefix in pinned { reserved.has(prefix) }
+  spec pins_are_reserved = every prefix in pinned { reserved.has(prefix) }
   claim if fails NowhereToDeclare { prefix } {
     (old self).cannot_carry(prefix, surroundings, pinned)
   }
 
   claim if succeeds {
-    @keeps_meanings(old self)
-      and @carries_pins(old self, pinned)
-      and @keeps_bare_nodes(old self)
-      and @declared[outside] == surroundings
+    @keeps_meanings(old self) and @keeps_bare_nodes(old self) and @declared[outside] == surroundings
   }
+
+  claim if succeeds and pins_are_reserved { @carries_pins(old self, pinned) }
 
   @relocate(surroundings, pinned)
   spec relocated = @declared
   @rename_clashes(reserved)
   @remove_redundant(pinned)
 
-  prove every node in 0..@parents.size {
-    every prefix in pinned {
-      meaning(@parents, @declared, node, prefix) == meaning(@parents, relocated, node, prefix)
+  proof if pins_are_reserved {
+    prove every node in 0..@parents.size {
+      every prefix in pinned {
+        meaning(@parents, @declared, node, prefix) == meaning(@parents, relocated, node, prefix)
+      }
+    } by {
+      same_declarer(@parents, relocated, @declared, node, prefix)
     }
-  } by {
-    same_declarer(@parents, relocated, @declared, node, prefix)
   }
 }
 
