@@ -1,5 +1,6 @@
 // Connects the user's own trees to outlines. Nothing here recurses, so a tree may have any depth.
 
+part writing
 part proofs/mirroring, proofs/changes, proofs/tidy_trees
 
 import ../prefixes { Declaration, Name, Node, Problem, Rules }
@@ -100,152 +101,6 @@ fn copy_outline<T: Node>(tree: T, take surroundings: Bindings, base: [Int]) -> O
 
 fn add_node<T: Node>(edit outline: Outline, parent: Size, node: T) fails Contradiction {
   _ = outline.add(parent, bindings_of(node), node.prefixes(), node.can_declare())
-}
-
-// Makes a tree match its outline. A tree that already matches isn't edited, and nor are the
-// declarations and names of a node that does.
-pub fn write_outline<T: Node>(edit tree: T, outline: Outline) {
-  claim mirrors(outline, tree) and has_no_duplicates(outline, tree)
-  claim if mirrors(outline, old tree)
-      and has_no_duplicates(outline, old tree)
-      and keeps_order(outline, old tree) {
-    identical(tree, old tree)
-  }
-
-  if matches(tree, outline, in_order: true) { return }
-
-  edit_nodes(edit tree, outline)
-  read_back(tree, outline)
-}
-
-fn edit_nodes<T: Node>(edit tree: T, outline: Outline) {
-  var number = root
-  edit_each(edit tree, (edit node) => {
-    // Names are matched by position, so they go first, before an edit can reorder them.
-    write_prefixes(edit node, outline.used[number])
-    write_declarations(edit node, outline.declared[number])
-    number += 1
-  })
-}
-
-// This comes after all of the edits, since a careless edit to one node can undo another.
-fn read_back<T: Node>(tree: T, outline: Outline) {
-  claim mirrors(outline, tree) and has_no_duplicates(outline, tree)
-
-  if not matches(tree, outline, in_order: false) {
-    panic("a node didn't keep the declarations, prefixes or children that it was given")
-  }
-}
-
-fn matches<T: Node>(tree: T, outline: Outline, in_order: Bool) -> Bool {
-  claim result
-    == (mirrors(outline, tree)
-      and has_no_duplicates(outline, tree)
-      and (not in_order or keeps_order(outline, tree)))
-
-  if outline.parents.size == root { return false }
-
-  var nodes: List<read T> = [tree, tree]
-  for number in root..outline.parents.size {
-    invariant nodes.size == max(number, root + 1) and are_nodes(outline, tree, nodes)
-    invariant every done in root..number { is_match(outline, done, nodes[done], in_order) }
-
-    if number > root {
-      nodes.push(nodes[outline.parents[number]].children()[outline.positions[number]])
-    }
-
-    proof is_at_its_path(outline, tree, nodes, number)
-    if not node_matches(nodes[number], outline, number, in_order) { return false }
-  }
-
-  proof all_are_at_their_paths(outline, tree, nodes)
-  true
-}
-
-fn node_matches<T: Node>(node: T, outline: Outline, number: Size, in_order: Bool) -> Bool {
-  require number < outline.parents.size
-  claim result == is_match(outline, number, node, in_order)
-
-  found = node.prefixes()
-  wanted = outline.used[number]
-  (found == wanted or (not in_order and Set.of(found) == Set.of(wanted)))
-    and node.children().size == outline.child_counts[number]
-    and node.can_declare() == outline.can_declare[number]
-    and declares_exactly(node, outline.declared[number])
-}
-
-fn declares_exactly<T: Node>(node: T, declared: Bindings) -> Bool {
-  claim result == (declares(node, declared) and documents.declares_each_once(node))
-
-  var found = Bindings()
-  declarations = node.declarations()
-  for at, declaration in declarations {
-    invariant every each in declarations[..at] { found.get(each.prefix) == each.namespace }
-    invariant every prefix, _ in found {
-      any each in declarations[..at] { each.prefix == prefix }
-    }
-
-    invariant every later in 0..at {
-      every earlier in 0..later { declarations[earlier].prefix != declarations[later].prefix }
-    }
-
-    if found.put(declaration.prefix, declaration.namespace) is not none { return false }
-  }
-
-  prove declares(node, found)
-  found == declared
-}
-
-fn write_declarations<T: Node>(edit node: T, declared: Bindings) {
-  if declares_exactly(node, declared) { return }
-  node.set_declarations(declared.map((prefix, namespace) => Declaration { prefix, namespace }))
-}
-
-// A node may list its prefixes in a new order, or each only once, so all that can be read back is
-// the set of them. That only shows a missed name if no other name is taking over its prefix. So
-// when one is, as in a swap, the names get there by way of spare prefixes.
-fn write_prefixes<T: Node>(edit node: T, wanted: [Text]) {
-  current = node.prefixes()
-  if current == wanted { return }
-
-  if hands_over_a_prefix(current, wanted) {
-    spares = spare_prefixes(current, wanted)
-    rename(edit node, current, spares)
-    if Set.of(node.prefixes()) != Set.of(spares) {
-      panic("a node's rename_prefixes didn't rename the names that its prefixes reports")
-    }
-
-    rename(edit node, spares, wanted)
-  } else {
-    rename(edit node, current, wanted)
-  }
-}
-
-fn hands_over_a_prefix(current: [Text], wanted: [Text]) -> Bool {
-  if current.size < 2 { return false }
-  targets = Set.of(wanted)
-  any at, prefix in current { prefix != wanted[at] and targets.has(prefix) }
-}
-
-// Replaces each of the current prefixes with one that's in neither list.
-fn spare_prefixes(current: [Text], wanted: [Text]) -> List<Text> {
-  taken = Set.of(current + wanted)
-  var spares = Map<Text, Text>(), number = 0
-  for prefix in current {
-    while not spares.has(prefix) {
-      number += 1
-      spare = "ns{number}"
-      if not taken.has(spare) { spares[prefix] = spare }
-    }
-  }
-
-  current.map(prefix => spares[prefix])
-}
-
-fn rename<T: Node>(edit node: T, current: [Text], wanted: [Text]) {
-  var renames = Map<Text, Text>()
-  for at, prefix in current { renames[prefix] = wanted[at] }
-  node.rename_prefixes(prefix => renames.get(prefix) else prefix)
 }
 
 pub fn names_in<T: Node>(tree: T, surroundings: Bindings) -> List<Name> fails Problem {
@@ -374,30 +229,6 @@ fn bindings_of<T: Node>(node: T) -> Bindings fails Contradiction {
   bindings
 }
 
-// The children of one node, which are taken out of it while they're being edited.
-type Level<T: Owned> { siblings: List<T>, done: Size = 0 }
-
-// Edits each node, in document order.
-fn edit_each<T: Node>(edit tree: T, change: fn(edit T)) {
-  change(edit tree)
-
-  var level = Level { siblings: take_children(edit tree) }, above = List<Level<T>>()
-  loop {
-    if edit level.siblings.get(level.done) is some(node) {
-      change(edit node)
-      below = Level { siblings: take_children(edit node) }
-      above.push(replace(edit level, below))
-    } else {
-      parents = above.pop() else break
-      finished = replace(edit level, parents)
-      restore_children(edit level.siblings[level.done], finished.siblings)
-      level.done += 1
-    }
-  }
-
-  restore_children(edit tree, level.siblings)
-}
-
 // Returns what would be in scope around a branch that was inserted at `path`.
 pub fn surroundings_of_gap<T: Node>(document: T, path: [Int], built_in: Bindings) -> Bindings
     fails Problem {
@@ -420,79 +251,3 @@ pub fn surroundings_of_gap<T: Node>(document: T, path: [Int], built_in: Bindings
   if not 0 <= index <= parent.children().size { fail Problem { path, reason: :no_such_place } }
   scope_inside(parent, parent_path, surroundings)
 }
-
-// Makes a branch match its outline, and inserts it at a path that `surroundings_of_gap` accepted.
-// It fails if the parent turns out to be a node that can't have children.
-pub fn insert<T: Node>(
-  edit document: T,
-  path: [Int],
-  take branch: T,
-  outline: Outline,
-  rules: Rules,
-) fails Problem {
-  claim if succeeds { stands_for(outline, document, path, rules) }
-  claim if fails problem { problem == Problem { path, reason: :no_such_place } }
-
-  var adapted = branch
-  edit_nodes(edit adapted, outline)
-  if not try_insert(edit document, path, adapted) { fail Problem { path, reason: :no_such_place } }
-
-  (inserted, surroundings) = locate(document, path, rules.built_in) catch _ {
-    panic("a node didn't keep the children that it was given")
-  }
-
-  if surroundings != outline.declared[outside] {
-    panic("a node's edit_children changed its declarations")
-  }
-
-  read_back(inserted, outline)
-  proof mirror_stands_for(outline, inserted, document, path, rules)
-}
-
-fn try_insert<T: Node>(edit document: T, path: [Int], take branch: T) -> Bool {
-  var waiting: T? = branch
-  edit_at(edit document, path[..path.size - 1], (edit parent) => {
-    count = parent.children().size
-    parent.edit_children((edit children) => {
-      if waiting.take() is some(child) { children.insert(path[path.size - 1], child) }
-    })
-
-    if waiting is none and parent.children().size != count + 1 { children_disagree() }
-  })
-
-  waiting is none
-}
-
-fn edit_at<T: Node>(edit tree: T, path: [Int], change: fn(edit T)) {
-  last = path.last() else return change(edit tree)
-  steps = path[..path.size - 1]
-
-  var siblings = take_children(edit tree), above = List<List<T>>()
-  for index in steps {
-    below = take_children(edit siblings[index])
-    above.push(replace(edit siblings, below))
-  }
-
-  change(edit siblings[last])
-  while above.pop() is some(parents) {
-    finished = replace(edit siblings, parents)
-    restore_children(edit siblings[steps[above.size]], finished)
-  }
-
-  restore_children(edit tree, siblings)
-}
-
-fn take_children<T: Node>(edit node: T) -> List<T> {
-  count = node.children().size
-  var taken = List<T>()
-  node.edit_children((edit children) => { taken = children.take() })
-  if taken.size != count or not node.children().is_empty() { children_disagree() }
-  taken
-}
-
-fn restore_children<T: Node>(edit node: T, take taken: List<T>) {
-  var rest = taken
-  node.edit_children((edit children) => { children = rest.take() })
-}
-
-fn children_disagree() -> never { panic("a node's children and edit_children disagree") }
