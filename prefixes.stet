@@ -216,7 +216,6 @@ pub fn extract<T: Node + Copy>(document: T, path: [Int], rules: Rules = Rules {}
   var outline = trees.read_outline(original, surroundings, base: path) catch problem {
     proof {
       inside = problem.path[path.size..]
-      prove path + inside == problem.path
       documents.branch_stands_alone(document, rules.built_in, path, original, scope, inside)
     }
 
@@ -231,10 +230,10 @@ pub fn extract<T: Node + Copy>(document: T, path: [Int], rules: Rules = Rules {}
   var branch: T = copy original
   trees.write_outline(edit branch, outline)
   proof {
+    // One outline shows the branch in its document, and the other shows it alone.
     trees.mirror_stands_for(in_place, original, document, path, rules)
     trees.mirror_stands_for(outline, branch, branch, [], rules)
     trees.change_is_faithful(document, path, in_place, branch, [], outline, rules)
-    outlines.all_still_resolve(in_place, outline)
     trees.mirror_is_well_formed(outline, branch, rules)
   }
 

@@ -259,10 +259,7 @@ pub proof fn nothing_is_below_nowhere<T: Node>(tree: T, path: [Int], depth: Int)
   claim node_at(tree, path) is none
   decreases path.size - depth
 
-  if depth < path.size {
-    prove path[..depth + 1][..depth] == path[..depth]
-    nothing_is_below_nowhere(tree, path, depth + 1)
-  }
+  if depth < path.size { nothing_is_below_nowhere(tree, path, depth + 1) }
 }
 
 // A branch has the same nodes and meanings by itself, given what's in scope around it.
@@ -286,10 +283,7 @@ pub proof fn branch_stands_alone<T: Node>(
 
   decreases path.size
 
-  if path.is_empty() {
-    prove base + path == base
-  } else {
-    prove (base + path)[..base.size + path.size - 1] == base + path[..path.size - 1]
+  if not path.is_empty() {
     branch_stands_alone(tree, around, base, branch, scope, path[..path.size - 1])
   }
 }

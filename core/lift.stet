@@ -38,7 +38,6 @@ fn Outline.copy_to_ancestors(edit self, pinned: Set<Text>) {
     invariant only_adds(liftable, before, @declared) and @keeps_bare_nodes(old self)
     invariant @lifts_no_higher(old self)
     invariant every (top, its_prefix) in copies[..at] { @declared[top].has(its_prefix) }
-    invariant if at == 0 { identical(@declared, before) }
 
     @declared[ancestor][prefix] = liftable[prefix]
   }
@@ -79,13 +78,8 @@ fn liftable_bindings(declared: [Bindings], pinned: Set<Text>) -> Bindings {
     }
   }
 
-  spec candidates = meanings
   for node, bindings in declared {
     invariant every done in 0..node { agrees_with(meanings, declared[done]) }
-    invariant every prefix, namespace in meanings { candidates.get(prefix) == namespace }
-    invariant every prefix, _ in candidates {
-      meanings.has(prefix) or not has_one_meaning(declared, prefix)
-    }
 
     remove_contradicted(edit meanings, bindings)
   }
@@ -121,8 +115,6 @@ fn Outline.common_ancestors(self, liftable: Bindings) -> List<(Size, Text)> {
       latest.get(prefix) == previous_declarer(@declared, node, prefix)
     }
 
-    invariant @are_homes(found, liftable)
-
     invariant every done in root..node {
       every prefix, _ in liftable { @is_paired(done, prefix, found) }
     }
@@ -134,6 +126,7 @@ fn Outline.common_ancestors(self, liftable: Bindings) -> List<(Size, Text)> {
   found
 }
 
+// Does that for one node. `open` has its holders, and `latest` has each prefix's last declaration.
 fn Outline.pair_with_previous(
   self,
   node: Size,
@@ -175,7 +168,8 @@ fn Outline.pair_with_previous(
   }
 }
 
-// Turns the holders of the node before this one into its own.
+// Turns the holders of the node before this one into its own. A node's holders are those that can
+// declare, among itself and its ancestors.
 fn Outline.step_to(self, node: Size, edit open: List<Size>) {
   require root <= node < @parents.size
   claim if @are_holders(node - 1, old open) { @are_holders(node, open) }
@@ -191,8 +185,6 @@ fn Outline.step_to(self, node: Size, edit open: List<Size>) {
     is_within(@parents, node - 1, top) == is_within(@parents, @parents[node], top)
   } by {
     branch_is_run(@parents, node - 1, top)
-    branch_is_run(@parents, node, top)
-    branch_is_run(@parents, @parents[node], top)
   }
 
   if @can_declare[node] { open.push(node) }

@@ -25,7 +25,6 @@ pub fn Outline.advance(self, edit path: List<Int>, node: Size) {
 
   var open: Size = node - 1
   while open > @parents[node] {
-    invariant @parents[node] <= open < node
     invariant if old path == @path_of(node - 1) { path == @path_of(open) }
 
     path.pop()
@@ -50,14 +49,6 @@ pub spec fn Outline.number_at(self, path: [Int]) -> Int? {
   @children[try @number_at(path[..path.size - 1])].get(index)
 }
 
-pub proof fn path_extends_parents(outline: Outline, node: Int) {
-  require root < node < outline.parents.size
-
-  spec path = outline.path_of(node)
-  claim path.last() == outline.positions[node]
-    and path[..path.size - 1] == outline.path_of(outline.parents[node])
-}
-
 // A node's path leads to it, and so no two nodes have the same one.
 pub proof fn path_leads_back(outline: Outline, node: Int) {
   require root <= node < outline.parents.size
@@ -74,11 +65,7 @@ pub proof fn branches_are_prefixes(outline: Outline, node: Int, top: Int) {
   decreases node
 
   path_leads_back(outline, node)
-  path_leads_back(outline, top)
-  if node > root {
-    path_extends_parents(outline, node)
-    branches_are_prefixes(outline, outline.parents[node], top)
-  }
+  if node > root { branches_are_prefixes(outline, outline.parents[node], top) }
 }
 
 pub spec fn Outline.has_shape_of(self, other: Outline) -> Bool {

@@ -32,7 +32,6 @@ pub fn read_outline<T: Node>(tree: T, take surroundings: Bindings, base: [Int] =
   proof mirrors_every_path(outline, tree)
   if outline.first_undeclared() is some((node, at)) {
     proof mirrors_meaning(outline, tree, node, outline.used[node][at])
-    prove (base + outline.path_of(node))[base.size..] == outline.path_of(node)
     fail Problem { path: base + outline.path_to(node), reason: :undeclared(outline.used[node][at]) }
   }
 
@@ -170,11 +169,7 @@ pub fn locate<T: Node>(document: T, path: [Int], take built_in: Bindings) -> (re
   var node: read T = document, scope = built_in
   for depth, index in path {
     invariant node_at(document, path[..depth]) is some(found) and identical(node, found)
-    invariant every prefix: Text {
-      scope.get(prefix) == namespace_above(document, old built_in, path[..depth], prefix)
-    }
 
-    prove path[..depth + 1][..depth] == path[..depth]
     proof if node_at(document, path[..depth + 1]) is none {
       documents.nothing_is_below_nowhere(document, path, depth + 1)
     }

@@ -51,13 +51,9 @@ fn Outline.needed(self) -> Set<(Int, Text)> {
 
   var needed = Set<(Int, Text)>()
   for node, sources in @resolve().sources {
-    invariant every done in 0..node { @are_among(done, @used[done], needed) }
-    invariant every (source, its_prefix) in needed { @is_used(source, its_prefix) }
-
     for at, prefix in @used[node] {
       invariant every done in 0..node { @are_among(done, @used[done], needed) }
       invariant @are_among(node, @used[node][..at], needed)
-      invariant every (source, its_prefix) in needed { @is_used(source, its_prefix) }
 
       if sources[at] is some(source) { needed.add((source, prefix)) }
     }

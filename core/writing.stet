@@ -57,7 +57,6 @@ fn matches<T: Node>(tree: T, outline: Outline, in_order: Bool) -> Bool {
     if not node_matches(nodes[number], outline, number, in_order) { return false }
   }
 
-  proof all_are_at_their_paths(outline, tree, nodes)
   true
 }
 

@@ -15,9 +15,6 @@ proof fn between_is_within(parents: [Size], top: Int, between: Int, node: Int) {
   require is_tree(parents) and is_in_document_order(parents)
   require is_within(parents, node, top) and top <= between <= node
   claim is_within(parents, between, top)
-
-  branch_is_run(parents, node, top)
-  branch_is_run(parents, between, top)
 }
 
 proof fn within_is_transitive(parents: [Size], node: Int, middle: Int, top: Int) {

@@ -107,12 +107,6 @@ proof fn shows_namespace<T: Node>(
     == any prefix in outline.used[number] {
       meaning(outline.parents, outline.declared, number, prefix) == namespace
     }
-
-  prove every prefix in outline.used[number] {
-    has_name(tree, path, prefix)
-      and namespace_at(tree, around, path, prefix)
-        == meaning(outline.parents, outline.declared, number, prefix)
-  }
 }
 
 proof fn declares_nothing<T: Node>(node: T, bindings: Bindings) {
@@ -120,14 +114,11 @@ proof fn declares_nothing<T: Node>(node: T, bindings: Bindings) {
   claim node.declarations().is_empty() == bindings.is_empty()
 
   if node.declarations().first() is some(first) { prove bindings.has(first.prefix) }
-  if not bindings.is_empty() { prove declared_on(node, bindings.key_at(0)) is not none }
 }
 
 pub proof fn mirror_is_well_formed<T: Node>(outline: Outline, tree: T, rules: Rules) {
   require stands_for(outline, tree, [], rules) and outline.resolves_all()
   claim is_well_formed(tree, rules.built_in)
 
-  prove every path: List<Int> { shows(outline, path, tree, path, rules.built_in) } by {
-    prove [] + path == path
-  }
+  prove every path: List<Int> { shows(outline, path, tree, path, rules.built_in) }
 }

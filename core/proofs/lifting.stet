@@ -275,25 +275,6 @@ proof fn dropping_keeps_clashes(
   }
 
   claim has_one_meaning(after, prefix) == has_one_meaning(before, prefix)
-
-  if has_one_meaning(after, prefix) { same_meanings_agree(parents, after, before, prefix) }
-  if has_one_meaning(before, prefix) { same_meanings_agree(parents, before, after, prefix) }
-}
-
-proof fn same_meanings_agree(parents: [Size], one: [Bindings], other: [Bindings], prefix: Text) {
-  require one.size == parents.size and other.size == parents.size and has_one_meaning(one, prefix)
-  require every node in 0..parents.size {
-    meaning(parents, one, node, prefix) == meaning(parents, other, node, prefix)
-  }
-
-  claim has_one_meaning(other, prefix)
-
-  prove every node, bindings in other {
-    if bindings.has(prefix) {
-      declarer(parents, one, node, prefix) is some(source)
-        and one[source].get(prefix) == bindings.get(prefix)
-    }
-  }
 }
 
 proof fn no_repeat_is_left(copied: Outline, after: Outline, pinned: Set<Text>) {
@@ -313,14 +294,4 @@ proof fn no_repeat_is_left(copied: Outline, after: Outline, pinned: Set<Text>) {
   }
 
   claim after.has_no_repeats(pinned)
-
-  prove every node in root..after.parents.size {
-    every prefix, _ in after.declared[node] {
-      if not pinned.has(prefix) { not after.could_merge(node, prefix) }
-    }
-  } by {
-    prove copied.declared[node].has(prefix) and not copied.is_redundant(node, prefix)
-    prove has_one_meaning(copied.declared, prefix) and copied.shares_a_holder(node, prefix)
-    prove declarer(copied.parents, copied.declared, copied.parents[node], prefix) is not none
-  }
 }

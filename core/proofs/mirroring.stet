@@ -62,7 +62,6 @@ proof fn is_at_its_path<T: Node>(outline: Outline, tree: T, nodes: [read T], num
 
   if number > root {
     is_at_its_path(outline, tree, nodes, outline.parents[number])
-    outlines.path_extends_parents(outline, number)
   }
 }
 
@@ -70,8 +69,6 @@ proof fn all_are_at_their_paths<T: Node>(outline: Outline, tree: T, nodes: [read
   require are_nodes(outline, tree, nodes)
   claim every number in root..nodes.size {
     node_at(tree, outline.path_of(number)) is some(node) and identical(nodes[number], node)
-  } by {
-    is_at_its_path(outline, tree, nodes, number)
   }
 }
 
@@ -92,7 +89,6 @@ pub proof fn mirrors_meaning<T: Node>(outline: Outline, tree: T, number: Int, pr
 
   if number > root {
     mirrors_meaning(outline, tree, outline.parents[number], prefix)
-    outlines.path_extends_parents(outline, number)
   }
 }
 
@@ -130,7 +126,6 @@ pub proof fn mirrors_all_at<T: Node>(outline: Outline, tree: T, path: [Int]) {
   require mirrors(outline, tree)
   claim shows(outline, path, tree, path, outline.declared[outside])
 
-  mirrors_path(outline, tree, path)
   if outline.number_at(path) is some(number) {
     prove every prefix: Text {
       namespace_at(tree, outline.declared[outside], path, prefix)

@@ -22,15 +22,12 @@ pub proof fn tidiness_is_mirrored<T: Node>(outline: Outline, tree: T, rules: Rul
 
   unused_is_mirrored(outline, tree, rules)
   repeats_are_mirrored(outline, tree, rules)
-  paths_and_numbers_pair_up(outline, tree)
 }
 
 proof fn paths_and_numbers_pair_up<T: Node>(outline: Outline, tree: T) {
   require mirrors(outline, tree)
   claim every path: List<Int> {
     (node_at(tree, path) is none) == (outline.number_at(path) is none)
-  } by {
-    mirrors_path(outline, tree, path)
   }
 
   claim every number in root..outline.parents.size {
@@ -79,9 +76,7 @@ proof fn source_is_mirrored<T: Node>(
   decreases number
 
   outlines.path_leads_back(outline, number)
-  outlines.path_leads_back(outline, source)
   if number > root {
-    outlines.path_extends_parents(outline, number)
     source_is_mirrored(outline, tree, outline.parents[number], prefix, source)
   }
 }
@@ -154,7 +149,6 @@ proof fn above_is_mirrored<T: Node>(
   decreases number
 
   if number > root {
-    outlines.path_extends_parents(outline, number)
     above_is_mirrored(outline, tree, rules, outline.parents[number], prefix)
   }
 }

@@ -74,8 +74,6 @@ proof fn still_used(before: Outline, after: Outline, top: Int, prefix: Text) {
     if declarer(after.parents, before.declared, node, prefix) == top {
       declarer(after.parents, after.declared, node, prefix) == top
     }
-  } by {
-    same_declarer(after.parents, before.declared, after.declared, node, prefix)
   }
 }
 
@@ -87,8 +85,6 @@ proof fn user_is_below(outline: Outline, top: Int, prefix: Text) {
     if declarer(outline.parents, outline.declared, node, prefix) == top {
       is_within(outline.parents, node, top)
     }
-  } by {
-    declarer_is_above(outline.parents, outline.declared, node, prefix)
   }
 }
 
@@ -101,15 +97,11 @@ proof fn home_has_name_below(outline: Outline, top: Int, prefix: Text) {
   claim outline.has_name_below(top, prefix)
 
   spec source = outline.original_of(top, prefix)
-  prove outline.has_name_below(source, prefix)
   prove every node in 0..outline.parents.size {
     if is_within(outline.parents, node, source) { is_within(outline.parents, node, top) }
-  } by {
-    within_is_transitive(outline.parents, node, source, top)
   }
 }
 
-// Any declaration between the name and `top` would be redundant.
 proof fn name_below_is_user(outline: Outline, top: Int, prefix: Text) {
   require root <= top < outline.parents.size and outline.declared[top].has(prefix)
   require outline.has_name_below(top, prefix) and has_one_meaning(outline.declared, prefix)
@@ -123,8 +115,9 @@ proof fn name_below_is_user(outline: Outline, top: Int, prefix: Text) {
   prove every node in 0..parents.size {
     if is_within(parents, node, top) { declarer(parents, outline.declared, node, prefix) == top }
   } by {
-    declared_above(parents, outline.declared, node, top, prefix)
+    // A nearer declaration would have the one on `top` above it, with the same namespace.
     if declarer(parents, outline.declared, node, prefix) is some(source) and source != top {
+      declared_above(parents, outline.declared, node, top, prefix)
       declared_above(parents, outline.declared, parents[source], top, prefix)
       prove outline.is_redundant(source, prefix)
     }
