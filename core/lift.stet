@@ -231,13 +231,10 @@ fn Outline.remove_redundant(edit self, pinned: Set<Text>) {
     invariant every done in root..node { @is_without_redundant(done, pinned, declared[done]) }
     invariant if @has_no_repeats(pinned) { identical(declared, @declared[..node]) }
 
-    var kept = copy @declared[node]
-    keep_only(edit kept, (prefix, namespace) => {
+    declared.push(filtered(@declared[node], (prefix, namespace) => {
       outer = hidden[node].get(prefix) else return true
       pinned.has(prefix) or @declared[outer][prefix] != namespace
-    })
-
-    declared.push(kept)
+    }))
   }
 
   prove every node in 0..@parents.size {
@@ -254,6 +251,11 @@ fn Outline.remove_redundant(edit self, pinned: Set<Text>) {
   } by {
     dropping_keeps_clashes(@parents, (old self).declared, @declared, prefix)
   }
+}
+
+// Like `filter`, but the prover can see that it returns the same map if it leaves nothing out.
+fn filtered(bindings: Bindings, is_kept: pure fn(Text, Text) -> Bool) -> Bindings {
+  if bindings.all(is_kept) { bindings } else { bindings.filter(is_kept) }
 }
 
 // Apart from the pinned ones, no declaration could be dropped, and no two could be merged.

@@ -75,8 +75,18 @@ fn node_matches<T: Node>(node: T, outline: Outline, number: Size, in_order: Bool
 fn declares_exactly<T: Node>(node: T, declared: Bindings) -> Bool {
   claim result == (declares(node, declared) and documents.declares_each_once(node))
 
-  var found = Bindings()
+  // Most nodes have one declaration or none, or are to have none, and then there's no map to build.
   declarations = node.declarations()
+  proof if declares(node, declared) { declares_nothing(node, declared) }
+  if declarations.is_empty() or declared.is_empty() {
+    return declarations.is_empty() and declared.is_empty()
+  }
+
+  if declarations is [only] {
+    return declared.size == 1 and declared.get(only.prefix) == only.namespace
+  }
+
+  var found = Bindings()
   for at, declaration in declarations {
     invariant every each in declarations[..at] { found.get(each.prefix) == each.namespace }
     invariant every prefix, _ in found {
