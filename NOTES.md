@@ -13,6 +13,9 @@
 4. Tidying a second time changes nothing.
 5. If I use a prefix that isn't declared, I'm told which and where, and my document is left as it was.
 6. Nothing in my tree changes but its declarations and prefixes, and the branch that I graft.
+7. A node that has nowhere to keep a declaration is never given one.
+8. A declaration is lifted no higher than it has to be.
+9. If my node doesn't take a change that it's given, the call panics, and doesn't return a tree that means something else.
 
 ## Other rules that a user would notice
 - A namespace that loses a clash takes the first prefix that the document has for it alone, unless that's empty, pinned or built in. Otherwise it gets the old prefix plus the next free number from 2, or `ns2` and so on for the empty prefix.
@@ -26,3 +29,6 @@
 - A branch with an undeclared prefix can't be grafted, even where the document declares that prefix.
 - A graft keeps the branch's unused declarations, and only avoids the document's prefixes that are in scope where it lands. Tidying afterward settles the rest.
 - A branch whose root can't declare, such as a text, can't be extracted from under a declaration of a pinned prefix, since it might be using it.
+- While two prefixes are being swapped, a node's names briefly have spare prefixes such as `ns1`, which it has to accept.
+- A call that has nothing to change in a document calls none of its nodes' editing methods.
+- A node may not rearrange its children when they're edited, as by merging two texts. If their number comes out wrong, the call panics.
