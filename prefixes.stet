@@ -207,6 +207,7 @@ pub fn extract<T: Node + Copy>(document: T, path: [Int], rules: Rules = Rules {}
     is_faithful(document, path, result, [], rules)
       and keeps_names(document, path, result, [], rules)
       and is_well_formed(result, rules.built_in)
+      and documents.is_consistent_below(document, path)
   }
 
   claim if fails problem { documents.stops_extraction(problem, document, path, rules) }

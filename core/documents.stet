@@ -102,6 +102,15 @@ pub spec fn is_well_formed<T: Node>(tree: T, around: Map<Text, Text>) -> Bool {
   }
 }
 
+// No node in the branch at `base` contradicts itself.
+pub spec fn is_consistent_below<T: Node>(tree: T, base: [Int]) -> Bool {
+  every path: List<Int> {
+    every prefix: Text {
+      not (node_at(tree, base + path) is some(node) and is_ambiguous(node, prefix))
+    }
+  }
+}
+
 // The list has each of the tree's names with its namespace, and nothing else.
 pub spec fn are_names_of<T: Node>(names: [Name], tree: T, around: Map<Text, Text>) -> Bool {
   (every name in names {
