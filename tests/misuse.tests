@@ -16,6 +16,7 @@ type Habit =
   | skips_an_empty_list
   | loses_names
   | loses_children
+  | drops_nameless_children
 
 type Careless { habit: Habit, declared: List<Declaration>, used: List<Text>, below: List<Careless> }
 
@@ -37,6 +38,8 @@ Careless is Node {
       :skips_an_empty_list if @below.is_empty() => {}
       else => change(edit @below)
     }
+
+    if @habit == :drops_nameless_children { @below.retain(child => not child.used.is_empty()) }
   }
 
   fn set_declarations(edit self, take declarations: List<Declaration>) {
@@ -127,6 +130,15 @@ test "a graft that the document loses causes a panic, even beside a node that lo
     document.habit = habit
     if path.size == 1 { document.below[0].below.clear() }
     graft(edit document, path, careless(tree("()"), habit))
+  }) fails tasks.StopReport { .. }
+}
+
+test "a graft that costs the document its own nodes causes a panic, even if it's refused" {
+  habit: Habit = each(:skips_an_empty_list, :drops_nameless_children)
+  sim.allow_panics(1)
+  expect tasks.isolated(() => {
+    var document = careless(tree("(a=X (a) () ())"), habit)
+    graft(edit document, [0, 0], careless(tree("(a=X a)"), habit)) catch _ {}
   }) fails tasks.StopReport { .. }
 }
 
