@@ -251,6 +251,8 @@ pub fn graft<T: Node>(edit document: T, path: [Int], take branch: T, rules: Rule
       and is_faithful(old branch, [], document, path, rules)
   }
 
+  claim documents.keeps_ancestors(old document, document, path, if succeeds { 1 } else { 0 })
+
   // Only trying shows that a parent can't have children, so no claim can say when that happens.
   claim if fails problem {
     problem == Problem { path, reason: :no_such_place }

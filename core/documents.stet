@@ -221,6 +221,23 @@ pub spec fn keeps_names<T: Node>(
   }
 }
 
+// Each node above `path` has its old declarations and prefixes, and as many children as before,
+// apart from those that the last one was to gain.
+pub spec fn keeps_ancestors<T: Node>(before: T, after: T, path: [Int], gained: Int) -> Bool {
+  every depth in 0..path.size {
+    if node_at(before, path[..depth]) is some(was) {
+      node_at(after, path[..depth]) is some(now)
+        and now.children().size
+          == was.children().size + (if depth == path.size - 1 { gained } else { 0 })
+        and now.can_declare() == was.can_declare()
+        and every prefix: Text {
+          declared_on(now, prefix) == declared_on(was, prefix)
+            and now.prefixes().has(prefix) == was.prefixes().has(prefix)
+        }
+    }
+  }
+}
+
 // The branch at `path` can't be reached, has a problem inside it, or has a root that can't declare
 // a prefix whose meaning would otherwise be lost.
 pub spec fn stops_extraction<T: Node>(
