@@ -191,32 +191,75 @@ pub fn insert<T: Node>(
 ) fails Problem {
   claim if succeeds { stands_for(outline, document, path, rules) }
   claim if fails problem { problem == Problem { path, reason: :no_such_place } }
+  claim documents.keeps_ancestors(old document, document, path, if succeeds { 1 } else { 0 })
 
   var adapted = branch
   edit_nodes(edit adapted, outline)
-  if not try_insert(edit document, path, adapted) { fail Problem { path, reason: :no_such_place } }
 
-  (inserted, surroundings) = locate(document, path, rules.built_in) catch _ {
-    panic("a node didn't keep the children that it was given")
-  }
+  // The ancestors are edited even if the parent refuses the branch, so they're read back either
+  // way.
+  var wanted = ancestors_of(document, path)
+  is_inserted = try_insert(edit document, path, adapted)
+  if is_inserted { wanted[path.size - 1].child_count += 1 }
+  if ancestors_of(document, path) != wanted { ancestor_changed() }
+  if not is_inserted { fail Problem { path, reason: :no_such_place } }
 
-  if surroundings != outline.declared[outside] {
-    panic("a node's edit_children changed its declarations")
-  }
+  (inserted, surroundings) = locate(document, path, rules.built_in) catch _ { ancestor_changed() }
+  if surroundings != outline.declared[outside] { ancestor_changed() }
 
   read_back(inserted, outline)
   proof mirror_stands_for(outline, inserted, document, path, rules)
 }
 
+// What a node above a graft reports about itself.
+type Ancestor { declared: Bindings, used: Set<Text>, can_declare: Bool, child_count: Int }
+
+// Reads each node above a gap that `surroundings_of_gap` accepted, starting with the root.
+fn ancestors_of<T: Node>(document: T, path: [Int]) -> List<Ancestor> {
+  claim result.size == path.size and every depth in 0..path.size {
+    node_at(document, path[..depth]) is some(node) and result[depth].describes(node)
+  }
+
+  var node: read T = document, ancestors = List<Ancestor>()
+  for depth in 0..path.size {
+    invariant node_at(document, path[..max(depth - 1, 0)]) is some(found) and identical(node, found)
+    invariant ancestors.size == depth and every done in 0..depth {
+      node_at(document, path[..done]) is some(found) and ancestors[done].describes(found)
+    }
+
+    if depth > 0 {
+      node = node.children().get(path[depth - 1]) else ancestor_changed()
+    }
+
+    declared = bindings_of(node) catch _ { ancestor_changed() }
+    ancestors.push(Ancestor {
+      declared,
+      used: Set.of(node.prefixes()),
+      can_declare: node.can_declare(),
+      child_count: node.children().size,
+    })
+  }
+
+  ancestors
+}
+
+spec fn Ancestor.describes<T: Node>(self, node: T) -> Bool {
+  declares(node, @declared)
+    and node.can_declare() == @can_declare
+    and node.children().size == @child_count
+    and every prefix: Text { node.prefixes().has(prefix) == @used.has(prefix) }
+}
+
+fn ancestor_changed() -> never {
+  panic("a node above a graft didn't keep its declarations, prefixes or children")
+}
+
 fn try_insert<T: Node>(edit document: T, path: [Int], take branch: T) -> Bool {
   var waiting: T? = branch
   edit_at(edit document, path[..path.size - 1], (edit parent) => {
-    count = parent.children().size
     parent.edit_children((edit children) => {
       if waiting.take() is some(child) { children.insert(path[path.size - 1], child) }
     })
-
-    if waiting is none and parent.children().size != count + 1 { children_disagree() }
   })
 
   waiting is none
@@ -245,7 +288,10 @@ fn take_children<T: Node>(edit node: T) -> List<T> {
   count = node.children().size
   var taken = List<T>()
   node.edit_children((edit children) => { taken = children.take() })
-  if taken.size != count or not node.children().is_empty() { children_disagree() }
+  if taken.size != count or not node.children().is_empty() {
+    panic("a node's children and edit_children disagree")
+  }
+
   taken
 }
 
@@ -253,5 +299,3 @@ fn restore_children<T: Node>(edit node: T, take taken: List<T>) {
   var rest = taken
   node.edit_children((edit children) => { children = rest.take() })
 }
-
-fn children_disagree() -> never { panic("a node's children and edit_children disagree") }
