@@ -17,6 +17,8 @@ type Habit =
   | loses_names
   | loses_children
   | drops_nameless_children
+  | reverses_children
+  | reverses_names_below
 
 type Careless { habit: Habit, declared: List<Declaration>, used: List<Text>, below: List<Careless> }
 
@@ -46,6 +48,11 @@ Careless is Node {
     if @habit != :drops_declarations { @declared = declarations }
     if @habit == :loses_names { @used.clear() }
     if @habit == :loses_children { @below.clear() }
+    if @habit == :reverses_children { @below.reverse() }
+    if @habit == :reverses_names_below {
+      for edit child in @below { child.used.reverse() }
+    }
+
     if @habit == :reorders {
       @declared.reverse()
       @used.sort()
@@ -97,6 +104,20 @@ test "a node may reorder its names whenever it's edited, or list each prefix onc
   child = tidied(each(:reorders, :lists_once)).below[0]
   expect child.used.sorted() == ["b", "b", "b", "y"]
   expect child.declared == [Declaration { prefix: "y", namespace: "V" }]
+}
+
+test "names aren't renamed just because an edit to their parent reordered them" {
+  var document = careless(tree("(a=X b=Y c=Z (a b))"), :reverses_names_below)
+  tidy(edit document)
+  expect document.below[0].used == ["b", "a"]
+}
+
+test "a node that moves its children causes a panic, and they aren't given each other's names" {
+  sim.allow_panics(1)
+  expect tasks.isolated(() => {
+    var document = careless(tree("(c=Z (a=X a) (b=Y b))"), :reverses_children)
+    tidy(edit document)
+  }) fails tasks.StopReport { .. }
 }
 
 fn grafted(host: Str, branch: Str, habit: Habit) -> Careless {
