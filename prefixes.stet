@@ -137,10 +137,10 @@ pub fn tidy<T: Node>(edit document: T, rules: Rules = Rules {}) fails Problem {
   claim if succeeds { is_tidy(document, rules) }
   claim if is_tidy(old document, rules) { identical(document, old document) }
 
-  var outline = trees.read_outline(document, rules.built_in)
-  spec original = outline
+  original = trees.read_outline(document, rules.built_in)
+  var outline = copy original
   outline.tidy(rules.pinned, rules.reserved())
-  trees.write_outline(edit document, outline)
+  trees.write_outline(edit document, original, outline)
   proof trees.change_is_harmless(old document, original, document, outline, rules)
   proof trees.tidiness_is_mirrored(original, old document, rules)
   proof trees.tidiness_is_mirrored(outline, document, rules)
@@ -156,10 +156,10 @@ pub fn remove_unused<T: Node>(edit document: T, rules: Rules = Rules {}) fails P
   claim if fails problem { is_refusal(old document, document, rules, problem) }
   claim if succeeds { tidiness.has_nothing_unused(document, rules) }
 
-  var outline = trees.read_outline(document, rules.built_in)
-  spec original = outline
+  original = trees.read_outline(document, rules.built_in)
+  var outline = copy original
   outline.remove_unused(rules.pinned)
-  trees.write_outline(edit document, outline)
+  trees.write_outline(edit document, original, outline)
   proof trees.change_is_harmless(old document, original, document, outline, rules)
   proof trees.tidiness_is_mirrored(outline, document, rules)
 }
@@ -171,10 +171,10 @@ pub fn rename_clashes<T: Node>(edit document: T, rules: Rules = Rules {}) fails 
   claim if fails problem { is_refusal(old document, document, rules, problem) }
   claim if succeeds { tidiness.has_no_clashes(document, rules) }
 
-  var outline = trees.read_outline(document, rules.built_in)
-  spec original = outline
+  original = trees.read_outline(document, rules.built_in)
+  var outline = copy original
   outline.rename_clashes(rules.reserved())
-  trees.write_outline(edit document, outline)
+  trees.write_outline(edit document, original, outline)
   proof trees.change_is_harmless(old document, original, document, outline, rules)
   proof trees.tidiness_is_mirrored(outline, document, rules)
 }
@@ -191,10 +191,10 @@ pub fn lift_repeated<T: Node>(edit document: T, rules: Rules = Rules {}) fails P
   claim if fails problem { is_refusal(old document, document, rules, problem) }
   claim if succeeds { tidiness.has_no_repeats(document, rules) }
 
-  var outline = trees.read_outline(document, rules.built_in)
-  spec original = outline
+  original = trees.read_outline(document, rules.built_in)
+  var outline = copy original
   outline.lift_repeated(rules.pinned)
-  trees.write_outline(edit document, outline)
+  trees.write_outline(edit document, original, outline)
   proof trees.change_is_harmless(old document, original, document, outline, rules)
   proof trees.tidiness_is_mirrored(outline, document, rules)
 }
@@ -214,7 +214,7 @@ pub fn extract<T: Node + Copy>(document: T, path: [Int], rules: Rules = Rules {}
 
   (original, surroundings) = trees.locate(document, path, rules.built_in)
   spec scope = surroundings
-  var outline = trees.read_outline(original, surroundings, base: path) catch problem {
+  in_place = trees.read_outline(original, surroundings, base: path) catch problem {
     proof {
       inside = problem.path[path.size..]
       documents.branch_stands_alone(document, rules.built_in, path, original, scope, inside)
@@ -223,13 +223,13 @@ pub fn extract<T: Node + Copy>(document: T, path: [Int], rules: Rules = Rules {}
     fail problem
   }
 
-  spec in_place = outline
+  var outline = copy in_place
   outline.relocate(rules.built_in, rules.pinned) catch outlines.NowhereToDeclare { prefix } {
     fail Problem { path, reason: :cannot_declare(prefix) }
   }
 
   var branch: T = copy original
-  trees.write_outline(edit branch, outline)
+  trees.write_outline(edit branch, in_place, outline)
   proof {
     // One outline shows the branch in its document, and the other shows it alone.
     trees.mirror_stands_for(in_place, original, document, path, rules)
@@ -261,8 +261,8 @@ pub fn graft<T: Node>(edit document: T, path: [Int], take branch: T, rules: Rule
   }
 
   surroundings = trees.surroundings_of_gap(document, path, rules.built_in)
-  var outline = trees.read_outline(branch, rules.built_in, base: path)
-  spec alone = outline
+  alone = trees.read_outline(branch, rules.built_in, base: path)
+  var outline = copy alone
   outline.graft(
     surroundings,
     rules.pinned,
@@ -271,7 +271,7 @@ pub fn graft<T: Node>(edit document: T, path: [Int], take branch: T, rules: Rule
     fail Problem { path, reason: :cannot_declare(prefix) }
   }
 
-  trees.insert(edit document, path, branch, outline, rules)
+  trees.insert(edit document, path, branch, alone, outline, rules)
   proof {
     trees.mirror_stands_for(alone, old branch, old branch, [], rules)
     trees.change_is_faithful(old branch, [], alone, document, path, outline, rules)

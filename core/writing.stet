@@ -1,9 +1,9 @@
 // Writes an outline back to the user's tree, and then reads it back to see that it was kept.
 part of trees
 
-// Makes a tree match its outline. A tree that already matches isn't edited, and nor are the
-// declarations and names of a node that does.
-pub fn write_outline<T: Node>(edit tree: T, outline: Outline) {
+// Makes a tree that was read as `original` match `outline`. A tree that already matches isn't
+// edited, and nor are the declarations and names of a node that does.
+pub fn write_outline<T: Node>(edit tree: T, original: Outline, outline: Outline) {
   claim mirrors(outline, tree) and has_no_duplicates(outline, tree)
   claim if mirrors(outline, old tree)
       and has_no_duplicates(outline, old tree)
@@ -13,15 +13,19 @@ pub fn write_outline<T: Node>(edit tree: T, outline: Outline) {
 
   if matches(tree, outline, in_order: true) { return }
 
-  edit_nodes(edit tree, outline)
+  edit_nodes(edit tree, original, outline)
   read_back(tree, outline)
 }
 
-fn edit_nodes<T: Node>(edit tree: T, outline: Outline) {
+fn edit_nodes<T: Node>(edit tree: T, original: Outline, outline: Outline) {
   var number = root
   edit_each(edit tree, (edit node) => {
-    // Names are matched by position, so they go first, before an edit can reorder them.
-    write_prefixes(edit node, outline.used[number])
+    // Once the wrong node had been made to match, no read-back could show it.
+    if not is_as_read(node, original, number) {
+      panic("editing a node moved its children, or changed their declarations or prefixes")
+    }
+
+    write_prefixes(edit node, original.used[number], outline.used[number])
     write_declarations(edit node, outline.declared[number])
     number += 1
   })
@@ -64,12 +68,29 @@ fn node_matches<T: Node>(node: T, outline: Outline, number: Size, in_order: Bool
   require number < outline.parents.size
   claim result == is_match(outline, number, node, in_order)
 
+  matches_but_for_declarations(node, outline, number, in_order)
+    and declares_exactly(node, outline.declared[number])
+}
+
+// Unlike a node that has been written, this one may make the same declaration twice.
+fn is_as_read<T: Node>(node: T, original: Outline, number: Size) -> Bool {
+  if not matches_but_for_declarations(node, original, number, in_order: false) { return false }
+  if declares_exactly(node, original.declared[number]) { return true }
+  declared = bindings_of(node) catch _ { return false }
+  declared == original.declared[number]
+}
+
+fn matches_but_for_declarations<T: Node>(
+  node: T,
+  outline: Outline,
+  number: Size,
+  in_order: Bool,
+) -> Bool {
   found = node.prefixes()
   wanted = outline.used[number]
   (found == wanted or (not in_order and Set.of(found) == Set.of(wanted)))
     and node.children().size == outline.child_counts[number]
     and node.can_declare() == outline.can_declare[number]
-    and declares_exactly(node, outline.declared[number])
 }
 
 fn declares_exactly<T: Node>(node: T, declared: Bindings) -> Bool {
@@ -109,11 +130,12 @@ fn write_declarations<T: Node>(edit node: T, declared: Bindings) {
   node.set_declarations(declared.map((prefix, namespace) => Declaration { prefix, namespace }))
 }
 
+// `current` and `wanted` pair up by position, so both have to come from outlines, and not the node.
+//
 // A node may list its prefixes in a new order, or each only once, so all that can be read back is
 // the set of them. That only shows a missed name if no other name is taking over its prefix. So
 // when one is, as in a swap, the names get there by way of spare prefixes.
-fn write_prefixes<T: Node>(edit node: T, wanted: [Text]) {
-  current = node.prefixes()
+fn write_prefixes<T: Node>(edit node: T, current: [Text], wanted: [Text]) {
   if current == wanted { return }
 
   if hands_over_a_prefix(current, wanted) {
@@ -186,6 +208,7 @@ pub fn insert<T: Node>(
   edit document: T,
   path: [Int],
   take branch: T,
+  original: Outline,
   outline: Outline,
   rules: Rules,
 ) fails Problem {
@@ -194,10 +217,9 @@ pub fn insert<T: Node>(
   claim documents.keeps_ancestors(old document, document, path, if succeeds { 1 } else { 0 })
 
   var adapted = branch
-  edit_nodes(edit adapted, outline)
+  edit_nodes(edit adapted, original, outline)
 
-  // The ancestors are edited even if the parent refuses the branch, so they're read back either
-  // way.
+  // The ancestors are read back even if the parent refuses the branch, as they've been edited too.
   var wanted = ancestors_of(document, path)
   is_inserted = try_insert(edit document, path, adapted)
   if is_inserted { wanted[path.size - 1].child_count += 1 }
