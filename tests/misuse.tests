@@ -3,11 +3,12 @@
 import prefixes { Declaration, Node, graft, tidy }
 import sim
 import tasks
-import ./sample { Sample, tree }
+import ./sample { Sample, pinning, tree }
 
 type Habit =
   | reorders
   | lists_once
+  | leaves_out_ns1
   | drops_declarations
   | misses_a_name
   | ignores_renames
@@ -27,7 +28,11 @@ Careless is Node {
   fn declarations(self) -> List<Declaration> { @declared }
 
   fn prefixes(self) -> List<Text> {
-    if @habit == :lists_once { Set.of(@used).keys() } else { @used }
+    match @habit {
+      :lists_once => Set.of(@used).keys()
+      :leaves_out_ns1 => @used.filter(prefix => prefix != "ns1")
+      else => @used
+    }
   }
 
   fn edit_children(edit self, change: fn(edit List<Careless>)) {
@@ -166,4 +171,10 @@ test "a graft that costs the document its own nodes causes a panic, even if it's
 test "a node that reorders its names, or lists each prefix once, can still swap two" {
   branch = grafted("(a=X b=Y)", "(a=Y b=X a a b)", each(:reorders, :lists_once)).below[0]
   expect branch.used.sorted() == ["a", "b", "b"]
+}
+
+test "a swap doesn't go by way of a pinned prefix, which a node needn't report" {
+  var document = careless(tree("(ns1=Z a=X b=Y a b (a=Y b=X a b ns1))"), :leaves_out_ns1)
+  tidy(edit document, pinning("ns1"))
+  expect document.below[0].used == ["b", "a", "ns1"]
 }
