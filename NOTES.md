@@ -29,6 +29,6 @@
 - A branch with an undeclared prefix can't be grafted, even where the document declares that prefix.
 - A graft keeps the branch's unused declarations, and only avoids the document's prefixes that are in scope where it lands. Tidying afterward settles the rest.
 - A branch whose root can't declare, such as a text, can't be extracted from under a declaration of a pinned prefix, since it might be using it.
-- While two prefixes are being swapped, a node's names briefly have spare prefixes such as `ns1`, which it has to accept.
+- While two prefixes are being swapped, the names that change briefly have spare prefixes such as `ns1`, which the node has to accept. A spare is never pinned or built in.
 - A call that has nothing to change in a document calls none of its nodes' editing methods.
 - A node may not rearrange its children when they're edited, as by merging two texts. If their number comes out wrong, the call panics.

@@ -29,7 +29,7 @@ pub trait Node: Owned {
 
   // Replaces each prefix that `prefixes` reports with what `renamed` returns for it, and leaves
   // this node's declarations and children alone. A swap takes two calls, and in between the names
-  // have spare prefixes such as ns1.
+  // that change have spare prefixes such as ns1, which are never pinned or built in.
   rename_prefixes(edit self, renamed: fn(Str) -> Text)
 
   // Return false from a node that has nowhere to keep a declaration, and it won't be given any.
@@ -57,7 +57,7 @@ pub fn Rules.xml(pinned: [Str] = []) -> Rules {
 }
 
 // The prefixes that no name may be moved from, or onto.
-fn Rules.reserved(self) -> Set<Text> {
+internal fn Rules.reserved(self) -> Set<Text> {
   claim every prefix: Text {
     result.has(prefix) == (@pinned.has(prefix) or @built_in.has(prefix))
   }
@@ -140,7 +140,7 @@ pub fn tidy<T: Node>(edit document: T, rules: Rules = Rules {}) fails Problem {
   original = trees.read_outline(document, rules.built_in)
   var outline = copy original
   outline.tidy(rules.pinned, rules.reserved())
-  trees.write_outline(edit document, original, outline)
+  trees.write_outline(edit document, original, outline, rules)
   proof trees.change_is_harmless(old document, original, document, outline, rules)
   proof trees.tidiness_is_mirrored(original, old document, rules)
   proof trees.tidiness_is_mirrored(outline, document, rules)
@@ -159,7 +159,7 @@ pub fn remove_unused<T: Node>(edit document: T, rules: Rules = Rules {}) fails P
   original = trees.read_outline(document, rules.built_in)
   var outline = copy original
   outline.remove_unused(rules.pinned)
-  trees.write_outline(edit document, original, outline)
+  trees.write_outline(edit document, original, outline, rules)
   proof trees.change_is_harmless(old document, original, document, outline, rules)
   proof trees.tidiness_is_mirrored(outline, document, rules)
 }
@@ -174,7 +174,7 @@ pub fn rename_clashes<T: Node>(edit document: T, rules: Rules = Rules {}) fails 
   original = trees.read_outline(document, rules.built_in)
   var outline = copy original
   outline.rename_clashes(rules.reserved())
-  trees.write_outline(edit document, original, outline)
+  trees.write_outline(edit document, original, outline, rules)
   proof trees.change_is_harmless(old document, original, document, outline, rules)
   proof trees.tidiness_is_mirrored(outline, document, rules)
 }
@@ -194,7 +194,7 @@ pub fn lift_repeated<T: Node>(edit document: T, rules: Rules = Rules {}) fails P
   original = trees.read_outline(document, rules.built_in)
   var outline = copy original
   outline.lift_repeated(rules.pinned)
-  trees.write_outline(edit document, original, outline)
+  trees.write_outline(edit document, original, outline, rules)
   proof trees.change_is_harmless(old document, original, document, outline, rules)
   proof trees.tidiness_is_mirrored(outline, document, rules)
 }
@@ -229,7 +229,7 @@ pub fn extract<T: Node + Copy>(document: T, path: [Int], rules: Rules = Rules {}
   }
 
   var branch: T = copy original
-  trees.write_outline(edit branch, in_place, outline)
+  trees.write_outline(edit branch, in_place, outline, rules)
   proof {
     // One outline shows the branch in its document, and the other shows it alone.
     trees.mirror_stands_for(in_place, original, document, path, rules)

@@ -3,7 +3,7 @@ part of trees
 
 // Makes a tree that was read as `original` match `outline`. A tree that already matches isn't
 // edited, and nor are the declarations and names of a node that does.
-pub fn write_outline<T: Node>(edit tree: T, original: Outline, outline: Outline) {
+pub fn write_outline<T: Node>(edit tree: T, original: Outline, outline: Outline, rules: Rules) {
   claim mirrors(outline, tree) and has_no_duplicates(outline, tree)
   claim if mirrors(outline, old tree)
       and has_no_duplicates(outline, old tree)
@@ -13,11 +13,12 @@ pub fn write_outline<T: Node>(edit tree: T, original: Outline, outline: Outline)
 
   if matches(tree, outline, in_order: true) { return }
 
-  edit_nodes(edit tree, original, outline)
+  edit_nodes(edit tree, original, outline, rules)
   read_back(tree, outline)
 }
 
-fn edit_nodes<T: Node>(edit tree: T, original: Outline, outline: Outline) {
+fn edit_nodes<T: Node>(edit tree: T, original: Outline, outline: Outline, rules: Rules) {
+  reserved = rules.reserved()
   var number = root
   edit_each(edit tree, (edit node) => {
     // Once the wrong node had been made to match, no read-back could show it.
@@ -25,7 +26,7 @@ fn edit_nodes<T: Node>(edit tree: T, original: Outline, outline: Outline) {
       panic("editing a node moved its children, or changed their declarations or prefixes")
     }
 
-    write_prefixes(edit node, original.used[number], outline.used[number])
+    write_prefixes(edit node, original.used[number], outline.used[number], reserved)
     write_declarations(edit node, outline.declared[number])
     number += 1
   })
@@ -134,12 +135,12 @@ fn write_declarations<T: Node>(edit node: T, declared: Bindings) {
 //
 // A node may list its prefixes in a new order, or each only once, so all that can be read back is
 // the set of them. That only shows a missed name if no other name is taking over its prefix. So
-// when one is, as in a swap, the names get there by way of spare prefixes.
-fn write_prefixes<T: Node>(edit node: T, current: [Text], wanted: [Text]) {
+// when one is, as in a swap, the names that change get there by way of spare prefixes.
+fn write_prefixes<T: Node>(edit node: T, current: [Text], wanted: [Text], reserved: Set<Text>) {
   if current == wanted { return }
 
   if hands_over_a_prefix(current, wanted) {
-    spares = spare_prefixes(current, wanted)
+    spares = spare_prefixes(current, wanted, reserved)
     rename(edit node, current, spares)
     if Set.of(node.prefixes()) != Set.of(spares) {
       panic("a node's rename_prefixes didn't rename the names that its prefixes reports")
@@ -157,15 +158,16 @@ fn hands_over_a_prefix(current: [Text], wanted: [Text]) -> Bool {
   any at, prefix in current { prefix != wanted[at] and targets.has(prefix) }
 }
 
-// Replaces each of the current prefixes with one that's in neither list.
-fn spare_prefixes(current: [Text], wanted: [Text]) -> List<Text> {
+// Replaces each prefix that's to change with one that's in neither list, and isn't reserved.
+fn spare_prefixes(current: [Text], wanted: [Text], reserved: Set<Text>) -> List<Text> {
   taken = Set.of(current + wanted)
   var spares = Map<Text, Text>(), number = 0
-  for prefix in current {
+  for at, prefix in current {
+    if prefix == wanted[at] { spares[prefix] = prefix }
     while not spares.has(prefix) {
       number += 1
       spare = "ns{number}"
-      if not taken.has(spare) { spares[prefix] = spare }
+      if not taken.has(spare) and not reserved.has(spare) { spares[prefix] = spare }
     }
   }
 
@@ -217,7 +219,7 @@ pub fn insert<T: Node>(
   claim documents.keeps_ancestors(old document, document, path, if succeeds { 1 } else { 0 })
 
   var adapted = branch
-  edit_nodes(edit adapted, original, outline)
+  edit_nodes(edit adapted, original, outline, rules)
 
   // The ancestors are read back even if the parent refuses the branch, as they've been edited too.
   var wanted = ancestors_of(document, path)

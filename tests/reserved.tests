@@ -3,7 +3,7 @@
 import prefixes { Declaration, Node, Rules }
 import random
 import ./model { random_rules, random_tree }
-import ./sample { Sample }
+import ./sample { Sample, tree }
 
 data Watcher {
   reserved: Set<Text>,
@@ -36,6 +36,13 @@ fn watcher(node: Sample, rules: Rules) -> Watcher {
     used: node.used,
     below: node.below.map(child => watcher(child, rules)),
   }
+}
+
+test "a swap leaves a node's pinned and built-in names alone" {
+  rules = Rules.xml(pinned: ["xs"])
+  var document = watcher(tree("(xs=Z a=X b=Y a b (a=Y b=X _ a xs b xml))"), rules)
+  prefixes.tidy(edit document, rules)
+  expect document.below[0].used == ["", "b", "xs", "a", "xml"]
 }
 
 test "no name is ever moved from a pinned or built-in prefix, or onto one" (seed: u64) {
