@@ -225,6 +225,7 @@ pub fn extract<T: Node + Copy>(document: T, path: [Int], rules: Rules = Rules {}
 
   var outline = copy in_place
   outline.relocate(rules.built_in, rules.pinned) catch outlines.NowhereToDeclare { prefix } {
+    proof trees.mirrors_needs(in_place, original, prefix, rules)
     fail Problem { path, reason: :cannot_declare(prefix) }
   }
 
@@ -268,6 +269,7 @@ pub fn graft<T: Node>(edit document: T, path: [Int], take branch: T, rules: Rule
     rules.pinned,
     rules.reserved(),
   ) catch outlines.NowhereToDeclare { prefix } {
+    proof trees.mirrors_needs(alone, branch, prefix, rules)
     fail Problem { path, reason: :cannot_declare(prefix) }
   }
 

@@ -238,8 +238,15 @@ pub spec fn keeps_ancestors<T: Node>(before: T, after: T, path: [Int], gained: I
   }
 }
 
+// The prefix is pinned, or a name in the branch has it where the branch doesn't declare it.
+pub spec fn needs_from_above<T: Node>(branch: T, prefix: Text, rules: Rules) -> Bool {
+  rules.pinned.has(prefix) or any path: List<Int> {
+    has_name(branch, path, prefix) and namespace_at(branch, Map(), path, prefix) is none
+  }
+}
+
 // The branch at `path` can't be reached, has a problem inside it, or has a root that can't declare
-// a prefix whose meaning would otherwise be lost.
+// a prefix that it needs, and whose meaning would otherwise be lost.
 pub spec fn stops_extraction<T: Node>(
   problem: Problem,
   tree: T,
@@ -250,6 +257,7 @@ pub spec fn stops_extraction<T: Node>(
     return problem.path == path
       and node_at(tree, path) is some(node)
       and not node.can_declare()
+      and needs_from_above(node, prefix, rules)
       and namespace_above(tree, rules.built_in, path, prefix) is some(namespace)
       and rules.built_in.get(prefix) != namespace
   }
@@ -260,7 +268,7 @@ pub spec fn stops_extraction<T: Node>(
 }
 
 // The gap can't be reached, the branch has a problem inside it, or its root can't declare a
-// built-in prefix that the document has given another meaning.
+// built-in prefix that it needs, and that the document has given another meaning.
 pub spec fn stops_graft<T: Node>(
   problem: Problem,
   tree: T,
@@ -271,6 +279,7 @@ pub spec fn stops_graft<T: Node>(
   if problem.reason is :cannot_declare(prefix) {
     return problem.path == path
       and not branch.can_declare()
+      and needs_from_above(branch, prefix, rules)
       and rules.built_in.get(prefix) is some(namespace)
       and namespace_above(tree, rules.built_in, path, prefix) != namespace
   }

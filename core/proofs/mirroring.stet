@@ -92,6 +92,35 @@ pub proof fn mirrors_meaning<T: Node>(outline: Outline, tree: T, number: Int, pr
   }
 }
 
+// What an outline's names take from its surroundings, the tree needs from above.
+pub proof fn mirrors_needs<T: Node>(outline: Outline, tree: T, prefix: Text, rules: Rules) {
+  require mirrors(outline, tree)
+  claim if outline.is_used(outside, prefix) { documents.needs_from_above(tree, prefix, rules) }
+
+  prove every number in root..outline.parents.size {
+    if outline.used[number].has(prefix)
+        and outlines.declarer(outline.parents, outline.declared, number, prefix) == outside {
+      documents.needs_from_above(tree, prefix, rules)
+    }
+  } by {
+    mirrors_no_declarer(outline, tree, number, prefix)
+    prove has_name(tree, outline.path_of(number), prefix) == outline.used[number].has(prefix)
+  }
+}
+
+proof fn mirrors_no_declarer<T: Node>(outline: Outline, tree: T, number: Int, prefix: Text) {
+  require mirrors(outline, tree) and root <= number < outline.parents.size
+  claim if outlines.declarer(outline.parents, outline.declared, number, prefix) == outside {
+    namespace_at(tree, Map(), outline.path_of(number), prefix) is none
+  }
+
+  decreases number
+
+  if number > root {
+    mirrors_no_declarer(outline, tree, outline.parents[number], prefix)
+  }
+}
+
 // The outline shows the branch at `base` in a document.
 pub spec fn stands_for<T: Node>(outline: Outline, document: T, base: [Int], rules: Rules) -> Bool {
   every path: List<Int> { shows(outline, path, document, base + path, rules.built_in) }
