@@ -220,19 +220,30 @@ pub fn insert<T: Node>(
 
   var adapted = branch
   edit_nodes(edit adapted, original, outline, rules)
-
-  // The ancestors are read back even if the parent refuses the branch, as they've been edited too.
-  var wanted = ancestors_of(document, path)
-  is_inserted = try_insert(edit document, path, adapted)
-  if is_inserted { wanted[path.size - 1].child_count += 1 }
-  if ancestors_of(document, path) != wanted { ancestor_changed() }
-  if not is_inserted { fail Problem { path, reason: :no_such_place } }
+  if not try_insert(edit document, path, adapted) { fail Problem { path, reason: :no_such_place } }
 
   (inserted, surroundings) = locate(document, path, rules.built_in) catch _ { ancestor_changed() }
   if surroundings != outline.declared[outside] { ancestor_changed() }
 
   read_back(inserted, outline)
   proof mirror_stands_for(outline, inserted, document, path, rules)
+}
+
+// Returns false if the parent refuses the branch. The ancestors have been edited even then.
+fn try_insert<T: Node>(edit document: T, path: [Int], take branch: T) -> Bool {
+  claim documents.keeps_ancestors(old document, document, path, if result { 1 } else { 0 })
+
+  var wanted = ancestors_of(document, path), waiting: T? = branch
+  edit_at(edit document, path[..path.size - 1], (edit parent) => {
+    parent.edit_children((edit children) => {
+      if waiting.take() is some(child) { children.insert(path[path.size - 1], child) }
+    })
+  })
+
+  is_inserted = waiting is none
+  if is_inserted { wanted[path.size - 1].child_count += 1 }
+  if ancestors_of(document, path) != wanted { ancestor_changed() }
+  is_inserted
 }
 
 // What a node above a graft reports about itself.
@@ -276,17 +287,6 @@ spec fn Ancestor.describes<T: Node>(self, node: T) -> Bool {
 
 fn ancestor_changed() -> never {
   panic("a node above a graft didn't keep its declarations, prefixes or children")
-}
-
-fn try_insert<T: Node>(edit document: T, path: [Int], take branch: T) -> Bool {
-  var waiting: T? = branch
-  edit_at(edit document, path[..path.size - 1], (edit parent) => {
-    parent.edit_children((edit children) => {
-      if waiting.take() is some(child) { children.insert(path[path.size - 1], child) }
-    })
-  })
-
-  waiting is none
 }
 
 fn edit_at<T: Node>(edit tree: T, path: [Int], change: fn(edit T)) {
