@@ -64,13 +64,9 @@ fn liftable_bindings(declared: [Bindings], pinned: Set<Text>) -> Bindings {
   claim every bindings in declared { has_all_liftable(result, bindings, declared, pinned) }
 
   var meanings = Bindings()
-  for node, bindings in declared {
+  for bindings in declared {
     invariant every prefix, namespace in meanings {
       not pinned.has(prefix) and any source in declared { source.get(prefix) == namespace }
-    }
-
-    invariant every done in 0..node {
-      every prefix, _ in declared[done] { pinned.has(prefix) or meanings.has(prefix) }
     }
 
     for prefix, namespace in bindings {

@@ -250,7 +250,6 @@ proof fn cut_is_covered(
     if previous >= cut {
       cut_is_covered(before, after, copies, prefix, top, first, cut, previous)
     } else {
-      prove before.is_paired(second, prefix, copies) and before.holds_both(top, previous, second)
       prove every (home, its_prefix) in copies {
         if its_prefix == prefix and before.holds_both(home, previous, second) {
           declarer(parents, after.declared, parents[cut], prefix) is not none

@@ -104,7 +104,6 @@ pub proof fn mirrors_needs<T: Node>(outline: Outline, tree: T, prefix: Text, rul
     }
   } by {
     mirrors_no_declarer(outline, tree, number, prefix)
-    prove has_name(tree, outline.path_of(number), prefix) == outline.used[number].has(prefix)
   }
 }
 
@@ -160,6 +159,7 @@ pub proof fn mirrors_all_at<T: Node>(outline: Outline, tree: T, path: [Int]) {
       namespace_at(tree, outline.declared[outside], path, prefix)
         == meaning(outline.parents, outline.declared, number, prefix)
     } by {
+      // This is the induction, from the root down to the node.
       mirrors_meaning(outline, tree, number, prefix)
     }
   }
