@@ -5,6 +5,11 @@
 - **May a pinned declaration be lifted?** Here it may not, since that would remove it from its node.
 - **Do two branches clash if they use one prefix differently, and neither is inside the other?** Here they do, so a prefix has one meaning in the whole of a tidy document.
 - **Are two prefixes for one namespace "repeated"?** Here they aren't, and both are kept.
+- **Should a branch whose root can't declare be refused, if it needs a declaration?** Here it is. So a text can't be extracted from under a declaration of a pinned prefix, since it might be using it, and nor can a fragment whose elements use a prefix from above. The text could go without it, and the elements could each be given it.
+- **Should XML's default namespaces be lifted?** Under `Rules.xml()` they aren't, so siblings keep their repeated `xmlns`. They could be, wherever no name would be captured.
+- **May a graft give a meaning to a pinned prefix that had none in the branch?** Here it does: a hidden `xs:string` takes whatever `xs` means where it lands. Refusing would stop every branch that doesn't declare all of the document's pins.
+- **Should a graft rename prefixes that only clash inside the branch?** Here it does, even if one of the two declarations is unused. It could leave them for `tidy`.
+- **Are the declarations of a node that can't declare read-only?** Here they aren't. They're renamed and removed like any others, and the call panics if the node refuses. They could be treated as pinned.
 
 ## Rules that must always hold
 1. Each name means the namespace of the nearest declaration of its prefix, on its own node or above it.
@@ -18,7 +23,7 @@
 9. If my node doesn't take a change that it's given, the call panics, and doesn't return a tree that means something else.
 
 ## Other rules that a user would notice
-- A namespace that loses a clash takes the first prefix that the document has for it alone, unless that's empty, pinned or built in. Otherwise it gets the old prefix plus the next free number from 2, or `ns2` and so on for the empty prefix.
+- A namespace that loses a clash takes the first prefix that it gets to keep, leaving out any that's empty, pinned or built in. Otherwise it gets the old prefix plus the next free number from 2, or `ns2` and so on for the empty prefix.
 - Prefixes and namespaces are compared byte for byte, and any text is allowed, even an empty one.
 - A declaration that's made only once isn't moved. One that's lifted or carried goes after its new node's own.
 - If no common ancestor can hold a declaration, each branch is lifted by itself.
@@ -28,7 +33,6 @@
 - `extract` and `graft` don't mind an undeclared prefix outside the branch, and `scope_at` doesn't mind one anywhere.
 - A branch with an undeclared prefix can't be grafted, even where the document declares that prefix.
 - A graft keeps the branch's unused declarations, and only avoids the document's prefixes that are in scope where it lands. Tidying afterward settles the rest.
-- A branch whose root can't declare, such as a text, can't be extracted from under a declaration of a pinned prefix, since it might be using it.
 - While two prefixes are being swapped, the names that change briefly have spare prefixes such as `ns1`, which the node has to accept. A spare is never pinned or built in.
 - A call that has nothing to change in a document calls none of its nodes' editing methods.
-- A node may not rearrange its children when they're edited, as by merging two texts. If their number comes out wrong, the call panics.
+- A node may not rearrange its children when they're edited, as by merging two texts. If their number comes out wrong, or a name would change its meaning, the call panics.

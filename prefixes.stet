@@ -33,6 +33,7 @@ pub trait Node: Owned {
   rename_prefixes(edit self, renamed: fn(Str) -> Text)
 
   // Return false from a node that has nowhere to keep a declaration, and it won't be given any.
+  // It doesn't protect any that the node does report, which may still be renamed or removed.
   can_declare(self) -> Bool { true }
 }
 
