@@ -1,29 +1,33 @@
 # Notes
 
 ## Open questions about the spec
-- **Is a pin on a prefix, or on one declaration of it?** Here it's on the prefix, wherever it's declared, so nodes have no mark to store.
-- **May a pinned declaration be lifted?** Here it may not, since that would remove it from its node.
-- **Do two branches clash if they use one prefix differently, and neither is inside the other?** Here they do, so a prefix has one meaning in the whole of a tidy document.
-- **Are two prefixes for one namespace "repeated"?** Here they aren't, and both are kept.
-- **Should a branch whose root can't declare be refused, if it needs a declaration?** Here it is. So a text can't be extracted from under a declaration of a pinned prefix, since it might be using it, and nor can a fragment whose elements use a prefix from above. The text could go without it, and the elements could each be given it.
-- **Should XML's default namespaces be lifted?** Under `Rules.xml()` they aren't, so siblings keep their repeated `xmlns`. They could be, wherever no name would be captured.
-- **May a graft give a meaning to a pinned prefix that had none in the branch?** Here it does: a hidden `xs:string` takes whatever `xs` means where it lands. Refusing would stop every branch that doesn't declare all of the document's pins.
-- **Should a graft rename prefixes that only clash inside the branch?** Here it does, even if one of the two declarations is unused. It could leave them for `tidy`.
-- **Are the declarations of a node that can't declare read-only?** Here they aren't. They're renamed and removed like any others, and the call panics if the node refuses. They could be treated as pinned.
+- **When restyling, what does a name get if it loses the empty prefix in a clash, and its namespace's other prefixes are all taken?** Tidying could give ns2, while restyling's own rule numbers the first other prefix, and the names have to share one. Here that rule wins, so in `(_=X _ (_=Y _) (a=Z a) (a=Y a))` both of Y's names get a2. It can't happen under `Rules.xml()`.
+- **Does a namespace in the style still count in a clash over the empty prefix?** Here it doesn't, since it's leaving that prefix. So with the style s=S, `(_=S _ (_=O _))` leaves O's name as it is, where tidying would give it ns2. This can't happen under `Rules.xml()` either.
 
 ## Rules that must always hold
 1. Each name means the namespace of the nearest declaration of its prefix, on its own node or above it.
-2. No name changes its meaning, whether my document is tidied, or a branch is extracted or grafted.
+2. No name changes its meaning, whether my document is tidied or restyled, or a branch is extracted or grafted.
 3. A prefix that I pinned is never renamed or removed.
-4. Tidying a second time changes nothing.
+4. Tidying a second time changes nothing. After restyling, neither does tidying, or restyling with the same style.
 5. If I use a prefix that isn't declared, I'm told which and where, and my document is left as it was.
 6. Nothing in my tree changes but its declarations and prefixes, and the branch that I graft.
 7. A node that has nowhere to keep a declaration is never given one.
 8. A declaration is lifted no higher than it has to be.
 9. If my node doesn't take a change that it's given, the call panics, and doesn't return a tree that means something else.
+10. After restyling, all names in a namespace share one prefix, apart from pinned, built-in and empty ones. If my style has that namespace, every name in it has the style's prefix or a pinned one.
+11. Restyling's list of changes is exact: applying it to the old names gives the new names, and each entry happened to some name.
 
 ## Other rules that a user would notice
-- A namespace that loses a clash takes the first prefix that it gets to keep, leaving out any that's empty, pinned or built in. Otherwise it gets the old prefix plus the next free number from 2, or `ns2` and so on for the empty prefix.
+- A pin is on a prefix, wherever it's declared, and not on one declaration of it.
+- A pinned declaration is never lifted.
+- Two branches clash if they use one prefix differently, even if neither is inside the other. So a prefix that isn't pinned or built in has one meaning in the whole of a tidy document.
+- Two prefixes for one namespace aren't a repeat, and tidying keeps both. Only restyling merges them.
+- A branch whose root can't declare is refused if it needs a declaration. So a text can't be extracted from under a declaration of a pinned prefix, and nor can a fragment whose elements use a prefix from above.
+- Under `Rules.xml()`, default namespaces aren't lifted, so siblings keep their repeated `xmlns`.
+- A graft may give a meaning to a pinned prefix that had none in the branch: a hidden `xs:string` takes whatever `xs` means where it lands.
+- A graft renames prefixes that only clash inside the branch, even if one of the two declarations is unused.
+- The declarations of a node that can't declare are renamed and removed like any others, and the call panics if the node refuses.
+- Except in restyling, a namespace that loses a clash takes the first prefix that it gets to keep, leaving out any that's empty, pinned or built in. Otherwise it gets the old prefix plus the next free number from 2, or `ns2` and so on for the empty prefix.
 - Prefixes and namespaces are compared byte for byte, and any text is allowed, even an empty one.
 - A declaration that's made only once isn't moved. One that's lifted or carried goes after its new node's own.
 - If no common ancestor can hold a declaration, each branch is lifted by itself.
@@ -36,3 +40,14 @@
 - While two prefixes are being swapped, the names that change briefly have spare prefixes such as `ns1`, which the node has to accept. A spare is never pinned or built in.
 - A call that has nothing to change in a document calls none of its nodes' editing methods.
 - A node may not rearrange its children when they're edited, as by merging two texts. If their number comes out wrong, or a name would change its meaning, the call panics.
+
+### Restyling
+- Every name in one of the style's namespaces gets the style's prefix, even if its own is empty or built in, unless its own is pinned.
+- No other namespace keeps or gets one of the style's prefixes, even if the style's namespace isn't in the document, except under a pin.
+- In other namespaces, names with a pinned, built-in or empty prefix are treated as tidying treats them, and no other name is given such a prefix. One that loses the empty prefix in a clash takes its namespace's shared prefix, or `ns2` and so on if there's none.
+- For the rest, each declaration that's in use gives its prefix to its namespace, in document order, unless that namespace already has one, or the prefix is taken or in the style. Then each namespace that's still without one, in the same order, gets its first old prefix plus the lowest number from 2 that makes a prefix that isn't taken, in the style, pinned or built in.
+- A style may name a pinned prefix. A declaration that's renamed to it stays on its node, unless it repeats what's in scope, and then it's dropped. That includes a pinned declaration on the same node, which keeps its place.
+- If a name would have to take a pinned prefix that the document declares anywhere for another namespace, the call is refused, with the prefix and the path of the first such declaration.
+- Each different change is listed once, in document order of the first name that had it. A declaration that was only moved or removed isn't a change.
+- A style is bad if it has one prefix for two namespaces, two prefixes for one namespace, an empty or built-in prefix, or the namespace that a prefix is built in for. The same pair twice counts once. The problem names the prefix of the first pair that makes the style bad, and its path is empty.
+- A bad style is reported first, then the problems that tidying reports, then a clash with a pin.
