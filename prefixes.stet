@@ -69,6 +69,9 @@ internal fn Rules.reserved(self) -> Set<Text> {
 // A path is the index of the child to take at each level, so the root's is empty.
 pub data Name { path: List<Int>, prefix: Text, namespace: Text }
 
+// The names that had the old prefix for this namespace now have the new one.
+pub data Change { old_prefix: Text, namespace: Text, new_prefix: Text }
+
 pub data Problem { path: List<Int>, reason: Reason }
 
 pub type Reason =
@@ -198,6 +201,16 @@ pub fn lift_repeated<T: Node>(edit document: T, rules: Rules = Rules {}) fails P
   trees.write_outline(edit document, original, outline, rules)
   proof trees.change_is_harmless(old document, original, document, outline, rules)
   proof trees.tidiness_is_mirrored(outline, document, rules)
+}
+
+// Tidies a document, and leaves each namespace with one prefix, apart from pinned, built-in and
+// empty ones. Returns each different change, in document order of the first name that had it.
+pub fn restyle<T: Node>(edit document: T, rules: Rules = Rules {}) -> List<Change> fails Problem {
+  original = trees.read_outline(document, rules.built_in)
+  var outline = copy original
+  changes = outline.restyle(rules.pinned, rules.reserved())
+  trees.write_outline(edit document, original, outline, rules)
+  changes
 }
 
 // Returns a copy of the branch at `path` that stands alone. Its root is given each declaration from

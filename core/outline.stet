@@ -1,8 +1,10 @@
 // An outline is a flat copy of a tree's declarations and prefixes. Every operation works on one, so
 // none of them needs to know the user's types, or to recurse.
 
-part paths, resolve, unused, rename, lift, relocate
+part paths, resolve, unused, rename, lift, relocate, restyle
 part proofs/branches, proofs/renaming, proofs/lifting, proofs/tidying
+
+import ../prefixes { Change }
 
 // Maps each prefix to its namespace.
 pub type Bindings = Map<Text, Text>

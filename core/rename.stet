@@ -101,10 +101,19 @@ fn Naming.add_stand_ins(edit self, bindings: Bindings, edit next_numbers: Map<Te
       _rest.has(done) or @covers(done, its_namespace)
     }
 
-    if @covers(prefix, namespace) { continue }
-    stem = if prefix.is_empty() { "ns" } else { prefix[..] }
-    @offer(@new_prefix(stem, edit next_numbers.get_or_insert(stem, 2)), namespace)
+    if not @covers(prefix, namespace) { @add_stand_in(prefix, namespace, edit next_numbers) }
   }
+}
+
+// Gives a namespace a new prefix, which is made from one that it can't keep.
+fn Naming.add_stand_in(
+  edit self,
+  prefix: Text,
+  namespace: Text,
+  edit next_numbers: Map<Text, Int>,
+) {
+  stem = if prefix.is_empty() { "ns" } else { prefix[..] }
+  @offer(@new_prefix(stem, edit next_numbers.get_or_insert(stem, 2)), namespace)
 }
 
 // Gives a prefix to a namespace, if it's still free.

@@ -1,0 +1,59 @@
+import prefixes { Problem, Rules, restyle }
+import ./sample { Sample, pinning, tree }
+
+// Returns the restyled document, and its changes written as "old namespace new".
+fn restyled(text: Str, rules: Rules = Rules {}) -> (Sample, List<Text>) {
+  var document = tree(text)
+  changes = restyle(edit document, rules)
+  (document, changes.map(each => "{written(each.old_prefix)} {each.namespace} {each.new_prefix}"))
+}
+
+fn written(prefix: Text) -> Text {
+  if prefix.is_empty() { "_" } else { prefix }
+}
+
+test "a namespace's names all take its first prefix" {
+  expect restyled("(soap=S soap (ns1=O ns1) (ns2=O ns2) (o=O o))")
+    == (tree("(soap=S ns1=O soap (ns1) (ns1) (ns1))"), ["ns2 O ns1", "o O ns1"])
+}
+
+test "a prefix that's unused, or that its namespace doesn't need, is left for another" {
+  expect restyled("(z=X a=X b=X a b (b=Y b) (a=Z a))")
+    == (tree("(a=X a a (b=Y b) (a2=Z a2))"), ["b X a", "a Z a2"])
+  expect restyled("(a=X a2=X a a2 (a=Y a))") == (tree("(a=X a a (a2=Y a2))"), ["a2 X a", "a Y a2"])
+}
+
+test "declarations choose the prefix in their order, and changes are listed in the names' order" {
+  expect restyled("(a=X b=X c=X c b a (b=X b) (c=X c))")
+    == (tree("(a=X a a a (a) (a))"), ["c X a", "b X a"])
+}
+
+test "a new prefix is made from the first old one, and isn't taken later, pinned or built in" {
+  rules = Rules { pinned: Set.of(["b3"]), built_in: Map.of_pairs([("b4", "W")]) }
+  expect restyled("(a=X b=V a b (b=Y b) (a=Y a) (b2=Z b2))", rules)
+    == (tree("(a=X b=V b5=Y a b (b5) (b5) (b2=Z b2))"), ["b Y b5", "a Y b5"])
+}
+
+test "a declaration that's only moved or removed isn't a change" {
+  expect restyled("(c=Z (a=X a) (a=X a))") == (tree("(a=X (a) (a))"), [])
+}
+
+test "a pinned, built-in or empty prefix is kept, and isn't given to other names" {
+  expect restyled("(a=X a (b=X b) (c=X c))", pinning("a"))
+    == (tree("(a=X b=X a (b) (b))"), ["c X b"])
+  expect restyled("(a (b=X b))", Rules { built_in: Map.of_pairs([("a", "X")]) })
+    == (tree("(a (b=X b))"), [])
+  expect restyled("(_=X _ (b=X b) (_=X _))") == (tree("(_=X _ (b=X b) (_))"), [])
+}
+
+test "a name that loses the empty prefix in a clash shares its namespace's, or gets ns2" {
+  expect restyled("(_=X _ (_=Y _))") == (tree("(_=X _ (ns2=Y ns2))"), ["_ Y ns2"])
+  expect restyled("(_=X _ (_=Y _) (b=Y b))") == (tree("(_=X b=Y _ (b) (b))"), ["_ Y b"])
+  expect restyled("(_=X _ (_=Y _) (a=Z a) (a=Y a))")
+    == (tree("(_=X a2=Y _ (a2) (a=Z a) (a2))"), ["_ Y a2", "a Y a2"])
+}
+
+test "what stops tidying stops restyling" {
+  expect restyled("(a=X a (b))") fails Problem { path: [0], reason: :undeclared("b") }
+  expect restyled("(b (a=X a=Y))") fails Problem { path: [0], reason: :ambiguous("a") }
+}
