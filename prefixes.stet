@@ -8,6 +8,7 @@ import ./core/documents {
   node_at,
 }
 import ./core/outline as outlines
+import ./core/style { Style }
 import ./core/tidiness { is_tidy }
 import ./core/trees
 
@@ -44,7 +45,7 @@ pub data Rules {
   // that are used where the package can't see them, as in a query or a script.
   pinned: Set<Text> = Set(),
   // Prefixes that have a meaning without being declared, and their namespaces. A node may declare
-  // one for another namespace. They're never renamed.
+  // one for another namespace. They're never renamed, except by a style that has that namespace.
   built_in: Map<Text, Text> = Map(),
 }
 
@@ -57,7 +58,7 @@ pub fn Rules.xml(pinned: [Str] = []) -> Rules {
   }
 }
 
-// The prefixes that no name may be moved from, or onto.
+// The prefixes that no name may be moved from, or onto, unless a style says so.
 internal fn Rules.reserved(self) -> Set<Text> {
   claim every prefix: Text {
     result.has(prefix) == (@pinned.has(prefix) or @built_in.has(prefix))
@@ -83,6 +84,8 @@ pub type Reason =
   | cannot_declare(Text)
   // The path leads nowhere.
   | no_such_place
+  // A style can't have this prefix for the namespace that it gives it. The path is empty.
+  | bad_style(Text)
 
 Problem is Shown {
   fn text(self) -> Text {
@@ -93,6 +96,7 @@ Problem is Shown {
       :cannot_declare(prefix) =>
         "the node at {place} needs the prefix \"{prefix}\", but can't declare it"
       :no_such_place => "the document has no place {place}"
+      :bad_style(prefix) => "the style can't have the prefix \"{prefix}\" for its namespace"
     }
   }
 }
@@ -204,11 +208,19 @@ pub fn lift_repeated<T: Node>(edit document: T, rules: Rules = Rules {}) fails P
 }
 
 // Tidies a document, and leaves each namespace with one prefix, apart from pinned, built-in and
-// empty ones. Returns each different change, in document order of the first name that had it.
-pub fn restyle<T: Node>(edit document: T, rules: Rules = Rules {}) -> List<Change> fails Problem {
+// empty ones. A namespace in the style gets the style's prefix, on every name that isn't pinned.
+// Returns each different change, in document order of the first name that had it.
+pub fn restyle<T: Node>(
+  edit document: T,
+  style: [Declaration],
+  rules: Rules = Rules {},
+) -> List<Change> fails Problem {
+  checked = Style.of(style, rules.built_in)
+  if style.any(pair => rules.pinned.has(pair.prefix)) { panic("a style can't name a pin yet") }
+
   original = trees.read_outline(document, rules.built_in)
   var outline = copy original
-  changes = outline.restyle(rules.pinned, rules.reserved())
+  changes = outline.restyle(checked, rules.pinned, rules.reserved())
   trees.write_outline(edit document, original, outline, rules)
   changes
 }

@@ -5,6 +5,7 @@ part paths, resolve, unused, rename, lift, relocate, restyle
 part proofs/branches, proofs/renaming, proofs/lifting, proofs/tidying
 
 import ../prefixes { Change }
+import ./style { Style }
 
 // Maps each prefix to its namespace.
 pub type Bindings = Map<Text, Text>

@@ -1,20 +1,35 @@
-// Gives each namespace a single prefix.
+// Gives each namespace a single prefix, which is the style's if it has one.
 part of outline
 
-// Says which prefix each declaration ends up with. Its naming gives a namespace only one prefix,
-// apart from the empty one.
-type Styling { naming: Naming }
+// Says which prefix each declaration ends up with. The naming decides wherever the style doesn't,
+// and gives a namespace only one prefix, apart from the empty one.
+type Styling { style: read Style, pinned: read Set<Text>, naming: Naming }
 
 // Tidies, but with a rename of its own in the middle. Returns what happened to the names.
-pub fn Outline.restyle(edit self, pinned: Set<Text>, reserved: Set<Text>) -> List<Change> {
+pub fn Outline.restyle(
+  edit self,
+  style: Style,
+  pinned: Set<Text>,
+  reserved: Set<Text>,
+) -> List<Change> {
   @remove_unused(pinned)
-  changes = @apply_styling(choose_styling(@declared, reserved))
+  changes = @apply_styling(choose_styling(@declared, style, pinned, reserved))
   @lift_repeated(pinned)
   changes
 }
 
-fn choose_styling(declared: [Bindings], reserved: Set<Text>) -> Styling {
-  var styling = Styling { naming: Naming { reserved } }
+fn choose_styling(
+  declared: [Bindings],
+  style: Style,
+  pinned: Set<Text>,
+  reserved: Set<Text>,
+) -> Styling {
+  from style, pinned
+
+  var styling = Styling { style, pinned, naming: Naming { reserved } }
+
+  // The style's prefixes are taken even if the document doesn't have their namespaces.
+  for namespace, prefix in style.prefixes { styling.naming.offer(prefix, namespace) }
 
   // These namespaces were refused a prefix that a new one can be made from.
   var refused = Set<Text>()
@@ -40,15 +55,19 @@ fn choose_styling(declared: [Bindings], reserved: Set<Text>) -> Styling {
 // Gives a prefix to a namespace, if it's still free and the namespace has no other. The empty
 // prefix doesn't count as one, since no other name may be given it.
 fn Styling.offer(edit self, prefix: Text, namespace: Text) {
+  if @style.prefixes.has(namespace) { return }
   if prefix.is_empty() or not @naming.stand_ins.has(namespace) { @naming.offer(prefix, namespace) }
 }
 
-fn Styling.covers(self, prefix: Text, namespace: Text) -> Bool { @naming.covers(prefix, namespace) }
+fn Styling.covers(self, prefix: Text, namespace: Text) -> Bool {
+  @style.prefixes.has(namespace) or @naming.covers(prefix, namespace)
+}
 
 fn Styling.prefix_for(self, prefix: Text, namespace: Text) -> Text {
   require @covers(prefix, namespace)
 
-  @naming.prefix_for(prefix, namespace)
+  if @pinned.has(prefix) { return prefix }
+  @style.prefixes.get(namespace) else @naming.prefix_for(prefix, namespace)
 }
 
 fn Styling.renamed(self, bindings: Bindings) -> Bindings {

@@ -1,10 +1,10 @@
-import prefixes { Problem, Rules, restyle }
-import ./sample { Sample, pinning, tree }
+import prefixes { Change, Problem, Rules, restyle }
+import ./sample { Sample, pairs, pinning, tree }
 
 // Returns the restyled document, and its changes written as "old namespace new".
-fn restyled(text: Str, rules: Rules = Rules {}) -> (Sample, List<Text>) {
+fn restyled(text: Str, style: Str = "", rules: Rules = Rules {}) -> (Sample, List<Text>) {
   var document = tree(text)
-  changes = restyle(edit document, rules)
+  changes = restyle(edit document, pairs(style), rules)
   (document, changes.map(each => "{written(each.old_prefix)} {each.namespace} {each.new_prefix}"))
 }
 
@@ -30,7 +30,7 @@ test "declarations choose the prefix in their order, and changes are listed in t
 
 test "a new prefix is made from the first old one, and isn't taken later, pinned or built in" {
   rules = Rules { pinned: Set.of(["b3"]), built_in: Map.of_pairs([("b4", "W")]) }
-  expect restyled("(a=X b=V a b (b=Y b) (a=Y a) (b2=Z b2))", rules)
+  expect restyled("(a=X b=V a b (b=Y b) (a=Y a) (b2=Z b2))", "", rules)
     == (tree("(a=X b=V b5=Y a b (b5) (b5) (b2=Z b2))"), ["b Y b5", "a Y b5"])
 }
 
@@ -39,9 +39,9 @@ test "a declaration that's only moved or removed isn't a change" {
 }
 
 test "a pinned, built-in or empty prefix is kept, and isn't given to other names" {
-  expect restyled("(a=X a (b=X b) (c=X c))", pinning("a"))
+  expect restyled("(a=X a (b=X b) (c=X c))", "", pinning("a"))
     == (tree("(a=X b=X a (b) (b))"), ["c X b"])
-  expect restyled("(a (b=X b))", Rules { built_in: Map.of_pairs([("a", "X")]) })
+  expect restyled("(a (b=X b))", "", Rules { built_in: Map.of_pairs([("a", "X")]) })
     == (tree("(a (b=X b))"), [])
   expect restyled("(_=X _ (b=X b) (_=X _))") == (tree("(_=X _ (b=X b) (_))"), [])
 }
@@ -56,4 +56,73 @@ test "a name that loses the empty prefix in a clash shares its namespace's, or g
 test "what stops tidying stops restyling" {
   expect restyled("(a=X a (b))") fails Problem { path: [0], reason: :undeclared("b") }
   expect restyled("(b (a=X a=Y))") fails Problem { path: [0], reason: :ambiguous("a") }
+}
+
+test "a namespace in the style takes its prefix, and restyling again changes nothing" {
+  once = "(soap=S o=O soap (o) (o) (o))"
+  expect restyled("(soap=S soap (ns1=O ns1) (ns2=O ns2) (o=O o))", "o=O")
+    == (tree(once), ["ns1 O o", "ns2 O o"])
+  expect restyled(once, "o=O") == (tree(once), [])
+}
+
+test "a style can swap two prefixes" {
+  var document = tree("(a=X b=Y a b)")
+  expect restyle(edit document, pairs("a=Y b=X")) == [
+    Change { old_prefix: "a", namespace: "X", new_prefix: "b" },
+    Change { old_prefix: "b", namespace: "Y", new_prefix: "a" },
+  ]
+
+  expect document == tree("(b=X a=Y b a)")
+}
+
+test "no other namespace keeps or gets a style's prefix, even one that the document doesn't need" {
+  expect restyled("(o=P o (ns1=O ns1))", "o=O o2=Q")
+    == (tree("(o3=P o3 (o=O o))"), ["o P o3", "ns1 O o"])
+  expect restyled("(o=P o)", "o=O") == (tree("(o2=P o2)"), ["o P o2"])
+}
+
+test "a namespace in the style leaves its old prefix for another" {
+  expect restyled("(a=S a (a=O a))", "s=S") == (tree("(s=S s (a=O a))"), ["a S s"])
+  expect restyled("(_=S _ (_=O _))", "s=S") == (tree("(s=S s (_=O _))"), ["_ S s"])
+}
+
+test "a style gives a default namespace a prefix, unless the empty one is pinned" {
+  page = "(_=S _ (_=O _ xml (_= _)) (p=S p))"
+  expect restyled(page, "o=O", Rules.xml())
+    == (tree("(_=S _ (o=O o xml (_= _)) (p=S p))"), ["_ O o"])
+  expect restyled(page, "o=O s=S", Rules.xml())
+    == (tree("(s=S s (o=O o xml (_)) (s))"), ["_ S s", "_ O o", "p S s"])
+  expect restyled(page, "o=O s=S", Rules.xml(pinned: [""]))
+    == (tree("(_=S _ (_=O _ xml (_= _)) (s=S s))"), ["p S s"])
+}
+
+test "a bad style is refused before the document's own problem, and nothing changes" {
+  (style, prefix) =
+    each(("a=X a=Y", "a"), ("a=X b=X", "b"), ("_=X", ""), ("xml=X", "xml"), ("n=", "n"))
+
+  var document = tree("(b=X b (c))")
+  expect restyle(edit document, pairs(style), Rules.xml()) fails Problem {
+    path: [],
+    reason: :bad_style(prefix),
+  }
+
+  expect document == tree("(b=X b (c))")
+}
+
+test "a style can't have the empty prefix, even if that isn't built in" {
+  expect restyled("()", "_=X") fails Problem { path: [], reason: :bad_style("") }
+  expect "{Problem { path: [], reason: :bad_style("a") }}"
+    == "the style can't have the prefix \"a\" for its namespace"
+}
+
+test "the same pair twice counts once" {
+  expect restyled("(b=X b)", "a=X a=X") == (tree("(a=X a)"), ["b X a"])
+
+  var document = tree("(b=X b (c))")
+  expect restyle(edit document, pairs("a=X a=X"), Rules.xml()) fails Problem {
+    path: [0],
+    reason: :undeclared("c"),
+  }
+
+  expect document == tree("(b=X b (c))")
 }

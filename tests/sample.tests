@@ -29,6 +29,9 @@ pub Sample is Node {
 
 pub fn pinning(prefix: Str) -> Rules { Rules { pinned: Set.of([prefix]) } }
 
+// Reads a style such as "a=X b=Y".
+pub fn pairs(text: Str) -> List<Declaration> { tree("({text})").declared }
+
 pub fn tree(text: Str) -> Sample {
   var open: List<Sample> = [Sample {}]
   spaced = text.replace("(", " ( ").replace(")", " ) ")
