@@ -86,6 +86,8 @@ pub type Reason =
   | no_such_place
   // A style can't have this prefix for the namespace that it gives it. The path is empty.
   | bad_style(Text)
+  // A style has to give this pinned prefix to a name, but it's declared for another namespace.
+  | pin_clash(Text)
 
 Problem is Shown {
   fn text(self) -> Text {
@@ -97,6 +99,8 @@ Problem is Shown {
         "the node at {place} needs the prefix \"{prefix}\", but can't declare it"
       :no_such_place => "the document has no place {place}"
       :bad_style(prefix) => "the style can't have the prefix \"{prefix}\" for its namespace"
+      :pin_clash(prefix) =>
+        "the style needs the pinned prefix \"{prefix}\", which has another namespace at {place}"
     }
   }
 }
@@ -216,11 +220,16 @@ pub fn restyle<T: Node>(
   rules: Rules = Rules {},
 ) -> List<Change> fails Problem {
   checked = Style.of(style, rules.built_in)
-  if style.any(pair => rules.pinned.has(pair.prefix)) { panic("a style can't name a pin yet") }
-
   original = trees.read_outline(document, rules.built_in)
   var outline = copy original
-  changes = outline.restyle(checked, rules.pinned, rules.reserved())
+  changes = outline.restyle(
+    checked,
+    rules.pinned,
+    rules.reserved(),
+  ) catch outlines.PinClash { node, prefix } {
+    fail Problem { path: original.path_to(node), reason: :pin_clash(prefix) }
+  }
+
   trees.write_outline(edit document, original, outline, rules)
   changes
 }

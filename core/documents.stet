@@ -88,7 +88,7 @@ pub spec fn has_problem<T: Node>(
     :undeclared(prefix) =>
       has_name(tree, path, prefix) and namespace_at(tree, around, path, prefix) is none
     :ambiguous(prefix) => node_at(tree, path) is some(node) and is_ambiguous(node, prefix)
-    :cannot_declare(_) | :no_such_place | :bad_style(_) => false
+    :cannot_declare(_) | :no_such_place | :bad_style(_) | :pin_clash(_) => false
   }
 }
 
@@ -133,7 +133,7 @@ pub spec fn blocks_the_way<T: Node>(problem: Problem, tree: T, path: [Int]) -> B
     :ambiguous(prefix) => problem.path.is_prefix_of(path)
       and node_at(tree, problem.path) is some(node)
       and is_ambiguous(node, prefix)
-    :undeclared(_) | :cannot_declare(_) | :bad_style(_) => false
+    :undeclared(_) | :cannot_declare(_) | :bad_style(_) | :pin_clash(_) => false
   }
 }
 

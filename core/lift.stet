@@ -220,16 +220,19 @@ fn Outline.remove_redundant(edit self, pinned: Set<Text>) {
   claim @has_same_clashes(old self)
   claim if (old self).has_no_repeats(pinned) { identical(self, old self) }
 
+  @remove_redundant_except((_, prefix) => pinned.has(prefix))
+}
+
+// The same, with the declarations that have to stay chosen by their nodes and prefixes.
+fn Outline.remove_redundant_except(edit self, stays: pure fn(Int, Text) -> Bool) {
   hidden = @resolve().hidden
   var declared: List<Bindings> = [@declared[outside]]
   for node in root..@declared.size {
     invariant declared.size == node and identical(declared[outside], @declared[outside])
-    invariant every done in root..node { @is_without_redundant(done, pinned, declared[done]) }
-    invariant if @has_no_repeats(pinned) { identical(declared, @declared[..node]) }
 
     declared.push(filtered(@declared[node], (prefix, namespace) => {
       outer = hidden[node].get(prefix) else return true
-      pinned.has(prefix) or @declared[outer][prefix] != namespace
+      stays(node, prefix) or @declared[outer][prefix] != namespace
     }))
   }
 

@@ -5,17 +5,60 @@ part of outline
 // and gives a namespace only one prefix, apart from the empty one.
 type Styling { style: read Style, pinned: read Set<Text>, naming: Naming }
 
+// This node declares a pinned prefix for one namespace, and a name has to take it for another.
+pub data PinClash { node: Size, prefix: Text }
+
 // Tidies, but with a rename of its own in the middle. Returns what happened to the names.
 pub fn Outline.restyle(
   edit self,
   style: Style,
   pinned: Set<Text>,
   reserved: Set<Text>,
-) -> List<Change> {
+) -> List<Change> fails PinClash {
   @remove_unused(pinned)
-  changes = @apply_styling(choose_styling(@declared, style, pinned, reserved))
+  needed_pins = @needed_pins(style, pinned)
+  @check_pins(needed_pins)
+
+  styling = choose_styling(@declared, style, pinned, reserved)
+  (used, changes) = @restyled_names(styling)
+  trimmed = replace(edit @declared, @declared.map(bindings => styling.renamed(bindings)))
+  @used = used
+
+  // Lifting won't touch a declaration that has just been given a pinned prefix.
+  if not needed_pins.is_empty() {
+    @remove_redundant_except((node, prefix) => not pinned.has(prefix) or trimmed[node].has(prefix))
+  }
+
   @lift_repeated(pinned)
   changes
+}
+
+// Returns the style's pairs whose prefix is pinned, and has to be given to some declaration.
+fn Outline.needed_pins(self, style: Style, pinned: Set<Text>) -> Bindings {
+  var needed = Bindings()
+  if pinned.is_empty() { return needed }
+  for bindings in @declared {
+    for prefix, namespace in bindings {
+      if style.prefixes.get(namespace) is some(wanted)
+          and pinned.has(wanted)
+          and not pinned.has(prefix) {
+        needed[wanted] = namespace
+      }
+    }
+  }
+
+  needed
+}
+
+// Fails at the first declaration that has one of these prefixes for another namespace.
+fn Outline.check_pins(self, needed_pins: Bindings) fails PinClash {
+  for node in root..@parents.size {
+    for prefix, namespace in @declared[node] {
+      if needed_pins.get(prefix) is some(wanted) and wanted != namespace {
+        fail PinClash { node, prefix }
+      }
+    }
+  }
 }
 
 fn choose_styling(
@@ -72,11 +115,19 @@ fn Styling.prefix_for(self, prefix: Text, namespace: Text) -> Text {
 
 fn Styling.renamed(self, bindings: Bindings) -> Bindings {
   var renamed = Bindings()
-  for prefix, namespace in bindings { renamed[@prefix_for(prefix, namespace)] = namespace }
+  for prefix, namespace in bindings {
+    new_prefix = @prefix_for(prefix, namespace)
+
+    // A pinned declaration keeps its place on the node, even if an earlier one would repeat it.
+    if new_prefix != prefix and @pinned.has(new_prefix) and bindings.has(new_prefix) { continue }
+    renamed[new_prefix] = namespace
+  }
+
   renamed
 }
 
-fn Outline.apply_styling(edit self, styling: Styling) -> List<Change> {
+// Returns each node's new prefixes, and the changes that they make.
+fn Outline.restyled_names(self, styling: Styling) -> (List<List<Text>>, List<Change>) {
   var used = List<List<Text>>(), changes = Set<Change>()
   for node, sources in @resolve().sources {
     var names = List<Text>()
@@ -90,7 +141,5 @@ fn Outline.apply_styling(edit self, styling: Styling) -> List<Change> {
     used.push(names)
   }
 
-  @declared = @declared.map(bindings => styling.renamed(bindings))
-  @used = used
-  changes.into_list()
+  (used, changes.into_list())
 }

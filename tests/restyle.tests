@@ -126,3 +126,53 @@ test "the same pair twice counts once" {
 
   expect document == tree("(b=X b (c))")
 }
+
+test "a style can name a pinned prefix, and a declaration that gets it is never lifted" {
+  rules = Rules { pinned: Set.of(["xs", "old"]) }
+  expect restyled("(r=R r (xs=D (ns1=D ns1)) (ns2=D ns2) (old=D old))", "xs=D", rules)
+    == (tree("(r=R r (xs=D (xs)) (xs=D xs) (old=D old))"), ["ns1 D xs", "ns2 D xs"])
+  expect restyled("((a=D a) (a=D a))", "xs=D", rules) == (tree("((xs=D xs) (xs=D xs))"), ["a D xs"])
+}
+
+test "a declaration that gets a pinned prefix is dropped if it's a repeat, and no pinned one is" {
+  (before, after) = each(
+    ("(a=D a (a=D a))", "(xs=D xs (xs))"),
+    ("(a=D (xs=D a))", "(xs=D (xs=D xs))"),
+    ("(xs=D (xs=D (a=D a)))", "(xs=D (xs=D (xs)))"),
+    ("(a=D b=Y xs=D a b)", "(b=Y xs=D xs b)"),
+  )
+
+  expect restyled(before, "xs=D", pinning("xs")) == (tree(after), ["a D xs"])
+}
+
+test "a name can't take a pinned prefix that has another namespace anywhere" {
+  var document = tree("(a=D a (xs=E))")
+  expect restyle(edit document, pairs("xs=D"), pinning("xs")) fails Problem {
+    path: [0],
+    reason: :pin_clash("xs"),
+  }
+
+  expect document == tree("(a=D a (xs=E))")
+  expect "{Problem { path: [0], reason: :pin_clash("xs") }}"
+    == "the style needs the pinned prefix \"xs\", which has another namespace at /0"
+}
+
+test "a pinned prefix may have another namespace if no name has to take it" {
+  text = each("(a=F a (xs=E))", "(xs=D xs (xs=E xs))", "(old=D old (xs=E))")
+  rules = Rules { pinned: Set.of(["xs", "old"]) }
+  expect restyled(text, "xs=D", rules) == (tree(text), [])
+  expect restyled("(a=D (xs=E))", "xs=D", rules) == (tree("((xs=E))"), [])
+}
+
+test "the first clash with a pin is reported, and only if there's no other problem" {
+  rules = Rules { pinned: Set.of(["x", "y"]) }
+  expect restyled("(a=D b=F a b (x=D (y=E x=E)) (x=E))", "x=D y=F", rules) fails Problem {
+    path: [0, 0],
+    reason: :pin_clash("y"),
+  }
+
+  expect restyled("(a=D a (x=E) (c))", "x=D", rules) fails Problem {
+    path: [1],
+    reason: :undeclared("c"),
+  }
+}
