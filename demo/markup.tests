@@ -1,4 +1,4 @@
-import prefixes { Problem, Rules }
+import prefixes { Declaration, Problem, Rules }
 import random
 
 test "an element in no namespace stays in none under a default one" {
@@ -74,6 +74,18 @@ test "tidying random XML changes nothing that a reader would see" (seed: u64) {
   var page = random_markup(edit rng, 0)
   before = expanded(page)
   prefixes.tidy(edit page, Rules.xml())
+  expect expanded(page) == before
+}
+
+test "restyling random XML changes nothing that a reader would see" (seed: u64) {
+  var rng = random.new(seed)
+  var page = random_markup(edit rng, 0)
+  before = expanded(page)
+  style = [
+    Declaration { prefix: "a", namespace: "urn:0" },
+    Declaration { prefix: "c", namespace: "urn:1" },
+  ]
+  _ = prefixes.restyle(edit page, style.first_items(rng.below(3)), Rules.xml())
   expect expanded(page) == before
 }
 

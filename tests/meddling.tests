@@ -5,7 +5,7 @@ import prefixes { Declaration, Node, Rules }
 import random
 import sim
 import tasks
-import ./model { random_rules, random_tree }
+import ./model { random_rules, random_style, random_tree }
 import ./sample { Sample }
 
 type Occasion = before_lending | after_lending | on_declaring | on_renaming
@@ -112,6 +112,21 @@ test "however nodes meddle, tidying keeps every name and its meaning, or panics"
   after = attempt(meddling, () => {
     var document = copy before
     prefixes.tidy(edit document, rules)
+    document
+  }) else return
+
+  expect meanings(after, rules.built_in) == meanings(before, rules.built_in)
+}
+
+test "however nodes meddle, restyling keeps every name and its meaning, or panics" (seed: u64) {
+  meddling = each(Meddling.all)
+  var rng = random.new(seed)
+  rules = random_rules(edit rng)
+  style = random_style(edit rng, rules)
+  before = meddler(random_tree(edit rng, rules), meddling, edit rng)
+  after = attempt(meddling, () => {
+    var document = copy before
+    _ = prefixes.restyle(edit document, style, rules) catch _ { [] }
     document
   }) else return
 

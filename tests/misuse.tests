@@ -1,9 +1,9 @@
 // A Node that doesn't do as it's told would change what names mean, so that has to be noticed.
 
-import prefixes { Declaration, Node, graft, tidy }
+import prefixes { Declaration, Node, graft, restyle, tidy }
 import sim
 import tasks
-import ./sample { Sample, pinning, tree }
+import ./sample { Sample, pairs, pinning, tree }
 
 type Habit =
   | reorders
@@ -141,6 +141,16 @@ test "a missed rename causes a panic, even if the node is left with the right se
 
   sim.allow_panics(1)
   expect tasks.isolated(() => grafted(host, branch, habit)) fails tasks.StopReport { .. }
+}
+
+test "a rename that's missed in restyling causes a panic, whether it's a swap or a merge" {
+  (text, style) = each(("(a=X b=Y a a b)", "a=Y b=X"), ("(a=X b=X b a)", ""))
+  habit: Habit = each(:ignores_renames, :misses_a_name)
+  sim.allow_panics(1)
+  expect tasks.isolated(() => {
+    var document = careless(tree(text), habit)
+    restyle(edit document, pairs(style))
+  }) fails tasks.StopReport { .. }
 }
 
 test "a graft that the document loses causes a panic, even beside a node that looks like it" {

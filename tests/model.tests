@@ -70,6 +70,29 @@ pub fn random_rules(edit rng: random.Rng) -> Rules {
   rules
 }
 
+// Most of these are good. They may have a prefix or a namespace that no tree does.
+pub fn random_style(edit rng: random.Rng, rules: Rules) -> List<Declaration> {
+  var prefixes = all_prefixes + ["a3"], namespaces = all_namespaces + ["W"]
+  prefixes.retain(prefix => prefix != "" and not rules.built_in.has(prefix))
+  namespaces.retain(namespace => not rules.built_in.values().has(namespace))
+  rng.shuffle(edit prefixes)
+  rng.shuffle(edit namespaces)
+
+  var style = List.filled_by(rng.below(min(prefixes.size, namespaces.size) + 1), at => {
+    Declaration { prefix: prefixes[at], namespace: namespaces[at] }
+  })
+
+  if rng.below(5) == 0 {
+    prefix = all_prefixes[rng.below(all_prefixes.size)]
+    style.insert(rng.below(style.size + 1), Declaration {
+      prefix,
+      namespace: any_namespace(edit rng),
+    })
+  }
+
+  style
+}
+
 // Every name in the tree is declared, and each node has its own content.
 pub fn random_tree(edit rng: random.Rng, rules: Rules) -> Sample {
   random_branch(edit rng, Set.of(rules.built_in.keys()), 1 + rng.below(4))
