@@ -76,10 +76,41 @@ fn run(shape: Shape, mix: Mix) {
   if meanings(document) != before + before { panic("grafting changed a meaning") }
 }
 
+// Each style but the empty one has a pair for every node.
+type Fashion = no_style | next_prefixes | pinned_prefixes
+
+fn style_for(fashion: Fashion) -> List<Declaration> {
+  if fashion == :no_style { return [] }
+  List.filled_by(node_count, number => {
+    prefix = if fashion == :next_prefixes { "p{number + 1}x" } else { "q{number}" }
+    Declaration { prefix, namespace: "urn:example:{number}" }
+  })
+}
+
+fn run_restyle(shape: Shape, mix: Mix, fashion: Fashion, change_count: Int) {
+  style = style_for(fashion)
+  var document = build(shape, mix), rules = Rules {}
+  if fashion == :pinned_prefixes { rules.pinned = Set.of(style.map(pair => pair.prefix)) }
+
+  before = meanings(document)
+  start = Clock.monotonic()
+  changes = prefixes.restyle(edit document, style, rules)
+  Console.print("{shape}, {mix}, {fashion}: restyled in {Clock.monotonic() - start}")
+  if meanings(document) != before { panic("restyling changed a meaning") }
+  if count_declarations(document) != mix.namespace_count { panic("restyling left too much") }
+  if changes.size != change_count { panic("restyling listed {changes.size} changes") }
+}
+
 fn main() {
   for shape in Shape.all {
     run(shape, Mix { prefix_count: 10, namespace_count: 30 })
     run(shape, Mix { prefix_count: 1, namespace_count: node_count })
     run(shape, Mix { prefix_count: node_count / 2, namespace_count: node_count / 2 })
+
+    one_each = Mix { prefix_count: node_count, namespace_count: node_count }
+    run_restyle(shape, Mix { ..one_each, namespace_count: 1 }, :no_style, node_count - 1)
+    run_restyle(shape, Mix { ..one_each, prefix_count: 1 }, :no_style, node_count - 1)
+    run_restyle(shape, one_each, :next_prefixes, node_count)
+    run_restyle(shape, one_each, :pinned_prefixes, node_count)
   }
 }
