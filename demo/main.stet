@@ -1,7 +1,7 @@
 // Tidies a catalog, extracts a book from it, and grafts that into an order, which uses the same
-// prefix for something else.
+// prefix for something else. Then restyles a generated message.
 
-import prefixes { Rules }
+import prefixes { Declaration, Rules }
 import ./markup { Markup, element }
 
 fn catalog() -> Markup {
@@ -18,6 +18,18 @@ fn catalog() -> Markup {
 
 fn order() -> Markup {
   element("order", [("xmlns", "urn:orders"), ("xmlns:p", "urn:payments")], [element("p:card")])
+}
+
+fn message() -> Markup {
+  element(
+    "message",
+    [("xmlns", "urn:messages")],
+    [
+      element("ns1:order", [("xmlns:ns1", "urn:orders"), ("id", "7")]),
+      element("ns2:order", [("xmlns:ns2", "urn:orders"), ("ns2:rush", "yes")]),
+      element("xsd:date", [("xmlns:xsd", "urn:types")]),
+    ],
+  )
 }
 
 fn show(title: Str, document: Markup) {
@@ -43,5 +55,19 @@ fn main() {
 
   prefixes.graft(edit purchase, [2], element("gift:wrap"), rules) catch problem {
     Console.print("Refused: {problem}")
+  }
+
+  house_style = [
+    Declaration { prefix: "m", namespace: "urn:messages" },
+    Declaration { prefix: "o", namespace: "urn:orders" },
+    Declaration { prefix: "xs", namespace: "urn:types" },
+  ]
+
+  var generated = message()
+  show("A generated message", generated)
+  changes = prefixes.restyle(edit generated, house_style, rules)
+  show("Restyled", generated)
+  for each in changes {
+    Console.print("For {each.namespace}, \"{each.old_prefix}\" became \"{each.new_prefix}\"")
   }
 }

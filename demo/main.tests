@@ -1,6 +1,6 @@
 import system { FakeLog, FakeStdout }
 
-test "the demo tidies, extracts and grafts" {
+test "the demo tidies, extracts, grafts and restyles" {
   var stdout = FakeStdout.new()
   code = with Console = edit stdout, Log = FakeLog.new() { main() }
   expect code == 0
@@ -33,6 +33,22 @@ test "the demo tidies, extracts and grafts" {
         </p2:book>
       </order>
     Refused: the prefix "gift" isn't declared at /2
+    A generated message:
+      <message xmlns="urn:messages">
+        <ns1:order xmlns:ns1="urn:orders" id="7"/>
+        <ns2:order xmlns:ns2="urn:orders" ns2:rush="yes"/>
+        <xsd:date xmlns:xsd="urn:types"/>
+      </message>
+    Restyled:
+      <m:message xmlns:m="urn:messages" xmlns:o="urn:orders">
+        <o:order id="7"/>
+        <o:order o:rush="yes"/>
+        <xs:date xmlns:xs="urn:types"/>
+      </m:message>
+    For urn:messages, "" became "m"
+    For urn:orders, "ns1" became "o"
+    For urn:orders, "ns2" became "o"
+    For urn:types, "xsd" became "xs"
 
     """
 }
