@@ -225,10 +225,36 @@ fn Outline.remove_redundant(edit self, pinned: Set<Text>) {
 
 // The same, with the declarations that have to stay chosen by their nodes and prefixes.
 fn Outline.remove_redundant_except(edit self, stays: pure fn(Int, Text) -> Bool) {
+  claim identical(@declared[outside], (old self).declared[outside])
+  claim every node in root..@parents.size {
+    (old self).is_without_redundant(node, prefix => stays(node, prefix), @declared[node])
+  }
+
+  claim every node in 0..@parents.size {
+    every prefix: Text {
+      meaning(@parents, @declared, node, prefix)
+        == meaning(@parents, (old self).declared, node, prefix)
+    }
+  }
+
+  claim @has_same_clashes(old self) and @keeps_bare_nodes(old self)
+  spec is_done = every node in root..(old self).parents.size {
+    every prefix, _ in (old self).declared[node] {
+      stays(node, prefix) or not (old self).is_redundant(node, prefix)
+    }
+  }
+
+  claim if is_done { identical(self, old self) }
+
   hidden = @resolve().hidden
   var declared: List<Bindings> = [@declared[outside]]
   for node in root..@declared.size {
     invariant declared.size == node and identical(declared[outside], @declared[outside])
+    invariant every done in root..node {
+      @is_without_redundant(done, prefix => stays(done, prefix), declared[done])
+    }
+
+    invariant if is_done { identical(declared, @declared[..node]) }
 
     declared.push(filtered(@declared[node], (prefix, namespace) => {
       outer = hidden[node].get(prefix) else return true

@@ -128,8 +128,12 @@ fn Styling.renamed(self, bindings: Bindings) -> Bindings {
 
 // Returns each node's new prefixes, and the changes that they make.
 fn Outline.restyled_names(self, styling: Styling) -> (List<List<Text>>, List<Change>) {
+  claim result.0.size == @used.size and result.0[outside].is_empty()
+
   var used = List<List<Text>>(), changes = Set<Change>()
   for node, sources in @resolve().sources {
+    invariant used.size == node and (node == outside or used[outside].is_empty())
+
     var names = List<Text>()
     for at, old_prefix in @used[node] {
       namespace = @declared[sources[at] else panic("every name resolves")][old_prefix]

@@ -65,10 +65,15 @@ spec fn Outline.only_copies(self, earlier: Outline) -> Bool {
   }
 }
 
-spec fn Outline.is_without_redundant(self, node: Int, pinned: Set<Text>, kept: Bindings) -> Bool {
+spec fn Outline.is_without_redundant(
+  self,
+  node: Int,
+  stays: pure fn(Text) -> Bool,
+  kept: Bindings,
+) -> Bool {
   every prefix: Text {
     kept.get(prefix)
-      == if not pinned.has(prefix) and @is_redundant(node, prefix) {
+      == if not stays(prefix) and @is_redundant(node, prefix) {
         none
       } else {
         @declared[node].get(prefix)
@@ -78,7 +83,7 @@ spec fn Outline.is_without_redundant(self, node: Int, pinned: Set<Text>, kept: B
 
 spec fn Outline.drops_just_redundant(self, earlier: Outline, pinned: Set<Text>) -> Bool {
   @parents == earlier.parents and every node in root..@parents.size {
-    earlier.is_without_redundant(node, pinned, @declared[node])
+    earlier.is_without_redundant(node, prefix => pinned.has(prefix), @declared[node])
   }
 }
 
