@@ -219,6 +219,14 @@ pub fn restyle<T: Node>(
   style: [Declaration],
   rules: Rules = Rules {},
 ) -> List<Change> fails Problem {
+  claim if succeeds {
+    is_well_formed(old document, rules.built_in)
+      and is_well_formed(document, rules.built_in)
+      and is_faithful(old document, [], document, [], rules)
+  }
+
+  claim if fails { identical(document, old document) }
+
   checked = Style.of(style, rules.built_in)
   original = trees.read_outline(document, rules.built_in)
   var outline = copy original
@@ -231,6 +239,7 @@ pub fn restyle<T: Node>(
   }
 
   trees.write_outline(edit document, original, outline, rules)
+  proof trees.whole_change_is_faithful(old document, original, document, outline, rules)
   changes
 }
 

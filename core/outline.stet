@@ -2,7 +2,7 @@
 // none of them needs to know the user's types, or to recurse.
 
 part paths, resolve, unused, rename, lift, relocate, restyle
-part proofs/branches, proofs/renaming, proofs/lifting, proofs/tidying
+part proofs/branches, proofs/renaming, proofs/lifting, proofs/tidying, proofs/restyling
 
 import ../prefixes { Change }
 import ./style { Style }

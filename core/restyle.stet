@@ -15,30 +15,79 @@ pub fn Outline.restyle(
   pinned: Set<Text>,
   reserved: Set<Text>,
 ) -> List<Change> fails PinClash {
+  proved require @resolves_all() and style.suits(@declared[outside], pinned, reserved)
+  claim if succeeds {
+    @keeps_meanings(old self)
+      and @keeps_surroundings(old self)
+      and @keeps_bare_nodes(old self)
+      and @carries_pins(old self, pinned)
+  }
+
   @remove_unused(pinned)
   needed_pins = @needed_pins(style, pinned)
   @check_pins(needed_pins)
 
+  spec trimmed = self
   styling = choose_styling(@declared, style, pinned, reserved)
-  (used, changes) = @restyled_names(styling)
-  trimmed = replace(edit @declared, @declared.map(bindings => styling.renamed(bindings)))
-  @used = used
-
-  // Lifting won't touch a declaration that has just been given a pinned prefix.
-  if not needed_pins.is_empty() {
-    @remove_redundant_except((node, prefix) => not pinned.has(prefix) or trimmed[node].has(prefix))
+  changes = @apply_styling(styling, gives_pins: not needed_pins.is_empty())
+  spec restyled = self
+  @lift_repeated(pinned)
+  proof {
+    kept_pins_are_carried(old self, trimmed, pinned)
+    kept_pins_are_carried(restyled, self, pinned)
   }
 
-  @lift_repeated(pinned)
+  changes
+}
+
+fn Outline.apply_styling(edit self, styling: Styling, gives_pins: Bool) -> List<Change> {
+  proved require styling.is_ready_for(@declared) and styling.keeps_all(@declared[outside])
+  claim @is_harmlessly_restyled(old self, styling)
+
+  (used, changes) = @restyled_names(styling)
+  before = replace(edit @declared, @declared.map(bindings => styling.renamed(bindings)))
+  @used = used
+
+  proof restyling_is_harmless(styling, old self, self)
+  spec renamed = self
+
+  // Lifting won't touch a declaration that has just been given a pinned prefix.
+  if gives_pins {
+    @remove_redundant_except(
+      (node, prefix) => not styling.pinned.has(prefix) or before[node].has(prefix)
+    )
+
+    proof dropping_pins_is_harmless(styling, old self, renamed, self)
+  }
+
   changes
 }
 
 // Returns the style's pairs whose prefix is pinned, and has to be given to some declaration.
 fn Outline.needed_pins(self, style: Style, pinned: Set<Text>) -> Bindings {
+  claim every prefix, namespace in result {
+    style.prefixes.get(namespace) == prefix
+      and pinned.has(prefix)
+      and declares_unpinned(@declared, pinned, namespace)
+  }
+
+  claim every namespace, prefix in style.prefixes {
+    if pinned.has(prefix) and declares_unpinned(@declared, pinned, namespace) {
+      result.get(prefix) == namespace
+    }
+  }
+
   var needed = Bindings()
   if pinned.is_empty() { return needed }
-  for bindings in @declared {
+  for node, bindings in @declared {
+    invariant every done in 0..node { has_pins_for(needed, @declared[done], style, pinned) }
+
     for prefix, namespace in bindings {
+      invariant every done in 0..node { has_pins_for(needed, @declared[done], style, pinned) }
+      invariant every done, its_namespace in bindings {
+        _rest.has(done) or has_pin_for(needed, done, its_namespace, style, pinned)
+      }
+
       if style.prefixes.get(namespace) is some(wanted)
           and pinned.has(wanted)
           and not pinned.has(prefix) {
@@ -52,6 +101,17 @@ fn Outline.needed_pins(self, style: Style, pinned: Set<Text>) -> Bindings {
 
 // Fails at the first declaration that has one of these prefixes for another namespace.
 fn Outline.check_pins(self, needed_pins: Bindings) fails PinClash {
+  claim if succeeds {
+    every node in root..@parents.size { agrees_with(needed_pins, @declared[node]) }
+  }
+
+  claim if fails PinClash { node, prefix } {
+    root <= node < @parents.size
+      and @declared[node].has(prefix)
+      and needed_pins.has(prefix)
+      and @declared[node].get(prefix) != needed_pins.get(prefix)
+  }
+
   for node in root..@parents.size {
     for prefix, namespace in @declared[node] {
       if needed_pins.get(prefix) is some(wanted) and wanted != namespace {
@@ -68,38 +128,95 @@ fn choose_styling(
   reserved: Set<Text>,
 ) -> Styling {
   from style, pinned
+  proved require declared.size > 0 and style.suits(declared[outside], pinned, reserved)
+  claim result.is_for(style, pinned, reserved) and result.is_sound()
+  claim every bindings in declared { result.covers_all(bindings) }
 
   var styling = Styling { style, pinned, naming: Naming { reserved } }
 
   // The style's prefixes are taken even if the document doesn't have their namespaces.
-  for namespace, prefix in style.prefixes { styling.naming.offer(prefix, namespace) }
+  for namespace, prefix in style.prefixes {
+    invariant styling.is_for(style, pinned, reserved)
+    invariant every owned, owner in styling.naming.owners { style.prefixes.get(owner) == owned }
+    invariant every done, its_prefix in style.prefixes {
+      _rest.has(done) or pinned.has(its_prefix) or styling.naming.owners.has(its_prefix)
+    }
+
+    styling.naming.offer(prefix, namespace)
+  }
 
   // These namespaces were refused a prefix that a new one can be made from.
   var refused = Set<Text>()
   for bindings in declared {
-    for prefix, namespace in bindings {
-      styling.offer(prefix, namespace)
-      if not prefix.is_empty() and not styling.covers(prefix, namespace) { refused.add(namespace) }
+    invariant styling.is_for(style, pinned, reserved) and styling.is_sound()
+    invariant every namespace in refused {
+      any source in declared { has_stem(source, reserved, namespace) }
     }
+
+    styling.offer_all(bindings, edit refused)
   }
 
   var next_numbers = Map<Text, Int>()
-  for bindings in declared {
-    for prefix, namespace in bindings {
-      if styling.covers(prefix, namespace) { continue }
-      if prefix.is_empty() and refused.has(namespace) { continue }
-      styling.naming.add_stand_in(prefix, namespace, edit next_numbers)
-    }
+  for node, bindings in declared {
+    invariant styling.is_for(style, pinned, reserved) and styling.is_sound()
+    invariant every done in 0..node { styling.covers_all_but(declared[done], refused) }
+
+    styling.add_stand_ins(bindings, refused, edit next_numbers)
+  }
+
+  prove every namespace in refused {
+    style.prefixes.has(namespace) or styling.naming.stand_ins.has(namespace)
   }
 
   styling
 }
 
-// Gives a prefix to a namespace, if it's still free and the namespace has no other. The empty
+// Gives each prefix to its namespace, if it's still free and the namespace has no other. The empty
 // prefix doesn't count as one, since no other name may be given it.
-fn Styling.offer(edit self, prefix: Text, namespace: Text) {
-  if @style.prefixes.has(namespace) { return }
-  if prefix.is_empty() or not @naming.stand_ins.has(namespace) { @naming.offer(prefix, namespace) }
+fn Styling.offer_all(edit self, bindings: Bindings, edit refused: Set<Text>) {
+  proved require @is_sound()
+  claim @is_sound() and @extends(old self)
+  claim every namespace in refused {
+    (old refused).has(namespace) or has_stem(bindings, @naming.reserved, namespace)
+  }
+
+  for prefix, namespace in bindings {
+    invariant @is_sound() and @extends(old self)
+    invariant every each in refused {
+      (old refused).has(each) or has_stem(bindings, @naming.reserved, each)
+    }
+
+    if @style.prefixes.has(namespace) { continue }
+    if prefix.is_empty() or not @naming.stand_ins.has(namespace) {
+      @naming.offer(prefix, namespace)
+    }
+
+    if not prefix.is_empty() and not @naming.covers(prefix, namespace) { refused.add(namespace) }
+  }
+}
+
+// Makes up a prefix for each of these namespaces that still needs one. It's only made from the
+// empty prefix if the namespace had no other.
+fn Styling.add_stand_ins(
+  edit self,
+  bindings: Bindings,
+  refused: Set<Text>,
+  edit next_numbers: Map<Text, Int>,
+) {
+  proved require @is_sound()
+  claim @is_sound() and @extends(old self) and @covers_all_but(bindings, refused)
+
+  for prefix, namespace in bindings {
+    invariant @is_sound() and @extends(old self)
+    invariant every done, its_namespace in bindings {
+      _rest.has(done)
+        or @covers(done, its_namespace)
+        or (done.is_empty() and refused.has(its_namespace))
+    }
+
+    if @covers(prefix, namespace) or (prefix.is_empty() and refused.has(namespace)) { continue }
+    @naming.add_stand_in(prefix, namespace, edit next_numbers)
+  }
 }
 
 fn Styling.covers(self, prefix: Text, namespace: Text) -> Bool {
@@ -114,8 +231,24 @@ fn Styling.prefix_for(self, prefix: Text, namespace: Text) -> Text {
 }
 
 fn Styling.renamed(self, bindings: Bindings) -> Bindings {
+  proved require @covers_all(bindings)
+  claim @renames_all(bindings, result) and @only_renames(bindings, result)
+  claim if @keeps_all(bindings) { identical(result, bindings) }
+
+  if bindings.all((prefix, namespace) => @prefix_for(prefix, namespace) == prefix) {
+    return bindings
+  }
+
   var renamed = Bindings()
   for prefix, namespace in bindings {
+    invariant @only_renames(bindings, renamed)
+    invariant every done, its_namespace in bindings {
+      _rest.has(done)
+        or renamed.has(@prefix_for(done, its_namespace))
+        or (@pinned.has(@prefix_for(done, its_namespace))
+          and _rest.has(@prefix_for(done, its_namespace)))
+    }
+
     new_prefix = @prefix_for(prefix, namespace)
 
     // A pinned declaration keeps its place on the node, even if an earlier one would repeat it.
@@ -128,14 +261,22 @@ fn Styling.renamed(self, bindings: Bindings) -> Bindings {
 
 // Returns each node's new prefixes, and the changes that they make.
 fn Outline.restyled_names(self, styling: Styling) -> (List<List<Text>>, List<Change>) {
-  claim result.0.size == @used.size and result.0[outside].is_empty()
+  claim result.0.size == @used.size
+  claim every node in 0..@used.size { @are_restyled(node, styling, result.0[node]) }
 
   var used = List<List<Text>>(), changes = Set<Change>()
   for node, sources in @resolve().sources {
-    invariant used.size == node and (node == outside or used[outside].is_empty())
+    invariant used.size == node
+    invariant every done in 0..node { @are_restyled(done, styling, used[done]) }
 
     var names = List<Text>()
     for at, old_prefix in @used[node] {
+      invariant names.size == at and every done in 0..at {
+        meaning(@parents, @declared, node, @used[node][done]) is some(its_namespace)
+          and styling.covers(@used[node][done], its_namespace)
+          and names[done] == styling.prefix_for(@used[node][done], its_namespace)
+      }
+
       namespace = @declared[sources[at] else panic("every name resolves")][old_prefix]
       new_prefix = styling.prefix_for(old_prefix, namespace)
       if new_prefix != old_prefix { changes.put(Change { old_prefix, namespace, new_prefix }) }

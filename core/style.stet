@@ -86,3 +86,17 @@ pub spec fn Style.has_just(self, pairs: [Declaration]) -> Bool {
       any pair in pairs { pair.prefix == prefix and pair.namespace == namespace }
     }
 }
+
+// The style leaves alone whatever is built in, and `reserved` is that and the pins.
+pub spec fn Style.suits(
+  self,
+  built_in: Map<Text, Text>,
+  pinned: Set<Text>,
+  reserved: Set<Text>,
+) -> Bool {
+  (every prefix: Text {
+    reserved.has(prefix) == (pinned.has(prefix) or built_in.has(prefix))
+  })
+    and (every _, prefix in @prefixes { not built_in.has(prefix) })
+    and every _, namespace in built_in { not @prefixes.has(namespace) }
+}

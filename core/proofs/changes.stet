@@ -16,13 +16,8 @@ pub proof fn change_is_harmless<T: Node>(
   claim documents.is_harmless(before, after, rules)
   claim if changed.used == original.used { documents.keeps_names(before, [], after, [], rules) }
 
-  mirror_stands_for(original, before, before, [], rules)
-  mirror_stands_for(changed, after, after, [], rules)
   outlines.kept_pins_are_carried(original, changed, rules.pinned)
-  change_is_faithful(before, [], original, after, [], changed, rules)
-  outlines.all_still_resolve(original, changed)
-  mirror_is_well_formed(original, before, rules)
-  mirror_is_well_formed(changed, after, rules)
+  whole_change_is_faithful(before, original, after, changed, rules)
   prove every path: List<Int> {
     every prefix in rules.pinned {
       documents.declared_at(after, path, prefix) == documents.declared_at(before, path, prefix)
@@ -32,6 +27,29 @@ pub proof fn change_is_harmless<T: Node>(
     mirrors_all_at(original, before, path)
     mirrors_all_at(changed, after, path)
   }
+}
+
+pub proof fn whole_change_is_faithful<T: Node>(
+  before: T,
+  original: Outline,
+  after: T,
+  changed: Outline,
+  rules: Rules,
+) {
+  require mirrors(original, before) and identical(original.declared[outside], rules.built_in)
+  require mirrors(changed, after) and changed.has_shape_of(original) and original.resolves_all()
+  require changed.keeps_meanings(original) and changed.keeps_surroundings(original)
+  require changed.carries_pins(original, rules.pinned) and changed.keeps_bare_nodes(original)
+  claim is_well_formed(before, rules.built_in) and is_well_formed(after, rules.built_in)
+  claim documents.is_faithful(before, [], after, [], rules)
+  claim if changed.used == original.used { documents.keeps_names(before, [], after, [], rules) }
+
+  mirror_stands_for(original, before, before, [], rules)
+  mirror_stands_for(changed, after, after, [], rules)
+  change_is_faithful(before, [], original, after, [], changed, rules)
+  outlines.all_still_resolve(original, changed)
+  mirror_is_well_formed(original, before, rules)
+  mirror_is_well_formed(changed, after, rules)
 }
 
 pub proof fn change_is_faithful<T: Node>(

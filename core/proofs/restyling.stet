@@ -1,0 +1,245 @@
+// The terms and lemmas that only the proofs in restyle.stet use.
+part of outline
+
+spec fn Styling.is_for(self, style: Style, pinned: Set<Text>, reserved: Set<Text>) -> Bool {
+  identical(@style, style) and identical(@pinned, pinned) and identical(@naming.reserved, reserved)
+}
+
+// The style's prefixes are taken, and no other namespace has two, apart from the empty one.
+spec fn Styling.is_sound(self) -> Bool {
+  (every prefix in @pinned { @naming.reserved.has(prefix) })
+    and (every namespace, prefix in @style.prefixes {
+      @pinned.has(prefix) or @naming.owners.get(prefix) == namespace
+    })
+    and every prefix, namespace in @naming.owners {
+      prefix.is_empty()
+        or @style.prefixes.has(namespace)
+        or @naming.stand_ins.get(namespace) == prefix
+    }
+}
+
+spec fn Styling.extends(self, earlier: Styling) -> Bool {
+  @is_for(earlier.style, earlier.pinned, earlier.naming.reserved)
+    and @naming.extends(earlier.naming)
+}
+
+spec fn Styling.covers_all(self, bindings: Bindings) -> Bool {
+  every prefix, namespace in bindings { @covers(prefix, namespace) }
+}
+
+// Each declaration is covered, or will be once its namespace has been given a new prefix.
+spec fn Styling.covers_all_but(self, bindings: Bindings, refused: Set<Text>) -> Bool {
+  every prefix, namespace in bindings {
+    @covers(prefix, namespace) or (prefix.is_empty() and refused.has(namespace))
+  }
+}
+
+// The namespace has a prefix here that a new one could be made from.
+spec fn has_stem(bindings: Bindings, reserved: Set<Text>, namespace: Text) -> Bool {
+  any prefix, its_namespace in bindings {
+    its_namespace == namespace and not prefix.is_empty() and not reserved.has(prefix)
+  }
+}
+
+spec fn Styling.keeps_all(self, bindings: Bindings) -> Bool {
+  every prefix, namespace in bindings {
+    @covers(prefix, namespace) and @prefix_for(prefix, namespace) == prefix
+  }
+}
+
+// No declaration would be given a pinned prefix that another has for a different namespace.
+spec fn has_room_for(declared: [Bindings], style: Style, pinned: Set<Text>) -> Bool {
+  every namespace, prefix in style.prefixes {
+    if pinned.has(prefix) and declares_unpinned(declared, pinned, namespace) {
+      every bindings in declared { (bindings.get(prefix) else namespace) == namespace }
+    }
+  }
+}
+
+spec fn declares_unpinned(declared: [Bindings], pinned: Set<Text>, namespace: Text) -> Bool {
+  any bindings in declared {
+    any prefix, its_namespace in bindings { its_namespace == namespace and not pinned.has(prefix) }
+  }
+}
+
+spec fn has_pins_for(
+  needed: Bindings,
+  bindings: Bindings,
+  style: Style,
+  pinned: Set<Text>,
+) -> Bool {
+  every prefix, namespace in bindings { has_pin_for(needed, prefix, namespace, style, pinned) }
+}
+
+spec fn has_pin_for(
+  needed: Bindings,
+  prefix: Text,
+  namespace: Text,
+  style: Style,
+  pinned: Set<Text>,
+) -> Bool {
+  wanted = style.prefixes.get(namespace) else return true
+  pinned.has(prefix) or not pinned.has(wanted) or needed.get(wanted) == namespace
+}
+
+spec fn Styling.is_ready_for(self, declared: [Bindings]) -> Bool {
+  @is_sound()
+    and has_room_for(declared, @style, @pinned)
+    and every bindings in declared { @covers_all(bindings) }
+}
+
+spec fn Styling.renames_all(self, before: Bindings, after: Bindings) -> Bool {
+  @covers_all(before)
+    and every prefix, namespace in before { after.has(@prefix_for(prefix, namespace)) }
+}
+
+spec fn Styling.only_renames(self, before: Bindings, after: Bindings) -> Bool {
+  @covers_all(before) and every prefix, namespace in after {
+    any original, its_namespace in before {
+      its_namespace == namespace and @prefix_for(original, namespace) == prefix
+    }
+  }
+}
+
+spec fn Outline.are_restyled(self, node: Int, styling: Styling, renamed: [Text]) -> Bool {
+  renamed.size == @used[node].size and every at, prefix in @used[node] {
+    meaning(@parents, @declared, node, prefix) is some(namespace)
+      and styling.covers(prefix, namespace)
+      and renamed[at] == styling.prefix_for(prefix, namespace)
+  }
+}
+
+// Each declaration and name comes from one in the earlier outline, and has the styling's prefix.
+spec fn Outline.is_restyled(self, earlier: Outline, styling: Styling) -> Bool {
+  @parents == earlier.parents and every node in 0..@parents.size {
+    styling.only_renames(earlier.declared[node], @declared[node])
+      and earlier.are_restyled(node, styling, @used[node])
+  }
+}
+
+// Declarations only end up sharing a prefix if they shared it before, or share their namespace.
+proof fn prefixes_stay_apart(
+  styling: Styling,
+  declared: [Bindings],
+  first: Int,
+  prefix: Text,
+  second: Int,
+  other: Text,
+) {
+  require styling.is_ready_for(declared)
+  require 0 <= first < declared.size and declared[first].has(prefix)
+  require 0 <= second < declared.size and declared[second].has(other)
+  claim if styling.prefix_for(prefix, declared[first][prefix])
+      == styling.prefix_for(other, declared[second][other]) {
+    prefix == other or declared[first][prefix] == declared[second][other]
+  }
+}
+
+proof fn restyling_keeps_meaning(
+  styling: Styling,
+  parents: [Size],
+  before: [Bindings],
+  after: [Bindings],
+  node: Int,
+  prefix: Text,
+) {
+  require is_tree(parents) and before.size == parents.size and after.size == parents.size
+  require 0 <= node < parents.size and styling.is_ready_for(before)
+  require every other in 0..parents.size {
+    styling.renames_all(before[other], after[other])
+      and styling.only_renames(before[other], after[other])
+  }
+
+  claim if meaning(parents, before, node, prefix) is some(namespace) {
+    meaning(parents, after, node, styling.prefix_for(prefix, namespace)) == namespace
+  }
+
+  decreases node
+
+  if declarer(parents, before, node, prefix) is some(source) {
+    spec namespace = before[source][prefix]
+    spec new_prefix = styling.prefix_for(prefix, namespace)
+    prove every other, its_namespace in before[node] {
+      if styling.prefix_for(other, its_namespace) == new_prefix { its_namespace == namespace }
+    } by {
+      prefixes_stay_apart(styling, before, source, prefix, node, other)
+    }
+
+    prove (after[node].get(new_prefix) else namespace) == namespace
+    if source != node {
+      restyling_keeps_meaning(styling, parents, before, after, parents[node], prefix)
+    }
+  }
+}
+
+spec fn Outline.is_harmlessly_restyled(self, earlier: Outline, styling: Styling) -> Bool {
+  @is_restyled(earlier, styling)
+    and @keeps_meanings(earlier)
+    and @keeps_surroundings(earlier)
+    and @keeps_bare_nodes(earlier)
+    and @carries_pins(earlier, styling.pinned)
+}
+
+proof fn restyling_is_harmless(styling: Styling, before: Outline, after: Outline) {
+  require styling.is_ready_for(before.declared) and after.is_restyled(before, styling)
+  require after.can_declare == before.can_declare
+    and identical(after.declared[outside], before.declared[outside])
+  require every node in 0..before.parents.size {
+    styling.renames_all(before.declared[node], after.declared[node])
+  }
+
+  claim after.is_harmlessly_restyled(before, styling)
+
+  spec parents = before.parents
+  prove every node in 0..parents.size {
+    every prefix: Text {
+      if meaning(parents, before.declared, node, prefix) is some(namespace) {
+        meaning(parents, after.declared, node, styling.prefix_for(prefix, namespace)) == namespace
+      }
+    }
+  } by {
+    restyling_keeps_meaning(styling, parents, before.declared, after.declared, node, prefix)
+  }
+
+  prove after.keeps_meanings(before)
+  prove after.keeps_bare_nodes(before)
+  prove every node in 0..parents.size {
+    every prefix in styling.pinned {
+      if meaning(parents, before.declared, node, prefix) is some(namespace) {
+        meaning(parents, after.declared, node, prefix) == namespace
+      }
+    }
+  }
+
+  prove after.carries_pins(before, styling.pinned)
+}
+
+proof fn dropping_pins_is_harmless(
+  styling: Styling,
+  before: Outline,
+  renamed: Outline,
+  after: Outline,
+) {
+  require renamed.is_harmlessly_restyled(before, styling) and after.keeps_bare_nodes(renamed)
+  require after.parents == before.parents and identical(after.used, renamed.used)
+  require identical(after.declared[outside], renamed.declared[outside])
+  require every node in root..after.parents.size {
+    every prefix: Text {
+      after.declared[node].get(prefix) == renamed.declared[node].get(prefix)
+        or not (after.declared[node].has(prefix) or before.declared[node].has(prefix))
+    }
+  }
+
+  require every node in 0..after.parents.size {
+    every prefix: Text {
+      meaning(after.parents, after.declared, node, prefix)
+        == meaning(after.parents, renamed.declared, node, prefix)
+    }
+  }
+
+  claim after.is_harmlessly_restyled(before, styling)
+
+  prove after.is_restyled(before, styling)
+  prove after.keeps_meanings(before)
+  prove after.carries_pins(before, styling.pinned)
+}
