@@ -8,6 +8,7 @@ import ./core/documents {
   node_at,
 }
 import ./core/outline as outlines
+import ./core/restyling { is_in_style }
 import ./core/style { Style }
 import ./core/tidiness { is_tidy }
 import ./core/trees
@@ -225,6 +226,10 @@ pub fn restyle<T: Node>(
       and is_faithful(old document, [], document, [], rules)
   }
 
+  claim if succeeds {
+    is_tidy(document, rules) and is_in_style(document, style, rules)
+  }
+
   claim if fails { identical(document, old document) }
 
   checked = Style.of(style, rules.built_in)
@@ -239,7 +244,13 @@ pub fn restyle<T: Node>(
   }
 
   trees.write_outline(edit document, original, outline, rules)
-  proof trees.whole_change_is_faithful(old document, original, document, outline, rules)
+  proof {
+    trees.whole_change_is_faithful(old document, original, document, outline, rules)
+    trees.tidiness_is_mirrored(outline, document, rules)
+    trees.names_are_mirrored(outline, document, rules)
+    trees.style_is_mirrored(outline, document, style, checked, rules)
+  }
+
   changes
 }
 

@@ -23,6 +23,10 @@ pub fn Outline.restyle(
       and @carries_pins(old self, pinned)
   }
 
+  claim if succeeds {
+    @is_tidy(pinned, reserved) and @is_in_style(style, pinned, reserved)
+  }
+
   @remove_unused(pinned)
   needed_pins = @needed_pins(style, pinned)
   @check_pins(needed_pins)
@@ -35,6 +39,11 @@ pub fn Outline.restyle(
   proof {
     kept_pins_are_carried(old self, trimmed, pinned)
     kept_pins_are_carried(restyled, self, pinned)
+    restyling_leaves_no_clash(styling, trimmed, restyled)
+    restyling_keeps_names_below(styling, trimmed, restyled)
+    lifting_leaves_nothing_unused(restyled, self, pinned, reserved)
+    restyling_is_in_style(styling, trimmed, restyled)
+    same_names(restyled, self)
   }
 
   changes
@@ -287,4 +296,46 @@ fn Outline.restyled_names(self, styling: Styling) -> (List<List<Text>>, List<Cha
   }
 
   (used, changes.into_list())
+}
+
+// Some name has this prefix for this namespace.
+pub spec fn Outline.has_name_for(self, prefix: Text, namespace: Text) -> Bool {
+  any node in 0..@parents.size {
+    @used[node].has(prefix) and meaning(@parents, @declared, node, prefix) == namespace
+  }
+}
+
+pub spec fn Outline.is_in_style(
+  self,
+  style: Style,
+  pinned: Set<Text>,
+  reserved: Set<Text>,
+) -> Bool {
+  @follows_style(style, pinned) and @shares_prefixes(reserved)
+}
+
+pub spec fn Outline.follows_style(self, style: Style, pinned: Set<Text>) -> Bool {
+  every prefix: Text {
+    every namespace: Text {
+      if @has_name_for(prefix, namespace) and not pinned.has(prefix) {
+        style.allows(prefix, namespace)
+      }
+    }
+  }
+}
+
+pub spec fn Outline.shares_prefixes(self, reserved: Set<Text>) -> Bool {
+  every namespace: Text {
+    every first: Text {
+      every second: Text {
+        if @has_name_for(first, namespace) and @has_name_for(second, namespace) {
+          first == second or not (is_ordinary(first, reserved) and is_ordinary(second, reserved))
+        }
+      }
+    }
+  }
+}
+
+pub spec fn is_ordinary(prefix: Text, reserved: Set<Text>) -> Bool {
+  not prefix.is_empty() and not reserved.has(prefix)
 }

@@ -100,3 +100,10 @@ pub spec fn Style.suits(
     and (every _, prefix in @prefixes { not built_in.has(prefix) })
     and every _, namespace in built_in { not @prefixes.has(namespace) }
 }
+
+// The style has this pair, or neither its prefix nor its namespace.
+pub spec fn Style.allows(self, prefix: Text, namespace: Text) -> Bool {
+  every its_namespace, its_prefix in @prefixes {
+    (its_prefix == prefix) == (its_namespace == namespace)
+  }
+}

@@ -1,7 +1,7 @@
 // Connects the user's own trees to outlines. Nothing here recurses, so a tree may have any depth.
 
 part writing
-part proofs/mirroring, proofs/changes, proofs/tidy_trees
+part proofs/mirroring, proofs/changes, proofs/tidy_trees, proofs/restyled_trees
 
 import ../prefixes { Declaration, Name, Node, Problem, Rules }
 import ./documents {
@@ -9,6 +9,8 @@ import ./documents {
   node_at,
 }
 import ./outline as outlines { Bindings, Outline, is_open, meaning, outside, root }
+import ./restyling
+import ./style { Style }
 import ./tidiness
 
 // Copies a tree's declarations and prefixes, and checks that every name resolves. `base` is the

@@ -37,7 +37,7 @@ spec fn Styling.covers_all_but(self, bindings: Bindings, refused: Set<Text>) -> 
 // The namespace has a prefix here that a new one could be made from.
 spec fn has_stem(bindings: Bindings, reserved: Set<Text>, namespace: Text) -> Bool {
   any prefix, its_namespace in bindings {
-    its_namespace == namespace and not prefix.is_empty() and not reserved.has(prefix)
+    its_namespace == namespace and is_ordinary(prefix, reserved)
   }
 }
 
@@ -242,4 +242,131 @@ proof fn dropping_pins_is_harmless(
   prove after.is_restyled(before, styling)
   prove after.keeps_meanings(before)
   prove after.carries_pins(before, styling.pinned)
+}
+
+proof fn restyling_leaves_no_clash(styling: Styling, before: Outline, after: Outline) {
+  require styling.is_sound() and after.is_restyled(before, styling)
+  claim after.has_no_clashes(styling.naming.reserved)
+
+  prove every node in 0..after.parents.size {
+    every prefix, namespace in after.declared[node] {
+      styling.naming.reserved.has(prefix) or styling.naming.owners.get(prefix) == namespace
+    }
+  }
+}
+
+proof fn restyling_keeps_names_below(styling: Styling, before: Outline, after: Outline) {
+  require styling.is_sound() and after.is_restyled(before, styling)
+  require before.has_nothing_unused(styling.pinned)
+  claim after.has_names_below(styling.naming.reserved)
+  claim after.uses_its_built_ins(styling.pinned, styling.naming.reserved)
+
+  spec parents = before.parents
+  prove every top in root..parents.size {
+    every prefix, namespace in before.declared[top] {
+      if not styling.pinned.has(prefix) {
+        after.has_name_below(top, styling.prefix_for(prefix, namespace))
+      }
+    }
+  } by {
+    name_stays_below(styling, before, after, top, prefix)
+  }
+
+  prove every top in root..parents.size {
+    every prefix, _ in after.declared[top] {
+      if styling.naming.reserved.has(prefix) and not styling.pinned.has(prefix) {
+        after.is_used(top, prefix)
+      }
+    }
+  } by {
+    built_in_stays_used(styling, before, after, top, prefix)
+  }
+}
+
+proof fn name_stays_below(
+  styling: Styling,
+  before: Outline,
+  after: Outline,
+  top: Int,
+  prefix: Text,
+) {
+  require after.is_restyled(before, styling) and before.is_used(top, prefix)
+  claim after.has_name_below(top, styling.prefix_for(prefix, before.declared[top][prefix]))
+
+  prove every node in 0..before.parents.size {
+    every at, name in before.used[node] {
+      if name == prefix and declarer(before.parents, before.declared, node, prefix) == top {
+        after.has_name_below(top, styling.prefix_for(prefix, before.declared[top][prefix]))
+      }
+    }
+  } by {
+    declarer_is_above(before.parents, before.declared, node, prefix)
+    prove after.used[node][at] == styling.prefix_for(prefix, before.declared[top][prefix])
+  }
+}
+
+// No declaration is given a built-in prefix, so one that keeps it also keeps its names.
+proof fn built_in_stays_used(
+  styling: Styling,
+  before: Outline,
+  after: Outline,
+  top: Int,
+  prefix: Text,
+) {
+  require styling.is_sound() and after.is_restyled(before, styling)
+  require before.has_nothing_unused(styling.pinned)
+  require root <= top < after.parents.size and after.declared[top].has(prefix)
+  require styling.naming.reserved.has(prefix) and not styling.pinned.has(prefix)
+  claim after.is_used(top, prefix)
+
+  spec parents = before.parents
+  prove every node in 0..parents.size {
+    if after.declared[node].has(prefix) { before.declared[node].has(prefix) }
+  }
+
+  prove styling.prefix_for(prefix, before.declared[top][prefix]) == prefix
+  prove every node in 0..parents.size {
+    every at, name in before.used[node] {
+      if name == prefix and declarer(parents, before.declared, node, prefix) == top {
+        after.is_used(top, prefix)
+      }
+    }
+  } by {
+    same_declarer(parents, before.declared, after.declared, node, prefix)
+    prove after.used[node][at] == prefix
+  }
+}
+
+proof fn restyling_is_in_style(styling: Styling, before: Outline, after: Outline) {
+  require styling.is_sound() and after.is_restyled(before, styling)
+  claim after.is_in_style(styling.style, styling.pinned, styling.naming.reserved)
+
+  prove every node in 0..after.parents.size {
+    every prefix, namespace in after.declared[node] { styling.is_final(prefix, namespace) }
+  }
+
+  prove every prefix: Text {
+    every namespace: Text {
+      if after.has_name_for(prefix, namespace) { styling.is_final(prefix, namespace) }
+    }
+  }
+}
+
+// What holds of every prefix that the styling chooses.
+spec fn Styling.is_final(self, prefix: Text, namespace: Text) -> Bool {
+  (@pinned.has(prefix) or @style.allows(prefix, namespace))
+    and if is_ordinary(prefix, @naming.reserved) {
+      (@style.prefixes.get(namespace) else @naming.stand_ins.get(namespace)) == prefix
+    }
+}
+
+proof fn same_names(before: Outline, after: Outline) {
+  require before.resolves_all()
+    and after.keeps_meanings(before)
+    and identical(after.used, before.used)
+  claim every prefix: Text {
+    every namespace: Text {
+      after.has_name_for(prefix, namespace) == before.has_name_for(prefix, namespace)
+    }
+  }
 }

@@ -28,8 +28,7 @@ proof fn nothing_becomes_unused(
   require lifted.has_no_repeats(pinned)
   claim lifted.has_nothing_unused(pinned)
 
-  spec parents = lifted.parents
-  prove every top in root..parents.size {
+  prove every top in root..renamed.parents.size {
     every prefix, _ in renamed.declared[top] {
       if reserved.has(prefix) and not pinned.has(prefix) { renamed.is_used(top, prefix) }
     }
@@ -37,6 +36,32 @@ proof fn nothing_becomes_unused(
     still_used(trimmed, renamed, top, prefix)
   }
 
+  lifting_leaves_nothing_unused(renamed, lifted, pinned, reserved)
+}
+
+// Each declaration of a built-in prefix is used, unless it's pinned.
+spec fn Outline.uses_its_built_ins(self, pinned: Set<Text>, reserved: Set<Text>) -> Bool {
+  every top in root..@parents.size {
+    every prefix, _ in @declared[top] {
+      if reserved.has(prefix) and not pinned.has(prefix) { @is_used(top, prefix) }
+    }
+  }
+}
+
+proof fn lifting_leaves_nothing_unused(
+  renamed: Outline,
+  lifted: Outline,
+  pinned: Set<Text>,
+  reserved: Set<Text>,
+) {
+  require renamed.uses_its_built_ins(pinned, reserved)
+  require renamed.has_no_clashes(reserved) and renamed.has_names_below(reserved)
+  require lifted.lifts_no_higher(renamed) and lifted.has_same_clashes(renamed)
+  require lifted.keeps_surroundings(renamed) and identical(lifted.used, renamed.used)
+  require lifted.has_no_repeats(pinned)
+  claim lifted.has_nothing_unused(pinned)
+
+  spec parents = lifted.parents
   prove every top in root..parents.size {
     every prefix, _ in renamed.declared[top] {
       if not pinned.has(prefix) { renamed.has_name_below(top, prefix) }
