@@ -230,6 +230,7 @@ pub fn restyle<T: Node>(
     is_tidy(document, rules) and is_in_style(document, style, rules)
   }
 
+  claim if succeeds { restyling.are_changes(result, old document, document, rules) }
   claim if fails { identical(document, old document) }
 
   checked = Style.of(style, rules.built_in)
@@ -249,6 +250,7 @@ pub fn restyle<T: Node>(
     trees.tidiness_is_mirrored(outline, document, rules)
     trees.names_are_mirrored(outline, document, rules)
     trees.style_is_mirrored(outline, document, style, checked, rules)
+    trees.changes_are_mirrored(changes, old document, original, document, outline, rules)
   }
 
   changes

@@ -5,6 +5,7 @@ part paths, resolve, unused, rename, lift, relocate, restyle
 part proofs/branches, proofs/renaming, proofs/lifting, proofs/tidying, proofs/restyling
 
 import ../prefixes { Change }
+import ./restyling { are_distinct_renames, changed_prefix }
 import ./style { Style }
 
 // Maps each prefix to its namespace.

@@ -27,6 +27,8 @@ pub fn Outline.restyle(
     @is_tidy(pinned, reserved) and @is_in_style(style, pinned, reserved)
   }
 
+  claim if succeeds { @differs_by(result, old self) }
+
   @remove_unused(pinned)
   needed_pins = @needed_pins(style, pinned)
   @check_pins(needed_pins)
@@ -44,6 +46,8 @@ pub fn Outline.restyle(
     lifting_leaves_nothing_unused(restyled, self, pinned, reserved)
     restyling_is_in_style(styling, trimmed, restyled)
     same_names(restyled, self)
+    same_names(old self, trimmed)
+    changes_are_exact(styling, changes, trimmed, restyled)
   }
 
   changes
@@ -51,7 +55,7 @@ pub fn Outline.restyle(
 
 fn Outline.apply_styling(edit self, styling: Styling, gives_pins: Bool) -> List<Change> {
   proved require styling.is_ready_for(@declared) and styling.keeps_all(@declared[outside])
-  claim @is_harmlessly_restyled(old self, styling)
+  claim @is_harmlessly_restyled(old self, styling) and (old self).lists_changes(styling, result)
 
   (used, changes) = @restyled_names(styling)
   before = replace(edit @declared, @declared.map(bindings => styling.renamed(bindings)))
@@ -272,14 +276,20 @@ fn Styling.renamed(self, bindings: Bindings) -> Bindings {
 fn Outline.restyled_names(self, styling: Styling) -> (List<List<Text>>, List<Change>) {
   claim result.0.size == @used.size
   claim every node in 0..@used.size { @are_restyled(node, styling, result.0[node]) }
+  claim @lists_changes(styling, result.1)
 
   var used = List<List<Text>>(), changes = Set<Change>()
   for node, sources in @resolve().sources {
     invariant used.size == node
     invariant every done in 0..node { @are_restyled(done, styling, used[done]) }
+    invariant every change in changes { @makes(styling, change) }
+    invariant every done in 0..node { @has_changes_for(done, @used[done], styling, changes) }
 
     var names = List<Text>()
     for at, old_prefix in @used[node] {
+      invariant every change in changes { @makes(styling, change) }
+      invariant every done in 0..node { @has_changes_for(done, @used[done], styling, changes) }
+      invariant @has_changes_for(node, @used[node][..at], styling, changes)
       invariant names.size == at and every done in 0..at {
         meaning(@parents, @declared, node, @used[node][done]) is some(its_namespace)
           and styling.covers(@used[node][done], its_namespace)
@@ -303,6 +313,19 @@ pub spec fn Outline.has_name_for(self, prefix: Text, namespace: Text) -> Bool {
   any node in 0..@parents.size {
     @used[node].has(prefix) and meaning(@parents, @declared, node, prefix) == namespace
   }
+}
+
+// Applying the changes to the earlier names gives these, and each change is about one of them.
+pub spec fn Outline.differs_by(self, changes: [Change], earlier: Outline) -> Bool {
+  @parents == earlier.parents
+    and (every node in 0..@parents.size {
+      @used[node].size == earlier.used[node].size and every at, prefix in earlier.used[node] {
+        meaning(earlier.parents, earlier.declared, node, prefix) is some(namespace)
+          and @used[node][at] == changed_prefix(changes, prefix, namespace)
+      }
+    })
+    and are_distinct_renames(changes)
+    and every change in changes { earlier.has_name_for(change.old_prefix, change.namespace) }
 }
 
 pub spec fn Outline.is_in_style(

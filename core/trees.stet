@@ -3,7 +3,7 @@
 part writing
 part proofs/mirroring, proofs/changes, proofs/tidy_trees, proofs/restyled_trees
 
-import ../prefixes { Declaration, Name, Node, Problem, Rules }
+import ../prefixes { Change, Declaration, Name, Node, Problem, Rules }
 import ./documents {
   declared_on, has_name, has_problem, is_ambiguous, is_well_formed, namespace_above, namespace_at,
   node_at,

@@ -45,3 +45,56 @@ pub proof fn style_is_mirrored<T: Node>(
 
   names_are_mirrored(outline, tree, rules)
 }
+
+pub proof fn changes_are_mirrored<T: Node>(
+  changes: [Change],
+  before: T,
+  original: Outline,
+  after: T,
+  changed: Outline,
+  rules: Rules,
+) {
+  require mirrors_document(original, before, rules) and mirrors_document(changed, after, rules)
+  require changed.has_shape_of(original) and changed.keeps_meanings(original)
+  require changed.differs_by(changes, original)
+  claim restyling.are_changes(changes, before, after, rules)
+
+  names_are_mirrored(original, before, rules)
+  mirror_stands_for(original, before, before, [], rules)
+  mirror_stands_for(changed, after, after, [], rules)
+  prove every path: List<Int> {
+    restyling.are_changes_at(changes, before, after, path, rules)
+  } by {
+    outlines.same_shape_same_numbers(original, changed, path)
+    prove shows(original, path, before, path, rules.built_in)
+    prove shows(changed, path, after, path, rules.built_in)
+    if original.number_at(path) is some(number) {
+      node_is_explained(changes, before, original, after, changed, path, number, rules)
+    }
+  }
+}
+
+proof fn node_is_explained<T: Node>(
+  changes: [Change],
+  before: T,
+  original: Outline,
+  after: T,
+  changed: Outline,
+  path: [Int],
+  number: Int,
+  rules: Rules,
+) {
+  require root <= number < original.parents.size
+  require changed.keeps_meanings(original) and changed.differs_by(changes, original)
+  require shows_node(original, number, before, path, rules.built_in)
+    and shows_node(changed, number, after, path, rules.built_in)
+  claim restyling.are_changes_at(changes, before, after, path, rules)
+
+  prove every at, prefix in original.used[number] {
+    has_name(before, path, prefix)
+      and has_name(after, path, changed.used[number][at])
+      and namespace_at(before, rules.built_in, path, prefix) is some(namespace)
+      and namespace_at(after, rules.built_in, path, changed.used[number][at]) == namespace
+      and restyling.changed_prefix(changes, prefix, namespace) == changed.used[number][at]
+  }
+}

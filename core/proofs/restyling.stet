@@ -370,3 +370,58 @@ proof fn same_names(before: Outline, after: Outline) {
     }
   }
 }
+
+spec fn Outline.makes(self, styling: Styling, change: Change) -> Bool {
+  @has_name_for(change.old_prefix, change.namespace)
+    and styling.covers(change.old_prefix, change.namespace)
+    and change.new_prefix == styling.prefix_for(change.old_prefix, change.namespace)
+    and change.new_prefix != change.old_prefix
+}
+
+spec fn Outline.has_changes_for(
+  self,
+  node: Int,
+  prefixes: [Text],
+  styling: Styling,
+  changes: Set<Change>,
+) -> Bool {
+  every prefix in prefixes {
+    if meaning(@parents, @declared, node, prefix) is some(namespace)
+        and styling.prefix_for(prefix, namespace) != prefix {
+      any change in changes {
+        change.old_prefix == prefix and change.namespace == namespace
+      }
+    }
+  }
+}
+
+// The list has each change that the styling makes to a name, once, and nothing else.
+spec fn Outline.lists_changes(self, styling: Styling, changes: [Change]) -> Bool {
+  (every at, change in changes {
+    @makes(styling, change) and every earlier in 0..at { changes[earlier] != change }
+  })
+    and every node in 0..@parents.size {
+      every prefix in @used[node] {
+        if meaning(@parents, @declared, node, prefix) is some(namespace)
+            and styling.prefix_for(prefix, namespace) != prefix {
+          any change in changes {
+            change.old_prefix == prefix and change.namespace == namespace
+          }
+        }
+      }
+    }
+}
+
+proof fn changes_are_exact(styling: Styling, changes: [Change], before: Outline, after: Outline) {
+  require before.lists_changes(styling, changes) and after.is_restyled(before, styling)
+  claim after.differs_by(changes, before)
+
+  prove are_distinct_renames(changes)
+  prove every node in 0..before.parents.size {
+    every prefix in before.used[node] {
+      if meaning(before.parents, before.declared, node, prefix) is some(namespace) {
+        changed_prefix(changes, prefix, namespace) == styling.prefix_for(prefix, namespace)
+      }
+    }
+  }
+}
