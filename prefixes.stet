@@ -221,9 +221,7 @@ pub fn restyle<T: Node>(
   rules: Rules = Rules {},
 ) -> List<Change> fails Problem {
   claim if succeeds {
-    is_well_formed(old document, rules.built_in)
-      and is_well_formed(document, rules.built_in)
-      and is_faithful(old document, [], document, [], rules)
+    is_well_formed(document, rules.built_in) and is_faithful(old document, [], document, [], rules)
   }
 
   claim if succeeds {
@@ -231,10 +229,15 @@ pub fn restyle<T: Node>(
   }
 
   claim if succeeds { restyling.are_changes(result, old document, document, rules) }
-  claim if fails { identical(document, old document) }
+  claim if succeeds { restyling.can_be_restyled(old document, style, rules) }
+  claim if fails problem {
+    restyling.stops_restyling(problem, old document, style, rules)
+      and identical(document, old document)
+  }
 
   checked = Style.of(style, rules.built_in)
   original = trees.read_outline(document, rules.built_in)
+  proof trees.clashes_are_mirrored(original, document, style, checked, rules)
   var outline = copy original
   changes = outline.restyle(
     checked,

@@ -28,12 +28,22 @@ pub fn Outline.restyle(
   }
 
   claim if succeeds { @differs_by(result, old self) }
+  claim if fails PinClash { node, prefix } {
+    (old self).clashes_with_pin(style, pinned, node, prefix)
+  }
+
+  claim if succeeds { (old self).has_no_pin_clash(style, pinned) }
 
   @remove_unused(pinned)
+  spec trimmed = self
+  proof {
+    same_names(old self, trimmed)
+    declarations_have_names(trimmed, pinned)
+  }
+
   needed_pins = @needed_pins(style, pinned)
   @check_pins(needed_pins)
 
-  spec trimmed = self
   styling = choose_styling(@declared, style, pinned, reserved)
   changes = @apply_styling(styling, gives_pins: not needed_pins.is_empty())
   spec restyled = self
@@ -46,7 +56,6 @@ pub fn Outline.restyle(
     lifting_leaves_nothing_unused(restyled, self, pinned, reserved)
     restyling_is_in_style(styling, trimmed, restyled)
     same_names(restyled, self)
-    same_names(old self, trimmed)
     changes_are_exact(styling, changes, trimmed, restyled)
   }
 
@@ -326,6 +335,29 @@ pub spec fn Outline.differs_by(self, changes: [Change], earlier: Outline) -> Boo
     })
     and are_distinct_renames(changes)
     and every change in changes { earlier.has_name_for(change.old_prefix, change.namespace) }
+}
+
+pub spec fn Outline.has_no_pin_clash(self, style: Style, pinned: Set<Text>) -> Bool {
+  every node in root..@parents.size {
+    every prefix: Text { not @clashes_with_pin(style, pinned, node, prefix) }
+  }
+}
+
+pub spec fn Outline.clashes_with_pin(
+  self,
+  style: Style,
+  pinned: Set<Text>,
+  node: Int,
+  prefix: Text,
+) -> Bool {
+  root <= node < @parents.size
+    and pinned.has(prefix)
+    and @declared[node].get(prefix) is some(namespace)
+    and any wanted, its_prefix in style.prefixes {
+      its_prefix == prefix
+        and wanted != namespace
+        and any own: Text { not pinned.has(own) and @has_name_for(own, wanted) }
+    }
 }
 
 pub spec fn Outline.is_in_style(

@@ -1,7 +1,8 @@
 // Says what restyling promises of a user's own tree. Like documents.stet, it's only for claims.
 
-import ../prefixes { Change, Declaration, Node, Rules }
-import ./documents { has_name, namespace_at }
+import ../prefixes { Change, Declaration, Node, Problem, Rules }
+import ./documents { declared_at, has_name, has_problem, is_well_formed, namespace_at }
+import ./style { is_at_fault, is_good }
 
 // Some name has this prefix for this namespace.
 pub spec fn has_name_for<T: Node>(tree: T, rules: Rules, prefix: Text, namespace: Text) -> Bool {
@@ -94,4 +95,51 @@ pub spec fn are_distinct_renames(changes: [Change]) -> Bool {
         or changes[earlier].namespace != change.namespace
     }
   }
+}
+
+// The problem is real, and there's none of a kind that's reported before it.
+pub spec fn stops_restyling<T: Node>(
+  problem: Problem,
+  tree: T,
+  style: [Declaration],
+  rules: Rules,
+) -> Bool {
+  match problem.reason {
+    :bad_style(prefix) => problem.path.is_empty() and is_at_fault(style, rules.built_in, prefix)
+    :pin_clash(prefix) => is_good(style, rules.built_in)
+      and is_well_formed(tree, rules.built_in)
+      and clashes_with_pin(tree, style, rules, problem.path, prefix)
+    else => is_good(style, rules.built_in)
+      and has_problem(tree, rules.built_in, problem.path, problem.reason)
+  }
+}
+
+pub spec fn can_be_restyled<T: Node>(tree: T, style: [Declaration], rules: Rules) -> Bool {
+  is_good(style, rules.built_in)
+    and is_well_formed(tree, rules.built_in)
+    and has_no_pin_clash(tree, style, rules)
+}
+
+pub spec fn has_no_pin_clash<T: Node>(tree: T, style: [Declaration], rules: Rules) -> Bool {
+  every path: List<Int> {
+    every prefix: Text { not clashes_with_pin(tree, style, rules, path, prefix) }
+  }
+}
+
+// The node declares a pinned prefix for one namespace, and a name would have to take it for
+// another.
+pub spec fn clashes_with_pin<T: Node>(
+  tree: T,
+  style: [Declaration],
+  rules: Rules,
+  path: [Int],
+  prefix: Text,
+) -> Bool {
+  rules.pinned.has(prefix)
+    and declared_at(tree, path, prefix) is some(namespace)
+    and any pair in style {
+      pair.prefix == prefix and pair.namespace != namespace and any own: Text {
+        not rules.pinned.has(own) and has_name_for(tree, rules, own, pair.namespace)
+      }
+    }
 }

@@ -98,3 +98,36 @@ proof fn node_is_explained<T: Node>(
       and restyling.changed_prefix(changes, prefix, namespace) == changed.used[number][at]
   }
 }
+
+pub proof fn clashes_are_mirrored<T: Node>(
+  outline: Outline,
+  tree: T,
+  pairs: [Declaration],
+  style: Style,
+  rules: Rules,
+) {
+  require mirrors_document(outline, tree, rules) and style.has_just(pairs)
+  claim if outline.has_no_pin_clash(style, rules.pinned) {
+    restyling.has_no_pin_clash(tree, pairs, rules)
+  }
+
+  claim every number in root..outline.parents.size {
+    every prefix: Text {
+      if outline.clashes_with_pin(style, rules.pinned, number, prefix) {
+        restyling.clashes_with_pin(tree, pairs, rules, outline.path_of(number), prefix)
+      }
+    }
+  }
+
+  paths_and_numbers_pair_up(outline, tree)
+  prove every path: List<Int> {
+    every prefix: Text {
+      restyling.clashes_with_pin(tree, pairs, rules, path, prefix)
+        == (outline.number_at(path) is some(number)
+          and outline.clashes_with_pin(style, rules.pinned, number, prefix))
+    }
+  } by {
+    names_are_mirrored(outline, tree, rules)
+    declarations_are_mirrored(outline, tree, prefix)
+  }
+}

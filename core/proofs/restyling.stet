@@ -425,3 +425,21 @@ proof fn changes_are_exact(styling: Styling, changes: [Change], before: Outline,
     }
   }
 }
+
+// With nothing unused, a rule about the names is also one about the declarations.
+proof fn declarations_have_names(outline: Outline, pinned: Set<Text>) {
+  require outline.has_nothing_unused(pinned)
+  claim every node in root..outline.parents.size {
+    every prefix, namespace in outline.declared[node] {
+      pinned.has(prefix) or outline.has_name_for(prefix, namespace)
+    }
+  }
+
+  claim every prefix: Text {
+    every namespace: Text {
+      if outline.has_name_for(prefix, namespace) and not pinned.has(prefix) {
+        declares_unpinned(outline.declared, pinned, namespace)
+      }
+    }
+  }
+}
