@@ -224,8 +224,13 @@ pub fn restyle<T: Node>(
     is_well_formed(document, rules.built_in) and is_faithful(old document, [], document, [], rules)
   }
 
+  // Together, these say that restyling a second time changes nothing.
   claim if succeeds {
     is_tidy(document, rules) and is_in_style(document, style, rules)
+  }
+
+  claim if is_tidy(old document, rules) and is_in_style(old document, style, rules) {
+    identical(document, old document) and if succeeds { result.is_empty() }
   }
 
   claim if succeeds { restyling.are_changes(result, old document, document, rules) }
@@ -237,12 +242,16 @@ pub fn restyle<T: Node>(
 
   checked = Style.of(style, rules.built_in)
   original = trees.read_outline(document, rules.built_in)
-  proof trees.clashes_are_mirrored(original, document, style, checked, rules)
+  reserved = rules.reserved()
+  proof {
+    trees.clashes_are_mirrored(original, document, style, checked, rules)
+    trees.tidiness_is_mirrored(original, document, rules)
+    trees.style_is_mirrored(original, document, style, checked, rules, reserved)
+  }
+
   var outline = copy original
   changes = outline.restyle(
-    checked,
-    rules.pinned,
-    rules.reserved(),
+    checked, rules.pinned, reserved,
   ) catch outlines.PinClash { node, prefix } {
     fail Problem { path: original.path_to(node), reason: :pin_clash(prefix) }
   }
@@ -251,8 +260,7 @@ pub fn restyle<T: Node>(
   proof {
     trees.whole_change_is_faithful(old document, original, document, outline, rules)
     trees.tidiness_is_mirrored(outline, document, rules)
-    trees.names_are_mirrored(outline, document, rules)
-    trees.style_is_mirrored(outline, document, style, checked, rules)
+    trees.style_is_mirrored(outline, document, style, checked, rules, reserved)
     trees.changes_are_mirrored(changes, old document, original, document, outline, rules)
   }
 

@@ -27,6 +27,10 @@ pub fn Outline.restyle(
     @is_tidy(pinned, reserved) and @is_in_style(style, pinned, reserved)
   }
 
+  spec is_done =
+    (old self).is_tidy(pinned, reserved) and (old self).is_in_style(style, pinned, reserved)
+  claim if succeeds and is_done { identical(self, old self) and result.is_empty() }
+
   claim if succeeds { @differs_by(result, old self) }
   claim if fails PinClash { node, prefix } {
     (old self).clashes_with_pin(style, pinned, node, prefix)
@@ -37,6 +41,7 @@ pub fn Outline.restyle(
   @remove_unused(pinned)
   spec trimmed = self
   proof {
+    all_still_resolve(old self, trimmed)
     same_names(old self, trimmed)
     declarations_have_names(trimmed, pinned)
   }
@@ -44,18 +49,20 @@ pub fn Outline.restyle(
   needed_pins = @needed_pins(style, pinned)
   @check_pins(needed_pins)
 
+  prove (old self).has_no_pin_clash(style, pinned)
+  proof if is_done {
+    declarations_are_in_style(trimmed, style, pinned, reserved)
+    prove every prefix: Text { not needed_pins.has(prefix) }
+    prove needed_pins.is_empty()
+  }
+
   styling = choose_styling(@declared, style, pinned, reserved)
   changes = @apply_styling(styling, gives_pins: not needed_pins.is_empty())
   spec restyled = self
   @lift_repeated(pinned)
   proof {
-    kept_pins_are_carried(old self, trimmed, pinned)
-    kept_pins_are_carried(restyled, self, pinned)
-    restyling_leaves_no_clash(styling, trimmed, restyled)
-    restyling_keeps_names_below(styling, trimmed, restyled)
-    lifting_leaves_nothing_unused(restyled, self, pinned, reserved)
-    restyling_is_in_style(styling, trimmed, restyled)
-    same_names(restyled, self)
+    steps_are_harmless(styling, old self, trimmed, restyled, self)
+    lifting_finishes_restyling(styling, trimmed, restyled, self)
     changes_are_exact(styling, changes, trimmed, restyled)
   }
 
@@ -65,6 +72,9 @@ pub fn Outline.restyle(
 fn Outline.apply_styling(edit self, styling: Styling, gives_pins: Bool) -> List<Change> {
   proved require styling.is_ready_for(@declared) and styling.keeps_all(@declared[outside])
   claim @is_harmlessly_restyled(old self, styling) and (old self).lists_changes(styling, result)
+  claim if not gives_pins and every bindings in old @declared { styling.keeps_all(bindings) } {
+    identical(self, old self) and result.is_empty()
+  }
 
   (used, changes) = @restyled_names(styling)
   before = replace(edit @declared, @declared.map(bindings => styling.renamed(bindings)))
@@ -153,12 +163,17 @@ fn choose_styling(
   proved require declared.size > 0 and style.suits(declared[outside], pinned, reserved)
   claim result.is_for(style, pinned, reserved) and result.is_sound()
   claim every bindings in declared { result.covers_all(bindings) }
+  spec is_settled = are_in_style(declared, style, pinned, reserved)
+  claim if is_settled {
+    every bindings in declared { result.keeps_all(bindings) }
+  }
 
   var styling = Styling { style, pinned, naming: Naming { reserved } }
 
   // The style's prefixes are taken even if the document doesn't have their namespaces.
   for namespace, prefix in style.prefixes {
     invariant styling.is_for(style, pinned, reserved)
+    invariant every _, stand_in in styling.naming.stand_ins { not stand_in.is_empty() }
     invariant every owned, owner in styling.naming.owners { style.prefixes.get(owner) == owned }
     invariant every done, its_prefix in style.prefixes {
       _rest.has(done) or pinned.has(its_prefix) or styling.naming.owners.has(its_prefix)
@@ -169,8 +184,10 @@ fn choose_styling(
 
   // These namespaces were refused a prefix that a new one can be made from.
   var refused = Set<Text>()
-  for bindings in declared {
+  for node, bindings in declared {
     invariant styling.is_for(style, pinned, reserved) and styling.is_sound()
+    invariant styling.makes_nothing_up(declared)
+    invariant every done in 0..node { styling.was_offered(declared[done]) }
     invariant every namespace in refused {
       any source in declared { has_stem(source, reserved, namespace) }
     }
@@ -178,10 +195,15 @@ fn choose_styling(
     styling.offer_all(bindings, edit refused)
   }
 
+  proof if is_settled { offers_settle_all(styling, declared) }
+
   var next_numbers = Map<Text, Int>()
   for node, bindings in declared {
     invariant styling.is_for(style, pinned, reserved) and styling.is_sound()
     invariant every done in 0..node { styling.covers_all_but(declared[done], refused) }
+    invariant if is_settled {
+      every each in declared { styling.keeps_all(each) }
+    }
 
     styling.add_stand_ins(bindings, refused, edit next_numbers)
   }
@@ -197,13 +219,25 @@ fn choose_styling(
 // prefix doesn't count as one, since no other name may be given it.
 fn Styling.offer_all(edit self, bindings: Bindings, edit refused: Set<Text>) {
   proved require @is_sound()
-  claim @is_sound() and @extends(old self)
+  claim @is_sound() and @extends(old self) and @was_offered(bindings)
+  claim every prefix, namespace in @naming.owners {
+    (old self).naming.owners.has(prefix) or bindings.get(prefix) == namespace
+  }
+
   claim every namespace in refused {
     (old refused).has(namespace) or has_stem(bindings, @naming.reserved, namespace)
   }
 
   for prefix, namespace in bindings {
     invariant @is_sound() and @extends(old self)
+    invariant every done, its_namespace in bindings {
+      _rest.has(done) or @has_considered(done, its_namespace)
+    }
+
+    invariant every owned, owner in @naming.owners {
+      (old self).naming.owners.has(owned) or bindings.get(owned) == owner
+    }
+
     invariant every each in refused {
       (old refused).has(each) or has_stem(bindings, @naming.reserved, each)
     }

@@ -1,7 +1,7 @@
 // Carries what's proved of restyling an outline over to its tree.
 part of trees
 
-pub proof fn names_are_mirrored<T: Node>(outline: Outline, tree: T, rules: Rules) {
+proof fn names_are_mirrored<T: Node>(outline: Outline, tree: T, rules: Rules) {
   require mirrors_document(outline, tree, rules)
   claim every prefix: Text {
     every namespace: Text {
@@ -39,9 +39,12 @@ pub proof fn style_is_mirrored<T: Node>(
   pairs: [Declaration],
   style: Style,
   rules: Rules,
+  reserved: Set<Text>,
 ) {
   require mirrors_document(outline, tree, rules) and style.has_just(pairs)
+  require style.suits(rules.built_in, rules.pinned, reserved)
   claim restyling.follows_style(tree, pairs, rules) == outline.follows_style(style, rules.pinned)
+  claim restyling.shares_prefixes(tree, rules) == outline.shares_prefixes(reserved)
 
   names_are_mirrored(outline, tree, rules)
 }

@@ -8,6 +8,7 @@ spec fn Styling.is_for(self, style: Style, pinned: Set<Text>, reserved: Set<Text
 // The style's prefixes are taken, and no other namespace has two, apart from the empty one.
 spec fn Styling.is_sound(self) -> Bool {
   (every prefix in @pinned { @naming.reserved.has(prefix) })
+    and (every _, prefix in @naming.stand_ins { not prefix.is_empty() })
     and (every namespace, prefix in @style.prefixes {
       @pinned.has(prefix) or @naming.owners.get(prefix) == namespace
     })
@@ -442,4 +443,115 @@ proof fn declarations_have_names(outline: Outline, pinned: Set<Text>) {
       }
     }
   }
+}
+
+// The declarations follow the style, don't clash, and have one ordinary prefix for each namespace.
+spec fn are_in_style(
+  declared: [Bindings],
+  style: Style,
+  pinned: Set<Text>,
+  reserved: Set<Text>,
+) -> Bool {
+  every bindings in declared {
+    every prefix, namespace in bindings {
+      (pinned.has(prefix) or style.allows(prefix, namespace))
+        and (reserved.has(prefix) or has_one_meaning(declared, prefix))
+        and (not is_ordinary(prefix, reserved)
+          or has_no_other(declared, reserved, prefix, namespace))
+    }
+  }
+}
+
+spec fn has_no_other(
+  declared: [Bindings],
+  reserved: Set<Text>,
+  prefix: Text,
+  namespace: Text,
+) -> Bool {
+  every bindings in declared {
+    every other, its_namespace in bindings {
+      if its_namespace == namespace and is_ordinary(other, reserved) { other == prefix }
+    }
+  }
+}
+
+proof fn declarations_are_in_style(
+  outline: Outline,
+  style: Style,
+  pinned: Set<Text>,
+  reserved: Set<Text>,
+) {
+  require style.suits(outline.declared[outside], pinned, reserved)
+  require outline.has_nothing_unused(pinned) and outline.has_no_clashes(reserved)
+  require outline.is_in_style(style, pinned, reserved)
+  claim are_in_style(outline.declared, style, pinned, reserved)
+
+  declarations_have_names(outline, pinned)
+}
+
+// Each prefix that's taken is from the style, or from a declaration.
+spec fn Styling.makes_nothing_up(self, declared: [Bindings]) -> Bool {
+  every prefix, namespace in @naming.owners {
+    @style.prefixes.get(namespace) == prefix
+      or any bindings in declared { bindings.get(prefix) == namespace }
+  }
+}
+
+spec fn Styling.was_offered(self, bindings: Bindings) -> Bool {
+  every prefix, namespace in bindings { @has_considered(prefix, namespace) }
+}
+
+// Offering the prefix to the namespace would change nothing.
+spec fn Styling.has_considered(self, prefix: Text, namespace: Text) -> Bool {
+  @style.prefixes.has(namespace)
+    or not @naming.is_free(prefix)
+    or (not prefix.is_empty() and @naming.stand_ins.has(namespace))
+}
+
+proof fn offers_settle_all(styling: Styling, declared: [Bindings]) {
+  require styling.is_sound() and styling.makes_nothing_up(declared)
+  require every bindings in declared { styling.was_offered(bindings) }
+  require are_in_style(declared, styling.style, styling.pinned, styling.naming.reserved)
+  claim every bindings in declared { styling.keeps_all(bindings) }
+}
+
+proof fn steps_are_harmless(
+  styling: Styling,
+  original: Outline,
+  trimmed: Outline,
+  restyled: Outline,
+  lifted: Outline,
+) {
+  require trimmed.keeps_meanings(original) and trimmed.keeps_pins(original, styling.pinned)
+  require restyled.is_harmlessly_restyled(trimmed, styling)
+  require lifted.keeps_meanings(restyled) and lifted.keeps_pins(restyled, styling.pinned)
+  claim lifted.keeps_meanings(original) and lifted.carries_pins(original, styling.pinned)
+
+  kept_pins_are_carried(original, trimmed, styling.pinned)
+  kept_pins_are_carried(restyled, lifted, styling.pinned)
+}
+
+proof fn lifting_finishes_restyling(
+  styling: Styling,
+  trimmed: Outline,
+  restyled: Outline,
+  lifted: Outline,
+) {
+  spec pinned = styling.pinned
+  spec reserved = styling.naming.reserved
+
+  require styling.is_sound() and trimmed.has_nothing_unused(pinned) and trimmed.resolves_all()
+  require restyled.is_harmlessly_restyled(trimmed, styling)
+  require lifted.lifts_no_higher(restyled) and lifted.has_same_clashes(restyled)
+  require lifted.keeps_surroundings(restyled) and identical(lifted.used, restyled.used)
+  require lifted.keeps_meanings(restyled) and lifted.has_no_repeats(pinned)
+
+  claim lifted.is_tidy(pinned, reserved) and lifted.is_in_style(styling.style, pinned, reserved)
+
+  restyling_leaves_no_clash(styling, trimmed, restyled)
+  restyling_keeps_names_below(styling, trimmed, restyled)
+  lifting_leaves_nothing_unused(restyled, lifted, pinned, reserved)
+  restyling_is_in_style(styling, trimmed, restyled)
+  all_still_resolve(trimmed, restyled)
+  same_names(restyled, lifted)
 }
