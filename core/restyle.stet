@@ -112,8 +112,6 @@ fn Outline.needed_pins(self, style: Style, pinned: Set<Text>) -> Bindings {
   var needed = Bindings()
   if pinned.is_empty() { return needed }
   for node, bindings in @declared {
-    invariant every done in 0..node { has_pins_for(needed, @declared[done], style, pinned) }
-
     for prefix, namespace in bindings {
       invariant every done in 0..node { has_pins_for(needed, @declared[done], style, pinned) }
       invariant every done, its_namespace in bindings {

@@ -45,11 +45,11 @@ pub proof fn whole_change_is_faithful<T: Node>(
   claim if changed.used == original.used { documents.keeps_names(before, [], after, [], rules) }
 
   mirror_stands_for(original, before, before, [], rules)
-  mirror_stands_for(changed, after, after, [], rules)
+  mirror_stands_for(changed, after, after, [], rules)  // Each outline shows its own tree.
   change_is_faithful(before, [], original, after, [], changed, rules)
   outlines.all_still_resolve(original, changed)
   mirror_is_well_formed(original, before, rules)
-  mirror_is_well_formed(changed, after, rules)
+  mirror_is_well_formed(changed, after, rules)  // Its names all still resolve.
 }
 
 pub proof fn change_is_faithful<T: Node>(
@@ -109,6 +109,8 @@ proof fn node_is_faithful<T: Node>(
   }
 
   if node_at(before, from) is some(was) { declares_nothing(was, original.declared[number]) }
+
+  // A node that's given no declarations in the outline has none in the tree.
   if node_at(after, to) is some(now) { declares_nothing(now, changed.declared[number]) }
 }
 

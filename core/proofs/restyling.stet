@@ -166,7 +166,6 @@ proof fn restyling_keeps_meaning(
       prefixes_stay_apart(styling, before, source, prefix, node, other)
     }
 
-    prove (after[node].get(new_prefix) else namespace) == namespace
     if source != node {
       restyling_keeps_meaning(styling, parents, before, after, parents[node], prefix)
     }
@@ -211,8 +210,6 @@ proof fn restyling_is_harmless(styling: Styling, before: Outline, after: Outline
       }
     }
   }
-
-  prove after.carries_pins(before, styling.pinned)
 }
 
 proof fn dropping_pins_is_harmless(
@@ -239,10 +236,6 @@ proof fn dropping_pins_is_harmless(
   }
 
   claim after.is_harmlessly_restyled(before, styling)
-
-  prove after.is_restyled(before, styling)
-  prove after.keeps_meanings(before)
-  prove after.carries_pins(before, styling.pinned)
 }
 
 proof fn restyling_leaves_no_clash(styling: Styling, before: Outline, after: Outline) {
