@@ -61,5 +61,7 @@ test "no name is ever moved from a pinned or built-in prefix, or onto one" (seed
   var document = watcher(random_tree(edit rng, rules), rules)
   branch = watcher(random_tree(edit rng, rules), rules)
   expect prefixes.graft(edit document, [0], branch, rules) succeeds
+  var restyled = copy document
   expect prefixes.tidy(edit document, rules) succeeds
+  expect prefixes.restyle(edit restyled, [], rules) succeeds
 }
