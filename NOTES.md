@@ -42,12 +42,10 @@
 - A node may not rearrange its children when they're edited, as by merging two texts. If their number comes out wrong, or a name would change its meaning, the call panics.
 
 ### Restyling
-- Every name in one of the style's namespaces gets the style's prefix, even if its own is empty or built in, unless its own is pinned.
-- No other namespace keeps or gets one of the style's prefixes, even if the style's namespace isn't in the document, except under a pin.
-- In other namespaces, names with a pinned, built-in or empty prefix are treated as tidying treats them, and no other name is given such a prefix. One that loses the empty prefix in a clash takes its namespace's shared prefix, or `ns2` and so on if there's none.
-- For the rest, each declaration that's in use gives its prefix to its namespace, in document order, unless that namespace already has one, or the prefix is taken or in the style. Then each namespace that's still without one, in the same order, gets its first old prefix plus the lowest number from 2 that makes a prefix that isn't taken, in the style, pinned or built in.
-- A style may name a pinned prefix. A declaration that's renamed to it stays on its node, unless it repeats what's in scope, and then it's dropped. That includes a pinned declaration on the same node, which keeps its place.
-- If a name would have to take a pinned prefix that the document declares anywhere for another namespace, the call is refused, with the prefix and the path of the first such declaration.
-- Each different change is listed once, in document order of the first name that had it. A declaration that was only moved or removed isn't a change.
-- A style is bad if it has one prefix for two namespaces, two prefixes for one namespace, an empty or built-in prefix, or the namespace that a prefix is built in for. The same pair twice counts once. The problem names the prefix of the first pair that makes the style bad, and its path is empty.
-- A bad style is reported first, then the problems that tidying reports, then a clash with a pin.
+- A style's prefixes are kept from other namespaces even if the style's namespace isn't in the document.
+- Outside the style's namespaces, no name is given a pinned, built-in or empty prefix. One that loses the empty prefix in a clash takes its namespace's shared prefix, or `ns2` and so on if there's none.
+- To choose a shared prefix, each declaration that's in use gives its prefix to its namespace, in document order, unless that namespace already has one, or the prefix is taken or in the style. Then each namespace that's still without one, in the same order, gets its first old prefix plus the lowest number from 2 that makes a prefix that isn't taken, in the style, pinned or built in. Declarations of pinned, built-in and empty prefixes don't count.
+- A declaration that's renamed to a pinned prefix stays on its node, unless it repeats what's in scope, and then it's dropped. That includes repeating a pinned declaration on the same node, which keeps its place.
+- A clash with a pin may be anywhere in the document, even outside the name's scope. The path is that of the first such declaration.
+- A declaration that was only moved or removed isn't a change.
+- The same pair twice in a style counts once. A bad style's problem names the prefix of the first pair that makes it bad.
