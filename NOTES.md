@@ -29,7 +29,7 @@
 - The declarations of a node that can't declare are renamed and removed like any others, and the call panics if the node refuses.
 - Except in restyling, a namespace that loses a clash takes the first prefix that it gets to keep, leaving out any that's empty, pinned or built in. Otherwise it gets the old prefix plus the next free number from 2, or `ns2` and so on for the empty prefix.
 - Prefixes and namespaces are compared byte for byte, and any text is allowed, even an empty one.
-- A declaration that's made only once isn't moved. One that's lifted or carried goes after its new node's own.
+- A declaration that's made only once isn't moved. One that's lifted or carried goes after its new node's own. But a node that ends up with the declarations that it had keeps their order.
 - If no common ancestor can hold a declaration, each branch is lifted by itself.
 - The same declaration twice on one node counts as one, and any call that edits the tree merges them, even if the prefix is pinned.
 - Only the first problem is reported. Contradictory declarations come before undeclared prefixes, and each kind is in document order.

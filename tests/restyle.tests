@@ -1,4 +1,4 @@
-import prefixes { Change, Problem, Rules, restyle }
+import prefixes { Change, Problem, Rules, restyle, tidy }
 import ./sample { Sample, pairs, pinning, tree }
 
 // Returns the restyled document, and its changes written as "old namespace new".
@@ -36,6 +36,13 @@ test "a new prefix is made from the first old one, and isn't taken later, pinned
 
 test "a declaration that's only moved or removed isn't a change" {
   expect restyled("(c=Z (a=X a) (a=X a))") == (tree("(a=X (a) (a))"), [])
+}
+
+test "as in tidying, a node that ends up with the declarations that it had keeps their order" {
+  text = "(a=X b=Y b (a=X a) (a=X a))"
+  var tidied = tree(text)
+  tidy(edit tidied)
+  expect tidied == tree("(a=X b=Y b (a) (a))") and restyled(text) == (tidied, [])
 }
 
 test "a pinned, built-in or empty prefix is kept, and isn't given to other names" {

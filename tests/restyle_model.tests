@@ -153,6 +153,12 @@ fn Plan.applied(
   }
 }
 
+// A node that ends up with the declarations that it had isn't edited, so they keep their order.
+fn restore_order(edit now: Sample, was: Sample) {
+  if Set.of(now.declared) == Set.of(was.declared) { now.declared = was.declared }
+  for at, child in was.below { restore_order(edit now.below[at], child) }
+}
+
 test "restyling answers as the model does" (seed: u64) {
   var rng = random.new(seed)
   for _ in 0..10 {
@@ -171,6 +177,7 @@ test "restyling answers as the model does" (seed: u64) {
     } else {
       var expected = plan.applied(before, [], nodes, [])
       lift_repeated(edit expected, rules)
+      restore_order(edit expected, before)
       expect restyle(edit document, style, rules) == plan.changes(nodes)
       expect document == expected
     }
