@@ -267,6 +267,18 @@ pub fn restyle<T: Node>(
   changes
 }
 
+// Tidies a document, and then moves as many declarations as it can to the root, after the root's
+// own. One stays where it is if it's pinned, or if moving it would change what a name means.
+pub fn gather<T: Node>(edit document: T, rules: Rules = Rules {}) fails Problem {
+  tidy(edit document, rules)
+
+  // The order comes from the tidied tree, since a node needn't have its outline's order.
+  tidied = trees.read_outline(document, rules.built_in)
+  var outline = copy tidied
+  outline.move_to_root(rules.pinned)
+  trees.write_outline(edit document, tidied, outline, rules)
+}
+
 // Returns a copy of the branch at `path` that stands alone. Its root is given each declaration from
 // above that the branch uses, or that's pinned.
 pub fn extract<T: Node + Copy>(document: T, path: [Int], rules: Rules = Rules {}) -> T

@@ -1,7 +1,7 @@
 // An outline is a flat copy of a tree's declarations and prefixes. Every operation works on one, so
 // none of them needs to know the user's types, or to recurse.
 
-part paths, resolve, unused, rename, lift, relocate, restyle
+part paths, resolve, unused, rename, lift, relocate, restyle, gather
 part proofs/branches, proofs/renaming, proofs/lifting, proofs/tidying, proofs/restyling
 
 import ../prefixes { Change }
