@@ -6,21 +6,42 @@ pub fn Outline.move_to_root(edit self, pinned: Set<Text>) {
   require @parents.size > root
 
   if not @can_declare[root] { return }
-  moved = @movable_bindings(pinned)
+  moved = most_common(@movable_declarations(pinned))
   declare_all(edit @declared[root], moved)
   @remove_redundant(pinned)
 }
 
-// Returns the declarations that the root is to gain, in document order.
-fn Outline.movable_bindings(self, pinned: Set<Text>) -> Bindings {
-  var movable = Bindings()
+// Counts the declarations that could each be moved to the root, by prefix and namespace, in
+// document order.
+fn Outline.movable_declarations(self, pinned: Set<Text>) -> Map<(Text, Text), Int> {
+  hidden = @resolve().hidden
+  needed = @needed()
+  var counts = Map<(Text, Text), Int>()
   for node in root + 1..@parents.size {
     for prefix, namespace in @declared[node] {
-      if not pinned.has(prefix) and not @declared[outside].has(prefix) {
-        movable[prefix] = namespace
+      is_outermost = (hidden[node].get(prefix) else outside) == outside
+      if is_outermost and not pinned.has(prefix) and not needed.has((outside, prefix)) {
+        counts.increment((prefix, namespace))
       }
     }
   }
 
-  movable
+  counts
+}
+
+// The root has room for one of a prefix's namespaces. This keeps the most common, or else the
+// first.
+fn most_common(counts: Map<(Text, Text), Int>) -> Bindings {
+  var best = Map<Text, (Text, Int)>()
+  for (prefix, namespace), count in counts {
+    if best.get(prefix) is some((_, most)) and most >= count { continue }
+    best[prefix] = (namespace, count)
+  }
+
+  var chosen = Bindings()
+  for (prefix, namespace), _ in counts {
+    if best[prefix].0 == namespace { chosen[prefix] = namespace }
+  }
+
+  chosen
 }

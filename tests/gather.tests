@@ -68,3 +68,55 @@ test "tidying's problems are reported, and the document is left as it was" {
   expect gather(edit document) fails Problem { path: problem.path, reason: problem.reason }
   expect document == tree(text)
 }
+
+test "a default namespace goes to the root" {
+  expect gathered("(s=S s (s (_=O _ (_ xml)) (_=O _)))", Rules.xml())
+    == tree("(s=S _=O s (s (_ (_ xml)) (_)))")
+}
+
+test "a default namespace stays if it would capture a name that's in no namespace" {
+  expect gathered("(_ (_=O a=X _ a) (_=O _))", Rules.xml()) == tree("(a=X _ (_=O _ a) (_=O _))")
+  expect gathered("((_=O _) (_=O _) ((_)))", Rules.xml()) == tree("((_=O _) (_=O _) ((_)))")
+
+  // Tidying removes this declaration, and then the name has the built-in meaning.
+  expect gathered("((_=O _) (_= _))", Rules.xml()) == tree("((_=O _) (_))")
+}
+
+test "a name in no namespace doesn't hold back a default one that it's declared out of" {
+  expect gathered("((_=O _ (_= _)))", Rules.xml()) == tree("(_=O (_ (_= _)))")
+}
+
+test "a default namespace stays if it's pinned, or the root has another" {
+  expect gathered("((_=O _) (_=O _))", Rules.xml(pinned: [""])) == tree("((_=O _) (_=O _))")
+  expect gathered("(_=S _ (_=O _) (_=O _))", Rules.xml()) == tree("(_=S _ (_=O _) (_=O _))")
+}
+
+test "a default namespace that the root doesn't use makes room for another" {
+  expect gathered("(_=S (_=O _) (_=O _))", Rules.xml()) == tree("(_=O (_) (_))")
+}
+
+test "a default namespace stays under a different one, even if the root gets the same" {
+  expect gathered("((_=A _ (_=B _ (_=A _))))", Rules.xml()) == tree("(_=A (_ (_=B _ (_=A _))))")
+}
+
+test "of several default namespaces, the root gets the one that moves the most, or else the first" {
+  expect gathered("(s=S s (_=A _) (b=Y b) (_=B _) (_=B _))", Rules.xml())
+    == tree("(s=S b=Y _=B s (_=A _) (b) (_) (_))")
+  expect gathered("((_=A _) (_=B _) (_=B _) (_=A _))", Rules.xml())
+    == tree("(_=A (_) (_=B _) (_=B _) (_))")
+
+  // Those that can't move don't count, for the choice or for the order.
+  expect gathered("((_=A _ (_=B _) (_=B _)) (_=B _))", Rules.xml())
+    == tree("(_=A (_ (_=B _) (_=B _)) (_=B _))")
+  expect gathered("((_=A _ (_=B _)) (b=Y b) (_=B _) (_=B _))", Rules.xml())
+    == tree("(b=Y _=B (_=A _ (_=B _)) (b) (_) (_))")
+}
+
+test "any other built-in prefix is treated like the empty one" {
+  rules = Rules { built_in: Map.of_pairs([("a", "X"), ("b", "X")]) }
+  expect gathered("(a (a=Y b=Y a b))", rules) == tree("(b=Y a (a=Y a b))")
+}
+
+test "an empty prefix that isn't built in is treated like any other" {
+  expect gathered("((_=A _) (_=B _) (_=B _))") == tree("(ns2=B _=A (_) (ns2) (ns2))")
+}
