@@ -89,6 +89,15 @@ test "restyling random XML changes nothing that a reader would see" (seed: u64) 
   expect expanded(page) == before
 }
 
+test "gathering random XML changes nothing that a reader would see" (seed: u64) {
+  var rng = random.new(seed)
+  records = List.filled_by(rng.below(4), _ => random_markup(edit rng, 0))
+  var page = element(random_name(edit rng), [("xmlns:a", "urn:0"), ("xmlns:b", "urn:1")], records)
+  before = expanded(page)
+  prefixes.gather(edit page, Rules.xml())
+  expect expanded(page) == before
+}
+
 test "a branch of random XML reads the same in its page, alone and in another page" (seed: u64) {
   var rng = random.new(seed)
   source = random_markup(edit rng, 0)

@@ -133,6 +133,20 @@ test "however nodes meddle, restyling keeps every name and its meaning, or panic
   expect meanings(after, rules.built_in) == meanings(before, rules.built_in)
 }
 
+test "however nodes meddle, gathering keeps every name and its meaning, or panics" (seed: u64) {
+  meddling = each(Meddling.all)
+  var rng = random.new(seed)
+  rules = random_rules(edit rng)
+  before = meddler(random_tree(edit rng, rules), meddling, edit rng)
+  after = attempt(meddling, () => {
+    var document = copy before
+    prefixes.gather(edit document, rules)
+    document
+  }) else return
+
+  expect meanings(after, rules.built_in) == meanings(before, rules.built_in)
+}
+
 test "however nodes meddle, extracting keeps every name and its meaning, or panics" (seed: u64) {
   meddling = each(Meddling.all)
   var rng = random.new(seed)

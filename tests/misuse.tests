@@ -1,6 +1,6 @@
 // A Node that doesn't do as it's told would change what names mean, so that has to be noticed.
 
-import prefixes { Declaration, Node, graft, restyle, tidy }
+import prefixes { Declaration, Node, gather, graft, restyle, tidy }
 import sim
 import tasks
 import ./sample { Sample, pairs, pinning, tree }
@@ -103,6 +103,20 @@ test "a node that loses its names, its children or their edits causes a panic" {
 test "a document that's already tidy isn't edited at all" {
   var document = careless(tree("(a=X a (b=Y a b))"), :hides_children)
   expect tidy(edit document) succeeds
+}
+
+test "a document that's already gathered isn't edited at all" {
+  var document = careless(tree("(a=X b=Y a (a b))"), :hides_children)
+  expect gather(edit document) succeeds
+}
+
+test "a root that doesn't take the declarations that are gathered causes a panic" {
+  sim.allow_panics(1)
+  expect tasks.isolated(() => {
+    var document = careless(tree("((a=X a))"), :reorders)
+    document.habit = :drops_declarations
+    gather(edit document)
+  }) fails tasks.StopReport { .. }
 }
 
 test "a node may reorder its names whenever it's edited, or list each prefix once" {
