@@ -101,6 +101,32 @@ fn run_restyle(shape: Shape, mix: Mix, fashion: Fashion, change_count: Int) {
   if changes.size != change_count { panic("restyling listed {changes.size} changes") }
 }
 
+// With `is_built_in`, the nodes declare built-in prefixes, as they would XML's default namespace.
+fn run_gather(shape: Shape, mix: Mix, root_count: Int, left_count: Int, is_built_in: Bool = false) {
+  var rules = Rules {}
+  if is_built_in {
+    for number in 0..mix.prefix_count { rules.built_in["p{number}x"] = "" }
+  }
+
+  var tidied = build(shape, mix), document = build(shape, mix)
+  before = meanings(document)
+  start = Clock.monotonic()
+  prefixes.tidy(edit tidied, rules)
+  middle = Clock.monotonic()
+  prefixes.gather(edit document, rules)
+  times = "tidied in {middle - start}, gathered in {Clock.monotonic() - middle}"
+  Console.print("{shape}, {mix}, built in {is_built_in}: {times}")
+
+  if meanings(document) != before { panic("gathering changed a meaning") }
+  if document.declared.size != root_count { panic("the root has {document.declared.size}") }
+  if count_declarations(document) != root_count + left_count { panic("gathering left too much") }
+
+  // This time, the root starts out with all of those declarations.
+  on_root = copy document.declared
+  prefixes.gather(edit document, rules)
+  if document.declared != on_root { panic("gathering again changed the root") }
+}
+
 fn main() {
   for shape in Shape.all {
     run(shape, Mix { prefix_count: 10, namespace_count: 30 })
@@ -112,5 +138,12 @@ fn main() {
     run_restyle(shape, Mix { ..one_each, prefix_count: 1 }, :no_style, node_count - 1)
     run_restyle(shape, one_each, :next_prefixes, node_count)
     run_restyle(shape, one_each, :pinned_prefixes, node_count)
+
+    one_prefix = Mix { ..one_each, prefix_count: 1 }
+    run_gather(shape, one_each, node_count, 0)
+    run_gather(shape, one_prefix, node_count, 0)
+    run_gather(shape, one_each, node_count, 0, is_built_in: true)
+    run_gather(shape, one_prefix, 1, node_count - 1, is_built_in: true)
+    run_gather(shape, Mix { prefix_count: 1, namespace_count: 1 }, 1, 0, is_built_in: true)
   }
 }
