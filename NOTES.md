@@ -54,6 +54,4 @@
 - The same pair twice in a style counts once. A bad style's problem names the prefix of the first pair that makes it bad.
 
 ### Gathering
-- The root's own declarations come first, in the order that tidying leaves them. The moved ones follow, in document order of the tidied document. Several that become one take the place of the first that's moved.
-- If the root can't declare, the document is only tidied.
-- A declaration stays where it is if moving it would change what a name means: if its prefix is declared for another namespace on the root or anywhere else above it, or if some name relies on that prefix's built-in meaning.
+- Declarations that become one on the root take the place of the first that's moved. One that has to stay doesn't count, for the order or for which default namespace is the most common.

@@ -17,6 +17,18 @@ test "default namespaces may differ, and only lose their repeats" {
   expect page == element("html", [("xmlns", "urn:html")], [element("p", [], [picture])])
 }
 
+test "gathering takes a default namespace to the root, as in the README" {
+  size = element("u:size", [("xmlns:u", "urn:u")])
+  items = [element("item", [("xmlns", "urn:o")]), element("item", [("xmlns", "urn:o")], [size])]
+  var list = element("s:list", [("xmlns:s", "urn:s")], items)
+  prefixes.gather(edit list, Rules.xml())
+  expect list == element(
+    "s:list",
+    [("xmlns:s", "urn:s"), ("xmlns", "urn:o"), ("xmlns:u", "urn:u")],
+    [element("item"), element("item", [], [element("u:size")])],
+  )
+}
+
 test "text can be grafted and extracted, but can't be grafted into" {
   var page = element("p")
   prefixes.graft(edit page, [0], :text("hello"), Rules.xml())
