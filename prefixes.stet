@@ -270,13 +270,21 @@ pub fn restyle<T: Node>(
 // Tidies a document, and then moves as many declarations as it can to the root, after the root's
 // own. One stays where it is if it's pinned, or if moving it would change what a name means.
 pub fn gather<T: Node>(edit document: T, rules: Rules = Rules {}) fails Problem {
+  claim if succeeds { is_harmless(old document, document, rules) }
+  claim if fails problem { is_refusal(old document, document, rules, problem) }
+
   tidy(edit document, rules)
+  spec halfway = document
 
   // The order comes from the tidied tree, since a node needn't have its outline's order.
   tidied = trees.read_outline(document, rules.built_in)
   var outline = copy tidied
   outline.move_to_root(rules.pinned)
   trees.write_outline(edit document, tidied, outline, rules)
+  proof {
+    trees.change_is_harmless(halfway, tidied, document, outline, rules)
+    documents.harmless_twice_is_harmless(old document, halfway, document, rules)
+  }
 }
 
 // Returns a copy of the branch at `path` that stands alone. Its root is given each declaration from

@@ -177,7 +177,8 @@ pub spec fn is_faithful<T: Node>(
 }
 
 // The node is there in both or in neither, and its names stand for the same namespaces. A pinned
-// prefix keeps its declaration, its meaning and its use. If it can't declare, it's given nothing.
+// prefix keeps its declaration, its meaning and its use. If it can't declare, it still can't, and
+// it's given nothing.
 pub spec fn is_faithful_node<T: Node>(
   before: T,
   from: [Int],
@@ -198,6 +199,7 @@ pub spec fn is_faithful_node<T: Node>(
         })
         and if has_name(before, from, prefix) { has_name(after, to, prefix) }
     })
+    and now.can_declare() == was.can_declare()
     and if not was.can_declare() and was.declarations().is_empty() { now.declarations().is_empty() }
 }
 
@@ -320,5 +322,15 @@ pub proof fn branch_stands_alone<T: Node>(
 
   if not path.is_empty() {
     branch_stands_alone(tree, around, base, branch, scope, path[..path.size - 1])
+  }
+}
+
+pub proof fn harmless_twice_is_harmless<T: Node>(before: T, halfway: T, after: T, rules: Rules) {
+  require is_harmless(before, halfway, rules) and is_harmless(halfway, after, rules)
+  claim is_harmless(before, after, rules)
+
+  prove every path: List<Int> { is_faithful_node(before, path, after, path, rules) } by {
+    prove is_faithful_node(before, path, halfway, path, rules)
+    prove is_faithful_node(halfway, path, after, path, rules)
   }
 }

@@ -3,6 +3,7 @@
 
 part paths, resolve, unused, rename, lift, relocate, restyle, gather
 part proofs/branches, proofs/renaming, proofs/lifting, proofs/tidying, proofs/restyling
+part proofs/gathering
 
 import ../prefixes { Change }
 import ./restyling { are_distinct_renames, changed_prefix }
