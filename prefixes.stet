@@ -272,6 +272,7 @@ pub fn restyle<T: Node>(
 pub fn gather<T: Node>(edit document: T, rules: Rules = Rules {}) fails Problem {
   claim if succeeds { is_harmless(old document, document, rules) }
   claim if fails problem { is_refusal(old document, document, rules, problem) }
+  claim if succeeds { is_tidy(document, rules) }
 
   tidy(edit document, rules)
   spec halfway = document
@@ -284,6 +285,8 @@ pub fn gather<T: Node>(edit document: T, rules: Rules = Rules {}) fails Problem 
   proof {
     trees.change_is_harmless(halfway, tidied, document, outline, rules)
     documents.harmless_twice_is_harmless(old document, halfway, document, rules)
+    trees.tidiness_is_mirrored(tidied, halfway, rules)
+    trees.tidiness_is_mirrored(outline, document, rules)
   }
 }
 

@@ -6,13 +6,23 @@ pub fn Outline.move_to_root(edit self, pinned: Set<Text>) {
   require @parents.size > root
   claim @keeps_meanings(old self) and @keeps_surroundings(old self)
   claim @keeps_pins(old self, pinned) and @keeps_bare_nodes(old self)
-  claim identical(@used, (old self).used)
+  claim identical(@used, (old self).used) and @has_same_clashes(old self)
+  claim if (old self).has_nothing_unused(pinned) and (old self).has_no_repeats(pinned) {
+    @has_nothing_unused(pinned) and @has_no_repeats(pinned)
+  }
 
   if not @can_declare[root] { return }
   @copy_to_root(pinned)
   spec copied = self
   proof copying_keeps_meanings(old self, copied, pinned)
   @remove_redundant(pinned)
+  proof {
+    copying_hides_repeats(old self, copied, pinned)
+    no_repeat_is_left(copied, self, pinned)
+    if (old self).has_nothing_unused(pinned) and (old self).has_no_repeats(pinned) {
+      moving_leaves_nothing_unused(old self, copied, self, pinned)
+    }
+  }
 }
 
 fn Outline.copy_to_root(edit self, pinned: Set<Text>) {

@@ -102,3 +102,147 @@ proof fn copying_keeps_meanings(before: Outline, copied: Outline, pinned: Set<Te
     copy_is_last_resort(before, copied, pinned, node, prefix)
   }
 }
+
+proof fn copying_hides_repeats(before: Outline, copied: Outline, pinned: Set<Text>) {
+  require copied.copies_to_root(before, pinned)
+  claim copied.has_same_clashes(before)
+  claim every prefix: Text { pinned.has(prefix) or copied.hides_repeats(prefix) }
+
+  root_keeps_its_own(before, copied, pinned)
+  prove every node in root + 1..before.parents.size {
+    every prefix, _ in copied.declared[node] {
+      pinned.has(prefix)
+        or declarer(copied.parents, copied.declared, copied.parents[node], prefix) is not none
+    }
+  } by {
+    copy_is_last_resort(before, copied, pinned, before.parents[node], prefix)
+    if before.is_used(outside, prefix) {
+      outside_declares_for_all(before, before.parents[node], prefix)
+    }
+  }
+}
+
+proof fn outside_declares_for_all(outline: Outline, node: Int, prefix: Text) {
+  require 0 <= node < outline.parents.size and outline.declared[outside].has(prefix)
+  claim declarer(outline.parents, outline.declared, node, prefix) is not none
+  decreases node
+
+  if node > outside {
+    outside_declares_for_all(outline, outline.parents[node], prefix)
+  }
+}
+
+// Below the root, the declarations that are gone are just those that it now makes for them.
+spec fn Outline.moves_prefix(self, earlier: Outline, prefix: Text) -> Bool {
+  @parents == earlier.parents
+    and @parents.size > root
+    and @declared[outside].get(prefix) == earlier.declared[outside].get(prefix)
+    and (if earlier.declared[root].has(prefix) { @declared[root].has(prefix) })
+    and every node in root + 1..@parents.size {
+      @declared[node].has(prefix)
+        == (earlier.declared[node].has(prefix)
+          and (earlier.is_declared_over(@parents[node], prefix)
+            or earlier.declared[node].get(prefix) != @declared[root].get(prefix)))
+    }
+}
+
+proof fn prefix_is_moved(
+  before: Outline,
+  copied: Outline,
+  after: Outline,
+  pinned: Set<Text>,
+  prefix: Text,
+) {
+  require copied.copies_to_root(before, pinned) and after.drops_just_redundant(copied, pinned)
+  require after.keeps_surroundings(copied) and before.has_no_repeats(pinned)
+  require not pinned.has(prefix)
+  claim after.declared[root].get(prefix) == copied.declared[root].get(prefix)
+  claim after.moves_prefix(before, prefix)
+
+  root_keeps_its_own(before, copied, pinned)
+  prove every node in root + 1..before.parents.size {
+    if before.is_movable(node, prefix, pinned) {
+      before.declared[node].get(prefix) != before.declared[outside].get(prefix)
+    }
+  } by {
+    prove not before.is_redundant(node, prefix)
+    if before.declared[outside].has(prefix) {
+      outside_declares_for_all(before, before.parents[node], prefix)
+    }
+  }
+
+  prove not copied.declared[root].has(prefix) or not copied.is_redundant(root, prefix)
+  prove every node in root + 1..before.parents.size {
+    if before.declared[node].has(prefix) {
+      copied.is_redundant(node, prefix)
+        == (not before.is_declared_over(before.parents[node], prefix)
+          and before.declared[node].get(prefix) == copied.declared[root].get(prefix))
+    }
+  } by {
+    prove not before.is_redundant(node, prefix)
+    copy_is_last_resort(before, copied, pinned, before.parents[node], prefix)
+  }
+}
+
+// A name refers to the declaration that it did, or to the root's if that one was moved.
+proof fn names_follow_the_move(before: Outline, after: Outline, node: Int, prefix: Text) {
+  require after.moves_prefix(before, prefix) and root <= node < before.parents.size
+
+  spec was = declarer(before.parents, before.declared, node, prefix)
+  claim declarer(after.parents, after.declared, node, prefix)
+    == if was is some(source) and source != outside and after.declared[source].has(prefix) {
+      was
+    } else if after.declared[root].has(prefix) {
+      root
+    } else {
+      was
+    }
+
+  decreases node
+
+  if node > root {
+    names_follow_the_move(before, after, before.parents[node], prefix)
+  }
+}
+
+proof fn moving_leaves_nothing_unused(
+  before: Outline,
+  copied: Outline,
+  after: Outline,
+  pinned: Set<Text>,
+) {
+  require copied.copies_to_root(before, pinned) and after.drops_just_redundant(copied, pinned)
+  require after.keeps_surroundings(copied) and identical(after.used, before.used)
+  require before.has_nothing_unused(pinned) and before.has_no_repeats(pinned)
+  claim after.has_nothing_unused(pinned)
+
+  prove every top in root..after.parents.size {
+    every prefix, _ in after.declared[top] { pinned.has(prefix) or after.is_used(top, prefix) }
+  } by {
+    if not pinned.has(prefix) {
+      prefix_is_moved(before, copied, after, pinned, prefix)
+      prove every source in root..before.parents.size {
+        if before.declared[source].has(prefix) {
+          after.is_used(if after.declared[source].has(prefix) { source } else { root }, prefix)
+        }
+      } by {
+        use_follows_the_move(before, after, source, prefix)
+      }
+    }
+  }
+}
+
+proof fn use_follows_the_move(before: Outline, after: Outline, source: Int, prefix: Text) {
+  require after.moves_prefix(before, prefix) and identical(after.used, before.used)
+  require root <= source < before.parents.size and before.is_used(source, prefix)
+  claim after.is_used(if after.declared[source].has(prefix) { source } else { root }, prefix)
+
+  prove every node in root..before.parents.size {
+    if declarer(before.parents, before.declared, node, prefix) == source {
+      declarer(after.parents, after.declared, node, prefix)
+        == if after.declared[source].has(prefix) { source } else { root }
+    }
+  } by {
+    names_follow_the_move(before, after, node, prefix)
+  }
+}
