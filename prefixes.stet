@@ -7,6 +7,7 @@ import ./core/documents {
   has_problem, is_faithful, is_harmless, is_refusal, is_well_formed, keeps_names, namespace_at,
   node_at,
 }
+import ./core/gathering { is_gathered }
 import ./core/outline as outlines
 import ./core/restyling { is_in_style }
 import ./core/style { Style }
@@ -272,7 +273,12 @@ pub fn restyle<T: Node>(
 pub fn gather<T: Node>(edit document: T, rules: Rules = Rules {}) fails Problem {
   claim if succeeds { is_harmless(old document, document, rules) }
   claim if fails problem { is_refusal(old document, document, rules, problem) }
-  claim if succeeds { is_tidy(document, rules) }
+
+  // Together, these say that gathering a second time changes nothing.
+  claim if succeeds { is_tidy(document, rules) and is_gathered(document, rules) }
+  claim if is_tidy(old document, rules) and is_gathered(old document, rules) {
+    identical(document, old document)
+  }
 
   tidy(edit document, rules)
   spec halfway = document
@@ -287,6 +293,9 @@ pub fn gather<T: Node>(edit document: T, rules: Rules = Rules {}) fails Problem 
     documents.harmless_twice_is_harmless(old document, halfway, document, rules)
     trees.tidiness_is_mirrored(tidied, halfway, rules)
     trees.tidiness_is_mirrored(outline, document, rules)
+    outlines.all_still_resolve(tidied, outline)
+    trees.gathering_is_mirrored(tidied, halfway, rules)
+    trees.gathering_is_mirrored(outline, document, rules)
   }
 }
 

@@ -1,6 +1,6 @@
 // Laws about several calls, which no one function's claims can state.
 
-import ./prefixes { Declaration, Node, Problem, Rules, extract, resolve, restyle, tidy }
+import ./prefixes { Declaration, Node, Problem, Rules, extract, gather, resolve, restyle, tidy }
 
 // If a document can be tidied, it can be tidied again, and that leaves it exactly as it was.
 pub fn tidying_twice_changes_nothing<T: Node>(edit document: T, rules: Rules) -> ProofOnly<Bool>
@@ -27,6 +27,19 @@ pub fn restyling_leaves_nothing_to_do<T: Node>(
   spec twice = document
   tidy(edit document, rules) catch _ { return proof_only(false) }
   proof_only(changes.is_empty() and identical(twice, once) and identical(document, once))
+}
+
+// A gathered document can be gathered again, or tidied, and either leaves it exactly as it was.
+pub fn gathering_leaves_nothing_to_do<T: Node>(edit document: T, rules: Rules) -> ProofOnly<Bool>
+    fails Problem {
+  claim if succeeds { result }
+
+  gather(edit document, rules)
+  spec once = document
+  gather(edit document, rules) catch _ { return proof_only(false) }
+  spec twice = document
+  tidy(edit document, rules) catch _ { return proof_only(false) }
+  proof_only(identical(twice, once) and identical(document, once))
 }
 
 // Whatever is extracted can be resolved with no document around it.

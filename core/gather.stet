@@ -8,7 +8,11 @@ pub fn Outline.move_to_root(edit self, pinned: Set<Text>) {
   claim @keeps_pins(old self, pinned) and @keeps_bare_nodes(old self)
   claim identical(@used, (old self).used) and @has_same_clashes(old self)
   claim if (old self).has_nothing_unused(pinned) and (old self).has_no_repeats(pinned) {
-    @has_nothing_unused(pinned) and @has_no_repeats(pinned)
+    @has_nothing_unused(pinned) and @has_no_repeats(pinned) and @is_gathered(pinned)
+  }
+
+  claim if (old self).has_no_repeats(pinned) and (old self).is_gathered(pinned) {
+    identical(self, old self)
   }
 
   if not @can_declare[root] { return }
@@ -21,6 +25,7 @@ pub fn Outline.move_to_root(edit self, pinned: Set<Text>) {
     no_repeat_is_left(copied, self, pinned)
     if (old self).has_nothing_unused(pinned) and (old self).has_no_repeats(pinned) {
       moving_leaves_nothing_unused(old self, copied, self, pinned)
+      moving_leaves_nothing_movable(old self, copied, self, pinned)
     }
   }
 }
@@ -28,8 +33,10 @@ pub fn Outline.move_to_root(edit self, pinned: Set<Text>) {
 fn Outline.copy_to_root(edit self, pinned: Set<Text>) {
   require @parents.size > root
   claim @copies_to_root(old self, pinned)
+  claim if (old self).has_nothing_movable(pinned) { identical(self, old self) }
 
   movable = @movable_declarations(pinned)
+  prove if @has_nothing_movable(pinned) { movable.is_empty() }
 
   // The root has room for one of a prefix's namespaces, and only a built-in one can have several.
   winners = most_common(movable.filter(((prefix, _)) => @declared[outside].has(prefix)))
@@ -126,6 +133,16 @@ fn most_common(declarations: [(Text, Text)]) -> Bindings {
   }
 
   winners
+}
+
+pub spec fn Outline.is_gathered(self, pinned: Set<Text>) -> Bool {
+  @can_declare.get(root) == false or @has_nothing_movable(pinned)
+}
+
+pub spec fn Outline.has_nothing_movable(self, pinned: Set<Text>) -> Bool {
+  every node in root + 1..@parents.size {
+    every prefix, _ in @declared[node] { not @is_movable(node, prefix, pinned) }
+  }
 }
 
 // The declaration isn't pinned or under another of its prefix, and no name has the prefix's

@@ -1,13 +1,18 @@
 // Connects the user's own trees to outlines. Nothing here recurses, so a tree may have any depth.
 
 part writing
-part proofs/mirroring, proofs/changes, proofs/tidy_trees, proofs/restyled_trees
+part proofs/mirroring
+part proofs/changes
+part proofs/tidy_trees
+part proofs/restyled_trees
+part proofs/gathered_trees
 
 import ../prefixes { Change, Declaration, Name, Node, Problem, Rules }
 import ./documents {
   declared_on, has_name, has_problem, is_ambiguous, is_well_formed, namespace_above, namespace_at,
   node_at,
 }
+import ./gathering
 import ./outline as outlines { Bindings, Outline, is_open, meaning, outside, root }
 import ./restyling
 import ./style { Style }

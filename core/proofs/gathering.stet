@@ -1,4 +1,4 @@
-// The terms and lemmas that only the proofs in gather.stet use.
+// The terms and lemmas that only the proofs about gathering use.
 part of outline
 
 spec fn Outline.offers(self, prefix: Text, namespace: Text, pinned: Set<Text>) -> Bool {
@@ -122,7 +122,7 @@ proof fn copying_hides_repeats(before: Outline, copied: Outline, pinned: Set<Tex
   }
 }
 
-proof fn outside_declares_for_all(outline: Outline, node: Int, prefix: Text) {
+pub proof fn outside_declares_for_all(outline: Outline, node: Int, prefix: Text) {
   require 0 <= node < outline.parents.size and outline.declared[outside].has(prefix)
   claim declarer(outline.parents, outline.declared, node, prefix) is not none
   decreases node
@@ -244,5 +244,35 @@ proof fn use_follows_the_move(before: Outline, after: Outline, source: Int, pref
     }
   } by {
     names_follow_the_move(before, after, node, prefix)
+  }
+}
+
+proof fn moving_leaves_nothing_movable(
+  before: Outline,
+  copied: Outline,
+  after: Outline,
+  pinned: Set<Text>,
+) {
+  require copied.copies_to_root(before, pinned) and after.drops_just_redundant(copied, pinned)
+  require after.keeps_surroundings(copied) and identical(after.used, before.used)
+  require before.has_no_repeats(pinned)
+  claim after.has_nothing_movable(pinned)
+
+  prove every node in root + 1..after.parents.size {
+    every prefix, _ in after.declared[node] { not after.is_movable(node, prefix, pinned) }
+  } by {
+    if not pinned.has(prefix) {
+      prefix_is_moved(before, copied, after, pinned, prefix)
+      root_declares_for_all(after, after.parents[node], prefix)
+      if not after.declared[root].has(prefix) {
+        prove not before.is_movable(node, prefix, pinned)
+        prove every other in root..before.parents.size {
+          declarer(after.parents, after.declared, other, prefix)
+            == declarer(before.parents, before.declared, other, prefix)
+        } by {
+          names_follow_the_move(before, after, other, prefix)
+        }
+      }
+    }
   }
 }
