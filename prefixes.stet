@@ -274,6 +274,11 @@ pub fn gather<T: Node>(edit document: T, rules: Rules = Rules {}) fails Problem 
   claim if succeeds { is_harmless(old document, document, rules) }
   claim if fails problem { is_refusal(old document, document, rules, problem) }
 
+  // Only tidying renames anything.
+  claim if succeeds and is_tidy(old document, rules) {
+    keeps_names(old document, [], document, [], rules)
+  }
+
   // Together, these say that gathering a second time changes nothing.
   claim if succeeds { is_tidy(document, rules) and is_gathered(document, rules) }
   claim if is_tidy(old document, rules) and is_gathered(old document, rules) {
