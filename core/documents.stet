@@ -329,8 +329,5 @@ pub proof fn harmless_twice_is_harmless<T: Node>(before: T, halfway: T, after: T
   require is_harmless(before, halfway, rules) and is_harmless(halfway, after, rules)
   claim is_harmless(before, after, rules)
 
-  prove every path: List<Int> { is_faithful_node(before, path, after, path, rules) } by {
-    prove is_faithful_node(before, path, halfway, path, rules)
-    prove is_faithful_node(halfway, path, after, path, rules)
-  }
+  prove every path: List<Int> { is_faithful_node(before, path, after, path, rules) }
 }

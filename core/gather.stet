@@ -36,7 +36,6 @@ fn Outline.copy_to_root(edit self, pinned: Set<Text>) {
   claim if (old self).has_nothing_movable(pinned) { identical(self, old self) }
 
   movable = @movable_declarations(pinned)
-  prove if @has_nothing_movable(pinned) { movable.is_empty() }
 
   // The root has room for one of a prefix's namespaces, and only a built-in one can have several.
   winners = most_common(movable.filter(((prefix, _)) => @declared[outside].has(prefix)))
@@ -96,9 +95,6 @@ fn Outline.prefixes_from_outside(self, sources: [List<Size?>]) -> Set<Text> {
 
   var found = Set<Text>()
   for node, prefixes in @used {
-    invariant every prefix in found { @is_used(outside, prefix) }
-    invariant every done in 0..node { @are_noted(done, @used[done], found) }
-
     for at, prefix in prefixes {
       invariant every noted in found { @is_used(outside, noted) }
       invariant every done in 0..node { @are_noted(done, @used[done], found) }
@@ -124,8 +120,6 @@ fn most_common(declarations: [(Text, Text)]) -> Bindings {
 
   var winners = Bindings(), most = Map<Text, Int>()
   for (prefix, namespace), count in counts {
-    invariant every winner, its_namespace in winners { declarations.has((winner, its_namespace)) }
-
     if count > (most.get(prefix) else 0) {
       winners[prefix] = namespace
       most[prefix] = count

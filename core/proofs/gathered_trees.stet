@@ -31,8 +31,6 @@ pub proof fn gathering_is_mirrored<T: Node>(outline: Outline, tree: T, rules: Ru
           and outline.declared[source].has(prefix)
       }
     }
-  } by {
-    declarations_are_mirrored(outline, tree, prefix)
   }
 }
 
@@ -129,7 +127,6 @@ proof fn move_is_mirrored<T: Node>(
   decreases number
 
   declarations_are_mirrored(outline, tree, prefix)
-  outlines.path_leads_back(outline, number)
   outlines.path_leads_back(outline, source)
   if number > root {
     move_is_mirrored(outline, tree, source, outline.parents[number], prefix)

@@ -171,7 +171,6 @@ proof fn prefix_is_moved(
     }
   }
 
-  prove not copied.declared[root].has(prefix) or not copied.is_redundant(root, prefix)
   prove every node in root + 1..before.parents.size {
     if before.declared[node].has(prefix) {
       copied.is_redundant(node, prefix)
@@ -263,7 +262,6 @@ proof fn moving_leaves_nothing_movable(
   } by {
     if not pinned.has(prefix) {
       prefix_is_moved(before, copied, after, pinned, prefix)
-      root_declares_for_all(after, after.parents[node], prefix)
       if not after.declared[root].has(prefix) {
         prove not before.is_movable(node, prefix, pinned)
         prove every other in root..before.parents.size {
