@@ -55,3 +55,4 @@
 
 ### Gathering
 - Declarations that become one on the root take the place of the first that's moved. One that has to stay doesn't count, for the order or for which default namespace is the most common.
+- A declaration that tidying takes from the root as unused, and that's then moved back from below, counts as moved. So `(a=X b=Y b (a=X a))` becomes `(b=Y a=X b (a))`, though the root ends up with the declarations that it had.
