@@ -5,7 +5,7 @@ import prefixes { Declaration, Node, Rules }
 import random
 import sim
 import tasks
-import ./model { random_rules, random_style, random_tree }
+import ./model { random_gap, random_rules, random_style, random_tree }
 import ./sample { Sample }
 
 type Occasion = before_lending | after_lending | on_declaring | on_renaming
@@ -89,12 +89,6 @@ fn meanings(node: Meddler, outer: Map<Text, Text>) -> List<(Text, Text)> {
   (own + node.below.flat_map(child => meanings(child, scope))).sorted()
 }
 
-fn random_gap(node: Meddler, edit rng: random.Rng) -> List<Int> {
-  index = rng.below(node.below.size + 1)
-  child = node.below.get(index) else return [rng.below(node.below.size + 1)]
-  [index] + random_gap(child, edit rng)
-}
-
 // Runs a call that may only panic if the meddling can do harm. Returns none if it did.
 fn attempt(
   meddling: Meddling,
@@ -166,10 +160,11 @@ test "however nodes meddle, grafting keeps both trees' names and their meanings,
   meddling = each(Meddling.all)
   var rng = random.new(seed)
   rules = random_rules(edit rng)
-  host = meddler(random_tree(edit rng, rules), meddling, edit rng)
+  plain = random_tree(edit rng, rules)
+  host = meddler(plain, meddling, edit rng)
   var branch = meddler(random_tree(edit rng, rules), meddling, edit rng)
   branch.is_bare = false
-  path = random_gap(host, edit rng)
+  path = random_gap(plain, edit rng)
   after = attempt(meddling, () => {
     var document = copy host
     prefixes.graft(edit document, path, branch, rules)

@@ -120,3 +120,10 @@ fn random_branch(edit rng: random.Rng, take outer: Set<Text>, depth: Int) -> Sam
 
   node
 }
+
+// Returns a path that a branch could be grafted at.
+pub fn random_gap(node: Sample, edit rng: random.Rng) -> List<Int> {
+  index = rng.below(node.below.size + 1)
+  child = node.below.get(index) else return [rng.below(node.below.size + 1)]
+  [index] + random_gap(child, edit rng)
+}
