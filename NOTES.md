@@ -10,7 +10,7 @@
 3. A prefix that I pinned is never renamed or removed.
 4. Tidying a second time changes nothing. After restyling, neither does tidying, or restyling with the same style. After gathering, neither does tidying, or gathering again.
 5. If I use a prefix that isn't declared, I'm told which and where, and my document is left as it was.
-6. Nothing in my tree changes but its declarations and prefixes, and the branch that I graft.
+6. Nothing in my tree changes but its declarations and prefixes, and the branch that I graft. Whenever a node's children have been edited, it finds them all there, in order, plus any branch that's grafted among them. Below the top 256 levels it may find none for a while, and so lose what it keeps about them.
 7. A node that has nowhere to keep a declaration is never given one.
 8. Except in gathering, a declaration is lifted no higher than it has to be.
 9. If my node doesn't take a change that it's given, the call panics, and doesn't return a tree that means something else.

@@ -25,6 +25,8 @@ pub trait Node: Owned {
   prefixes(self) -> List<Text>
 
   // Calls `change` once on the list of children, or not at all if this node can't have any.
+  // Afterward they're all there, in order, with any branch that was grafted among them. But below
+  // a tree's top 256 levels, one call may take them all out, and a later one put them back.
   edit_children(edit self, change: fn(edit List<Self>))
 
   // Replaces all of this node's declarations, and leaves its names and its children alone.

@@ -1,4 +1,5 @@
-// Connects the user's own trees to outlines. Nothing here recurses, so a tree may have any depth.
+// Connects the user's own trees to outlines. A tree may have any depth, so any recursion is
+// bounded.
 
 part writing
 part proofs/mirroring

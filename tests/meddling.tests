@@ -81,6 +81,32 @@ fn meddler(node: Sample, meddling: Meddling, edit rng: random.Rng) -> Meddler {
   }
 }
 
+// Now and then, a tree is so deep that its nodes are detached from their children to be edited.
+fn random_depth(edit rng: random.Rng) -> Int {
+  if rng.below(4) == 0 { 256 } else { 0 }
+}
+
+// Puts a node at the end of a chain of those that don't meddle.
+fn Meddler.buried(take self, depth: Int) -> Meddler {
+  var top = self
+  for _ in 0..depth {
+    top = Meddler {
+      occasion: :on_renaming,
+      meddling: :nothing,
+      is_bare: false,
+      declared: [],
+      used: [],
+      below: [top],
+    }
+  }
+
+  top
+}
+
+fn random_meddler(rules: Rules, meddling: Meddling, edit rng: random.Rng) -> Meddler {
+  meddler(random_tree(edit rng, rules), meddling, edit rng).buried(random_depth(edit rng))
+}
+
 // Lists each name's id and namespace, in order of id.
 fn meanings(node: Meddler, outer: Map<Text, Text>) -> List<(Text, Text)> {
   var scope = copy outer
@@ -102,7 +128,7 @@ test "however nodes meddle, tidying keeps every name and its meaning, or panics"
   meddling = each(Meddling.all)
   var rng = random.new(seed)
   rules = random_rules(edit rng)
-  before = meddler(random_tree(edit rng, rules), meddling, edit rng)
+  before = random_meddler(rules, meddling, edit rng)
   after = attempt(meddling, () => {
     var document = copy before
     prefixes.tidy(edit document, rules)
@@ -117,7 +143,7 @@ test "however nodes meddle, restyling keeps every name and its meaning, or panic
   var rng = random.new(seed)
   rules = random_rules(edit rng)
   style = random_style(edit rng, rules)
-  before = meddler(random_tree(edit rng, rules), meddling, edit rng)
+  before = random_meddler(rules, meddling, edit rng)
   after = attempt(meddling, () => {
     var document = copy before
     _ = prefixes.restyle(edit document, style, rules) catch _ { [] }
@@ -131,7 +157,7 @@ test "however nodes meddle, gathering keeps every name and its meaning, or panic
   meddling = each(Meddling.all)
   var rng = random.new(seed)
   rules = random_rules(edit rng)
-  before = meddler(random_tree(edit rng, rules), meddling, edit rng)
+  before = random_meddler(rules, meddling, edit rng)
   after = attempt(meddling, () => {
     var document = copy before
     prefixes.gather(edit document, rules)
@@ -145,7 +171,7 @@ test "however nodes meddle, extracting keeps every name and its meaning, or pani
   meddling = each(Meddling.all)
   var rng = random.new(seed)
   outer = random_rules(edit rng).built_in
-  var branch = meddler(random_tree(edit rng, Rules { built_in: outer }), meddling, edit rng)
+  var branch = random_meddler(Rules { built_in: outer }, meddling, edit rng)
   branch.is_bare = false
   declared = outer.map((prefix, namespace) => Declaration { prefix, namespace })
   document = Meddler { ..branch, declared, used: [], below: [branch] }
@@ -161,10 +187,11 @@ test "however nodes meddle, grafting keeps both trees' names and their meanings,
   var rng = random.new(seed)
   rules = random_rules(edit rng)
   plain = random_tree(edit rng, rules)
-  host = meddler(plain, meddling, edit rng)
-  var branch = meddler(random_tree(edit rng, rules), meddling, edit rng)
+  depth = random_depth(edit rng)
+  host = meddler(plain, meddling, edit rng).buried(depth)
+  var branch = random_meddler(rules, meddling, edit rng)
   branch.is_bare = false
-  path = random_gap(plain, edit rng)
+  path = List.filled(depth, 0) + random_gap(plain, edit rng)
   after = attempt(meddling, () => {
     var document = copy host
     prefixes.graft(edit document, path, branch, rules)

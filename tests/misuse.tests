@@ -1,6 +1,6 @@
 // A Node that doesn't do as it's told would change what names mean, so that has to be noticed.
 
-import prefixes { Declaration, Node, gather, graft, restyle, tidy }
+import prefixes { Declaration, Node, Problem, gather, graft, restyle, tidy }
 import sim
 import tasks
 import ./sample { Sample, pairs, pinning, tree }
@@ -79,6 +79,19 @@ fn careless(node: Sample, habit: Habit) -> Careless {
   Careless { habit, declared: node.declared, used: node.used, below }
 }
 
+// From this depth on, a node is detached from its children while they're edited.
+const deep = 256
+
+// Puts a node at the end of a chain of harmless ones.
+fn Careless.buried(take self, depth: Int) -> Careless {
+  var top = self
+  for _ in 0..depth {
+    top = Careless { habit: :reorders, declared: [], used: [], below: [top] }
+  }
+
+  top
+}
+
 fn tidied(habit: Habit) -> Careless {
   var document = careless(tree("(z=X b=Y z b (z=Y y=V z z y b))"), habit)
   tidy(edit document)
@@ -92,12 +105,25 @@ test "a node that doesn't take a change causes a panic" {
 }
 
 test "a node that loses its names, its children or their edits causes a panic" {
-  habit: Habit = each(:lends_a_copy, :skips_an_empty_list, :loses_names, :loses_children)
+  habit: Habit =
+    each(:hides_children, :lends_a_copy, :skips_an_empty_list, :loses_names, :loses_children)
+  depth = if habit == :skips_an_empty_list { deep } else { each(0, deep) }
   sim.allow_panics(1)
   expect tasks.isolated(() => {
-    var document = careless(tree("(a=X b=Y a (c=Z a) (a))"), habit)
+    var document = careless(tree("(a=X b=Y a (c=Z a) (a))"), habit).buried(depth)
     tidy(edit document)
   }) fails tasks.StopReport { .. }
+}
+
+test "a node that's never detached may refuse to edit an empty list of children" {
+  var document = careless(tree("(a=X b=Y a (c=Z a) (a))"), :skips_an_empty_list)
+  tidy(edit document)
+  wanted = careless(tree("(a=X a (a) (a))"), :skips_an_empty_list)
+  expect document == wanted
+
+  branch = careless(tree("()"), :reorders)
+  expect graft(edit document, [0, 0], branch) fails Problem { reason: :no_such_place, .. }
+  expect document == wanted
 }
 
 test "a document that's already tidy isn't edited at all" {
@@ -174,21 +200,24 @@ test "a graft that the document loses causes a panic, even beside a node that lo
     ([0, 0].list(), Habit.skips_an_empty_list),
   )
 
+  depth = if habit == :skips_an_empty_list { deep } else { each(0, deep) }
   sim.allow_panics(1)
   expect tasks.isolated(() => {
     var document = careless(tree("((()))"), :reorders)
     document.habit = habit
     if path.size == 1 { document.below[0].below.clear() }
-    graft(edit document, path, careless(tree("()"), habit))
+    document = document.buried(depth)
+    graft(edit document, List.filled(depth, 0) + path, careless(tree("()"), habit))
   }) fails tasks.StopReport { .. }
 }
 
 test "a graft that costs the document its own nodes causes a panic, even if it's refused" {
   habit: Habit = each(:skips_an_empty_list, :drops_nameless_children)
+  depth = if habit == :skips_an_empty_list { deep } else { each(0, deep) }
   sim.allow_panics(1)
   expect tasks.isolated(() => {
-    var document = careless(tree("(a=X (a) () ())"), habit)
-    graft(edit document, [0, 0], careless(tree("(a=X a)"), habit)) catch _ {}
+    var document = careless(tree("(a=X (a) () ())"), habit).buried(depth)
+    graft(edit document, List.filled(depth + 2, 0), careless(tree("(a=X a)"), habit)) catch _ {}
   }) fails tasks.StopReport { .. }
 }
 
