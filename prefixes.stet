@@ -54,7 +54,8 @@ pub data Rules {
 }
 
 // The rules of XML, where `xml` is built in, and the empty prefix means no namespace until it's
-// declared. Report an element's empty prefix, but not an attribute's, which is never resolved.
+// declared. Report an element's empty prefix, but not an attribute's, which is never resolved. If
+// a name in an attribute's value has no prefix, report and rename its empty one too, or pin that.
 pub fn Rules.xml(pinned: [Str] = []) -> Rules {
   Rules {
     pinned: Set.of(pinned.map(prefix => "{prefix}")),
