@@ -13,7 +13,7 @@
 6. Nothing in my tree changes but its declarations and prefixes, and the branch that I graft. Whenever a node's children have been edited, it finds them all there, in order, plus any branch that's grafted among them. Below the top 256 levels it may find none for a while, and so lose what it keeps about them.
 7. A node that has nowhere to keep a declaration is never given one.
 8. Except in gathering, a declaration is lifted no higher than it has to be.
-9. If my node doesn't take a change that it's given, the call panics, and doesn't return a tree that means something else.
+9. If my node doesn't take a change that it's given, the call panics, and doesn't return a tree that means something else. So it does if a renamed node reports more names than before, or fewer, unless it lists each prefix just once, both before and after.
 10. After restyling, all names in a namespace share one prefix, apart from pinned, built-in and empty ones. If my style has that namespace, every name in it has the style's prefix or a pinned one.
 11. Restyling's list of changes is exact: applying it to the old names gives the new names, and each entry happened to some name.
 12. After gathering, no declaration is left below the root that could have been moved to it.

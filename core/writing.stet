@@ -14,7 +14,7 @@ pub fn write_outline<T: Node>(edit tree: T, original: Outline, outline: Outline,
   if matches(tree, outline, in_order: true) { return }
 
   edit_nodes(edit tree, original, outline, rules)
-  read_back(tree, outline)
+  read_back(tree, original, outline)
 }
 
 fn edit_nodes<T: Node>(edit tree: T, original: Outline, outline: Outline, rules: Rules) {
@@ -33,13 +33,39 @@ fn edit_nodes<T: Node>(edit tree: T, original: Outline, outline: Outline, rules:
 }
 
 // This comes after all of the edits, since a careless edit to one node can undo another.
-fn read_back<T: Node>(tree: T, outline: Outline) {
+fn read_back<T: Node>(tree: T, original: Outline, outline: Outline) {
   claim mirrors(outline, tree) and has_no_duplicates(outline, tree)
 
   if not matches(tree, outline, in_order: false) {
     panic("a node didn't keep the declarations, prefixes or children that it was given")
   }
+
+  check_name_counts(tree, original, outline)
 }
+
+// A set of prefixes doesn't show a name that's gained or lost beside another with its prefix.
+fn check_name_counts<T: Node>(tree: T, original: Outline, outline: Outline) {
+  var nodes: List<read T> = [tree, tree]
+  for number in root..outline.parents.size {
+    if number > root {
+      nodes.push(nodes[outline.parents[number]].children()[outline.positions[number]])
+    }
+
+    if original.used[number] != outline.used[number] {
+      check_name_count(original.used[number], nodes[number].prefixes())
+    }
+  }
+}
+
+// A node that lists each prefix once has fewer to list if two of them were merged.
+fn check_name_count(before: [Text], after: [Text]) {
+  if after.size == before.size { return }
+  if after.size > before.size or has_repeats(before) or has_repeats(after) {
+    panic("a node gained or lost a name when it was renamed")
+  }
+}
+
+fn has_repeats(prefixes: [Text]) -> Bool { Set.of(prefixes).size < prefixes.size }
 
 fn matches<T: Node>(tree: T, outline: Outline, in_order: Bool) -> Bool {
   claim result
@@ -134,18 +160,20 @@ fn write_declarations<T: Node>(edit node: T, declared: Bindings) {
 // `current` and `wanted` pair up by position, so both have to come from outlines, and not the node.
 //
 // A node may list its prefixes in a new order, or each only once, so all that can be read back is
-// the set of them. That only shows a missed name if no other name is taking over its prefix. So
-// when one is, as in a swap, the names that change get there by way of spare prefixes.
+// the set of them and their number. That only shows a missed name if no other name is taking over
+// its prefix. So when one is, as in a swap, the names that change get there by way of spares.
 fn write_prefixes<T: Node>(edit node: T, current: [Text], wanted: [Text], reserved: Set<Text>) {
   if current == wanted { return }
 
   if hands_over_a_prefix(current, wanted) {
     spares = spare_prefixes(current, wanted, reserved)
     rename(edit node, current, spares)
-    if Set.of(node.prefixes()) != Set.of(spares) {
+    halfway = node.prefixes()
+    if Set.of(halfway) != Set.of(spares) {
       panic("a node's rename_prefixes didn't rename the names that its prefixes reports")
     }
 
+    check_name_count(current, halfway)
     rename(edit node, spares, wanted)
   } else {
     rename(edit node, current, wanted)
@@ -239,7 +267,7 @@ pub fn insert<T: Node>(
   (inserted, surroundings) = locate(document, path, rules.built_in) catch _ { ancestor_changed() }
   if surroundings != outline.declared[outside] { ancestor_changed() }
 
-  read_back(inserted, outline)
+  read_back(inserted, original, outline)
   proof mirror_stands_for(outline, inserted, document, path, rules)
 }
 
