@@ -1,8 +1,7 @@
 # Notes
 
 ## Open questions about the spec
-- **When gathering, which default namespace goes to the root if branches have different ones?** The root can only have one. The ticket says to move as many declarations as possible, so here it's the one that takes the most with it, and the first of those in a tie. Under XML's rules, `(s=S s (_=A _) (_=B _) (_=B _))` becomes `(s=S _=B s (_=A _) (_) (_))`. It could be simply the first. The same goes for any built-in prefix.
-- **Should gathering add a declaration, so that it can move others?** Here it doesn't. So one name in no namespace, with no `xmlns` above it, keeps the default namespace on each of 500 records beside it. That name's node could be given `xmlns=""` instead.
+None.
 
 ## Rules that must always hold
 1. Each name means the namespace of the nearest declaration of its prefix, on its own node or above it.
@@ -54,5 +53,7 @@
 - The same pair twice in a style counts once. A bad style's problem names the prefix of the first pair that makes it bad.
 
 ### Gathering
+- If branches have different default namespaces, the most common one wins, or the first in a tie. Under XML's rules, `(s=S s (_=A _) (_=B _) (_=B _))` becomes `(s=S _=B s (_=A _) (_) (_))`. The same goes for any built-in prefix.
+- Gathering never adds a declaration such as `xmlns=""` so that it can move others. So one name in no namespace, with no `xmlns` above it, keeps the default namespace on each of 500 records beside it.
 - Declarations that become one on the root take the place of the first that's moved. One that has to stay doesn't count, for the order or for which default namespace is the most common.
 - A declaration that tidying takes from the root as unused, and that's then moved back from below, counts as moved. So `(a=X b=Y b (a=X a))` becomes `(b=Y a=X b (a))`, though the root ends up with the declarations that it had.
