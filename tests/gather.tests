@@ -120,3 +120,25 @@ test "any other built-in prefix is treated like the empty one" {
 test "an empty prefix that isn't built in is treated like any other" {
   expect gathered("((_=A _) (_=B _) (_=B _))") == tree("(ns2=B _=A (_) (ns2) (ns2))")
 }
+
+test "under a document node, the top element gathers" {
+  expect gathered("(! (!) (s=S s (w=W w) (_=O _) (_=O _)))", Rules.xml())
+    == tree("(! (!) (s=S w=W _=O s (w) (_) (_)))")
+}
+
+test "each highest node that can declare gathers its own branch, once the whole is tidied" {
+  expect gathered("(! (s=S s (a=X a) (_=A _)) (! (s=S s (a=Y a) (_=B _))))", Rules.xml())
+    == tree("(! (s=S a=X _=A s (a) (_)) (! (s=S a2=Y _=B s (a2) (_))))")
+}
+
+test "names and declarations in one such branch don't count in another" {
+  expect gathered(
+    "(! _ (_ (_=A _)) ((_=A _) (_=A _) (_=A _)) ((_=A _) (_=B _) (_=B _)))",
+    Rules.xml(),
+  ) == tree("(! _ (_ (_=A _)) (_=A (_) (_) (_)) (_=B (_=A _) (_) (_)))")
+}
+
+test "a declaration above such a branch stays, and only holds back one that would capture its names" {
+  expect gathered("(! _=D a=X _ ((_=O _ a)) (_ (_=O _)))", Rules.xml())
+    == tree("(! _=D a=X _ (_=O (_ a)) (_ (_=O _)))")
+}
