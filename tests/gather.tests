@@ -52,7 +52,7 @@ test "a pinned declaration stays on its node" {
 }
 
 test "a root that can't declare is given nothing, and other such nodes are passed over" {
-  expect gathered("(! (z=Z (a=X a) (a=X a) (b=Y b)))") == tree("(! (a=X (a) (a) (b=Y b)))")
+  expect gathered("(! (z=Z (a=X a) (a=X a) (b=Y b)))") == tree("(! (a=X b=Y (a) (a) (b)))")
   expect gathered("((! (a=X a)))") == tree("(a=X (! (a)))")
 }
 

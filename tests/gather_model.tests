@@ -5,21 +5,18 @@ import random
 import ./model { random_rules, random_tree, views }
 import ./sample { Sample }
 
-data Placed { path: List<Int>, declaration: Declaration }
+// A declaration on the node at `path`, and the highest node above that one that can declare.
+data Placed { path: List<Int>, top: List<Int>, declaration: Declaration }
 
-fn without(node: Sample, path: [Int], declaration: Declaration) -> Sample {
-  var rest = copy node
-  match path.first() {
-    some(index) => rest.below[index] = without(node.below[index], path[1..], declaration)
-    none => rest.declared.retain(each => each != declaration)
-  }
-
-  rest
+fn edit_at(edit node: Sample, path: [Int], change: fn(edit Sample)) {
+  index = path.first() else return change(edit node)
+  edit_at(edit node.below[index], path[1..], change)
 }
 
 fn with_moved(document: Sample, placed: Placed) -> Sample {
-  var moved = without(document, placed.path, placed.declaration)
-  _ = moved.declared.push_unique(placed.declaration)
+  var moved = copy document
+  edit_at(edit moved, placed.path, node => node.declared.retain(each => each != placed.declaration))
+  edit_at(edit moved, placed.top, node => { _ = node.declared.push_unique(placed.declaration) })
   moved
 }
 
@@ -27,19 +24,31 @@ fn meanings(document: Sample, rules: Rules) -> List<List<Text?>> {
   views(document, rules).map(view => view.meanings())
 }
 
-// Lists the declarations below the root that could each be moved to it, in document order.
+// Lists the declarations that have a node above them that can declare, in document order.
+fn all_placed(document: Sample, rules: Rules) -> List<Placed> {
+  all = views(document, rules)
+  var found = List<Placed>()
+  for at, view in all {
+    top = all[..at].first_where(other => view.is_under(other.path) and not other.is_bare)
+      else continue
+    for declaration in view.declared {
+      found.push(Placed { path: view.path, top: top.path, declaration })
+    }
+  }
+
+  found
+}
+
+// Lists those that could each be moved to the highest such node.
 fn movable(document: Sample, rules: Rules) -> List<Placed> {
-  if document.is_bare { return [] }
   before = meanings(document, rules)
-  views(document, rules)[1..]
-    .flat_map(view => view.declared.map(declaration => Placed { path: view.path, declaration }))
-    .filter(placed => {
-      prefix = placed.declaration.prefix
-      moved = with_moved(document, placed)
-      not rules.pinned.has(prefix)
-        and moved.declared.count(each => each.prefix == prefix) == 1
-        and meanings(moved, rules) == before
-    })
+  all_placed(document, rules).filter(placed => {
+    prefix = placed.declaration.prefix
+    after = views(with_moved(document, placed), rules)
+    not rules.pinned.has(prefix)
+      and after.all(view => view.declared.count(each => each.prefix == prefix) <= 1)
+      and after.map(view => view.meanings()) == before
+  })
 }
 
 fn gathered_plainly(messy: Sample, rules: Rules) -> Sample {
@@ -48,6 +57,7 @@ fn gathered_plainly(messy: Sample, rules: Rules) -> Sample {
   candidates = movable(document, rules)
   for placed in candidates {
     rivals = candidates
+      .filter(each => each.top == placed.top)
       .map(each => each.declaration)
       .filter(each => each.prefix == placed.declaration.prefix)
     winner = rivals.sorted_by(rival => -rivals.count(each => each == rival))[0]
@@ -82,4 +92,21 @@ test "so is a row of branches that declare built-in prefixes for themselves" (se
   var rng = random.new(seed)
   document = Sample { below: List.filled_by(rng.below(6), _ => random_tree(edit rng, Rules {})) }
   expect_gathers(document, Rules { built_in: Map.of_pairs([("", "W"), ("a", "W")]) })
+}
+
+// A node that can't declare may still have declarations, which hold for the branches below it.
+test "so is a tree whose upper nodes can't declare" (seed: u64) {
+  var rng = random.new(seed)
+  rules = each(random_rules(edit rng), Rules { built_in: Map.of_pairs([("", "W"), ("a", "W")]) })
+  var document = random_tree(edit rng, rules)
+  document.below.push(Sample {
+    below: List.filled_by(rng.below(3), _ => random_tree(edit rng, Rules {})),
+  })
+
+  document.is_bare = true
+  for edit child in document.below {
+    if rng.below(3) == 0 { child.is_bare = true }
+  }
+
+  expect_gathers(document, rules)
 }
