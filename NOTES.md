@@ -15,7 +15,7 @@ None.
 9. If my node doesn't take a change that it's given, the call panics, and doesn't return a tree that means something else. So it does if a renamed node reports more names than before, or fewer, unless it lists each prefix just once, both before and after.
 10. After restyling, all names in a namespace share one prefix, apart from pinned, built-in and empty ones. If my style has that namespace, every name in it has the style's prefix or a pinned one.
 11. Restyling's list of changes is exact: applying it to the old names gives the new names, and each entry happened to some name.
-12. After gathering, no declaration is left below the root that could have been moved to it.
+12. After gathering, no declaration is left that could have been moved to the highest node above it that can declare.
 
 ## Other rules that a user would notice
 - A pin is on a prefix, wherever it's declared, and not on one declaration of it.
@@ -53,6 +53,8 @@ None.
 - The same pair twice in a style counts once. A bad style's problem names the prefix of the first pair that makes it bad.
 
 ### Gathering
+- If the root can't declare, these rules hold for each highest node that can, and only its own branch counts.
+- A declaration above such a node, on one that can't declare, stays there. Like a built-in meaning, it only holds back a declaration that would capture one of its names.
 - If branches have different default namespaces, the most common one wins, or the first in a tie. Under XML's rules, `(s=S s (_=A _) (_=B _) (_=B _))` becomes `(s=S _=B s (_=A _) (_) (_))`. The same goes for any built-in prefix.
 - Gathering never adds a declaration such as `xmlns=""` so that it can move others. So one name in no namespace, with no `xmlns` above it, keeps the default namespace on each of 500 records beside it.
 - Declarations that become one on the root take the place of the first that's moved. One that has to stay doesn't count, for the order or for which default namespace is the most common.

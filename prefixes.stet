@@ -272,7 +272,8 @@ pub fn restyle<T: Node>(
 }
 
 // Tidies a document, and then moves as many declarations as it can to the root, after the root's
-// own. One stays where it is if it's pinned, or if moving it would change what a name means.
+// own. One stays where it is if it's pinned, or if moving it would change what a name means. If
+// the root can't declare, each highest node that can gathers its own branch.
 pub fn gather<T: Node>(edit document: T, rules: Rules = Rules {}) fails Problem {
   claim if succeeds { is_harmless(old document, document, rules) }
   claim if fails problem { is_refusal(old document, document, rules, problem) }
@@ -294,7 +295,7 @@ pub fn gather<T: Node>(edit document: T, rules: Rules = Rules {}) fails Problem 
   // The order comes from the tidied tree, since a node needn't have its outline's order.
   tidied = trees.read_outline(document, rules.built_in)
   var outline = copy tidied
-  outline.move_to_root(rules.pinned)
+  outline.move_to_tops(rules.pinned)
   trees.write_outline(edit document, tidied, outline, rules)
   proof {
     trees.change_is_harmless(halfway, tidied, document, outline, rules)

@@ -1,9 +1,9 @@
-// Moves a tidy outline's declarations to its root. As in lifting, the root is given a copy, which
-// makes those below it redundant, and then they're removed.
+// Moves a tidy outline's declarations to its tops. A top is a node that can declare, and has none
+// above it that can, so it's usually the root. As in lifting, the top is given a copy, which makes
+// those below it redundant, and then they're removed.
 part of outline
 
-pub fn Outline.move_to_root(edit self, pinned: Set<Text>) {
-  require @parents.size > root
+pub fn Outline.move_to_tops(edit self, pinned: Set<Text>) {
   claim @keeps_meanings(old self) and @keeps_surroundings(old self)
   claim @keeps_pins(old self, pinned) and @keeps_bare_nodes(old self)
   claim identical(@used, (old self).used) and @has_same_clashes(old self)
@@ -15,8 +15,7 @@ pub fn Outline.move_to_root(edit self, pinned: Set<Text>) {
     identical(self, old self)
   }
 
-  if not @can_declare[root] { return }
-  @copy_to_root(pinned)
+  @copy_to_tops(pinned)
   spec copied = self
   proof copying_keeps_meanings(old self, copied, pinned)
   @remove_redundant(pinned)
@@ -30,99 +29,133 @@ pub fn Outline.move_to_root(edit self, pinned: Set<Text>) {
   }
 }
 
-fn Outline.copy_to_root(edit self, pinned: Set<Text>) {
-  require @parents.size > root
-  claim @copies_to_root(old self, pinned)
-  claim if (old self).has_nothing_movable(pinned) { identical(self, old self) }
+// A declaration, and the top that it could be moved to.
+data Move { top: Size, prefix: Text, namespace: Text }
 
-  movable = @movable_declarations(pinned)
+fn Outline.copy_to_tops(edit self, pinned: Set<Text>) {
+  claim @copies_to_tops(old self, pinned)
+  claim if (old self).is_gathered(pinned) { identical(self, old self) }
 
-  // The root has room for one of a prefix's namespaces, and only a built-in one can have several.
-  winners = most_common(movable.filter(((prefix, _)) => @declared[outside].has(prefix)))
+  moves = @possible_moves(pinned)
+
+  // A top has room for one of a prefix's namespaces, and only a built-in one can have several.
+  winners = most_common(moves.filter(move => @declared[outside].has(move.prefix)))
   spec before = @declared
-  for at, (prefix, namespace) in movable {
-    invariant @declared.size == before.size
-      and every node in 0..before.size { node == root or identical(@declared[node], before[node]) }
-
-    invariant every any_prefix: Text {
-      @declared[root].get(any_prefix) == before[root].get(any_prefix)
-        or (@declared[root].get(any_prefix) is some(added) and movable.has((any_prefix, added)))
+  for at, Move { top, prefix, namespace } in moves {
+    invariant @declared.size == before.size and every node in 0..before.size {
+      (old self).top_of(node) == node or identical(@declared[node], before[node])
     }
 
-    invariant every (done, its_namespace) in movable[..at] {
-      @declared[root].has(done) or (winners.get(done) else its_namespace) != its_namespace
+    invariant every node in 0..before.size {
+      every any_prefix: Text {
+        @declared[node].get(any_prefix) == before[node].get(any_prefix)
+          or (@declared[node].get(any_prefix) is some(added)
+            and (old self).offers(node, any_prefix, added, pinned))
+      }
     }
 
-    if (winners.get(prefix) else namespace) == namespace { @declared[root][prefix] = namespace }
+    invariant every done in moves[..at] {
+      @declared[done.top].has(done.prefix)
+        or (winners.get((done.top, done.prefix)) else done.namespace) != done.namespace
+    }
+
+    if (winners.get((top, prefix)) else namespace) == namespace {
+      @declared[top][prefix] = namespace
+    }
   }
 }
 
-// Lists the prefix and namespace of each declaration that could be moved, in document order.
-fn Outline.movable_declarations(self, pinned: Set<Text>) -> List<(Text, Text)> {
-  claim every (prefix, namespace) in result { @offers(prefix, namespace, pinned) }
-  claim every node in root + 1..@parents.size { @lists_movable(node, result, pinned) }
+// Lists the declarations that could be moved, in document order.
+fn Outline.possible_moves(self, pinned: Set<Text>) -> List<Move> {
+  claim @offers_all(result, pinned)
+  claim every node in root..@parents.size { @lists_movable(node, result, pinned) }
 
   Resolution { sources, hidden } = @resolve()
-  relied_on = @prefixes_from_outside(sources)
-  var movable = List<(Text, Text)>()
-  for node in root + 1..@parents.size {
-    invariant every (prefix, namespace) in movable { @offers(prefix, namespace, pinned) }
-    invariant every done in root + 1..node { @lists_movable(done, movable, pinned) }
+  tops = @tops()
+  relied_on = @prefixes_from_above(sources, tops)
+  var moves = List<Move>()
+  for node in root..@parents.size {
+    invariant @offers_all(moves, pinned)
+    invariant every done in root..node { @lists_movable(done, moves, pinned) }
 
+    top = tops[@parents[node]] else continue
+    proof top_is_highest(self, @parents[node])
     bindings = @declared[node]
     for prefix, namespace in bindings {
-      invariant every (listed, its_namespace) in movable { @offers(listed, its_namespace, pinned) }
-      invariant every done in root + 1..node { @lists_movable(done, movable, pinned) }
+      invariant @offers_all(moves, pinned)
+      invariant every done in root..node { @lists_movable(done, moves, pinned) }
       invariant every done, its_namespace in bindings {
-        _rest.has(done) or not @is_movable(node, done, pinned) or movable.has((done, its_namespace))
+        _rest.has(done)
+          or not @is_movable(node, done, pinned)
+          or moves.has(Move { top, prefix: done, namespace: its_namespace })
       }
 
-      is_outermost = (hidden[node].get(prefix) else outside) == outside
-      if is_outermost and not pinned.has(prefix) and not relied_on.has(prefix) {
-        movable.push((prefix, namespace))
+      is_outermost = tops[hidden[node].get(prefix) else outside] is none
+      if is_outermost and not pinned.has(prefix) and not relied_on.has((top, prefix)) {
+        moves.push(Move { top, prefix, namespace })
       }
     }
   }
 
-  movable
+  moves
 }
 
-// Returns the prefixes whose built-in meaning some name has.
-fn Outline.prefixes_from_outside(self, sources: [List<Size?>]) -> Set<Text> {
-  proved require sources.size == @parents.size
-  proved require every node in 0..@parents.size { @are_sources(node, sources[node]) }
-  claim every prefix: Text { result.has(prefix) == @is_used(outside, prefix) }
+// Returns the top of the branch that each node is in, if it's in one.
+fn Outline.tops(self) -> List<Size?> {
+  claim @are_tops(result)
 
-  var found = Set<Text>()
+  var tops: List<Size?> = [none]
+  for node in root..@parents.size {
+    invariant tops.size == node and every done in 0..node { tops[done] == @top_of(done) }
+
+    tops.push(tops[@parents[node]] else (if @can_declare[node] { node } else { none }))
+  }
+
+  tops
+}
+
+// Pairs each top with the prefixes that a name in its branch takes from above it.
+fn Outline.prefixes_from_above(self, sources: [List<Size?>], tops: [Size?]) -> Set<(Int, Text)> {
+  proved require sources.size == @parents.size and @are_tops(tops)
+  proved require every node in 0..@parents.size { @are_sources(node, sources[node]) }
+  claim every (top, prefix) in result { @relies_on(top, prefix) }
+  claim every node in 0..@parents.size { @are_noted(node, @used[node], result) }
+
+  var found = Set<(Int, Text)>()
   for node, prefixes in @used {
+    invariant every (its_top, noted) in found { @relies_on(its_top, noted) }
+    invariant every done in 0..node { @are_noted(done, @used[done], found) }
+
+    top = tops[node] else continue
     for at, prefix in prefixes {
-      invariant every noted in found { @is_used(outside, noted) }
+      invariant every (its_top, noted) in found { @relies_on(its_top, noted) }
       invariant every done in 0..node { @are_noted(done, @used[done], found) }
       invariant @are_noted(node, prefixes[..at], found)
 
-      if sources[node][at] == outside { found.add(prefix) }
+      if sources[node][at] is some(source) and tops[source] is none { found.add((top, prefix)) }
     }
   }
 
   found
 }
 
-// Gives each prefix the namespace that it's listed with most often, or the first of those.
-fn most_common(declarations: [(Text, Text)]) -> Bindings {
-  claim every prefix, namespace in result { declarations.has((prefix, namespace)) }
+// Gives each top and prefix the namespace that they're listed with most often, or the first of
+// those.
+fn most_common(moves: [Move]) -> Map<(Size, Text), Text> {
+  claim every (top, prefix), namespace in result { moves.has(Move { top, prefix, namespace }) }
 
-  var counts = Map<(Text, Text), Int>()
-  for declaration in declarations {
-    invariant every counted, _ in counts { declarations.has(counted) }
+  var counts = Map<Move, Int>()
+  for move in moves {
+    invariant every counted, _ in counts { moves.has(counted) }
 
-    counts.increment(declaration)
+    counts.increment(move)
   }
 
-  var winners = Bindings(), most = Map<Text, Int>()
-  for (prefix, namespace), count in counts {
-    if count > (most.get(prefix) else 0) {
-      winners[prefix] = namespace
-      most[prefix] = count
+  var winners = Map<(Size, Text), Text>(), most = Map<(Size, Text), Int>()
+  for Move { top, prefix, namespace }, count in counts {
+    if count > (most.get((top, prefix)) else 0) {
+      winners[(top, prefix)] = namespace
+      most[(top, prefix)] = count
     }
   }
 
@@ -130,26 +163,52 @@ fn most_common(declarations: [(Text, Text)]) -> Bindings {
 }
 
 pub spec fn Outline.is_gathered(self, pinned: Set<Text>) -> Bool {
-  @can_declare.get(root) == false or @has_nothing_movable(pinned)
-}
-
-pub spec fn Outline.has_nothing_movable(self, pinned: Set<Text>) -> Bool {
-  every node in root + 1..@parents.size {
+  every node in root..@parents.size {
     every prefix, _ in @declared[node] { not @is_movable(node, prefix, pinned) }
   }
 }
 
-// The declaration isn't pinned or under another of its prefix, and no name has the prefix's
-// built-in meaning.
+// The declaration is below a top, and isn't pinned. In that top's branch, it isn't under another of
+// its prefix, and no name takes the prefix from above.
 pub spec fn Outline.is_movable(self, node: Int, prefix: Text, pinned: Set<Text>) -> Bool {
-  root < node < @parents.size
+  root <= node < @parents.size
     and @declared[node].has(prefix)
     and not pinned.has(prefix)
+    and @top_of(@parents[node]) is some(top)
     and not @is_declared_over(@parents[node], prefix)
-    and not @is_used(outside, prefix)
+    and not @relies_on(top, prefix)
 }
 
-// The tree itself declares the prefix, on this node or above it.
+pub spec fn Outline.top_of(self, node: Int) -> Int? { highest_holder(@parents, @can_declare, node) }
+
+// The highest that can declare, among a node and its ancestors.
+pub spec fn highest_holder(parents: [Size], can_declare: [Bool], node: Int) -> Int? {
+  claim if result is some(top) {
+    root <= top <= node < parents.size and top < can_declare.size and can_declare[top]
+  }
+
+  decreases node
+
+  if not (root <= node < parents.size and node < can_declare.size and parents[node] < node) {
+    return none
+  }
+
+  if highest_holder(parents, can_declare, parents[node]) is some(top) { return top }
+  if can_declare[node] { node } else { none }
+}
+
+// The prefix is declared on this node or above it, and no higher than its top.
 pub spec fn Outline.is_declared_over(self, node: Int, prefix: Text) -> Bool {
-  declarer(@parents, @declared, node, prefix) is some(source) and source != outside
+  declarer(@parents, @declared, node, prefix) is some(source) and @top_of(source) is not none
+}
+
+// The prefix is built in for this node, or is declared above its top.
+pub spec fn Outline.is_from_above(self, node: Int, prefix: Text) -> Bool {
+  declarer(@parents, @declared, node, prefix) is some(source) and @top_of(source) is none
+}
+
+pub spec fn Outline.relies_on(self, top: Int, prefix: Text) -> Bool {
+  any node in root..@parents.size {
+    @top_of(node) == top and @used[node].has(prefix) and @is_from_above(node, prefix)
+  }
 }

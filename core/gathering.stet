@@ -2,7 +2,7 @@
 // claims. It doesn't say which declarations can be moved, but what would happen if one were.
 
 import ../prefixes { Node, Rules }
-import ./documents { declared_at, has_name, namespace_at }
+import ./documents { declared_at, has_name, namespace_at, node_at }
 
 pub spec fn is_gathered<T: Node>(tree: T, rules: Rules) -> Bool {
   every source: List<Int> {
@@ -10,32 +10,44 @@ pub spec fn is_gathered<T: Node>(tree: T, rules: Rules) -> Bool {
   }
 }
 
-// A node below the root declares the prefix, which isn't pinned. The root could take that
-// declaration without contradicting itself, and then every name would mean what it does now.
+// A node declares the prefix, which isn't pinned. The highest node above it that can declare could
+// take that declaration without contradicting itself, and then every name would mean what it does
+// now.
 pub spec fn could_move<T: Node>(tree: T, rules: Rules, source: [Int], prefix: Text) -> Bool {
-  not source.is_empty()
-    and not rules.pinned.has(prefix)
-    and tree.can_declare()
+  not rules.pinned.has(prefix)
     and declared_at(tree, source, prefix) is some(namespace)
-    and (declared_at(tree, [], prefix) else namespace) == namespace
+    and top_at(tree, source) is some(top)
+    and top != source
+    and (declared_at(tree, top, prefix) else namespace) == namespace
     and every path: List<Int> {
       if has_name(tree, path, prefix) {
-        namespace_once_moved(tree, source, path, prefix)
+        namespace_once_moved(tree, rules, source, top, path, prefix)
           == namespace_at(tree, rules.built_in, path, prefix)
       }
     }
 }
 
-// What the prefix would mean at `path`, if its declaration at `source` were on the root instead.
+// The path of the highest node that can declare, at `path` or above it.
+pub spec fn top_at<T: Node>(tree: T, path: [Int]) -> [Int]? {
+  decreases path.size
+
+  if not path.is_empty() and top_at(tree, path[..path.size - 1]) is some(top) { return top }
+  if (try node_at(tree, path)).can_declare() { path } else { none }
+}
+
+// What the prefix would mean at `path`, if its declaration at `source` were at `top` instead.
 pub spec fn namespace_once_moved<T: Node>(
   tree: T,
+  rules: Rules,
   source: [Int],
+  top: [Int],
   path: [Int],
   prefix: Text,
 ) -> Text? {
   decreases path.size
 
-  if path.is_empty() { return declared_at(tree, source, prefix) }
+  if path == top { return declared_at(tree, source, prefix) }
   if path != source and declared_at(tree, path, prefix) is some(namespace) { return namespace }
-  namespace_once_moved(tree, source, path[..path.size - 1], prefix)
+  if path.is_empty() { return rules.built_in.get(prefix) }
+  namespace_once_moved(tree, rules, source, top, path[..path.size - 1], prefix)
 }

@@ -4,12 +4,18 @@ import prefixes { Declaration, Node, Rules }
 
 const node_count = 200_000
 
-data Item { declared: List<Declaration> = [], used: List<Text> = [], below: List<Item> = [] }
+data Item {
+  declared: List<Declaration> = [],
+  used: List<Text> = [],
+  below: List<Item> = [],
+  is_bare: Bool = false,
+}
 
 Item is Node {
   fn children(self) -> [Item] { @below }
   fn declarations(self) -> List<Declaration> { @declared }
   fn prefixes(self) -> List<Text> { @used }
+  fn can_declare(self) -> Bool { not @is_bare }
   fn edit_children(edit self, change: fn(edit List<Item>)) { change(edit @below) }
   fn set_declarations(edit self, take declarations: List<Declaration>) { @declared = declarations }
   fn rename_prefixes(edit self, renamed: fn(Str) -> Text) {
@@ -127,7 +133,28 @@ fn run_gather(shape: Shape, mix: Mix, root_count: Int, left_count: Int, is_built
   if document.declared != on_root { panic("gathering again changed the root") }
 }
 
+// Under a root that can't declare, half of the nodes each have a branch of their own to gather.
+fn run_gather_branches() {
+  rules = Rules.xml()
+  var document = Item { is_bare: true }
+  for number in 0..node_count / 2 {
+    declared: List<Declaration> = [Declaration { prefix: "", namespace: "urn:example:{number}" }]
+    document.below.push(Item { below: [Item { declared, used: [""] }] })
+  }
+
+  start = Clock.monotonic()
+  prefixes.gather(edit document, rules)
+  Console.print("{document.below.size} branches: gathered in {Clock.monotonic() - start}")
+  for number, top in document.below {
+    if top.declared != [Declaration { prefix: "", namespace: "urn:example:{number}" }]
+        or not top.below[0].declared.is_empty() {
+      panic("branch {number} wasn't gathered")
+    }
+  }
+}
+
 fn main() {
+  run_gather_branches()
   for shape in Shape.all {
     run(shape, Mix { prefix_count: 10, namespace_count: 30 })
     run(shape, Mix { prefix_count: 1, namespace_count: node_count })

@@ -8,17 +8,18 @@ pub proof fn gathering_is_mirrored<T: Node>(outline: Outline, tree: T, rules: Ru
   claim gathering.is_gathered(tree, rules) == outline.is_gathered(rules.pinned)
 
   paths_and_numbers_pair_up(outline, tree)
-  prove every source in root + 1..outline.parents.size {
+  prove every source in root..outline.parents.size {
     every prefix, _ in outline.declared[source] {
       gathering.could_move(tree, rules, outline.path_of(source), prefix)
-        == (outline.can_declare[root] and outline.is_movable(source, prefix, rules.pinned))
+        == outline.is_movable(source, prefix, rules.pinned)
     }
   } by {
-    if outline.can_declare[root] and not rules.pinned.has(prefix) {
+    top_is_mirrored(outline, tree, source)
+    if outline.top_of(outline.parents[source]) is some(top) and not rules.pinned.has(prefix) {
       if outline.is_movable(source, prefix, rules.pinned) {
-        movable_could_move(outline, tree, rules, source, prefix)
+        movable_could_move(outline, tree, rules, source, top, prefix)
       } else {
-        others_could_not_move(outline, tree, rules, source, prefix)
+        others_could_not_move(outline, tree, rules, source, top, prefix)
       }
     }
   }
@@ -26,12 +27,23 @@ pub proof fn gathering_is_mirrored<T: Node>(outline: Outline, tree: T, rules: Ru
   prove every path: List<Int> {
     every prefix: Text {
       if gathering.could_move(tree, rules, path, prefix) {
-        outline.number_at(path) is some(source)
-          and source > root
-          and outline.declared[source].has(prefix)
+        outline.number_at(path) is some(source) and outline.declared[source].has(prefix)
       }
     }
   }
+}
+
+proof fn top_is_mirrored<T: Node>(outline: Outline, tree: T, number: Int) {
+  require mirrors(outline, tree) and root <= number < outline.parents.size
+  claim match outline.top_of(number) {
+    some(top) =>
+      gathering.top_at(tree, outline.path_of(number)) is some(path) and path == outline.path_of(top)
+    none => gathering.top_at(tree, outline.path_of(number)) is none
+  }
+
+  decreases number
+
+  if number > root { top_is_mirrored(outline, tree, outline.parents[number]) }
 }
 
 proof fn movable_could_move<T: Node>(
@@ -39,73 +51,91 @@ proof fn movable_could_move<T: Node>(
   tree: T,
   rules: Rules,
   source: Int,
+  top: Int,
   prefix: Text,
 ) {
-  require mirrors_document(outline, tree, rules)
-  require outline.resolves_all() and outline.can_declare[root]
+  require mirrors_document(outline, tree, rules) and outline.resolves_all()
   require outline.is_movable(source, prefix, rules.pinned)
+  require outline.top_of(outline.parents[source]) == top
   claim gathering.could_move(tree, rules, outline.path_of(source), prefix)
 
   declarations_are_mirrored(outline, tree, prefix)
-  outlines.root_declares_for_all(outline, outline.parents[source], prefix)
+  top_is_mirrored(outline, tree, source)
+  outlines.path_leads_back(outline, source)
+  outlines.path_leads_back(outline, top)
+  outlines.sources_stay_in_branches(outline, outline.parents[source], prefix)
   prove every path: List<Int> {
     if has_name(tree, path, prefix) {
-      gathering.namespace_once_moved(tree, outline.path_of(source), path, prefix)
-        == namespace_at(tree, rules.built_in, path, prefix)
+      gathering.namespace_once_moved(
+        tree,
+        rules,
+        outline.path_of(source),
+        outline.path_of(top),
+        path,
+        prefix,
+      ) == namespace_at(tree, rules.built_in, path, prefix)
     }
   } by {
     mirrors_all_at(outline, tree, path)
     if outline.number_at(path) is some(number) {
       above_is_mirrored(outline, tree, rules, number, prefix)
-      move_is_mirrored(outline, tree, source, number, prefix)
+      outlines.sources_stay_in_branches(outline, number, prefix)
+      move_is_mirrored(outline, tree, rules, source, top, number, prefix)
     }
   }
 }
 
 // Either the declaration's own names would be captured by one above it, or it would capture a name
-// that has the built-in meaning.
+// that takes its prefix from above the top.
 proof fn others_could_not_move<T: Node>(
   outline: Outline,
   tree: T,
   rules: Rules,
   source: Int,
+  top: Int,
   prefix: Text,
 ) {
   require mirrors_document(outline, tree, rules)
-  require root < source < outline.parents.size and outline.declared[source].has(prefix)
+  require root <= source < outline.parents.size and outline.declared[source].has(prefix)
+  require outline.top_of(outline.parents[source]) == top
   require outline.is_used(source, prefix) and not outline.is_redundant(source, prefix)
   require outline.is_declared_over(outline.parents[source], prefix)
-    or outline.is_used(outside, prefix)
+    or outline.relies_on(top, prefix)
   claim not gathering.could_move(tree, rules, outline.path_of(source), prefix)
 
   declarations_are_mirrored(outline, tree, prefix)
+  top_is_mirrored(outline, tree, source)
+  outlines.sources_stay_in_branches(outline, outline.parents[source], prefix)
   spec is_covered = outline.is_declared_over(outline.parents[source], prefix)
-  if not is_covered {
-    outlines.outside_declares_for_all(outline, outline.parents[source], prefix)
-  }
-
   prove every number in root..outline.parents.size {
     if outline.used[number].has(prefix)
-        and outlines.declarer(outline.parents, outline.declared, number, prefix)
-          == (if is_covered { source } else { outside }) {
+        and (if is_covered {
+          outlines.declarer(outline.parents, outline.declared, number, prefix) == source
+        } else {
+          outline.top_of(number) == top and outline.is_from_above(number, prefix)
+        }) {
       not gathering.could_move(tree, rules, outline.path_of(source), prefix)
     }
   } by {
     prove has_name(tree, outline.path_of(number), prefix)
     above_is_mirrored(outline, tree, rules, number, prefix)
-    move_is_mirrored(outline, tree, source, number, prefix)
+    outlines.sources_stay_in_branches(outline, number, prefix)
+    move_is_mirrored(outline, tree, rules, source, top, number, prefix)
   }
 }
 
 proof fn move_is_mirrored<T: Node>(
   outline: Outline,
   tree: T,
+  rules: Rules,
   source: Int,
+  top: Int,
   number: Int,
   prefix: Text,
 ) {
-  require mirrors(outline, tree)
-  require root < source < outline.parents.size and root <= number < outline.parents.size
+  require mirrors_document(outline, tree, rules)
+  require root <= source < outline.parents.size and root <= number < outline.parents.size
+  require outline.top_of(outline.parents[source]) == top
 
   spec nearest = outlines.declarer(outline.parents, outline.declared, number, prefix)
   spec next = if nearest == source {
@@ -116,19 +146,26 @@ proof fn move_is_mirrored<T: Node>(
 
   claim gathering.namespace_once_moved(
     tree,
+    rules,
     outline.path_of(source),
+    outline.path_of(top),
     outline.path_of(number),
     prefix,
   )
-    == outline.declared[if next is some(other) and other > root { other } else { source }].get(
-      prefix
-    )
+    == if outline.top_of(number) == top {
+      outline.declared[if next is some(other) and other > top { other } else { source }].get(prefix)
+    } else {
+      meaning(outline.parents, outline.declared, number, prefix)
+    }
 
   decreases number
 
   declarations_are_mirrored(outline, tree, prefix)
+  outlines.top_is_highest(outline, outline.parents[source])
   outlines.path_leads_back(outline, source)
+  outlines.path_leads_back(outline, top)
+  outlines.path_leads_back(outline, number)
   if number > root {
-    move_is_mirrored(outline, tree, source, outline.parents[number], prefix)
+    move_is_mirrored(outline, tree, rules, source, top, outline.parents[number], prefix)
   }
 }

@@ -1,70 +1,141 @@
 // The terms and lemmas that only the proofs about gathering use.
 part of outline
 
-spec fn Outline.offers(self, prefix: Text, namespace: Text, pinned: Set<Text>) -> Bool {
-  any node in root + 1..@parents.size {
-    @is_movable(node, prefix, pinned) and @declared[node].get(prefix) == namespace
+spec fn Outline.are_tops(self, tops: [Size?]) -> Bool {
+  tops.size == @parents.size and every node in 0..@parents.size { tops[node] == @top_of(node) }
+}
+
+spec fn Outline.offers(self, top: Int, prefix: Text, namespace: Text, pinned: Set<Text>) -> Bool {
+  any node in root..@parents.size {
+    @is_movable(node, prefix, pinned)
+      and @top_of(@parents[node]) == top
+      and @declared[node].get(prefix) == namespace
   }
 }
 
-spec fn Outline.lists_movable(self, node: Int, listed: [(Text, Text)], pinned: Set<Text>) -> Bool {
+spec fn Outline.offers_all(self, moves: [Move], pinned: Set<Text>) -> Bool {
+  every move in moves {
+    @top_of(move.top) == move.top and @offers(move.top, move.prefix, move.namespace, pinned)
+  }
+}
+
+spec fn Outline.lists_movable(self, node: Int, moves: [Move], pinned: Set<Text>) -> Bool {
   every prefix, namespace in @declared[node] {
-    if @is_movable(node, prefix, pinned) { listed.has((prefix, namespace)) }
+    if @is_movable(node, prefix, pinned) and @top_of(@parents[node]) is some(top) {
+      moves.has(Move { top, prefix, namespace })
+    }
   }
 }
 
-// The set has each of these prefixes that has its built-in meaning on this node.
-spec fn Outline.are_noted(self, node: Int, prefixes: [Text], noted: Set<Text>) -> Bool {
+// The set has this node's top with each of these prefixes that the node takes from above that.
+spec fn Outline.are_noted(self, node: Int, prefixes: [Text], noted: Set<(Int, Text)>) -> Bool {
   every prefix in prefixes {
-    if declarer(@parents, @declared, node, prefix) == outside { noted.has(prefix) }
+    if @top_of(node) is some(top) and @is_from_above(node, prefix) { noted.has((top, prefix)) }
   }
 }
 
-// The root has gained one of each prefix's movable declarations, and nothing else has changed.
-spec fn Outline.copies_to_root(self, earlier: Outline, pinned: Set<Text>) -> Bool {
-  @parents.size > root
-    and @parents == earlier.parents
+// Each top has gained one of each prefix's movable declarations, and nothing else has changed.
+spec fn Outline.copies_to_tops(self, earlier: Outline, pinned: Set<Text>) -> Bool {
+  @parents == earlier.parents
     and @can_declare == earlier.can_declare
     and identical(@used, earlier.used)
     and (every node in 0..@parents.size {
-      node == root or identical(@declared[node], earlier.declared[node])
+      earlier.top_of(node) == node or identical(@declared[node], earlier.declared[node])
     })
-    and (every prefix: Text {
-      @declared[root].get(prefix) == earlier.declared[root].get(prefix)
-        or (@declared[root].get(prefix) is some(added) and earlier.offers(prefix, added, pinned))
+    and (every node in 0..@parents.size {
+      every prefix: Text {
+        @declared[node].get(prefix) == earlier.declared[node].get(prefix)
+          or (@declared[node].get(prefix) is some(added)
+            and earlier.offers(node, prefix, added, pinned))
+      }
     })
-    and every node in root + 1..@parents.size {
+    and every node in root..@parents.size {
       every prefix, _ in earlier.declared[node] {
-        if earlier.is_movable(node, prefix, pinned) { @declared[root].has(prefix) }
+        if earlier.is_movable(node, prefix, pinned)
+            and earlier.top_of(@parents[node]) is some(top) {
+          @declared[top].has(prefix)
+        }
       }
     }
 }
 
-pub proof fn root_declares_for_all(outline: Outline, node: Int, prefix: Text) {
-  require root <= node < outline.parents.size
-  claim if outline.declared[root].has(prefix) { outline.is_declared_over(node, prefix) }
+pub proof fn top_is_highest(outline: Outline, node: Int) {
+  claim if outline.top_of(node) is some(top) {
+    outline.top_of(top) == top and outline.top_of(outline.parents[top]) is none
+  }
+
   decreases node
 
-  if node > root {
-    root_declares_for_all(outline, outline.parents[node], prefix)
+  if root <= node < outline.parents.size { top_is_highest(outline, outline.parents[node]) }
+}
+
+// A node takes a prefix from its own top's branch, or else from wherever that top's parent does.
+pub proof fn sources_stay_in_branches(outline: Outline, node: Int, prefix: Text) {
+  require 0 <= node < outline.parents.size
+
+  spec nearest = declarer(outline.parents, outline.declared, node, prefix)
+  claim if nearest is some(source) and outline.is_declared_over(node, prefix) {
+    outline.top_of(source) == outline.top_of(node)
+  }
+
+  claim if outline.top_of(node) is some(top) and not outline.is_declared_over(node, prefix) {
+    not outline.declared[top].has(prefix)
+      and nearest == declarer(outline.parents, outline.declared, outline.parents[top], prefix)
+  }
+
+  decreases node
+
+  if node > outside {
+    sources_stay_in_branches(outline, outline.parents[node], prefix)
   }
 }
 
-// A copy doesn't replace any of the root's own declarations.
-proof fn root_keeps_its_own(before: Outline, copied: Outline, pinned: Set<Text>) {
-  require copied.copies_to_root(before, pinned)
-  claim every prefix, namespace in before.declared[root] {
-    copied.declared[root].get(prefix) == namespace
+// If one name in a branch takes a prefix from above, it's declared there for the whole branch.
+pub proof fn above_declares_for_all(outline: Outline, top: Int, prefix: Text) {
+  require outline.relies_on(top, prefix)
+  claim root <= top < outline.parents.size and not outline.declared[top].has(prefix)
+  claim declarer(outline.parents, outline.declared, outline.parents[top], prefix) is not none
+
+  prove every node in root..outline.parents.size {
+    if outline.top_of(node) == top and outline.is_from_above(node, prefix) {
+      not outline.declared[top].has(prefix)
+        and declarer(outline.parents, outline.declared, outline.parents[top], prefix) is not none
+    }
+  } by {
+    sources_stay_in_branches(outline, node, prefix)
+  }
+}
+
+proof fn holder_has_a_top(outline: Outline, holder: Int, node: Int) {
+  require outline.holds(holder, node)
+  claim outline.top_of(node) is some(top) and top <= holder
+  decreases node
+
+  if node > holder { holder_has_a_top(outline, holder, outline.parents[node]) }
+}
+
+// A copy doesn't replace any of a top's own declarations.
+proof fn tops_keep_their_own(before: Outline, copied: Outline, pinned: Set<Text>) {
+  require copied.copies_to_tops(before, pinned)
+  claim every node in 0..before.parents.size {
+    every prefix, namespace in before.declared[node] {
+      copied.declared[node].get(prefix) == namespace
+    }
   }
 
   prove every node in root..before.parents.size {
-    every prefix, _ in before.declared[root] { before.is_declared_over(node, prefix) }
+    every prefix, _ in before.declared[node] {
+      if before.is_movable(node, prefix, pinned)
+          and before.top_of(before.parents[node]) is some(top) {
+        not before.declared[top].has(prefix)
+      }
+    }
   } by {
-    root_declares_for_all(before, node, prefix)
+    sources_stay_in_branches(before, before.parents[node], prefix)
   }
 }
 
-// A copy only holds where the tree didn't declare its prefix.
+// A copy only holds where its top's branch didn't declare its prefix.
 proof fn copy_is_last_resort(
   before: Outline,
   copied: Outline,
@@ -72,26 +143,29 @@ proof fn copy_is_last_resort(
   node: Int,
   prefix: Text,
 ) {
-  require copied.copies_to_root(before, pinned) and root <= node < before.parents.size
+  require copied.copies_to_tops(before, pinned) and 0 <= node < before.parents.size
   claim declarer(copied.parents, copied.declared, node, prefix)
-    == if copied.declared[root].has(prefix) and not before.is_declared_over(node, prefix) {
-      root
-    } else {
-      declarer(before.parents, before.declared, node, prefix)
-    }
+    == if before.top_of(node) is some(top)
+        and copied.declared[top].has(prefix)
+        and not before.is_declared_over(node, prefix) {
+          top
+        } else {
+          declarer(before.parents, before.declared, node, prefix)
+        }
 
   decreases node
 
-  if node > root {
+  if node > outside {
     copy_is_last_resort(before, copied, pinned, before.parents[node], prefix)
+    sources_stay_in_branches(before, before.parents[node], prefix)
   }
 }
 
 proof fn copying_keeps_meanings(before: Outline, copied: Outline, pinned: Set<Text>) {
-  require copied.copies_to_root(before, pinned)
+  require copied.copies_to_tops(before, pinned)
   claim copied.keeps_meanings(before)
 
-  root_keeps_its_own(before, copied, pinned)
+  tops_keep_their_own(before, copied, pinned)
   prove every node in root..before.parents.size {
     every prefix in before.used[node] {
       if meaning(before.parents, before.declared, node, prefix) is some(namespace) {
@@ -100,50 +174,89 @@ proof fn copying_keeps_meanings(before: Outline, copied: Outline, pinned: Set<Te
     }
   } by {
     copy_is_last_resort(before, copied, pinned, node, prefix)
+    sources_stay_in_branches(before, node, prefix)
   }
 }
 
 proof fn copying_hides_repeats(before: Outline, copied: Outline, pinned: Set<Text>) {
-  require copied.copies_to_root(before, pinned)
+  require copied.copies_to_tops(before, pinned)
   claim copied.has_same_clashes(before)
   claim every prefix: Text { pinned.has(prefix) or copied.hides_repeats(prefix) }
 
-  root_keeps_its_own(before, copied, pinned)
-  prove every node in root + 1..before.parents.size {
+  tops_keep_their_own(before, copied, pinned)
+  prove every node in root..before.parents.size {
+    every holder in root..node {
+      if copied.holds(holder, node) { before.top_of(before.parents[node]) is not none }
+    }
+  } by {
+    holder_has_a_top(before, holder, node)
+  }
+
+  prove every node in root..before.parents.size {
     every prefix, _ in copied.declared[node] {
-      pinned.has(prefix)
-        or declarer(copied.parents, copied.declared, copied.parents[node], prefix) is not none
+      if not pinned.has(prefix) and before.top_of(before.parents[node]) is not none {
+        declarer(copied.parents, copied.declared, copied.parents[node], prefix) is not none
+      }
     }
   } by {
     copy_is_last_resort(before, copied, pinned, before.parents[node], prefix)
-    if before.is_used(outside, prefix) {
-      outside_declares_for_all(before, before.parents[node], prefix)
+    sources_stay_in_branches(before, before.parents[node], prefix)
+    if before.top_of(before.parents[node]) is some(top) and before.relies_on(top, prefix) {
+      above_declares_for_all(before, top, prefix)
     }
   }
 }
 
-pub proof fn outside_declares_for_all(outline: Outline, node: Int, prefix: Text) {
-  require 0 <= node < outline.parents.size and outline.declared[outside].has(prefix)
-  claim declarer(outline.parents, outline.declared, node, prefix) is not none
-  decreases node
-
-  if node > outside {
-    outside_declares_for_all(outline, outline.parents[node], prefix)
-  }
-}
-
-// Below the root, the declarations that are gone are just those that it now makes for them.
+// The declarations that are gone are just those that a top now makes for them.
 spec fn Outline.moves_prefix(self, earlier: Outline, prefix: Text) -> Bool {
   @parents == earlier.parents
-    and @parents.size > root
     and @declared[outside].get(prefix) == earlier.declared[outside].get(prefix)
-    and (if earlier.declared[root].has(prefix) { @declared[root].has(prefix) })
-    and every node in root + 1..@parents.size {
-      @declared[node].has(prefix)
-        == (earlier.declared[node].has(prefix)
-          and (earlier.is_declared_over(@parents[node], prefix)
-            or earlier.declared[node].get(prefix) != @declared[root].get(prefix)))
+    and every node in root..@parents.size { @moves_on(earlier, node, prefix) }
+}
+
+spec fn Outline.moves_on(self, earlier: Outline, node: Int, prefix: Text) -> Bool {
+  had = earlier.declared[node].has(prefix)
+  top = earlier.top_of(node) else return @declared[node].has(prefix) == had
+  if top == node { return @declared[node].has(prefix) or not had }
+  @declared[node].has(prefix)
+    == (had
+      and (earlier.is_declared_over(@parents[node], prefix)
+        or earlier.declared[node].get(prefix) != @declared[top].get(prefix)))
+}
+
+// Copying makes a declaration redundant just if its top is given the same, and no other is between.
+proof fn copy_makes_redundant(
+  before: Outline,
+  copied: Outline,
+  pinned: Set<Text>,
+  node: Int,
+  prefix: Text,
+) {
+  require copied.copies_to_tops(before, pinned) and before.has_no_repeats(pinned)
+  require root <= node < before.parents.size and not pinned.has(prefix)
+  require copied.declared[node].has(prefix)
+  claim copied.is_redundant(node, prefix)
+    == (before.top_of(before.parents[node]) is some(top)
+      and not before.is_declared_over(before.parents[node], prefix)
+      and before.declared[node].get(prefix) == copied.declared[top].get(prefix))
+
+  tops_keep_their_own(before, copied, pinned)
+  copy_is_last_resort(before, copied, pinned, before.parents[node], prefix)
+  sources_stay_in_branches(before, before.parents[node], prefix)
+  if before.declared[node].has(prefix) {
+    prove not before.is_redundant(node, prefix)
+  } else {
+    prove every source in root..before.parents.size {
+      if before.is_movable(source, prefix, pinned)
+          and before.top_of(before.parents[source]) == node {
+        before.declared[source].get(prefix)
+          != meaning(before.parents, before.declared, before.parents[node], prefix)
+      }
+    } by {
+      prove not before.is_redundant(source, prefix)
+      sources_stay_in_branches(before, before.parents[source], prefix)
     }
+  }
 }
 
 proof fn prefix_is_moved(
@@ -153,54 +266,58 @@ proof fn prefix_is_moved(
   pinned: Set<Text>,
   prefix: Text,
 ) {
-  require copied.copies_to_root(before, pinned) and after.drops_just_redundant(copied, pinned)
+  require copied.copies_to_tops(before, pinned) and after.drops_just_redundant(copied, pinned)
   require after.keeps_surroundings(copied) and before.has_no_repeats(pinned)
   require not pinned.has(prefix)
-  claim after.declared[root].get(prefix) == copied.declared[root].get(prefix)
-  claim after.moves_prefix(before, prefix)
-
-  root_keeps_its_own(before, copied, pinned)
-  prove every node in root + 1..before.parents.size {
-    if before.is_movable(node, prefix, pinned) {
-      before.declared[node].get(prefix) != before.declared[outside].get(prefix)
-    }
-  } by {
-    prove not before.is_redundant(node, prefix)
-    if before.declared[outside].has(prefix) {
-      outside_declares_for_all(before, before.parents[node], prefix)
+  claim every top in root..before.parents.size {
+    if before.top_of(before.parents[top]) is none {
+      after.declared[top].get(prefix) == copied.declared[top].get(prefix)
     }
   }
 
-  prove every node in root + 1..before.parents.size {
-    if before.declared[node].has(prefix) {
-      copied.is_redundant(node, prefix)
-        == (not before.is_declared_over(before.parents[node], prefix)
-          and before.declared[node].get(prefix) == copied.declared[root].get(prefix))
+  claim after.moves_prefix(before, prefix)
+
+  tops_keep_their_own(before, copied, pinned)
+  prove every top in root..before.parents.size {
+    if before.top_of(before.parents[top]) is none {
+      after.declared[top].get(prefix) == copied.declared[top].get(prefix)
     }
   } by {
-    prove not before.is_redundant(node, prefix)
-    copy_is_last_resort(before, copied, pinned, before.parents[node], prefix)
+    if copied.declared[top].has(prefix) {
+      copy_makes_redundant(before, copied, pinned, top, prefix)
+    }
+  }
+
+  prove every node in root..before.parents.size { after.moves_on(before, node, prefix) } by {
+    top_is_highest(before, node)
+    if copied.declared[node].has(prefix) {
+      copy_makes_redundant(before, copied, pinned, node, prefix)
+    }
   }
 }
 
-// A name refers to the declaration that it did, or to the root's if that one was moved.
+// A name refers to the declaration that it did, or to its top's if that one was moved.
 proof fn names_follow_the_move(before: Outline, after: Outline, node: Int, prefix: Text) {
-  require after.moves_prefix(before, prefix) and root <= node < before.parents.size
+  require after.moves_prefix(before, prefix) and 0 <= node < before.parents.size
 
   spec was = declarer(before.parents, before.declared, node, prefix)
   claim declarer(after.parents, after.declared, node, prefix)
-    == if was is some(source) and source != outside and after.declared[source].has(prefix) {
-      was
-    } else if after.declared[root].has(prefix) {
-      root
-    } else {
-      was
-    }
+    == if was is some(source)
+        and before.top_of(source) is not none
+        and after.declared[source].has(prefix) {
+          was
+        } else if before.top_of(node) is some(top) and after.declared[top].has(prefix) {
+          top
+        } else {
+          was
+        }
 
   decreases node
 
-  if node > root {
+  if node > outside {
+    prove after.moves_on(before, node, prefix)
     names_follow_the_move(before, after, before.parents[node], prefix)
+    sources_stay_in_branches(before, before.parents[node], prefix)
   }
 }
 
@@ -210,39 +327,70 @@ proof fn moving_leaves_nothing_unused(
   after: Outline,
   pinned: Set<Text>,
 ) {
-  require copied.copies_to_root(before, pinned) and after.drops_just_redundant(copied, pinned)
+  require copied.copies_to_tops(before, pinned) and after.drops_just_redundant(copied, pinned)
   require after.keeps_surroundings(copied) and identical(after.used, before.used)
   require before.has_nothing_unused(pinned) and before.has_no_repeats(pinned)
   claim after.has_nothing_unused(pinned)
 
-  prove every top in root..after.parents.size {
-    every prefix, _ in after.declared[top] { pinned.has(prefix) or after.is_used(top, prefix) }
+  prove every node in root..after.parents.size {
+    every prefix, _ in after.declared[node] { pinned.has(prefix) or after.is_used(node, prefix) }
   } by {
     if not pinned.has(prefix) {
       prefix_is_moved(before, copied, after, pinned, prefix)
-      prove every source in root..before.parents.size {
-        if before.declared[source].has(prefix) {
-          after.is_used(if after.declared[source].has(prefix) { source } else { root }, prefix)
-        }
+      prove every top in root..before.parents.size {
+        if before.relies_on(top, prefix) { not after.declared[top].has(prefix) }
       } by {
-        use_follows_the_move(before, after, source, prefix)
+        above_declares_for_all(before, top, prefix)
+      }
+
+      if before.declared[node].has(prefix) {
+        use_follows_the_move(before, after, node, node, prefix)
+      } else {
+        prove every source in root..before.parents.size {
+          if before.is_movable(source, prefix, pinned)
+              and before.top_of(before.parents[source]) == node
+              and before.declared[source].get(prefix) == after.declared[node].get(prefix) {
+            after.is_used(node, prefix)
+          }
+        } by {
+          prove after.moves_on(before, source, prefix)
+          use_follows_the_move(before, after, source, node, prefix)
+        }
       }
     }
   }
 }
 
-proof fn use_follows_the_move(before: Outline, after: Outline, source: Int, prefix: Text) {
+// `home` is where the declaration on `source` ends up.
+proof fn use_follows_the_move(
+  before: Outline,
+  after: Outline,
+  source: Int,
+  home: Int,
+  prefix: Text,
+) {
   require after.moves_prefix(before, prefix) and identical(after.used, before.used)
+  require every top in root..before.parents.size {
+    if before.relies_on(top, prefix) { not after.declared[top].has(prefix) }
+  }
+
   require root <= source < before.parents.size and before.is_used(source, prefix)
-  claim after.is_used(if after.declared[source].has(prefix) { source } else { root }, prefix)
+  require if after.declared[source].has(prefix) {
+    home == source
+  } else {
+    before.top_of(source) == home and after.declared[home].has(prefix)
+  }
+
+  claim after.is_used(home, prefix)
 
   prove every node in root..before.parents.size {
-    if declarer(before.parents, before.declared, node, prefix) == source {
-      declarer(after.parents, after.declared, node, prefix)
-        == if after.declared[source].has(prefix) { source } else { root }
+    if before.used[node].has(prefix)
+        and declarer(before.parents, before.declared, node, prefix) == source {
+      declarer(after.parents, after.declared, node, prefix) == home
     }
   } by {
     names_follow_the_move(before, after, node, prefix)
+    sources_stay_in_branches(before, node, prefix)
   }
 }
 
@@ -252,21 +400,25 @@ proof fn moving_leaves_nothing_movable(
   after: Outline,
   pinned: Set<Text>,
 ) {
-  require copied.copies_to_root(before, pinned) and after.drops_just_redundant(copied, pinned)
+  require copied.copies_to_tops(before, pinned) and after.drops_just_redundant(copied, pinned)
   require after.keeps_surroundings(copied) and identical(after.used, before.used)
-  require before.has_no_repeats(pinned)
-  claim after.has_nothing_movable(pinned)
+  require after.can_declare == before.can_declare and before.has_no_repeats(pinned)
+  claim after.is_gathered(pinned)
 
-  prove every node in root + 1..after.parents.size {
+  prove every node in root..after.parents.size {
     every prefix, _ in after.declared[node] { not after.is_movable(node, prefix, pinned) }
   } by {
-    if not pinned.has(prefix) {
+    if not pinned.has(prefix) and before.top_of(before.parents[node]) is some(top) {
       prefix_is_moved(before, copied, after, pinned, prefix)
-      if not after.declared[root].has(prefix) {
+      top_is_highest(before, before.parents[node])
+      sources_stay_in_branches(after, before.parents[node], prefix)
+      if not after.declared[top].has(prefix) {
         prove not before.is_movable(node, prefix, pinned)
         prove every other in root..before.parents.size {
-          declarer(after.parents, after.declared, other, prefix)
-            == declarer(before.parents, before.declared, other, prefix)
+          if before.top_of(other) == top {
+            declarer(after.parents, after.declared, other, prefix)
+              == declarer(before.parents, before.declared, other, prefix)
+          }
         } by {
           names_follow_the_move(before, after, other, prefix)
         }
