@@ -183,3 +183,14 @@ test "the first clash with a pin is reported, and only if there's no other probl
     reason: :undeclared("c"),
   }
 }
+
+test "under XML's rules, a style can't have xmlns, or its namespace" {
+  (style, prefix) = each(("xmlns=A", "xmlns"), ("b=http://www.w3.org/2000/xmlns/", "b"))
+  var document = tree("(a=A _ a)")
+  expect restyle(edit document, pairs(style), Rules.xml()) fails Problem {
+    path: [],
+    reason: :bad_style(prefix),
+  }
+
+  expect document == tree("(a=A _ a)")
+}
