@@ -128,3 +128,42 @@ test "a branch of random XML reads the same in its page, alone and in another pa
     expect expanded(page) == :element(wanted)
   }
 }
+
+const xml_namespace: Text = "http://www.w3.org/XML/1998/namespace"
+const xmlns_namespace: Text = "http://www.w3.org/2000/xmlns/"
+
+// The constraints that "Namespaces in XML 1.0" puts on reserved prefixes and empty namespaces.
+fn is_allowed(node: Markup) -> Bool {
+  :element(tag) = node else return true
+  tag.namespaces.all(each => {
+    (each.prefix == "xml") == (each.namespace == xml_namespace)
+      and each.prefix != "xmlns"
+      and each.namespace != xmlns_namespace
+      and (each.prefix == "" or each.namespace != "")
+  })
+    and tag.name.prefix != "xmlns"
+    and tag.attributes.all(each => each.name.prefix != "xmlns")
+    and tag.content.all(is_allowed)
+}
+
+test "whatever the style and the pins, no call turns XML into something that XML forbids" (
+  seed: u64,
+) {
+  var rng = random.new(seed)
+  choices = ["", "a", "c", "xml", "xmlns"]
+  namespaces = ["", "urn:0", "urn:1", xml_namespace[..], xmlns_namespace[..]]
+  rules = Rules.xml(pinned: choices.filter(_ => rng.below(4) == 0))
+  style = List.filled_by(1 + rng.below(2), _ => {
+    Declaration { prefix: choices[rng.below(5)], namespace: namespaces[rng.below(5)] }
+  })
+
+  var page = element("page", [], [random_markup(edit rng, 0)])
+  _ = prefixes.restyle(edit page, style, rules) catch _ { [] }
+  expect is_allowed(page)
+
+  var other = random_markup(edit rng, 0)
+  prefixes.graft(edit other, [0], prefixes.extract(page, [0], rules), rules)
+  expect is_allowed(other)
+  prefixes.gather(edit other, rules)
+  expect is_allowed(other)
+}
