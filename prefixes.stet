@@ -53,13 +53,18 @@ pub data Rules {
   built_in: Map<Text, Text> = Map(),
 }
 
-// The rules of XML, where `xml` is built in, and the empty prefix means no namespace until it's
-// declared. Report an element's empty prefix, but not an attribute's, which is never resolved. If
-// a name in an attribute's value has no prefix, report and rename its empty one too, or pin that.
+// The rules of XML, where `xml` and `xmlns` are built in, and the empty prefix means no namespace
+// until it's declared. Report an element's empty prefix, but not an attribute's, which is never
+// resolved. If a name in an attribute's value has no prefix, report and rename its empty one too,
+// or pin that.
 pub fn Rules.xml(pinned: [Str] = []) -> Rules {
   Rules {
     pinned: Set.of(pinned.map(prefix => "{prefix}")),
-    built_in: Map.of_pairs([("xml", "http://www.w3.org/XML/1998/namespace"), ("", "")]),
+    built_in: Map.of_pairs([
+      ("xml", "http://www.w3.org/XML/1998/namespace"),
+      ("xmlns", "http://www.w3.org/2000/xmlns/"),
+      ("", ""),
+    ]),
   }
 }
 
