@@ -218,6 +218,8 @@ fn edit_each<T: Node>(edit tree: T, change: fn(edit T), depth: Size = 0) {
   if depth == levels_in_place { return edit_each_detached(edit tree, change) }
 
   change(edit tree)
+
+  // allow(may-not-terminate): each call is one level deeper, and they stop at `levels_in_place`.
   edit_in_place(edit tree, (edit children) => {
     for edit child in children { edit_each(edit child, change, depth + 1) }
   })
@@ -335,6 +337,7 @@ fn edit_at<T: Node>(edit tree: T, path: [Int], change: fn(edit T), depth: Size =
   index = path.first() else return change(edit tree)
   if depth == levels_in_place { return edit_at_detached(edit tree, path, change) }
 
+  // allow(may-not-terminate): each call is one level deeper, and they stop at `levels_in_place`.
   edit_in_place(edit tree, (edit children) => {
     edit_at(edit children[index], path[1..], change, depth + 1)
   })
