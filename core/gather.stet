@@ -123,9 +123,6 @@ fn Outline.prefixes_from_above(self, sources: [List<Size?>], tops: [Size?]) -> S
 
   var found = Set<(Int, Text)>()
   for node, prefixes in @used {
-    invariant every (its_top, noted) in found { @relies_on(its_top, noted) }
-    invariant every done in 0..node { @are_noted(done, @used[done], found) }
-
     top = tops[node] else continue
     for at, prefix in prefixes {
       invariant every (its_top, noted) in found { @relies_on(its_top, noted) }

@@ -117,7 +117,6 @@ proof fn others_could_not_move<T: Node>(
       not gathering.could_move(tree, rules, outline.path_of(source), prefix)
     }
   } by {
-    prove has_name(tree, outline.path_of(number), prefix)
     above_is_mirrored(outline, tree, rules, number, prefix)
     outlines.sources_stay_in_branches(outline, number, prefix)
     move_is_mirrored(outline, tree, rules, source, top, number, prefix)

@@ -277,7 +277,6 @@ proof fn prefix_is_moved(
 
   claim after.moves_prefix(before, prefix)
 
-  tops_keep_their_own(before, copied, pinned)
   prove every top in root..before.parents.size {
     if before.top_of(before.parents[top]) is none {
       after.declared[top].get(prefix) == copied.declared[top].get(prefix)
@@ -315,7 +314,6 @@ proof fn names_follow_the_move(before: Outline, after: Outline, node: Int, prefi
   decreases node
 
   if node > outside {
-    prove after.moves_on(before, node, prefix)
     names_follow_the_move(before, after, before.parents[node], prefix)
     sources_stay_in_branches(before, before.parents[node], prefix)
   }
@@ -354,6 +352,8 @@ proof fn moving_leaves_nothing_unused(
           }
         } by {
           prove after.moves_on(before, source, prefix)
+
+          // The copy takes over the names of the declaration that it was made from.
           use_follows_the_move(before, after, source, node, prefix)
         }
       }
