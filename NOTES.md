@@ -31,7 +31,7 @@ None.
 - Prefixes and namespaces are compared byte for byte, and any text is allowed, even an empty one.
 - Only gathering moves a declaration that's made just once. One that's lifted or carried goes after its new node's own. But a node that ends up with the declarations that it had keeps their order.
 - If no common ancestor can hold a declaration, each branch is lifted by itself.
-- The same declaration twice on one node counts as one, and any call that edits the tree merges them, even if the prefix is pinned.
+- A doubled declaration, which is the same one twice on a node, counts as one. Any call that edits a document, or extracts or grafts a branch, merges the two there, even if the prefix is pinned. A graft doesn't merge them on the document's own nodes.
 - Only the first problem is reported. Contradictory declarations come before undeclared prefixes, and each kind is in document order.
 - A problem's path starts at the document's root. For a graft, it's where the node would have ended up.
 - `extract` and `graft` don't mind an undeclared prefix outside the branch, and `scope_at` doesn't mind one anywhere.
