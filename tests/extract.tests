@@ -46,6 +46,20 @@ test "a root that can't declare is refused only if it would have to" {
   expect extract(document, [1]) == tree("(! (b=Y b))")
 }
 
+test "a root that can't declare is refused under a pinned declaration, though it has no names" {
+  document = tree("(xs=D s=S s (!))")
+  expect extract(document, [0], pinning("xs")) fails Problem {
+    path: [0],
+    reason: :cannot_declare("xs"),
+  }
+
+  expect extract(document, [0]) == tree("(!)")
+}
+
+test "an undeclared prefix is no matter to a node's scope" {
+  expect scope_at(tree("(a=X q (q))"), [0]) == Map.of_pairs([("a", "X")])
+}
+
 test "each node's scope is as the model says" (seed: u64) {
   var rng = random.new(seed)
   rules = random_rules(edit rng)

@@ -1,4 +1,4 @@
-import prefixes { Problem, Rules, extract, graft }
+import prefixes { Problem, Rules, extract, gather, graft, tidy }
 import random
 import ./model { random_rules, random_tree, views }
 import ./sample { Sample, pinning, tree }
@@ -63,6 +63,40 @@ test "a branch that's cut out and grafted back is as it was" {
   document.below.remove(0)
   graft(edit document, [0], branch)
   expect document == original
+}
+
+test "tidying after a graft can rename the document's own prefix, unless it was gathered first" {
+  host = "(r=R r (a=X a))"
+  var tidied = grafted(host, [0], "(a=Y a)")
+  tidy(edit tidied)
+  expect tidied == tree("(r=R r (a=Y a) (a2=X a2))")
+
+  var gathered = tree(host)
+  gather(edit gathered)
+  graft(edit gathered, [0], tree("(a=Y a)"))
+  expect gathered == tree("(r=R a=X r (a2=Y a2) (a))")
+  tidy(edit gathered)
+  expect gathered == tree("(r=R a=X r (a2=Y a2) (a))")
+}
+
+test "the branch keeps its unused declarations, and they can cause a rename" {
+  expect grafted("(r=R r)", [0], "(z=Z a=X (a=Y a))") == tree("(r=R r (z=Z a=X (a2=Y a2)))")
+}
+
+test "the document keeps a doubled declaration, and its undeclared prefix is no matter" {
+  expect grafted("(a=X a=X q)", [0], "(a=X a)") == tree("(a=X a=X q (a))")
+}
+
+test "a contradiction above the gap is refused, and one elsewhere is no matter" {
+  host = "((a=X a=Y ()))"
+  var document = tree(host)
+  expect graft(edit document, [0, 0, 0], tree("(b=B b)")) fails Problem {
+    path: [0],
+    reason: :ambiguous("a"),
+  }
+
+  expect document == tree(host)
+  expect grafted(host, [1], "(b=B b)") == tree("((a=X a=Y ()) (b=B b))")
 }
 
 test "a random graft keeps the meanings and content of both trees, and the branch's pins" (

@@ -60,6 +60,10 @@ test "a name that loses the empty prefix in a clash shares its namespace's, or g
     == (tree("(_=X a2=Y _ (a2) (a=Z a) (a2))"), ["_ Y a2", "a Y a2"])
 }
 
+test "upper and lower case are different, in prefixes and in namespaces" {
+  expect restyled("(a=X a (A=x A) (b=x b))") == (tree("(a=X A=x a (A) (A))"), ["b x A"])
+}
+
 test "what stops tidying stops restyling" {
   expect restyled("(a=X a (b))") fails Problem { path: [0], reason: :undeclared("b") }
   expect restyled("(b (a=X a=Y))") fails Problem { path: [0], reason: :ambiguous("a") }

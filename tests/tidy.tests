@@ -25,6 +25,14 @@ test "a declaration becomes redundant when the unused one above it goes" {
   expect tidied(tree("(a=Y (a=X a))"), rules) == tree("((a))")
 }
 
+test "the declarations of a node that can't declare are renamed and removed like any others" {
+  expect tidied(tree("(a=X a (! a=Y z=Z a))")) == tree("(a=X a (! a2=Y a2))")
+}
+
+test "a doubled declaration is merged, even if it's pinned" {
+  expect tidied(tree("(xs=D xs=D)"), pinning("xs")) == tree("(xs=D)")
+}
+
 test "names resolve as the model says" (seed: u64) {
   var rng = random.new(seed)
   rules = random_rules(edit rng)
