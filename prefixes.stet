@@ -3,15 +3,12 @@
 
 pub module
 
-import ./core/documents {
-  has_problem, is_faithful, is_harmless, is_refusal, is_well_formed, keeps_names, namespace_at,
-  node_at,
+import ./core/promises/documents {
+  has_problem, is_faithful, is_gathered, is_harmless, is_in_style, is_refusal, is_tidy,
+  is_well_formed, keeps_names, namespace_at, node_at,
 }
-import ./core/gathering { is_gathered }
 import ./core/outline as outlines
-import ./core/restyling { is_in_style }
 import ./core/style { Style }
-import ./core/tidiness { is_tidy }
 import ./core/trees
 
 // Tells the package where your nodes declare and use prefixes.
@@ -176,7 +173,7 @@ pub fn remove_unused<T: Node>(edit document: T, rules: Rules = Rules {}) fails P
   }
 
   claim if fails problem { is_refusal(old document, document, rules, problem) }
-  claim if succeeds { tidiness.has_nothing_unused(document, rules) }
+  claim if succeeds { documents.has_nothing_unused(document, rules) }
 
   original = trees.read_outline(document, rules.built_in)
   var outline = copy original
@@ -191,7 +188,7 @@ pub fn remove_unused<T: Node>(edit document: T, rules: Rules = Rules {}) fails P
 pub fn rename_clashes<T: Node>(edit document: T, rules: Rules = Rules {}) fails Problem {
   claim if succeeds { is_harmless(old document, document, rules) }
   claim if fails problem { is_refusal(old document, document, rules, problem) }
-  claim if succeeds { tidiness.has_no_clashes(document, rules) }
+  claim if succeeds { documents.has_no_clashes(document, rules) }
 
   original = trees.read_outline(document, rules.built_in)
   var outline = copy original
@@ -211,7 +208,7 @@ pub fn lift_repeated<T: Node>(edit document: T, rules: Rules = Rules {}) fails P
   }
 
   claim if fails problem { is_refusal(old document, document, rules, problem) }
-  claim if succeeds { tidiness.has_no_repeats(document, rules) }
+  claim if succeeds { documents.has_no_repeats(document, rules) }
 
   original = trees.read_outline(document, rules.built_in)
   var outline = copy original
@@ -242,10 +239,10 @@ pub fn restyle<T: Node>(
     identical(document, old document) and if succeeds { result.is_empty() }
   }
 
-  claim if succeeds { restyling.are_changes(result, old document, document, rules) }
-  claim if succeeds { restyling.can_be_restyled(old document, style, rules) }
+  claim if succeeds { documents.are_changes(result, old document, document, rules) }
+  claim if succeeds { documents.can_be_restyled(old document, style, rules) }
   claim if fails problem {
-    restyling.stops_restyling(problem, old document, style, rules)
+    documents.stops_restyling(problem, old document, style, rules)
       and identical(document, old document)
   }
 

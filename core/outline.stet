@@ -1,12 +1,13 @@
 // An outline is a flat copy of a tree's declarations and prefixes. Every operation works on one, so
 // none of them needs to know the user's types, or to recurse.
 
-part paths, resolve, unused, rename, lift, relocate, restyle, gather
-part proofs/branches, proofs/renaming, proofs/lifting, proofs/tidying, proofs/restyling
-part proofs/gathering
+part outline/paths, outline/resolve
+part outline/unused, outline/rename, outline/lift, outline/relocate, outline/restyle, outline/gather
+part proofs/outline/branches, proofs/outline/rename, proofs/outline/lift, proofs/outline/tidy
+part proofs/outline/restyle, proofs/outline/gather
 
 import ../prefixes { Change }
-import ./restyling { are_distinct_renames, changed_prefix }
+import ./promises/documents { are_distinct_renames, changed_prefix }
 import ./style { Style }
 
 // Maps each prefix to its namespace.

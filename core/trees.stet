@@ -1,23 +1,17 @@
 // Connects the user's own trees to outlines. A tree may have any depth, so any recursion is
 // bounded.
 
-part writing
-part proofs/mirroring
-part proofs/changes
-part proofs/tidy_trees
-part proofs/restyled_trees
-part proofs/gathered_trees
+part trees/write
+part proofs/trees/mirroring, proofs/trees/changes
+part proofs/trees/tidy, proofs/trees/restyle, proofs/trees/gather
 
 import ../prefixes { Change, Declaration, Name, Node, Problem, Rules }
-import ./documents {
+import ./promises/documents {
   declared_on, has_name, has_problem, is_ambiguous, is_well_formed, namespace_above, namespace_at,
   node_at,
 }
-import ./gathering
 import ./outline as outlines { Bindings, Outline, is_open, meaning, outside, root }
-import ./restyling
 import ./style { Style }
-import ./tidiness
 
 // Copies a tree's declarations and prefixes, and checks that every name resolves. `base` is the
 // tree's own path in a larger document, which a problem's path starts with.

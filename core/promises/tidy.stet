@@ -1,7 +1,5 @@
-// Says what it means for a user's own tree to be tidy. Like documents.stet, it's only for claims.
-
-import ../prefixes { Node, Rules }
-import ./documents { declared_at, declares_each_once, has_name, namespace_above, node_at }
+// Says what it means for a user's own tree to be tidy.
+part of documents
 
 pub spec fn is_tidy<T: Node>(tree: T, rules: Rules) -> Bool {
   has_nothing_unused(tree, rules)

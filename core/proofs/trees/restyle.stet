@@ -5,7 +5,7 @@ proof fn names_are_mirrored<T: Node>(outline: Outline, tree: T, rules: Rules) {
   require mirrors_document(outline, tree, rules)
   claim every prefix: Text {
     every namespace: Text {
-      restyling.has_name_for(tree, rules, prefix, namespace)
+      documents.has_name_for(tree, rules, prefix, namespace)
         == outline.has_name_for(prefix, namespace)
     }
   } by {
@@ -21,7 +21,7 @@ proof fn name_is_mirrored<T: Node>(
   namespace: Text,
 ) {
   require mirrors_document(outline, tree, rules)
-  claim restyling.has_name_for(tree, rules, prefix, namespace)
+  claim documents.has_name_for(tree, rules, prefix, namespace)
     == outline.has_name_for(prefix, namespace)
 
   mirror_stands_for(outline, tree, tree, [], rules)
@@ -43,8 +43,8 @@ pub proof fn style_is_mirrored<T: Node>(
 ) {
   require mirrors_document(outline, tree, rules) and style.has_just(pairs)
   require style.suits(rules.built_in, rules.pinned, reserved)
-  claim restyling.follows_style(tree, pairs, rules) == outline.follows_style(style, rules.pinned)
-  claim restyling.shares_prefixes(tree, rules) == outline.shares_prefixes(reserved)
+  claim documents.follows_style(tree, pairs, rules) == outline.follows_style(style, rules.pinned)
+  claim documents.shares_prefixes(tree, rules) == outline.shares_prefixes(reserved)
 
   names_are_mirrored(outline, tree, rules)
 }
@@ -60,13 +60,13 @@ pub proof fn changes_are_mirrored<T: Node>(
   require mirrors_document(original, before, rules) and mirrors_document(changed, after, rules)
   require changed.has_shape_of(original) and changed.keeps_meanings(original)
   require changed.differs_by(changes, original)
-  claim restyling.are_changes(changes, before, after, rules)
+  claim documents.are_changes(changes, before, after, rules)
 
   names_are_mirrored(original, before, rules)
   mirror_stands_for(original, before, before, [], rules)
   mirror_stands_for(changed, after, after, [], rules)
   prove every path: List<Int> {
-    restyling.are_changes_at(changes, before, after, path, rules)
+    documents.are_changes_at(changes, before, after, path, rules)
   } by {
     outlines.same_shape_same_numbers(original, changed, path)
     prove shows(original, path, before, path, rules.built_in)
@@ -91,14 +91,14 @@ proof fn node_is_explained<T: Node>(
   require changed.keeps_meanings(original) and changed.differs_by(changes, original)
   require shows_node(original, number, before, path, rules.built_in)
     and shows_node(changed, number, after, path, rules.built_in)
-  claim restyling.are_changes_at(changes, before, after, path, rules)
+  claim documents.are_changes_at(changes, before, after, path, rules)
 
   prove every at, prefix in original.used[number] {
     has_name(before, path, prefix)
       and has_name(after, path, changed.used[number][at])
       and namespace_at(before, rules.built_in, path, prefix) is some(namespace)
       and namespace_at(after, rules.built_in, path, changed.used[number][at]) == namespace
-      and restyling.changed_prefix(changes, prefix, namespace) == changed.used[number][at]
+      and documents.changed_prefix(changes, prefix, namespace) == changed.used[number][at]
   }
 }
 
@@ -111,13 +111,13 @@ pub proof fn clashes_are_mirrored<T: Node>(
 ) {
   require mirrors_document(outline, tree, rules) and style.has_just(pairs)
   claim if outline.has_no_pin_clash(style, rules.pinned) {
-    restyling.has_no_pin_clash(tree, pairs, rules)
+    documents.has_no_pin_clash(tree, pairs, rules)
   }
 
   claim every number in root..outline.parents.size {
     every prefix: Text {
       if outline.clashes_with_pin(style, rules.pinned, number, prefix) {
-        restyling.clashes_with_pin(tree, pairs, rules, outline.path_of(number), prefix)
+        documents.clashes_with_pin(tree, pairs, rules, outline.path_of(number), prefix)
       }
     }
   }
@@ -125,7 +125,7 @@ pub proof fn clashes_are_mirrored<T: Node>(
   paths_and_numbers_pair_up(outline, tree)
   prove every path: List<Int> {
     every prefix: Text {
-      restyling.clashes_with_pin(tree, pairs, rules, path, prefix)
+      documents.clashes_with_pin(tree, pairs, rules, path, prefix)
         == (outline.number_at(path) is some(number)
           and outline.clashes_with_pin(style, rules.pinned, number, prefix))
     }

@@ -10,11 +10,11 @@ pub spec fn mirrors_document<T: Node>(outline: Outline, tree: T, rules: Rules) -
 
 pub proof fn tidiness_is_mirrored<T: Node>(outline: Outline, tree: T, rules: Rules) {
   require mirrors_document(outline, tree, rules)
-  claim tidiness.has_nothing_unused(tree, rules) == outline.has_nothing_unused(rules.pinned)
-  claim tidiness.has_no_repeats(tree, rules) == outline.has_no_repeats(rules.pinned)
-  claim tidiness.has_no_duplicates(tree) == has_no_duplicates(outline, tree)
+  claim documents.has_nothing_unused(tree, rules) == outline.has_nothing_unused(rules.pinned)
+  claim documents.has_no_repeats(tree, rules) == outline.has_no_repeats(rules.pinned)
+  claim documents.has_no_duplicates(tree) == has_no_duplicates(outline, tree)
   claim every prefix: Text {
-    tidiness.has_one_meaning(tree, rules, prefix)
+    documents.has_one_meaning(tree, rules, prefix)
       == outlines.has_one_meaning(outline.declared, prefix)
   } by {
     one_meaning_is_mirrored(outline, tree, rules, prefix)
@@ -56,7 +56,7 @@ proof fn declarations_are_mirrored<T: Node>(outline: Outline, tree: T, prefix: T
 
 proof fn one_meaning_is_mirrored<T: Node>(outline: Outline, tree: T, rules: Rules, prefix: Text) {
   require mirrors_document(outline, tree, rules)
-  claim tidiness.has_one_meaning(tree, rules, prefix)
+  claim documents.has_one_meaning(tree, rules, prefix)
     == outlines.has_one_meaning(outline.declared, prefix)
 
   declarations_are_mirrored(outline, tree, prefix)
@@ -71,7 +71,7 @@ proof fn source_is_mirrored<T: Node>(
 ) {
   require mirrors(outline, tree)
   require root <= number < outline.parents.size and root <= source < outline.parents.size
-  claim tidiness.refers_to(tree, outline.path_of(number), prefix, outline.path_of(source))
+  claim documents.refers_to(tree, outline.path_of(number), prefix, outline.path_of(source))
     == (outlines.declarer(outline.parents, outline.declared, number, prefix) == source)
   decreases number
 
@@ -83,12 +83,12 @@ proof fn source_is_mirrored<T: Node>(
 
 proof fn use_is_mirrored<T: Node>(outline: Outline, tree: T, source: Int, prefix: Text) {
   require mirrors(outline, tree) and root <= source < outline.parents.size
-  claim tidiness.is_used(tree, outline.path_of(source), prefix) == outline.is_used(source, prefix)
+  claim documents.is_used(tree, outline.path_of(source), prefix) == outline.is_used(source, prefix)
 
   paths_and_numbers_pair_up(outline, tree)
   prove every number in root..outline.parents.size {
     has_name(tree, outline.path_of(number), prefix) == outline.used[number].has(prefix)
-      and tidiness.refers_to(tree, outline.path_of(number), prefix, outline.path_of(source))
+      and documents.refers_to(tree, outline.path_of(number), prefix, outline.path_of(source))
         == (outlines.declarer(outline.parents, outline.declared, number, prefix) == source)
   } by {
     source_is_mirrored(outline, tree, number, prefix, source)
@@ -97,14 +97,14 @@ proof fn use_is_mirrored<T: Node>(outline: Outline, tree: T, source: Int, prefix
 
 proof fn unused_is_mirrored<T: Node>(outline: Outline, tree: T, rules: Rules) {
   require mirrors(outline, tree)
-  claim tidiness.has_nothing_unused(tree, rules) == outline.has_nothing_unused(rules.pinned)
+  claim documents.has_nothing_unused(tree, rules) == outline.has_nothing_unused(rules.pinned)
 
   paths_and_numbers_pair_up(outline, tree)
   prove every number in root..outline.parents.size {
     every prefix: Text {
       documents.declared_at(tree, outline.path_of(number), prefix)
           == outline.declared[number].get(prefix)
-        and tidiness.is_used(tree, outline.path_of(number), prefix)
+        and documents.is_used(tree, outline.path_of(number), prefix)
           == outline.is_used(number, prefix)
     }
   } by {
@@ -115,7 +115,7 @@ proof fn unused_is_mirrored<T: Node>(outline: Outline, tree: T, rules: Rules) {
 // The outline only compares a declaration with earlier ones, while a tree's paths have no order.
 proof fn holder_is_mirrored<T: Node>(outline: Outline, tree: T, number: Int, prefix: Text) {
   require mirrors(outline, tree) and root <= number < outline.parents.size
-  claim tidiness.shares_a_holder(tree, outline.path_of(number), prefix)
+  claim documents.shares_a_holder(tree, outline.path_of(number), prefix)
     == any other in root..outline.parents.size {
       other != number
         and outline.declared[other].has(prefix)
@@ -155,16 +155,16 @@ proof fn above_is_mirrored<T: Node>(
 
 proof fn repeats_are_mirrored<T: Node>(outline: Outline, tree: T, rules: Rules) {
   require mirrors_document(outline, tree, rules)
-  claim tidiness.has_no_repeats(tree, rules) == outline.has_no_repeats(rules.pinned)
+  claim documents.has_no_repeats(tree, rules) == outline.has_no_repeats(rules.pinned)
 
   if outline.has_no_repeats(rules.pinned) {
     prove every path: List<Int> {
       every prefix: Text {
-        if tidiness.is_unpinned(tree, rules, path, prefix) {
+        if documents.is_unpinned(tree, rules, path, prefix) {
           documents.declared_at(tree, path, prefix)
               != namespace_above(tree, rules.built_in, path, prefix)
-            and not (tidiness.has_one_meaning(tree, rules, prefix)
-              and tidiness.shares_a_holder(tree, path, prefix))
+            and not (documents.has_one_meaning(tree, rules, prefix)
+              and documents.shares_a_holder(tree, path, prefix))
         }
       }
     } by {
@@ -177,14 +177,14 @@ proof fn repeats_are_mirrored<T: Node>(outline: Outline, tree: T, rules: Rules) 
     }
   }
 
-  if tidiness.has_no_repeats(tree, rules) {
+  if documents.has_no_repeats(tree, rules) {
     prove every number in root..outline.parents.size {
       every prefix, _ in outline.declared[number] {
         rules.pinned.has(prefix)
           or not (outline.is_redundant(number, prefix) or outline.could_merge(number, prefix))
       }
     } by {
-      prove tidiness.is_unpinned(tree, rules, outline.path_of(number), prefix)
+      prove documents.is_unpinned(tree, rules, outline.path_of(number), prefix)
       one_meaning_is_mirrored(outline, tree, rules, prefix)
       above_is_mirrored(outline, tree, rules, number, prefix)
       holder_is_mirrored(outline, tree, number, prefix)

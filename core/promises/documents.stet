@@ -2,7 +2,10 @@
 // which know nothing of outlines, and are never compiled. `around` is what's in scope around a
 // tree.
 
-import ../prefixes { Name, Node, Problem, Reason, Rules }
+part tidy, restyle, gather
+
+import ../../prefixes { Change, Declaration, Name, Node, Problem, Reason, Rules }
+import ../style { is_at_fault, is_good }
 
 pub spec fn node_at<T: Node>(tree: T, path: [Int]) -> T? {
   index = path.last() else return tree

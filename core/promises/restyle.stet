@@ -1,8 +1,5 @@
-// Says what restyling promises of a user's own tree. Like documents.stet, it's only for claims.
-
-import ../prefixes { Change, Declaration, Node, Problem, Rules }
-import ./documents { declared_at, has_name, has_problem, is_well_formed, namespace_at }
-import ./style { is_at_fault, is_good }
+// Says what restyling promises of a user's own tree.
+part of documents
 
 // Some name has this prefix for this namespace.
 pub spec fn has_name_for<T: Node>(tree: T, rules: Rules, prefix: Text, namespace: Text) -> Bool {

@@ -1,8 +1,6 @@
-// Says what it means for a user's own tree to be gathered. Like documents.stet, it's only for
-// claims. It doesn't say which declarations can be moved, but what would happen if one were.
-
-import ../prefixes { Node, Rules }
-import ./documents { declared_at, has_name, namespace_at, node_at }
+// Says what it means for a user's own tree to be gathered. It doesn't say which declarations can be
+// moved, but what would happen if one were.
+part of documents
 
 pub spec fn is_gathered<T: Node>(tree: T, rules: Rules) -> Bool {
   every source: List<Int> {

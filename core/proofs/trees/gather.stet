@@ -5,12 +5,12 @@ pub proof fn gathering_is_mirrored<T: Node>(outline: Outline, tree: T, rules: Ru
   require mirrors_document(outline, tree, rules)
   require outline.resolves_all()
   require outline.has_nothing_unused(rules.pinned) and outline.has_no_repeats(rules.pinned)
-  claim gathering.is_gathered(tree, rules) == outline.is_gathered(rules.pinned)
+  claim documents.is_gathered(tree, rules) == outline.is_gathered(rules.pinned)
 
   paths_and_numbers_pair_up(outline, tree)
   prove every source in root..outline.parents.size {
     every prefix, _ in outline.declared[source] {
-      gathering.could_move(tree, rules, outline.path_of(source), prefix)
+      documents.could_move(tree, rules, outline.path_of(source), prefix)
         == outline.is_movable(source, prefix, rules.pinned)
     }
   } by {
@@ -26,7 +26,7 @@ pub proof fn gathering_is_mirrored<T: Node>(outline: Outline, tree: T, rules: Ru
 
   prove every path: List<Int> {
     every prefix: Text {
-      if gathering.could_move(tree, rules, path, prefix) {
+      if documents.could_move(tree, rules, path, prefix) {
         outline.number_at(path) is some(source) and outline.declared[source].has(prefix)
       }
     }
@@ -37,8 +37,8 @@ proof fn top_is_mirrored<T: Node>(outline: Outline, tree: T, number: Int) {
   require mirrors(outline, tree) and root <= number < outline.parents.size
   claim match outline.top_of(number) {
     some(top) =>
-      gathering.top_at(tree, outline.path_of(number)) is some(path) and path == outline.path_of(top)
-    none => gathering.top_at(tree, outline.path_of(number)) is none
+      documents.top_at(tree, outline.path_of(number)) is some(path) and path == outline.path_of(top)
+    none => documents.top_at(tree, outline.path_of(number)) is none
   }
 
   decreases number
@@ -57,7 +57,7 @@ proof fn movable_could_move<T: Node>(
   require mirrors_document(outline, tree, rules) and outline.resolves_all()
   require outline.is_movable(source, prefix, rules.pinned)
   require outline.top_of(outline.parents[source]) == top
-  claim gathering.could_move(tree, rules, outline.path_of(source), prefix)
+  claim documents.could_move(tree, rules, outline.path_of(source), prefix)
 
   declarations_are_mirrored(outline, tree, prefix)
   top_is_mirrored(outline, tree, source)
@@ -66,7 +66,7 @@ proof fn movable_could_move<T: Node>(
   outlines.sources_stay_in_branches(outline, outline.parents[source], prefix)
   prove every path: List<Int> {
     if has_name(tree, path, prefix) {
-      gathering.namespace_once_moved(
+      documents.namespace_once_moved(
         tree,
         rules,
         outline.path_of(source),
@@ -101,7 +101,7 @@ proof fn others_could_not_move<T: Node>(
   require outline.is_used(source, prefix) and not outline.is_redundant(source, prefix)
   require outline.is_declared_over(outline.parents[source], prefix)
     or outline.relies_on(top, prefix)
-  claim not gathering.could_move(tree, rules, outline.path_of(source), prefix)
+  claim not documents.could_move(tree, rules, outline.path_of(source), prefix)
 
   declarations_are_mirrored(outline, tree, prefix)
   top_is_mirrored(outline, tree, source)
@@ -114,7 +114,7 @@ proof fn others_could_not_move<T: Node>(
         } else {
           outline.top_of(number) == top and outline.is_from_above(number, prefix)
         }) {
-      not gathering.could_move(tree, rules, outline.path_of(source), prefix)
+      not documents.could_move(tree, rules, outline.path_of(source), prefix)
     }
   } by {
     above_is_mirrored(outline, tree, rules, number, prefix)
@@ -143,7 +143,7 @@ proof fn move_is_mirrored<T: Node>(
     nearest
   }
 
-  claim gathering.namespace_once_moved(
+  claim documents.namespace_once_moved(
     tree,
     rules,
     outline.path_of(source),
