@@ -3,6 +3,8 @@
 
 part outline/paths, outline/resolve
 part outline/unused, outline/rename, outline/lift, outline/relocate, outline/restyle, outline/gather
+part promises/outline/shape, promises/outline/meanings
+part promises/outline/tidy, promises/outline/restyle, promises/outline/gather
 part proofs/outline/branches, proofs/outline/rename, proofs/outline/lift, proofs/outline/tidy
 part proofs/outline/restyle, proofs/outline/gather
 
@@ -99,95 +101,5 @@ pub fn Outline.tidy(edit self, pinned: Set<Text>, reserved: Set<Text>) {
   @lift_repeated(pinned)
   proof if pins_are_reserved {
     nothing_becomes_unused(trimmed, renamed, self, pinned, reserved)
-  }
-}
-
-// The claims are written in terms of these definitions, which are never compiled.
-
-pub spec fn Outline.is_tidy(self, pinned: Set<Text>, reserved: Set<Text>) -> Bool {
-  @has_nothing_unused(pinned) and @has_no_clashes(reserved) and @has_no_repeats(pinned)
-}
-
-pub spec fn is_tree(parents: [Size]) -> Bool {
-  parents.size > 0 and every node in 1..parents.size { parents[node] < node }
-}
-
-// Each branch is a run of numbers.
-pub spec fn is_in_document_order(parents: [Size]) -> Bool {
-  every node in 1..parents.size {
-    every between in parents[node] + 1..node { parents[between] >= parents[node] }
-  }
-}
-
-// Every later node is in this one's branch, so the next may be its child.
-pub spec fn is_open(parents: [Size], node: Int) -> Bool {
-  0 <= node < parents.size and every later in node + 1..parents.size { parents[later] >= node }
-}
-
-// The node is `top`, or a descendant of it.
-pub spec fn is_within(parents: [Size], node: Int, top: Int) -> Bool {
-  claim if result { 0 <= top <= node < parents.size }
-  decreases node
-
-  if not 0 <= node < parents.size { return false }
-  node == top or (parents[node] < node and is_within(parents, parents[node], top))
-}
-
-// The nearest node that declares a prefix, looking first at `node` and then at its ancestors.
-pub spec fn declarer(parents: [Size], declared: [Bindings], node: Int, prefix: Text) -> Int? {
-  claim if result is some(found) {
-    0 <= found <= node and found < declared.size and declared[found].has(prefix)
-  }
-
-  decreases node
-
-  if not (0 <= node < parents.size and node < declared.size) { return none }
-  if declared[node].has(prefix) { return node }
-  if parents[node] >= node { return none }
-  declarer(parents, declared, parents[node], prefix)
-}
-
-// The namespace that a prefix stands for on a node.
-pub spec fn meaning(parents: [Size], declared: [Bindings], node: Int, prefix: Text) -> Text? {
-  declared[try declarer(parents, declared, node, prefix)].get(prefix)
-}
-
-// Each name that resolved in the earlier outline is still there, and has the same namespace.
-pub spec fn Outline.keeps_meanings(self, earlier: Outline) -> Bool {
-  @parents == earlier.parents and every node in 0..@parents.size {
-    @used[node].size == earlier.used[node].size and every at, prefix in earlier.used[node] {
-      if meaning(earlier.parents, earlier.declared, node, prefix) is some(namespace) {
-        meaning(@parents, @declared, node, @used[node][at]) == namespace
-      }
-    }
-  }
-}
-
-// The tree's surroundings aren't ours to change, so no name may come to depend on a change there.
-pub spec fn Outline.keeps_surroundings(self, earlier: Outline) -> Bool {
-  every prefix: Text {
-    @declared[outside].get(prefix) == earlier.declared[outside].get(prefix)
-  }
-}
-
-// Each pinned prefix is declared exactly as it was, and the names that had it still do.
-pub spec fn Outline.keeps_pins(self, earlier: Outline, pinned: Set<Text>) -> Bool {
-  @parents == earlier.parents and every node in 0..@parents.size {
-    (every prefix: Text {
-      if pinned.has(prefix) {
-        @declared[node].get(prefix) == earlier.declared[node].get(prefix)
-      }
-    })
-      and @used[node].size == earlier.used[node].size
-      and every at, prefix in earlier.used[node] {
-        if pinned.has(prefix) { @used[node][at] == prefix }
-      }
-  }
-}
-
-// A node that has nowhere to keep a declaration isn't given one.
-pub spec fn Outline.keeps_bare_nodes(self, earlier: Outline) -> Bool {
-  @can_declare == earlier.can_declare and every node in root..@parents.size {
-    if not @can_declare[node] and earlier.declared[node].is_empty() { @declared[node].is_empty() }
   }
 }

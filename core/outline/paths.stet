@@ -34,21 +34,6 @@ pub fn Outline.advance(self, edit path: List<Int>, node: Size) {
   path.push(@positions[node])
 }
 
-pub spec fn Outline.path_of(self, node: Int) -> [Int] {
-  claim result.size <= max(node, 0) and every index in result { 0 <= index <= 1 << 56 }
-  decreases node
-
-  if not root < node < @parents.size { return [] }
-  @path_of(@parents[node]) + [Int(@positions[node])]
-}
-
-pub spec fn Outline.number_at(self, path: [Int]) -> Int? {
-  claim if result is some(node) { root <= node < @parents.size and @path_of(node) == path }
-
-  index = path.last() else return if @parents.size > root { root } else { none }
-  @children[try @number_at(path[..path.size - 1])].get(index)
-}
-
 // A node's path leads to it, and so no two nodes have the same one.
 pub proof fn path_leads_back(outline: Outline, node: Int) {
   require root <= node < outline.parents.size
@@ -68,36 +53,10 @@ pub proof fn branches_are_prefixes(outline: Outline, node: Int, top: Int) {
   if node > root { branches_are_prefixes(outline, outline.parents[node], top) }
 }
 
-pub spec fn Outline.has_shape_of(self, other: Outline) -> Bool {
-  @parents == other.parents
-    and @positions == other.positions
-    and @child_counts == other.child_counts
-}
-
 pub proof fn same_shape_same_numbers(one: Outline, other: Outline, path: [Int]) {
   require other.has_shape_of(one)
   claim other.number_at(path) == one.number_at(path)
   decreases path.size
 
   if not path.is_empty() { same_shape_same_numbers(one, other, path[..path.size - 1]) }
-}
-
-// Each node is listed among its parent's children, at its position, and nowhere else.
-spec fn are_linked(
-  parents: [Size],
-  positions: [Size],
-  child_counts: [Size],
-  children: [List<Size>],
-) -> Bool {
-  children.size == parents.size
-    and positions.size == parents.size
-    and child_counts.size == parents.size
-    and (every node in root..parents.size {
-      parents[node] < node and children[parents[node]].get(positions[node]) == node
-    })
-    and every parent, listed in children {
-      listed.size == child_counts[parent] and every position, node in listed {
-        root <= node < parents.size and parents[node] == parent and positions[node] == position
-      }
-    }
 }

@@ -85,37 +85,6 @@ pub fn declare_all(edit bindings: Bindings, more: Bindings) {
   for prefix, namespace in more { bindings[prefix] = namespace }
 }
 
-// The root can't declare, and the branch needs a meaning that its new surroundings won't give it.
-pub spec fn Outline.cannot_carry(
-  self,
-  prefix: Text,
-  surroundings: Bindings,
-  pinned: Set<Text>,
-) -> Bool {
-  @can_declare.get(root) == false
-    and (pinned.has(prefix) or @is_used(outside, prefix))
-    and @declared[outside].get(prefix) is some(namespace)
-    and surroundings.get(prefix) != namespace
-}
-
-// In the branch, each pinned prefix keeps its declarations and its names, and wherever it had a
-// meaning, it has the same one.
-pub spec fn Outline.carries_pins(self, earlier: Outline, pinned: Set<Text>) -> Bool {
-  @parents == earlier.parents and every node in root..@parents.size {
-    every prefix in pinned {
-      (if earlier.declared[node].has(prefix) {
-        @declared[node].get(prefix) == earlier.declared[node].get(prefix)
-      })
-        and (if meaning(@parents, earlier.declared, node, prefix) is some(namespace) {
-          meaning(@parents, @declared, node, prefix) == namespace
-        })
-        and every at, name in earlier.used[node] {
-          if name == prefix { @used[node].get(at) == prefix }
-        }
-    }
-  }
-}
-
 proof fn carrying_keeps_meaning(
   parents: [Size],
   before: [Bindings],

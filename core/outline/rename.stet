@@ -186,16 +186,3 @@ fn Outline.renamed_names(self, naming: Naming) -> List<List<Text>> {
 
   used
 }
-
-pub spec fn Outline.has_no_clashes(self, reserved: Set<Text>) -> Bool {
-  every prefix: Text { reserved.has(prefix) or has_one_meaning(@declared, prefix) }
-}
-
-// All of a prefix's declarations are for the same namespace.
-pub spec fn has_one_meaning(declared: [Bindings], prefix: Text) -> Bool {
-  every first in declared {
-    every second in declared {
-      if first.has(prefix) and second.has(prefix) { first.get(prefix) == second.get(prefix) }
-    }
-  }
-}

@@ -96,12 +96,6 @@ fn leave(edit scope: Scope, declared: Bindings, hidden: Scope) {
   }
 }
 
-pub spec fn Outline.resolves_all(self) -> Bool {
-  every node, prefixes in @used {
-    every prefix in prefixes { meaning(@parents, @declared, node, prefix) is not none }
-  }
-}
-
 pub proof fn all_still_resolve(before: Outline, after: Outline) {
   require before.resolves_all() and after.keeps_meanings(before)
   claim after.resolves_all()
@@ -110,22 +104,5 @@ pub proof fn all_still_resolve(before: Outline, after: Outline) {
 spec fn Outline.is_scope_of(self, node: Int, scope: Scope) -> Bool {
   every prefix: Text {
     scope.get(prefix) == declarer(@parents, @declared, node, prefix)
-  }
-}
-
-pub spec fn Outline.are_sources(self, node: Int, sources: [Size?]) -> Bool {
-  sources.size == @used[node].size and every at, prefix in @used[node] {
-    sources[at] == declarer(@parents, @declared, node, prefix)
-  }
-}
-
-pub spec fn Outline.is_hidden_by(self, node: Int, hidden: Scope) -> Bool {
-  every prefix: Text {
-    hidden.get(prefix)
-      == if @declared[node].has(prefix) {
-        declarer(@parents, @declared, @parents[node], prefix)
-      } else {
-        none
-      }
   }
 }

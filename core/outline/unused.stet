@@ -62,19 +62,6 @@ fn Outline.needed(self) -> Set<(Int, Text)> {
   needed
 }
 
-pub spec fn Outline.has_nothing_unused(self, pinned: Set<Text>) -> Bool {
-  every node in root..@parents.size {
-    every prefix, _ in @declared[node] { pinned.has(prefix) or @is_used(node, prefix) }
-  }
-}
-
-// Some name refers to this node's declaration of the prefix.
-pub spec fn Outline.is_used(self, source: Int, prefix: Text) -> Bool {
-  any node in 0..@parents.size {
-    @used[node].has(prefix) and declarer(@parents, @declared, node, prefix) == source
-  }
-}
-
 // The set has the declaration that each of these prefixes refers to on this node.
 spec fn Outline.are_among(self, node: Int, prefixes: [Text], needed: Set<(Int, Text)>) -> Bool {
   every prefix in prefixes {
