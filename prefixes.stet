@@ -301,7 +301,7 @@ pub fn gather<T: Node>(edit document: T, rules: Rules = Rules {}) fails Problem 
   trees.write_outline(edit document, tidied, outline, rules)
   proof {
     trees.change_is_harmless(halfway, tidied, document, outline, rules)
-    documents.harmless_twice_is_harmless(old document, halfway, document, rules)
+    trees.harmless_twice_is_harmless(old document, halfway, document, rules)
     trees.tidiness_is_mirrored(tidied, halfway, rules)
     trees.tidiness_is_mirrored(outline, document, rules)
     outlines.all_still_resolve(tidied, outline)
@@ -328,7 +328,7 @@ pub fn extract<T: Node + Copy>(document: T, path: [Int], rules: Rules = Rules {}
   in_place = trees.read_outline(original, surroundings, base: path) catch problem {
     proof {
       inside = problem.path[path.size..]
-      documents.branch_stands_alone(document, rules.built_in, path, original, scope, inside)
+      trees.branch_stands_alone(document, rules.built_in, path, original, scope, inside)
     }
 
     fail problem

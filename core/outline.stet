@@ -5,8 +5,9 @@ part outline/paths, outline/resolve
 part outline/unused, outline/rename, outline/lift, outline/relocate, outline/restyle, outline/gather
 part promises/outline/shape, promises/outline/meanings
 part promises/outline/tidy, promises/outline/restyle, promises/outline/gather
-part proofs/outline/branches, proofs/outline/rename, proofs/outline/lift, proofs/outline/tidy
-part proofs/outline/restyle, proofs/outline/gather
+part proofs/outline/shape, proofs/outline/meanings
+part proofs/outline/rename, proofs/outline/lift, proofs/outline/tidy
+part proofs/outline/relocate, proofs/outline/restyle, proofs/outline/gather
 
 import ../prefixes { Change }
 import ./promises/documents { are_distinct_renames, changed_prefix }

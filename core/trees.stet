@@ -2,7 +2,7 @@
 // bounded.
 
 part trees/write
-part proofs/trees/mirroring, proofs/trees/changes
+part proofs/trees/documents, proofs/trees/mirroring, proofs/trees/changes
 part proofs/trees/tidy, proofs/trees/restyle, proofs/trees/gather
 
 import ../prefixes { Change, Declaration, Name, Node, Problem, Rules }
@@ -173,7 +173,7 @@ pub fn locate<T: Node>(document: T, path: [Int], take built_in: Bindings) -> (re
     invariant node_at(document, path[..depth]) is some(found) and identical(node, found)
 
     proof if node_at(document, path[..depth + 1]) is none {
-      documents.nothing_is_below_nowhere(document, path, depth + 1)
+      nothing_is_below_nowhere(document, path, depth + 1)
     }
 
     scope = scope_inside(node, path[..depth], scope)

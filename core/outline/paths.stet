@@ -33,30 +33,3 @@ pub fn Outline.advance(self, edit path: List<Int>, node: Size) {
 
   path.push(@positions[node])
 }
-
-// A node's path leads to it, and so no two nodes have the same one.
-pub proof fn path_leads_back(outline: Outline, node: Int) {
-  require root <= node < outline.parents.size
-  claim outline.number_at(outline.path_of(node)) == node
-  decreases node
-
-  if node > root { path_leads_back(outline, outline.parents[node]) }
-}
-
-pub proof fn branches_are_prefixes(outline: Outline, node: Int, top: Int) {
-  require root <= node < outline.parents.size and root <= top < outline.parents.size
-  claim is_within(outline.parents, node, top)
-    == outline.path_of(top).is_prefix_of(outline.path_of(node))
-  decreases node
-
-  path_leads_back(outline, node)
-  if node > root { branches_are_prefixes(outline, outline.parents[node], top) }
-}
-
-pub proof fn same_shape_same_numbers(one: Outline, other: Outline, path: [Int]) {
-  require other.has_shape_of(one)
-  claim other.number_at(path) == one.number_at(path)
-  decreases path.size
-
-  if not path.is_empty() { same_shape_same_numbers(one, other, path[..path.size - 1]) }
-}

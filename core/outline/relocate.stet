@@ -84,46 +84,3 @@ pub fn declare_all(edit bindings: Bindings, more: Bindings) {
 
   for prefix, namespace in more { bindings[prefix] = namespace }
 }
-
-proof fn carrying_keeps_meaning(
-  parents: [Size],
-  before: [Bindings],
-  after: [Bindings],
-  node: Int,
-  prefix: Text,
-) {
-  require is_tree(parents) and before.size == parents.size and after.size == parents.size
-  require root <= node < parents.size
-  require every other in root + 1..parents.size {
-    parents[other] != outside and after[other].get(prefix) == before[other].get(prefix)
-  }
-
-  require if before[root].has(prefix) { after[root].get(prefix) == before[root].get(prefix) }
-  claim meaning(parents, after, node, prefix)
-    == if declarer(parents, before, node, prefix) is some(source) and source != outside {
-      meaning(parents, before, node, prefix)
-    } else {
-      after[root].get(prefix) else after[outside].get(prefix)
-    }
-
-  claim if declarer(parents, before, node, prefix) == outside { not before[root].has(prefix) }
-  decreases node
-
-  if node > root {
-    carrying_keeps_meaning(parents, before, after, parents[node], prefix)
-  }
-}
-
-pub proof fn kept_pins_are_carried(before: Outline, after: Outline, pinned: Set<Text>) {
-  require after.keeps_pins(before, pinned)
-  claim after.carries_pins(before, pinned)
-
-  prove every node in 0..after.parents.size {
-    every prefix in pinned {
-      meaning(after.parents, after.declared, node, prefix)
-        == meaning(after.parents, before.declared, node, prefix)
-    }
-  } by {
-    same_declarer(after.parents, before.declared, after.declared, node, prefix)
-  }
-}

@@ -95,14 +95,3 @@ fn leave(edit scope: Scope, declared: Bindings, hidden: Scope) {
     }
   }
 }
-
-pub proof fn all_still_resolve(before: Outline, after: Outline) {
-  require before.resolves_all() and after.keeps_meanings(before)
-  claim after.resolves_all()
-}
-
-spec fn Outline.is_scope_of(self, node: Int, scope: Scope) -> Bool {
-  every prefix: Text {
-    scope.get(prefix) == declarer(@parents, @declared, node, prefix)
-  }
-}

@@ -61,27 +61,3 @@ fn Outline.needed(self) -> Set<(Int, Text)> {
 
   needed
 }
-
-// The set has the declaration that each of these prefixes refers to on this node.
-spec fn Outline.are_among(self, node: Int, prefixes: [Text], needed: Set<(Int, Text)>) -> Bool {
-  every prefix in prefixes {
-    if declarer(@parents, @declared, node, prefix) is some(source) { needed.has((source, prefix)) }
-  }
-}
-
-// Removing other declarations doesn't change which one is nearest.
-proof fn same_declarer(
-  parents: [Size],
-  before: [Bindings],
-  after: [Bindings],
-  node: Int,
-  prefix: Text,
-) {
-  require before.size == after.size
-  require every other in 0..after.size {
-    if after[other].has(prefix) { before[other].has(prefix) }
-  }
-
-  require if declarer(parents, before, node, prefix) is some(source) { after[source].has(prefix) }
-  claim declarer(parents, after, node, prefix) == declarer(parents, before, node, prefix)
-}

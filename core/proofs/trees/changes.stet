@@ -129,13 +129,6 @@ proof fn shows_namespace<T: Node>(
     }
 }
 
-proof fn declares_nothing<T: Node>(node: T, bindings: Bindings) {
-  require declares(node, bindings)
-  claim node.declarations().is_empty() == bindings.is_empty()
-
-  if node.declarations().first() is some(first) { prove bindings.has(first.prefix) }
-}
-
 pub proof fn mirror_is_well_formed<T: Node>(outline: Outline, tree: T, rules: Rules) {
   require stands_for(outline, tree, [], rules) and outline.resolves_all()
   claim is_well_formed(tree, rules.built_in)

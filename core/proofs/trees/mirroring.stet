@@ -204,13 +204,67 @@ pub proof fn mirror_stands_for<T: Node>(
 
   prove every path: List<Int> { shows(outline, path, document, base + path, rules.built_in) } by {
     mirrors_all_at(outline, branch, path)
-    documents.branch_stands_alone(
-      document,
-      rules.built_in,
-      base,
-      branch,
-      outline.declared[outside],
-      path,
-    )
+    branch_stands_alone(document, rules.built_in, base, branch, outline.declared[outside], path)
   }
+}
+
+// The outline mirrors a whole document.
+pub spec fn mirrors_document<T: Node>(outline: Outline, tree: T, rules: Rules) -> Bool {
+  mirrors(outline, tree) and every prefix: Text {
+    outline.declared[outside].get(prefix) == rules.built_in.get(prefix)
+  }
+}
+
+proof fn paths_and_numbers_pair_up<T: Node>(outline: Outline, tree: T) {
+  require mirrors(outline, tree)
+  claim every path: List<Int> {
+    (node_at(tree, path) is none) == (outline.number_at(path) is none)
+  }
+
+  claim every number in root..outline.parents.size {
+    outline.number_at(outline.path_of(number)) == number
+  } by {
+    outlines.path_leads_back(outline, number)
+  }
+}
+
+proof fn declarations_are_mirrored<T: Node>(outline: Outline, tree: T, prefix: Text) {
+  require mirrors(outline, tree)
+  claim every path: List<Int> {
+    documents.declared_at(tree, path, prefix) == match outline.number_at(path) {
+      some(number) => outline.declared[number].get(prefix)
+      none => none
+    }
+  } by {
+    mirrors_path(outline, tree, path)
+  }
+
+  claim every number in root..outline.parents.size {
+    documents.declared_at(tree, outline.path_of(number), prefix)
+      == outline.declared[number].get(prefix)
+  }
+}
+
+proof fn above_is_mirrored<T: Node>(
+  outline: Outline,
+  tree: T,
+  rules: Rules,
+  number: Int,
+  prefix: Text,
+) {
+  require mirrors_document(outline, tree, rules) and root <= number < outline.parents.size
+  claim namespace_above(tree, rules.built_in, outline.path_of(number), prefix)
+    == meaning(outline.parents, outline.declared, outline.parents[number], prefix)
+  decreases number
+
+  if number > root {
+    above_is_mirrored(outline, tree, rules, outline.parents[number], prefix)
+  }
+}
+
+proof fn declares_nothing<T: Node>(node: T, bindings: Bindings) {
+  require declares(node, bindings)
+  claim node.declarations().is_empty() == bindings.is_empty()
+
+  if node.declarations().first() is some(first) { prove bindings.has(first.prefix) }
 }

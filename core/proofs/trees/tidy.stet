@@ -1,13 +1,6 @@
 // Shows that a tree is tidy just when its outline is.
 part of trees
 
-// The outline mirrors a whole document.
-pub spec fn mirrors_document<T: Node>(outline: Outline, tree: T, rules: Rules) -> Bool {
-  mirrors(outline, tree) and every prefix: Text {
-    outline.declared[outside].get(prefix) == rules.built_in.get(prefix)
-  }
-}
-
 pub proof fn tidiness_is_mirrored<T: Node>(outline: Outline, tree: T, rules: Rules) {
   require mirrors_document(outline, tree, rules)
   claim documents.has_nothing_unused(tree, rules) == outline.has_nothing_unused(rules.pinned)
@@ -22,36 +15,6 @@ pub proof fn tidiness_is_mirrored<T: Node>(outline: Outline, tree: T, rules: Rul
 
   unused_is_mirrored(outline, tree, rules)
   repeats_are_mirrored(outline, tree, rules)
-}
-
-proof fn paths_and_numbers_pair_up<T: Node>(outline: Outline, tree: T) {
-  require mirrors(outline, tree)
-  claim every path: List<Int> {
-    (node_at(tree, path) is none) == (outline.number_at(path) is none)
-  }
-
-  claim every number in root..outline.parents.size {
-    outline.number_at(outline.path_of(number)) == number
-  } by {
-    outlines.path_leads_back(outline, number)
-  }
-}
-
-proof fn declarations_are_mirrored<T: Node>(outline: Outline, tree: T, prefix: Text) {
-  require mirrors(outline, tree)
-  claim every path: List<Int> {
-    documents.declared_at(tree, path, prefix) == match outline.number_at(path) {
-      some(number) => outline.declared[number].get(prefix)
-      none => none
-    }
-  } by {
-    mirrors_path(outline, tree, path)
-  }
-
-  claim every number in root..outline.parents.size {
-    documents.declared_at(tree, outline.path_of(number), prefix)
-      == outline.declared[number].get(prefix)
-  }
 }
 
 proof fn one_meaning_is_mirrored<T: Node>(outline: Outline, tree: T, rules: Rules, prefix: Text) {
@@ -133,23 +96,6 @@ proof fn holder_is_mirrored<T: Node>(outline: Outline, tree: T, number: Int, pre
     }
   } by {
     outlines.branches_are_prefixes(outline, node, top)
-  }
-}
-
-proof fn above_is_mirrored<T: Node>(
-  outline: Outline,
-  tree: T,
-  rules: Rules,
-  number: Int,
-  prefix: Text,
-) {
-  require mirrors_document(outline, tree, rules) and root <= number < outline.parents.size
-  claim namespace_above(tree, rules.built_in, outline.path_of(number), prefix)
-    == meaning(outline.parents, outline.declared, outline.parents[number], prefix)
-  decreases number
-
-  if number > root {
-    above_is_mirrored(outline, tree, rules, outline.parents[number], prefix)
   }
 }
 
