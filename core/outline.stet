@@ -1,20 +1,17 @@
 // An outline is a flat copy of a tree's declarations and prefixes. Every operation works on one, so
 // none of them needs to know the user's types, or to recurse.
 
-part outline/paths, outline/resolve
+part outline/bindings, outline/paths, outline/resolve, outline/redundant
 part outline/unused, outline/rename, outline/lift, outline/relocate, outline/restyle, outline/gather
 part promises/outline/shape, promises/outline/meanings
 part promises/outline/tidy, promises/outline/restyle, promises/outline/gather
-part proofs/outline/shape, proofs/outline/meanings
+part proofs/outline/shape, proofs/outline/meanings, proofs/outline/redundant
 part proofs/outline/rename, proofs/outline/lift, proofs/outline/tidy
 part proofs/outline/relocate, proofs/outline/restyle, proofs/outline/gather
 
 import ../prefixes { Change }
 import ./promises/documents { are_distinct_renames, changed_prefix }
 import ./style { Style }
-
-// Maps each prefix to its namespace.
-pub type Bindings = Map<Text, Text>
 
 // Nodes are numbered in document order. The first isn't in the tree: it stands for the tree's
 // surroundings, and declares whatever is in scope there.

@@ -76,11 +76,3 @@ pub fn Outline.graft(edit self, surroundings: Bindings, pinned: Set<Text>, reser
     }
   }
 }
-
-pub fn declare_all(edit bindings: Bindings, more: Bindings) {
-  claim every prefix: Text {
-    bindings.get(prefix) == (more.get(prefix) else (old bindings).get(prefix))
-  }
-
-  for prefix, namespace in more { bindings[prefix] = namespace }
-}

@@ -62,6 +62,24 @@ pub fn Outline.first_undeclared(self) -> (Size, Size)? {
   none
 }
 
+// Returns the declarations that names refer to, each as its node and its prefix.
+fn Outline.needed(self) -> Set<(Int, Text)> {
+  claim every node in 0..@parents.size { @are_among(node, @used[node], result) }
+  claim every (source, prefix) in result { @is_used(source, prefix) }
+
+  var needed = Set<(Int, Text)>()
+  for node, sources in @resolve().sources {
+    for at, prefix in @used[node] {
+      invariant every done in 0..node { @are_among(done, @used[done], needed) }
+      invariant @are_among(node, @used[node][..at], needed)
+
+      if sources[at] is some(source) { needed.add((source, prefix)) }
+    }
+  }
+
+  needed
+}
+
 // Brings a node's declarations into scope, and returns those that they hide.
 fn enter(edit scope: Scope, node: Size, declared: Bindings) -> Scope {
   claim every prefix: Text {

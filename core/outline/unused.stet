@@ -38,26 +38,3 @@ pub fn Outline.remove_unused(edit self, pinned: Set<Text>) {
     same_declarer(@parents, before, @declared, node, prefix)
   }
 }
-
-// Like `retain`, but the prover can see that it leaves a map untouched if it removes nothing.
-fn keep_only(edit bindings: Bindings, is_kept: pure fn(Text, Text) -> Bool) {
-  if not bindings.all(is_kept) { bindings.retain(is_kept) }
-}
-
-// Returns the declarations that names refer to, each as its node and its prefix.
-fn Outline.needed(self) -> Set<(Int, Text)> {
-  claim every node in 0..@parents.size { @are_among(node, @used[node], result) }
-  claim every (source, prefix) in result { @is_used(source, prefix) }
-
-  var needed = Set<(Int, Text)>()
-  for node, sources in @resolve().sources {
-    for at, prefix in @used[node] {
-      invariant every done in 0..node { @are_among(done, @used[done], needed) }
-      invariant @are_among(node, @used[node][..at], needed)
-
-      if sources[at] is some(source) { needed.add((source, prefix)) }
-    }
-  }
-
-  needed
-}

@@ -1,4 +1,4 @@
-// The terms and lemmas that only the proofs about gathering use.
+// Shows that gathering keeps an outline's meanings, and leaves it tidy, with nothing to move.
 part of outline
 
 spec fn Outline.are_tops(self, tops: [Size?]) -> Bool {

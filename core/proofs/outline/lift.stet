@@ -1,4 +1,4 @@
-// The terms and lemmas that only the proofs in lift.stet use.
+// Shows that lifting's copies capture no name, and that each repeat ends up under one.
 part of outline
 
 // The list has just the nodes that hold this one, from the top down.
@@ -46,15 +46,6 @@ spec fn Outline.is_paired(self, node: Int, prefix: Text, copies: [(Size, Text)])
   }
 }
 
-// Any declaration that could be merged with an earlier one has another above it.
-spec fn Outline.hides_repeats(self, prefix: Text) -> Bool {
-  every node in root..@parents.size {
-    if @declared[node].has(prefix) and @shares_a_holder(node, prefix) {
-      declarer(@parents, @declared, @parents[node], prefix) is not none
-    }
-  }
-}
-
 // Nothing is removed, and only a prefix that has one meaning is added.
 spec fn Outline.only_copies(self, earlier: Outline) -> Bool {
   @parents == earlier.parents and every node in 0..@parents.size {
@@ -62,28 +53,6 @@ spec fn Outline.only_copies(self, earlier: Outline) -> Bool {
       @declared[node].get(prefix) == earlier.declared[node].get(prefix)
         or (@declared[node].has(prefix) and has_one_meaning(earlier.declared, prefix))
     }
-  }
-}
-
-spec fn Outline.is_without_redundant(
-  self,
-  node: Int,
-  stays: pure fn(Text) -> Bool,
-  kept: Bindings,
-) -> Bool {
-  every prefix: Text {
-    kept.get(prefix)
-      == if not stays(prefix) and @is_redundant(node, prefix) {
-        none
-      } else {
-        @declared[node].get(prefix)
-      }
-  }
-}
-
-spec fn Outline.drops_just_redundant(self, earlier: Outline, pinned: Set<Text>) -> Bool {
-  @parents == earlier.parents and every node in root..@parents.size {
-    earlier.is_without_redundant(node, prefix => pinned.has(prefix), @declared[node])
   }
 }
 
@@ -98,31 +67,12 @@ spec fn has_all_liftable(
   }
 }
 
-spec fn agrees_with(meanings: Bindings, bindings: Bindings) -> Bool {
-  every prefix, namespace in bindings {
-    if meanings.has(prefix) { meanings.get(prefix) == namespace }
-  }
-}
-
 spec fn only_adds(added: Bindings, before: [Bindings], after: [Bindings]) -> Bool {
   after.size == before.size and every node in 0..after.size {
     every prefix: Text {
       after[node].get(prefix) == before[node].get(prefix)
         or (added.has(prefix) and after[node].get(prefix) == added.get(prefix))
     }
-  }
-}
-
-spec fn only_drops_redundant(
-  parents: [Size],
-  before: [Bindings],
-  node: Int,
-  after: Bindings,
-) -> Bool {
-  every prefix: Text {
-    after.get(prefix) == before[node].get(prefix)
-      or (not after.has(prefix)
-        and before[node].get(prefix) == meaning(parents, before, parents[node], prefix))
   }
 }
 
@@ -145,27 +95,6 @@ proof fn adding_keeps_meaning(
 
   if parents[node] < node {
     adding_keeps_meaning(added, parents, before, after, parents[node], prefix)
-  }
-}
-
-proof fn dropping_keeps_meaning(
-  parents: [Size],
-  before: [Bindings],
-  after: [Bindings],
-  node: Int,
-  prefix: Text,
-) {
-  require is_tree(parents) and before.size == parents.size and after.size == parents.size
-  require 0 <= node < parents.size and identical(after[outside], before[outside])
-  require every other in root..parents.size {
-    only_drops_redundant(parents, before, other, after[other])
-  }
-
-  claim meaning(parents, after, node, prefix) == meaning(parents, before, node, prefix)
-  decreases node
-
-  if parents[node] < node {
-    dropping_keeps_meaning(parents, before, after, parents[node], prefix)
   }
 }
 
@@ -208,23 +137,6 @@ proof fn copies_hide_repeats(
   }
 }
 
-// A declaration in the node's branch, if there is one.
-spec fn Outline.original_of(self, top: Int, prefix: Text) -> Int {
-  claim if any node in root..@parents.size {
-    @declared[node].has(prefix) and is_within(@parents, node, top)
-  } {
-    root <= result < @parents.size
-      and @declared[result].has(prefix)
-      and is_within(@parents, result, top)
-  }
-
-  for node in root..@parents.size {
-    if @declared[node].has(prefix) and is_within(@parents, node, top) { return node }
-  }
-
-  top
-}
-
 // Somewhere from `first` to `second`, one declaration is before `cut` and the next isn't. The copy
 // that they share is above `cut`.
 proof fn cut_is_covered(
@@ -265,37 +177,4 @@ proof fn cut_is_covered(
       }
     }
   }
-}
-
-proof fn dropping_keeps_clashes(
-  parents: [Size],
-  before: [Bindings],
-  after: [Bindings],
-  prefix: Text,
-) {
-  require before.size == parents.size and after.size == parents.size
-  require every node in 0..parents.size {
-    meaning(parents, after, node, prefix) == meaning(parents, before, node, prefix)
-  }
-
-  claim has_one_meaning(after, prefix) == has_one_meaning(before, prefix)
-}
-
-proof fn no_repeat_is_left(copied: Outline, after: Outline, pinned: Set<Text>) {
-  require after.drops_just_redundant(copied, pinned) and after.has_same_clashes(copied)
-  require after.can_declare == copied.can_declare
-  require every node in 0..after.parents.size {
-    every prefix: Text {
-      meaning(after.parents, after.declared, node, prefix)
-        == meaning(after.parents, copied.declared, node, prefix)
-    }
-  }
-
-  require every prefix: Text {
-    if not pinned.has(prefix) and has_one_meaning(copied.declared, prefix) {
-      copied.hides_repeats(prefix)
-    }
-  }
-
-  claim after.has_no_repeats(pinned)
 }

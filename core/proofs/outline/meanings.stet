@@ -64,3 +64,26 @@ pub proof fn kept_pins_are_carried(before: Outline, after: Outline, pinned: Set<
     same_declarer(after.parents, before.declared, after.declared, node, prefix)
   }
 }
+
+spec fn agrees_with(meanings: Bindings, bindings: Bindings) -> Bool {
+  every prefix, namespace in bindings {
+    if meanings.has(prefix) { meanings.get(prefix) == namespace }
+  }
+}
+
+// A declaration in the node's branch, if there is one.
+spec fn Outline.original_of(self, top: Int, prefix: Text) -> Int {
+  claim if any node in root..@parents.size {
+    @declared[node].has(prefix) and is_within(@parents, node, top)
+  } {
+    root <= result < @parents.size
+      and @declared[result].has(prefix)
+      and is_within(@parents, result, top)
+  }
+
+  for node in root..@parents.size {
+    if @declared[node].has(prefix) and is_within(@parents, node, top) { return node }
+  }
+
+  top
+}

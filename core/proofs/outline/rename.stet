@@ -1,4 +1,4 @@
-// The terms and lemmas that only the proofs in rename.stet use.
+// Shows that renaming clashes keeps an outline's meanings.
 part of outline
 
 spec fn Naming.extends(self, earlier: Naming) -> Bool {

@@ -1,4 +1,5 @@
-// The terms and lemmas that only the proofs in restyle.stet use.
+// Shows that restyling keeps an outline's meanings, leaves it tidy and in style, and lists just the
+// changes that it made.
 part of outline
 
 spec fn Styling.is_for(self, style: Style, pinned: Set<Text>, reserved: Set<Text>) -> Bool {

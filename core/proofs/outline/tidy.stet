@@ -1,4 +1,4 @@
-// Shows that the later steps of tidying don't undo the first.
+// Shows that renaming and lifting don't leave a declaration unused, in tidying or in restyling.
 part of outline
 
 // Renaming can leave a declaration unused, by giving its prefix to one further down. But a name
