@@ -44,38 +44,38 @@ fn Outline.remove_redundant_except(edit self, stays: pure fn(Int, Text) -> Bool)
   claim if is_done { identical(self, old self) }
 
   hidden = @resolve().hidden
-  var declared: List<Bindings> = [@declared[outside]]
-  for node in root..@declared.size {
-    invariant declared.size == node and identical(declared[outside], @declared[outside])
-    invariant every done in root..node {
-      @is_without_redundant(done, prefix => stays(done, prefix), declared[done])
+  spec before = @declared
+
+  // Going backward, a node is done while its ancestors still have the declarations that it hides.
+  for node in reverse root..@declared.size {
+    invariant @declared.size == before.size
+    invariant every waiting in 0..node { identical(@declared[waiting], before[waiting]) }
+    invariant every done in node..before.size {
+      (old self).is_without_redundant(done, prefix => stays(done, prefix), @declared[done])
     }
 
-    invariant if is_done { identical(declared, @declared[..node]) }
+    invariant if is_done { identical(@declared, before) }
 
-    declared.push(filtered(@declared[node], (prefix, namespace) => {
+    var kept = replace(edit @declared[node], Bindings())
+    keep_only(edit kept, (prefix, namespace) => {
       outer = hidden[node].get(prefix) else return true
       stays(node, prefix) or @declared[outer][prefix] != namespace
-    }))
+    })
+
+    @declared[node] = kept
   }
 
   prove every node in 0..@parents.size {
     every prefix: Text {
-      meaning(@parents, declared, node, prefix) == meaning(@parents, @declared, node, prefix)
+      meaning(@parents, @declared, node, prefix) == meaning(@parents, before, node, prefix)
     }
   } by {
-    dropping_keeps_meaning(@parents, @declared, declared, node, prefix)
+    dropping_keeps_meaning(@parents, before, @declared, node, prefix)
   }
 
-  @declared = declared
   prove every prefix: Text {
     has_one_meaning(@declared, prefix) == has_one_meaning((old self).declared, prefix)
   } by {
     dropping_keeps_clashes(@parents, (old self).declared, @declared, prefix)
   }
-}
-
-// Like `filter`, but the prover can see that it returns the same map if it leaves nothing out.
-fn filtered(bindings: Bindings, is_kept: pure fn(Text, Text) -> Bool) -> Bindings {
-  if bindings.all(is_kept) { bindings } else { bindings.filter(is_kept) }
 }
