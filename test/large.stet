@@ -29,21 +29,21 @@ type Shape = wide | deep
 data Mix { prefix_count: Int, namespace_count: Int }
 
 fn build(shape: Shape, mix: Mix) -> Item {
-  var top = Item {}
+  var document = Item {}
   for number in 0..node_count {
     prefix = "p{number % mix.prefix_count}x"
     namespace = "urn:example:{number % mix.namespace_count}"
     var item = Item { declared: [Declaration { prefix, namespace }], used: [prefix] }
     match shape {
-      :wide => top.below.push(item)
+      :wide => document.below.push(item)
       :deep => {
-        item.below = top.below.take()
-        top.below.push(item)
+        item.below = document.below.take()
+        document.below.push(item)
       }
     }
   }
 
-  top
+  document
 }
 
 fn meanings(document: Item) -> List<Text> {

@@ -125,7 +125,7 @@ fn renamed_names(call: Call, take node: Copier) -> List<Text> fails Problem {
   document.below[0].used
 }
 
-fn has_no_repeat(names: [Text]) -> Bool {
+fn lists_each_once(names: [Text]) -> Bool {
   names.all(name => names.count(each => each == name) == 1)
 }
 
@@ -143,7 +143,7 @@ test "a renamed node has as many names as before, or lists each prefix once, or 
   careless = Copier { ..careful, occasion: Occasion.all[rng.below(Occasion.all.size)], copies }
   after = copied(wanted, copies)
   is_counted_right = after.size == before.size
-    or (after.size < before.size and has_no_repeat(before) and has_no_repeat(after))
+    or (after.size < before.size and lists_each_once(before) and lists_each_once(after))
 
   if is_counted_right and Set.of(after) == Set.of(wanted) {
     expect renamed_names(call, careless) == after

@@ -77,16 +77,16 @@ test "every branch of a random tree keeps its meanings, pins and content when it
   rules = random_rules(edit rng)
   document = random_tree(edit rng, rules)
   all = views(document, rules)
-  for top in all {
-    branch = extract(document, top.path, rules) catch problem {
+  for place in all {
+    branch = extract(document, place.path, rules) catch problem {
       :cannot_declare(prefix) = problem.reason else fail problem
-      expect top.is_bare and top.meaning(prefix) != rules.built_in.get(prefix)
+      expect place.is_bare and place.meaning(prefix) != rules.built_in.get(prefix)
       continue
     }
 
-    before = all.filter(view => view.is_under(top.path))
+    before = all.filter(view => view.is_under(place.path))
     after = views(branch, rules)
-    expect after.map(view => (top.path + view.path, view.used, view.meanings()))
+    expect after.map(view => (place.path + view.path, view.used, view.meanings()))
       == before.map(view => (view.path, view.used, view.meanings()))
     for at, was in before {
       expect after[at].content == was.content and after[at].is_bare == was.is_bare

@@ -50,8 +50,9 @@ test "in a random tree, no lower node could hold a lifted declaration" (seed: u6
   for at, home in views(document, rules) {
     for each in home.declared.filter(each => not before[at].declares(each.prefix)) {
       merged = before.filter(view => view.is_under(home.path) and view.declares(each.prefix))
-      nearest =
-        before.last_where(top => not top.is_bare and merged.all(view => view.is_under(top.path)))
+      nearest = before.last_where(
+        holder => not holder.is_bare and merged.all(view => view.is_under(holder.path))
+      )
 
       expect merged.size >= 2 and nearest?.path == home.path
     }

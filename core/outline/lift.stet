@@ -37,7 +37,7 @@ fn Outline.copy_to_ancestors(edit self, pinned: Set<Text>) {
     // A copy can't capture a name, since it agrees with every other declaration of its prefix.
     invariant only_adds(liftable, before, @declared) and @keeps_bare_nodes(old self)
     invariant @lifts_no_higher(old self)
-    invariant every (top, its_prefix) in copies[..at] { @declared[top].has(its_prefix) }
+    invariant every (holder, its_prefix) in copies[..at] { @declared[holder].has(its_prefix) }
 
     @declared[ancestor][prefix] = liftable[prefix]
   }
@@ -177,10 +177,10 @@ fn Outline.step_to(self, node: Size, edit open: List<Size>) {
     open.pop()
   }
 
-  prove every top in 0..=@parents[node] {
-    is_within(@parents, node - 1, top) == is_within(@parents, @parents[node], top)
+  prove every ancestor in 0..=@parents[node] {
+    is_within(@parents, node - 1, ancestor) == is_within(@parents, @parents[node], ancestor)
   } by {
-    branch_is_run(@parents, node - 1, top)
+    branch_is_run(@parents, node - 1, ancestor)
   }
 
   if @can_declare[node] { open.push(node) }
@@ -190,15 +190,15 @@ fn Outline.nearest_holder(self, first: Size, second: Size, open: [Size]) -> Size
   claim if root <= first < second < @parents.size and @are_holders(second, open) {
     match result {
       some(ancestor) => @is_nearest_holder(ancestor, first, second)
-      none => every top in root..@parents.size { not @holds_both(top, first, second) }
+      none => every holder in root..@parents.size { not @holds_both(holder, first, second) }
     }
   }
 
   // A branch is a run of numbers, so an open node that starts no later than `first` contains it.
-  prove every top in open {
-    if top <= first <= second and @holds(top, second) { is_within(@parents, first, top) }
+  prove every holder in open {
+    if holder <= first <= second and @holds(holder, second) { is_within(@parents, first, holder) }
   } by {
-    between_is_within(@parents, top, first, second)
+    between_is_within(@parents, holder, first, second)
   }
 
   shared_count = open.partition_point(ancestor => ancestor <= first)

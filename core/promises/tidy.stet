@@ -5,7 +5,7 @@ pub spec fn is_tidy<T: Node>(tree: T, rules: Rules) -> Bool {
   has_nothing_unused(tree, rules)
     and has_no_clashes(tree, rules)
     and has_no_repeats(tree, rules)
-    and has_no_duplicates(tree)
+    and has_nothing_doubled(tree)
 }
 
 pub spec fn has_nothing_unused<T: Node>(tree: T, rules: Rules) -> Bool {
@@ -35,7 +35,7 @@ pub spec fn has_no_repeats<T: Node>(tree: T, rules: Rules) -> Bool {
 }
 
 // No node makes the same declaration twice.
-pub spec fn has_no_duplicates<T: Node>(tree: T) -> Bool {
+pub spec fn has_nothing_doubled<T: Node>(tree: T) -> Bool {
   every path: List<Int> {
     if node_at(tree, path) is some(node) { declares_each_once(node) }
   }
@@ -74,10 +74,10 @@ pub spec fn has_one_meaning<T: Node>(tree: T, rules: Rules, prefix: Text) -> Boo
 // Another node declares the prefix too, and some node that can declare has both in its branch.
 pub spec fn shares_a_holder<T: Node>(tree: T, path: [Int], prefix: Text) -> Bool {
   any other: List<Int> {
-    other != path and declared_at(tree, other, prefix) is not none and any top: List<Int> {
-      top.is_prefix_of(path)
-        and top.is_prefix_of(other)
-        and node_at(tree, top) is some(node)
+    other != path and declared_at(tree, other, prefix) is not none and any holder: List<Int> {
+      holder.is_prefix_of(path)
+        and holder.is_prefix_of(other)
+        and node_at(tree, holder) is some(node)
         and node.can_declare()
     }
   }

@@ -4,9 +4,9 @@ part of trees
 // Makes a tree that was read as `original` match `outline`. A tree that already matches isn't
 // edited, and nor are the declarations and names of a node that does.
 pub fn write_outline<T: Node>(edit tree: T, original: Outline, outline: Outline, rules: Rules) {
-  claim mirrors(outline, tree) and has_no_duplicates(outline, tree)
+  claim mirrors(outline, tree) and has_nothing_doubled(outline, tree)
   claim if mirrors(outline, old tree)
-      and has_no_duplicates(outline, old tree)
+      and has_nothing_doubled(outline, old tree)
       and keeps_order(outline, old tree) {
     identical(tree, old tree)
   }
@@ -34,7 +34,7 @@ fn edit_nodes<T: Node>(edit tree: T, original: Outline, outline: Outline, rules:
 
 // This comes after all of the edits, since a careless edit to one node can undo another.
 fn read_back<T: Node>(tree: T, original: Outline, outline: Outline) {
-  claim mirrors(outline, tree) and has_no_duplicates(outline, tree)
+  claim mirrors(outline, tree) and has_nothing_doubled(outline, tree)
 
   if not matches(tree, outline, in_order: false) {
     panic("a node didn't keep the declarations, prefixes or children that it was given")
@@ -60,17 +60,17 @@ fn check_name_counts<T: Node>(tree: T, original: Outline, outline: Outline) {
 // A node that lists each prefix once has fewer to list if two of them were merged.
 fn check_name_count(before: [Text], after: [Text]) {
   if after.size == before.size { return }
-  if after.size > before.size or has_repeats(before) or has_repeats(after) {
+  if after.size > before.size or lists_a_prefix_twice(before) or lists_a_prefix_twice(after) {
     panic("a node gained or lost a name when it was renamed")
   }
 }
 
-fn has_repeats(prefixes: [Text]) -> Bool { Set.of(prefixes).size < prefixes.size }
+fn lists_a_prefix_twice(prefixes: [Text]) -> Bool { Set.of(prefixes).size < prefixes.size }
 
 fn matches<T: Node>(tree: T, outline: Outline, in_order: Bool) -> Bool {
   claim result
     == (mirrors(outline, tree)
-      and has_no_duplicates(outline, tree)
+      and has_nothing_doubled(outline, tree)
       and (not in_order or keeps_order(outline, tree)))
 
   if outline.parents.size == root { return false }

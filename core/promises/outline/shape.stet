@@ -17,13 +17,13 @@ pub spec fn is_open(parents: [Size], node: Int) -> Bool {
   0 <= node < parents.size and every later in node + 1..parents.size { parents[later] >= node }
 }
 
-// The node is `top`, or a descendant of it.
-pub spec fn is_within(parents: [Size], node: Int, top: Int) -> Bool {
-  claim if result { 0 <= top <= node < parents.size }
+// The node is `ancestor`, or a descendant of it.
+pub spec fn is_within(parents: [Size], node: Int, ancestor: Int) -> Bool {
+  claim if result { 0 <= ancestor <= node < parents.size }
   decreases node
 
   if not 0 <= node < parents.size { return false }
-  node == top or (parents[node] < node and is_within(parents, parents[node], top))
+  node == ancestor or (parents[node] < node and is_within(parents, parents[node], ancestor))
 }
 
 // Each node is listed among its parent's children, at its position, and nowhere else.

@@ -45,7 +45,7 @@ pub spec fn Outline.could_merge(self, node: Int, prefix: Text) -> Bool {
 pub spec fn Outline.shares_a_holder(self, node: Int, prefix: Text) -> Bool {
   any first in root..node {
     @declared[first].has(prefix)
-      and any top in root..@parents.size { @holds_both(top, first, node) }
+      and any holder in root..@parents.size { @holds_both(holder, first, node) }
   }
 }
 
@@ -66,27 +66,27 @@ pub spec fn Outline.lifts_no_higher(self, earlier: Outline) -> Bool {
   }
 }
 
-pub spec fn Outline.is_home_for(self, top: Int, prefix: Text) -> Bool {
+pub spec fn Outline.is_home_for(self, holder: Int, prefix: Text) -> Bool {
   any second in root..@parents.size {
     any first in root..second {
       @declared[first].has(prefix)
         and @declared[second].has(prefix)
-        and @is_nearest_holder(top, first, second)
+        and @is_nearest_holder(holder, first, second)
     }
   }
 }
 
 // Of two ancestors, the one with the higher number is the nearer.
-pub spec fn Outline.is_nearest_holder(self, top: Int, first: Int, second: Int) -> Bool {
-  @holds_both(top, first, second)
-    and every lower in top + 1..@parents.size { not @holds_both(lower, first, second) }
+pub spec fn Outline.is_nearest_holder(self, holder: Int, first: Int, second: Int) -> Bool {
+  @holds_both(holder, first, second)
+    and every lower in holder + 1..@parents.size { not @holds_both(lower, first, second) }
 }
 
-pub spec fn Outline.holds_both(self, top: Int, first: Int, second: Int) -> Bool {
-  @holds(top, first) and @holds(top, second)
+pub spec fn Outline.holds_both(self, holder: Int, first: Int, second: Int) -> Bool {
+  @holds(holder, first) and @holds(holder, second)
 }
 
-// `top` can make a declaration that would be in scope on the node.
-pub spec fn Outline.holds(self, top: Int, node: Int) -> Bool {
-  root <= top < @parents.size and @can_declare[top] and is_within(@parents, node, top)
+// `holder` can make a declaration that would be in scope on the node.
+pub spec fn Outline.holds(self, holder: Int, node: Int) -> Bool {
+  root <= holder < @parents.size and @can_declare[holder] and is_within(@parents, node, holder)
 }

@@ -1,12 +1,12 @@
 // Shows that lifting's copies capture no name, and that each repeat ends up under one.
 part of outline
 
-// The list has just the nodes that hold this one, from the top down.
+// The list has just the nodes that hold this one, highest first.
 spec fn Outline.are_holders(self, node: Int, open: [Size]) -> Bool {
   open.is_sorted()
-    and (every top in open { @holds(top, node) })
-    and every top in root..@parents.size {
-      if @holds(top, node) { open.has(top) }
+    and (every holder in open { @holds(holder, node) })
+    and every holder in root..@parents.size {
+      if @holds(holder, node) { open.has(holder) }
     }
 }
 
@@ -31,15 +31,15 @@ spec fn previous_declarer(declared: [Bindings], node: Int, prefix: Text) -> Int?
 }
 
 spec fn Outline.are_homes(self, copies: [(Size, Text)], liftable: Bindings) -> Bool {
-  every (top, prefix) in copies { liftable.has(prefix) and @is_home_for(top, prefix) }
+  every (holder, prefix) in copies { liftable.has(prefix) and @is_home_for(holder, prefix) }
 }
 
 // If one copy could stand for this node's declaration and the one before, the list has such a copy.
 spec fn Outline.is_paired(self, node: Int, prefix: Text, copies: [(Size, Text)]) -> Bool {
   if @declared[node].has(prefix) and previous_declarer(@declared, node, prefix) is some(previous) {
-    (every top in root..@parents.size { not @holds_both(top, previous, node) })
-      or any (top, its_prefix) in copies {
-        its_prefix == prefix and @holds_both(top, previous, node)
+    (every holder in root..@parents.size { not @holds_both(holder, previous, node) })
+      or any (holder, its_prefix) in copies {
+        its_prefix == prefix and @holds_both(holder, previous, node)
       }
   } else {
     true
@@ -106,8 +106,8 @@ proof fn copies_hide_repeats(
 ) {
   require after.lifts_no_higher(before) and after.can_declare == before.can_declare
   require every node in root..before.parents.size { before.is_paired(node, prefix, copies) }
-  require every (top, its_prefix) in copies {
-    top < after.parents.size and after.declared[top].has(its_prefix)
+  require every (holder, its_prefix) in copies {
+    holder < after.parents.size and after.declared[holder].has(its_prefix)
   }
 
   claim after.hides_repeats(prefix)
@@ -115,10 +115,10 @@ proof fn copies_hide_repeats(
   spec parents = before.parents
   prove every node in root..parents.size {
     every first in root..node {
-      every top in root..parents.size {
+      every holder in root..parents.size {
         if after.declared[node].has(prefix)
             and after.declared[first].has(prefix)
-            and after.holds_both(top, first, node) {
+            and after.holds_both(holder, first, node) {
           declarer(parents, after.declared, parents[node], prefix) is not none
         }
       }
@@ -126,13 +126,13 @@ proof fn copies_hide_repeats(
   } by {
     early = before.original_of(first, prefix)
     late = before.original_of(node, prefix)
-    within_is_transitive(parents, early, first, top)
-    within_is_transitive(parents, late, node, top)
+    within_is_transitive(parents, early, first, holder)
+    within_is_transitive(parents, late, node, holder)
     if early >= node {
       between_is_within(parents, first, node, early)
       declared_above(parents, after.declared, parents[node], first, prefix)
     } else {
-      cut_is_covered(before, after, copies, prefix, top, early, node, late)
+      cut_is_covered(before, after, copies, prefix, holder, early, node, late)
     }
   }
 }
@@ -144,7 +144,7 @@ proof fn cut_is_covered(
   after: Outline,
   copies: [(Size, Text)],
   prefix: Text,
-  top: Int,
+  holder: Int,
   first: Int,
   cut: Int,
   second: Int,
@@ -156,16 +156,16 @@ proof fn cut_is_covered(
   }
 
   require root <= first < cut <= second < before.parents.size
-    and before.holds_both(top, first, second)
+    and before.holds_both(holder, first, second)
   require before.declared[first].has(prefix) and before.declared[second].has(prefix)
   claim declarer(after.parents, after.declared, after.parents[cut], prefix) is not none
   decreases second
 
   spec parents = before.parents
   if previous_declarer(before.declared, second, prefix) is some(previous) {
-    between_is_within(parents, top, previous, second)
+    between_is_within(parents, holder, previous, second)
     if previous >= cut {
-      cut_is_covered(before, after, copies, prefix, top, first, cut, previous)
+      cut_is_covered(before, after, copies, prefix, holder, first, cut, previous)
     } else {
       prove every (home, its_prefix) in copies {
         if its_prefix == prefix and before.holds_both(home, previous, second) {

@@ -15,12 +15,18 @@ spec fn Outline.are_among(self, node: Int, prefixes: [Text], needed: Set<(Int, T
 }
 
 // A prefix that's declared on or above a node resolves there, or nearer.
-proof fn declared_above(parents: [Size], declared: [Bindings], node: Int, top: Int, prefix: Text) {
+proof fn declared_above(
+  parents: [Size],
+  declared: [Bindings],
+  node: Int,
+  ancestor: Int,
+  prefix: Text,
+) {
   require declared.size == parents.size
-    and is_within(parents, node, top)
-    and declared[top].has(prefix)
+    and is_within(parents, node, ancestor)
+    and declared[ancestor].has(prefix)
   claim declarer(parents, declared, node, prefix) is some(source)
-    and is_within(parents, source, top)
+    and is_within(parents, source, ancestor)
 }
 
 proof fn declarer_is_above(parents: [Size], declared: [Bindings], node: Int, prefix: Text) {
@@ -72,18 +78,18 @@ spec fn agrees_with(meanings: Bindings, bindings: Bindings) -> Bool {
 }
 
 // A declaration in the node's branch, if there is one.
-spec fn Outline.original_of(self, top: Int, prefix: Text) -> Int {
+spec fn Outline.original_of(self, ancestor: Int, prefix: Text) -> Int {
   claim if any node in root..@parents.size {
-    @declared[node].has(prefix) and is_within(@parents, node, top)
+    @declared[node].has(prefix) and is_within(@parents, node, ancestor)
   } {
     root <= result < @parents.size
       and @declared[result].has(prefix)
-      and is_within(@parents, result, top)
+      and is_within(@parents, result, ancestor)
   }
 
   for node in root..@parents.size {
-    if @declared[node].has(prefix) and is_within(@parents, node, top) { return node }
+    if @declared[node].has(prefix) and is_within(@parents, node, ancestor) { return node }
   }
 
-  top
+  ancestor
 }

@@ -84,16 +84,16 @@ proof fn renaming_keeps_names_below(naming: Naming, before: Outline, after: Outl
 
   claim after.has_names_below(naming.reserved)
 
-  prove every top in root..before.parents.size {
+  prove every home in root..before.parents.size {
     every node in 0..before.parents.size {
       every at, prefix in before.used[node] {
-        if declarer(before.parents, before.declared, node, prefix) == top {
-          after.has_name_below(top, naming.prefix_for(prefix, before.declared[top][prefix]))
+        if declarer(before.parents, before.declared, node, prefix) == home {
+          after.has_name_below(home, naming.prefix_for(prefix, before.declared[home][prefix]))
         }
       }
     }
   } by {
     declarer_is_above(before.parents, before.declared, node, prefix)
-    prove after.used[node][at] == naming.prefix_for(prefix, before.declared[top][prefix])
+    prove after.used[node][at] == naming.prefix_for(prefix, before.declared[home][prefix])
   }
 }

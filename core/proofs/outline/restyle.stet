@@ -257,24 +257,24 @@ proof fn restyling_keeps_names_below(styling: Styling, before: Outline, after: O
   claim after.uses_its_built_ins(styling.pinned, styling.naming.reserved)
 
   spec parents = before.parents
-  prove every top in root..parents.size {
-    every prefix, namespace in before.declared[top] {
+  prove every home in root..parents.size {
+    every prefix, namespace in before.declared[home] {
       if not styling.pinned.has(prefix) {
-        after.has_name_below(top, styling.prefix_for(prefix, namespace))
+        after.has_name_below(home, styling.prefix_for(prefix, namespace))
       }
     }
   } by {
-    name_stays_below(styling, before, after, top, prefix)
+    name_stays_below(styling, before, after, home, prefix)
   }
 
-  prove every top in root..parents.size {
-    every prefix, _ in after.declared[top] {
+  prove every home in root..parents.size {
+    every prefix, _ in after.declared[home] {
       if styling.naming.reserved.has(prefix) and not styling.pinned.has(prefix) {
-        after.is_used(top, prefix)
+        after.is_used(home, prefix)
       }
     }
   } by {
-    built_in_stays_used(styling, before, after, top, prefix)
+    built_in_stays_used(styling, before, after, home, prefix)
   }
 }
 
@@ -282,21 +282,21 @@ proof fn name_stays_below(
   styling: Styling,
   before: Outline,
   after: Outline,
-  top: Int,
+  home: Int,
   prefix: Text,
 ) {
-  require after.is_restyled(before, styling) and before.is_used(top, prefix)
-  claim after.has_name_below(top, styling.prefix_for(prefix, before.declared[top][prefix]))
+  require after.is_restyled(before, styling) and before.is_used(home, prefix)
+  claim after.has_name_below(home, styling.prefix_for(prefix, before.declared[home][prefix]))
 
   prove every node in 0..before.parents.size {
     every at, name in before.used[node] {
-      if name == prefix and declarer(before.parents, before.declared, node, prefix) == top {
-        after.has_name_below(top, styling.prefix_for(prefix, before.declared[top][prefix]))
+      if name == prefix and declarer(before.parents, before.declared, node, prefix) == home {
+        after.has_name_below(home, styling.prefix_for(prefix, before.declared[home][prefix]))
       }
     }
   } by {
     declarer_is_above(before.parents, before.declared, node, prefix)
-    prove after.used[node][at] == styling.prefix_for(prefix, before.declared[top][prefix])
+    prove after.used[node][at] == styling.prefix_for(prefix, before.declared[home][prefix])
   }
 }
 
@@ -305,25 +305,25 @@ proof fn built_in_stays_used(
   styling: Styling,
   before: Outline,
   after: Outline,
-  top: Int,
+  home: Int,
   prefix: Text,
 ) {
   require styling.is_sound() and after.is_restyled(before, styling)
   require before.has_nothing_unused(styling.pinned)
-  require root <= top < after.parents.size and after.declared[top].has(prefix)
+  require root <= home < after.parents.size and after.declared[home].has(prefix)
   require styling.naming.reserved.has(prefix) and not styling.pinned.has(prefix)
-  claim after.is_used(top, prefix)
+  claim after.is_used(home, prefix)
 
   spec parents = before.parents
   prove every node in 0..parents.size {
     if after.declared[node].has(prefix) { before.declared[node].has(prefix) }
   }
 
-  prove styling.prefix_for(prefix, before.declared[top][prefix]) == prefix
+  prove styling.prefix_for(prefix, before.declared[home][prefix]) == prefix
   prove every node in 0..parents.size {
     every at, name in before.used[node] {
-      if name == prefix and declarer(parents, before.declared, node, prefix) == top {
-        after.is_used(top, prefix)
+      if name == prefix and declarer(parents, before.declared, node, prefix) == home {
+        after.is_used(home, prefix)
       }
     }
   } by {

@@ -10,8 +10,8 @@ pub spec fn Outline.has_names_below(self, reserved: Set<Text>) -> Bool {
   }
 }
 
-pub spec fn Outline.has_name_below(self, top: Int, prefix: Text) -> Bool {
-  any node in 0..@parents.size { @used[node].has(prefix) and is_within(@parents, node, top) }
+pub spec fn Outline.has_name_below(self, home: Int, prefix: Text) -> Bool {
+  any node in 0..@parents.size { @used[node].has(prefix) and is_within(@parents, node, home) }
 }
 
 proof fn nothing_becomes_unused(
@@ -28,12 +28,12 @@ proof fn nothing_becomes_unused(
   require lifted.has_no_repeats(pinned)
   claim lifted.has_nothing_unused(pinned)
 
-  prove every top in root..renamed.parents.size {
-    every prefix, _ in renamed.declared[top] {
-      if reserved.has(prefix) and not pinned.has(prefix) { renamed.is_used(top, prefix) }
+  prove every home in root..renamed.parents.size {
+    every prefix, _ in renamed.declared[home] {
+      if reserved.has(prefix) and not pinned.has(prefix) { renamed.is_used(home, prefix) }
     }
   } by {
-    still_used(trimmed, renamed, top, prefix)
+    still_used(trimmed, renamed, home, prefix)
   }
 
   lifting_leaves_nothing_unused(renamed, lifted, pinned, reserved)
@@ -41,9 +41,9 @@ proof fn nothing_becomes_unused(
 
 // Each declaration of a built-in prefix is used, unless it's pinned.
 spec fn Outline.uses_its_built_ins(self, pinned: Set<Text>, reserved: Set<Text>) -> Bool {
-  every top in root..@parents.size {
-    every prefix, _ in @declared[top] {
-      if reserved.has(prefix) and not pinned.has(prefix) { @is_used(top, prefix) }
+  every home in root..@parents.size {
+    every prefix, _ in @declared[home] {
+      if reserved.has(prefix) and not pinned.has(prefix) { @is_used(home, prefix) }
     }
   }
 }
@@ -62,88 +62,88 @@ proof fn lifting_leaves_nothing_unused(
   claim lifted.has_nothing_unused(pinned)
 
   spec parents = lifted.parents
-  prove every top in root..parents.size {
-    every prefix, _ in renamed.declared[top] {
-      if not pinned.has(prefix) { renamed.has_name_below(top, prefix) }
+  prove every home in root..parents.size {
+    every prefix, _ in renamed.declared[home] {
+      if not pinned.has(prefix) { renamed.has_name_below(home, prefix) }
     }
   } by {
-    if reserved.has(prefix) { user_is_below(renamed, top, prefix) }
+    if reserved.has(prefix) { user_is_below(renamed, home, prefix) }
   }
 
-  prove every top in root..parents.size {
-    every prefix, _ in lifted.declared[top] {
-      if not pinned.has(prefix) { lifted.is_used(top, prefix) }
+  prove every home in root..parents.size {
+    every prefix, _ in lifted.declared[home] {
+      if not pinned.has(prefix) { lifted.is_used(home, prefix) }
     }
   } by {
     if has_one_meaning(renamed.declared, prefix) {
-      if not renamed.declared[top].has(prefix) { home_has_name_below(renamed, top, prefix) }
-      name_below_is_user(lifted, top, prefix)
+      if not renamed.declared[home].has(prefix) { home_has_name_below(renamed, home, prefix) }
+      name_below_is_user(lifted, home, prefix)
     } else {
-      still_used(renamed, lifted, top, prefix)
+      still_used(renamed, lifted, home, prefix)
     }
   }
 }
 
 // A declaration stays in use if no name or declaration is put between it and its names.
-proof fn still_used(before: Outline, after: Outline, top: Int, prefix: Text) {
-  require after.parents == before.parents and 0 <= top < after.parents.size
-  require before.is_used(top, prefix) and after.declared[top].has(prefix)
+proof fn still_used(before: Outline, after: Outline, home: Int, prefix: Text) {
+  require after.parents == before.parents and 0 <= home < after.parents.size
+  require before.is_used(home, prefix) and after.declared[home].has(prefix)
   require every node in 0..after.parents.size {
     (not after.declared[node].has(prefix) or before.declared[node].has(prefix))
       and (after.used[node].has(prefix) or not before.used[node].has(prefix))
   }
 
-  claim after.is_used(top, prefix)
+  claim after.is_used(home, prefix)
 
   prove every node in 0..after.parents.size {
-    if declarer(after.parents, before.declared, node, prefix) == top {
-      declarer(after.parents, after.declared, node, prefix) == top
+    if declarer(after.parents, before.declared, node, prefix) == home {
+      declarer(after.parents, after.declared, node, prefix) == home
     }
   }
 }
 
-proof fn user_is_below(outline: Outline, top: Int, prefix: Text) {
-  require outline.is_used(top, prefix)
-  claim outline.has_name_below(top, prefix)
+proof fn user_is_below(outline: Outline, home: Int, prefix: Text) {
+  require outline.is_used(home, prefix)
+  claim outline.has_name_below(home, prefix)
 
   prove every node in 0..outline.parents.size {
-    if declarer(outline.parents, outline.declared, node, prefix) == top {
-      is_within(outline.parents, node, top)
+    if declarer(outline.parents, outline.declared, node, prefix) == home {
+      is_within(outline.parents, node, home)
     }
   }
 }
 
-proof fn home_has_name_below(outline: Outline, top: Int, prefix: Text) {
-  require outline.is_home_for(top, prefix)
+proof fn home_has_name_below(outline: Outline, home: Int, prefix: Text) {
+  require outline.is_home_for(home, prefix)
   require every node in root..outline.parents.size {
     if outline.declared[node].has(prefix) { outline.has_name_below(node, prefix) }
   }
 
-  claim outline.has_name_below(top, prefix)
+  claim outline.has_name_below(home, prefix)
 
-  spec source = outline.original_of(top, prefix)
+  spec source = outline.original_of(home, prefix)
   prove every node in 0..outline.parents.size {
-    if is_within(outline.parents, node, source) { is_within(outline.parents, node, top) }
+    if is_within(outline.parents, node, source) { is_within(outline.parents, node, home) }
   }
 }
 
-proof fn name_below_is_user(outline: Outline, top: Int, prefix: Text) {
-  require root <= top < outline.parents.size and outline.declared[top].has(prefix)
-  require outline.has_name_below(top, prefix) and has_one_meaning(outline.declared, prefix)
+proof fn name_below_is_user(outline: Outline, home: Int, prefix: Text) {
+  require root <= home < outline.parents.size and outline.declared[home].has(prefix)
+  require outline.has_name_below(home, prefix) and has_one_meaning(outline.declared, prefix)
   require every node in root..outline.parents.size {
     if outline.declared[node].has(prefix) { not outline.is_redundant(node, prefix) }
   }
 
-  claim outline.is_used(top, prefix)
+  claim outline.is_used(home, prefix)
 
   spec parents = outline.parents
   prove every node in 0..parents.size {
-    if is_within(parents, node, top) { declarer(parents, outline.declared, node, prefix) == top }
+    if is_within(parents, node, home) { declarer(parents, outline.declared, node, prefix) == home }
   } by {
-    // A nearer declaration would have the one on `top` above it, with the same namespace.
-    if declarer(parents, outline.declared, node, prefix) is some(source) and source != top {
-      declared_above(parents, outline.declared, node, top, prefix)
-      declared_above(parents, outline.declared, parents[source], top, prefix)
+    // A nearer declaration would have the one on `home` above it, with the same namespace.
+    if declarer(parents, outline.declared, node, prefix) is some(source) and source != home {
+      declared_above(parents, outline.declared, node, home, prefix)
+      declared_above(parents, outline.declared, parents[source], home, prefix)
       prove outline.is_redundant(source, prefix)
     }
   }

@@ -25,7 +25,7 @@ pub spec fn declares<T: Node>(node: T, bindings: Bindings) -> Bool {
   }
 }
 
-pub spec fn has_no_duplicates<T: Node>(outline: Outline, tree: T) -> Bool {
+pub spec fn has_nothing_doubled<T: Node>(outline: Outline, tree: T) -> Bool {
   every number in root..outline.parents.size {
     node_at(tree, outline.path_of(number)) is some(node) and documents.declares_each_once(node)
   }

@@ -5,7 +5,7 @@ pub proof fn tidiness_is_mirrored<T: Node>(outline: Outline, tree: T, rules: Rul
   require mirrors_document(outline, tree, rules)
   claim documents.has_nothing_unused(tree, rules) == outline.has_nothing_unused(rules.pinned)
   claim documents.has_no_repeats(tree, rules) == outline.has_no_repeats(rules.pinned)
-  claim documents.has_no_duplicates(tree) == has_no_duplicates(outline, tree)
+  claim documents.has_nothing_doubled(tree) == has_nothing_doubled(outline, tree)
   claim every prefix: Text {
     documents.has_one_meaning(tree, rules, prefix)
       == outlines.has_one_meaning(outline.declared, prefix)
@@ -82,20 +82,20 @@ proof fn holder_is_mirrored<T: Node>(outline: Outline, tree: T, number: Int, pre
     == any other in root..outline.parents.size {
       other != number
         and outline.declared[other].has(prefix)
-        and any top in root..outline.parents.size { outline.holds_both(top, other, number) }
+        and any holder in root..outline.parents.size { outline.holds_both(holder, other, number) }
     }
 
   paths_and_numbers_pair_up(outline, tree)
   declarations_are_mirrored(outline, tree, prefix)
   prove every node in root..outline.parents.size {
-    every top in root..outline.parents.size {
-      outline.holds(top, node)
-        == (outline.path_of(top).is_prefix_of(outline.path_of(node))
-          and node_at(tree, outline.path_of(top)) is some(holder)
-          and holder.can_declare())
+    every holder in root..outline.parents.size {
+      outline.holds(holder, node)
+        == (outline.path_of(holder).is_prefix_of(outline.path_of(node))
+          and node_at(tree, outline.path_of(holder)) is some(found)
+          and found.can_declare())
     }
   } by {
-    outlines.branches_are_prefixes(outline, node, top)
+    outlines.branches_are_prefixes(outline, node, holder)
   }
 }
 
