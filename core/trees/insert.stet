@@ -1,0 +1,110 @@
+// Inserts a graft's branch, and checks that the nodes above it are left as they were.
+part of trees
+
+// Returns what would be in scope around a branch that was inserted at `path`.
+pub fn surroundings_of_gap<T: Node>(document: T, path: [Int], built_in: Bindings) -> Bindings
+    fails Problem {
+  claim if succeeds {
+    not path.is_empty() and every prefix: Text {
+      result.get(prefix) == namespace_above(document, built_in, path, prefix)
+    }
+  }
+
+  claim if fails problem { documents.blocks_the_gap(problem, document, path) }
+
+  index = path.last() else fail Problem { path, reason: :no_such_place }
+  parent_path = path[..path.size - 1]
+  (parent, surroundings) = locate(
+    document, parent_path, built_in,
+  ) catch Problem { reason: :no_such_place, .. } {
+    fail Problem { path, reason: :no_such_place }
+  }
+
+  if not 0 <= index <= parent.children().size { fail Problem { path, reason: :no_such_place } }
+  scope_inside(parent, parent_path, surroundings)
+}
+
+// Makes a branch match its outline, and inserts it at a path that `surroundings_of_gap` accepted.
+// It fails if the parent turns out to be a node that can't have children.
+pub fn insert<T: Node>(
+  edit document: T,
+  path: [Int],
+  take branch: T,
+  original: Outline,
+  outline: Outline,
+  rules: Rules,
+) fails Problem {
+  claim if succeeds { stands_for(outline, document, path, rules) }
+  claim if fails problem { problem == Problem { path, reason: :no_such_place } }
+  claim documents.keeps_ancestors(old document, document, path, if succeeds { 1 } else { 0 })
+
+  var adapted = branch
+  edit_nodes(edit adapted, original, outline, rules)
+  if not try_insert(edit document, path, adapted) { fail Problem { path, reason: :no_such_place } }
+
+  (inserted, surroundings) = locate(document, path, rules.built_in) catch _ { ancestor_changed() }
+  if surroundings != outline.declared[outside] { ancestor_changed() }
+
+  read_back(inserted, original, outline)
+  proof mirror_stands_for(outline, inserted, document, path, rules)
+}
+
+// Returns false if the parent refuses the branch. The ancestors have been edited even then.
+fn try_insert<T: Node>(edit document: T, path: [Int], take branch: T) -> Bool {
+  claim documents.keeps_ancestors(old document, document, path, if result { 1 } else { 0 })
+
+  var wanted = ancestors_of(document, path), waiting: T? = branch
+  edit_at(edit document, path[..path.size - 1], (edit parent) => {
+    parent.edit_children((edit children) => {
+      if waiting.take() is some(child) { children.insert(path[path.size - 1], child) }
+    })
+  })
+
+  is_inserted = waiting is none
+  if is_inserted { wanted[path.size - 1].child_count += 1 }
+  if ancestors_of(document, path) != wanted { ancestor_changed() }
+  is_inserted
+}
+
+// What a node above a graft reports about itself.
+type Ancestor { declared: Bindings, used: Set<Text>, can_declare: Bool, child_count: Int }
+
+// Reads each node above a gap that `surroundings_of_gap` accepted, starting with the root.
+fn ancestors_of<T: Node>(document: T, path: [Int]) -> List<Ancestor> {
+  claim result.size == path.size and every depth in 0..path.size {
+    node_at(document, path[..depth]) is some(node) and result[depth].describes(node)
+  }
+
+  var node: read T = document, ancestors = List<Ancestor>()
+  for depth in 0..path.size {
+    invariant node_at(document, path[..max(depth - 1, 0)]) is some(found) and identical(node, found)
+    invariant ancestors.size == depth and every done in 0..depth {
+      node_at(document, path[..done]) is some(found) and ancestors[done].describes(found)
+    }
+
+    if depth > 0 {
+      node = node.children().get(path[depth - 1]) else ancestor_changed()
+    }
+
+    declared = bindings_of(node) catch _ { ancestor_changed() }
+    ancestors.push(Ancestor {
+      declared,
+      used: Set.of(node.prefixes()),
+      can_declare: node.can_declare(),
+      child_count: node.children().size,
+    })
+  }
+
+  ancestors
+}
+
+spec fn Ancestor.describes<T: Node>(self, node: T) -> Bool {
+  declares(node, @declared)
+    and node.can_declare() == @can_declare
+    and node.children().size == @child_count
+    and every prefix: Text { node.prefixes().has(prefix) == @used.has(prefix) }
+}
+
+fn ancestor_changed() -> never {
+  panic("a node above a graft didn't keep its declarations, prefixes or children")
+}
