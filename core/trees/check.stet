@@ -1,32 +1,63 @@
-// Compares the user's nodes with an outline.
+// Compares the user's nodes with an outline. Nothing can be proved of a user's editing methods, so
+// every promise about an edited tree rests on these checks.
 part of trees
 
-// This comes after all of the edits, since a careless edit to one node can undo another.
-fn read_back<T: Node>(tree: T, original: Outline, outline: Outline) {
+// How closely what a node reports about itself fits an outline, from best to worst.
+type Fit =
+  // It has the outline's declarations, once each, and lists its prefixes just as the outline does.
+  | exact
+  // It lists the same prefixes another way, as a node that sorts its names or lists each once may.
+  | relisted
+  // It makes a declaration twice, as it may until it's written. It may be relisted too.
+  | doubled
+  // It has other declarations, another set of prefixes, or another answer to `can_declare`.
+  | different
+
+// Before any edit. Relisting isn't enough here, since the names may be due to swap their prefixes.
+fn fits_exactly<T: Node>(tree: T, outline: Outline) -> Bool {
+  claim result
+    == (mirrors(outline, tree)
+      and has_nothing_doubled(outline, tree)
+      and keeps_order(outline, tree))
+
+  nodes = numbered_nodes(tree, outline) else return false
+  for number in root..nodes.size {
+    if node_fit(nodes[number], outline, number) != :exact { return false }
+  }
+
+  true
+}
+
+// Just before a node is edited. Once the wrong node had been made to fit, nothing could show it.
+fn check_as_read<T: Node>(node: T, original: Outline, number: Size) {
+  if node.children().size != original.child_counts[number]
+      or node_fit(node, original, number) == :different {
+    panic("editing a node moved its children, or changed their declarations or prefixes")
+  }
+}
+
+// After all of the edits, since a careless edit to one node can undo another.
+fn check_as_written<T: Node>(tree: T, original: Outline, outline: Outline) {
   claim mirrors(outline, tree) and has_nothing_doubled(outline, tree)
 
-  if not matches(tree, outline, in_order: false) {
-    panic("a node didn't keep the declarations, prefixes or children that it was given")
-  }
-
-  check_name_counts(tree, original, outline)
-}
-
-// A set of prefixes doesn't show a name that's gained or lost beside another with its prefix.
-fn check_name_counts<T: Node>(tree: T, original: Outline, outline: Outline) {
-  var nodes: List<read T> = [tree, tree]
-  for number in root..outline.parents.size {
-    if number > root {
-      nodes.push(nodes[outline.parents[number]].children()[outline.positions[number]])
-    }
-
-    if original.used[number] != outline.used[number] {
-      check_name_count(original.used[number], nodes[number].prefixes())
+  nodes = numbered_nodes(tree, outline) else edit_was_lost()
+  for number in root..nodes.size {
+    match node_fit(nodes[number], outline, number) {
+      :exact => {}
+      :relisted => if original.used[number] != outline.used[number] {
+        check_name_count(original.used[number], nodes[number].prefixes())
+      }
+      :doubled | :different => edit_was_lost()
     }
   }
 }
 
-// A node that lists each prefix once has fewer to list if two of them were merged.
+fn edit_was_lost() -> never {
+  panic("a node didn't keep the declarations, prefixes or children that it was given")
+}
+
+// A renamed node's set of prefixes doesn't show a name that's gained or lost beside another with
+// its prefix. But a node that lists each prefix once has fewer to list if two of them were merged.
 fn check_name_count(before: [Text], after: [Text]) {
   if after.size == before.size { return }
   if after.size > before.size or lists_a_prefix_twice(before) or lists_a_prefix_twice(after) {
@@ -36,87 +67,61 @@ fn check_name_count(before: [Text], after: [Text]) {
 
 fn lists_a_prefix_twice(prefixes: [Text]) -> Bool { Set.of(prefixes).size < prefixes.size }
 
-fn matches<T: Node>(tree: T, outline: Outline, in_order: Bool) -> Bool {
-  claim result
-    == (mirrors(outline, tree)
-      and has_nothing_doubled(outline, tree)
-      and (not in_order or keeps_order(outline, tree)))
-
-  if outline.parents.size == root { return false }
-
-  var nodes: List<read T> = [tree, tree]
-  for number in root..outline.parents.size {
-    invariant nodes.size == max(number, root + 1) and are_nodes(outline, tree, nodes)
-    invariant every done in root..number { is_match(outline, done, nodes[done], in_order) }
-
-    if number > root {
-      nodes.push(nodes[outline.parents[number]].children()[outline.positions[number]])
-    }
-
-    proof is_at_its_path(outline, tree, nodes, number)
-    if not node_matches(nodes[number], outline, number, in_order) { return false }
+// This leaves out the node's children, which each caller counts for itself.
+fn node_fit<T: Node>(node: T, outline: Outline, number: Size) -> Fit {
+  require number < outline.parents.size
+  claim (result != :different) == describes(outline, number, node)
+  claim if result != :different { (result != :doubled) == documents.declares_each_once(node) }
+  claim if result is :exact | :relisted {
+    (result == :exact) == (node.prefixes() == outline.used[number])
   }
 
-  true
-}
+  if node.can_declare() != outline.can_declare[number] { return :different }
+  fit = declarations_fit(node, outline.declared[number])
+  if fit == :different { return :different }
 
-fn node_matches<T: Node>(node: T, outline: Outline, number: Size, in_order: Bool) -> Bool {
-  require number < outline.parents.size
-  claim result == is_match(outline, number, node, in_order)
-
-  matches_but_for_declarations(node, outline, number, in_order)
-    and declares_exactly(node, outline.declared[number])
-}
-
-// Unlike a node that has been written, this one may make the same declaration twice.
-fn is_as_read<T: Node>(node: T, original: Outline, number: Size) -> Bool {
-  if not matches_but_for_declarations(node, original, number, in_order: false) { return false }
-  if declares_exactly(node, original.declared[number]) { return true }
-  declared = bindings_of(node) catch _ { return false }
-  declared == original.declared[number]
-}
-
-fn matches_but_for_declarations<T: Node>(
-  node: T,
-  outline: Outline,
-  number: Size,
-  in_order: Bool,
-) -> Bool {
   found = node.prefixes()
   wanted = outline.used[number]
-  (found == wanted or (not in_order and Set.of(found) == Set.of(wanted)))
-    and node.children().size == outline.child_counts[number]
-    and node.can_declare() == outline.can_declare[number]
+  if found == wanted { return fit }
+  if Set.of(found) != Set.of(wanted) { return :different }
+  if fit == :doubled { :doubled } else { :relisted }
 }
 
-fn declares_exactly<T: Node>(node: T, declared: Bindings) -> Bool {
-  claim result == (declares(node, declared) and documents.declares_each_once(node))
+// The order of a node's declarations doesn't count.
+fn declarations_fit<T: Node>(node: T, declared: Bindings) -> Fit {
+  claim (result != :different) == declares(node, declared) and result != :relisted
+  claim if result != :different { (result == :exact) == documents.declares_each_once(node) }
 
   // Most nodes have one declaration or none, or are to have none, and then there's no map to build.
   declarations = node.declarations()
   proof if declares(node, declared) { declares_nothing(node, declared) }
   if declarations.is_empty() or declared.is_empty() {
-    return declarations.is_empty() and declared.is_empty()
+    return if declarations.is_empty() and declared.is_empty() { :exact } else { :different }
   }
 
   if declarations is [only] {
-    return declared.size == 1 and declared.get(only.prefix) == only.namespace
+    is_same =
+      declared.all((prefix, namespace) => prefix == only.prefix and namespace == only.namespace)
+    return if is_same { :exact } else { :different }
   }
 
-  var found = Bindings()
+  var found = Bindings(), is_doubled = false
   for at, declaration in declarations {
     invariant every each in declarations[..at] { found.get(each.prefix) == each.namespace }
     invariant every prefix, _ in found {
       any each in declarations[..at] { each.prefix == prefix }
     }
 
-    invariant every later in 0..at {
+    invariant is_doubled != every later in 0..at {
       every earlier in 0..later { declarations[earlier].prefix != declarations[later].prefix }
     }
 
-    if found.put(declaration.prefix, declaration.namespace) is not none { return false }
+    if found.put(declaration.prefix, declaration.namespace) is some(namespace) {
+      if namespace != declaration.namespace { return :different }
+      is_doubled = true
+    }
   }
 
   prove declares(node, found)
-  found == declared
+  if found != declared { :different } else if is_doubled { :doubled } else { :exact }
 }

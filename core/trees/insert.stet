@@ -45,7 +45,7 @@ pub fn insert<T: Node>(
   (inserted, surroundings) = locate(document, path, rules.built_in) catch _ { ancestor_changed() }
   if surroundings != outline.declared[outside] { ancestor_changed() }
 
-  read_back(inserted, original, outline)
+  check_as_written(inserted, original, outline)
   proof mirror_stands_for(outline, inserted, document, path, rules)
 }
 

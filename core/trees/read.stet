@@ -48,8 +48,7 @@ fn copy_outline<T: Node>(tree: T, take surroundings: Bindings, base: [Int]) -> O
     fail Problem { path: base, reason: :ambiguous(prefix) }
   }
 
-  // `nodes` is indexed by number, so its first item only fills the place of the surroundings.
-  var nodes: List<read T> = [tree, tree], parent: Size = root
+  var nodes = start_numbering(tree), parent: Size = root
   while parent != outside {
     invariant identical(outline.declared[outside], old surroundings)
     invariant are_nodes(outline, tree, nodes)
@@ -92,6 +91,43 @@ fn add_node<T: Node>(edit outline: Outline, parent: Size, node: T) fails Contrad
   _ = outline.add(parent, bindings_of(node), node.prefixes(), node.can_declare())
 }
 
+// Starts a list of a tree's nodes that's indexed by their numbers. The surroundings have the first
+// number but aren't a node, so the root fills their place as well as its own.
+fn start_numbering<T: Node>(tree: T) -> List<read T> { [tree, tree] }
+
+// Lists a tree's nodes by their numbers in an outline. Returns none if its shape is different.
+fn numbered_nodes<T: Node>(tree: T, outline: Outline) -> List<read T>? {
+  from tree
+  claim match result {
+    some(nodes) => root < nodes.size == outline.parents.size and every number in root..nodes.size {
+      node_at(tree, outline.path_of(number)) is some(node)
+        and identical(nodes[number], node)
+        and node.children().size == outline.child_counts[number]
+    }
+    none => not mirrors(outline, tree)
+  }
+
+  if outline.parents.size == root { return none }
+
+  var nodes = start_numbering(tree)
+  for number in root..outline.parents.size {
+    invariant nodes.size == max(number, root + 1) and are_nodes(outline, tree, nodes)
+    invariant every done in root..number {
+      nodes[done].children().size == outline.child_counts[done]
+    }
+
+    if number > root {
+      nodes.push(nodes[outline.parents[number]].children()[outline.positions[number]])
+    }
+
+    proof is_at_its_path(outline, tree, nodes, number)
+    if nodes[number].children().size != outline.child_counts[number] { return none }
+  }
+
+  proof all_are_at_their_paths(outline, tree, nodes)
+  nodes
+}
+
 pub fn names_in<T: Node>(tree: T, surroundings: Bindings) -> List<Name> fails Problem {
   claim if succeeds {
     is_well_formed(tree, surroundings) and documents.are_names_of(result, tree, surroundings)
@@ -132,13 +168,10 @@ pub fn each_name<T: Node, E>(tree: T, surroundings: Bindings, visit: fn(T, [Int]
     fails Problem | E {
   outline = read_outline(tree, surroundings)
   sources = outline.resolve().sources
-  var nodes: List<read T> = [tree, tree], path = List<Int>()
+  nodes = numbered_nodes(tree, outline) else panic("a tree has the shape that was just read")
+  var path = List<Int>()
   for number in root..outline.parents.size {
-    if number > root {
-      nodes.push(nodes[outline.parents[number]].children()[outline.positions[number]])
-      outline.advance(edit path, number)
-    }
-
+    if number > root { outline.advance(edit path, number) }
     for at, prefix in outline.used[number] {
       visit(nodes[number], path, prefix, outline.namespace_of(sources[number][at], prefix))
     }

@@ -11,21 +11,17 @@ pub fn write_outline<T: Node>(edit tree: T, original: Outline, outline: Outline,
     identical(tree, old tree)
   }
 
-  if matches(tree, outline, in_order: true) { return }
+  if fits_exactly(tree, outline) { return }
 
   edit_nodes(edit tree, original, outline, rules)
-  read_back(tree, original, outline)
+  check_as_written(tree, original, outline)
 }
 
 fn edit_nodes<T: Node>(edit tree: T, original: Outline, outline: Outline, rules: Rules) {
   reserved = rules.reserved()
   var number = root
   edit_each(edit tree, (edit node) => {
-    // Once the wrong node had been made to match, no read-back could show it.
-    if not is_as_read(node, original, number) {
-      panic("editing a node moved its children, or changed their declarations or prefixes")
-    }
-
+    check_as_read(node, original, number)
     write_prefixes(edit node, original.used[number], outline.used[number], reserved)
     write_declarations(edit node, outline.declared[number])
     number += 1
@@ -33,7 +29,7 @@ fn edit_nodes<T: Node>(edit tree: T, original: Outline, outline: Outline, rules:
 }
 
 fn write_declarations<T: Node>(edit node: T, declared: Bindings) {
-  if declares_exactly(node, declared) { return }
+  if declarations_fit(node, declared) == :exact { return }
   node.set_declarations(declared.map((prefix, namespace) => Declaration { prefix, namespace }))
 }
 

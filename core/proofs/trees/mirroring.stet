@@ -38,13 +38,6 @@ pub spec fn keeps_order<T: Node>(outline: Outline, tree: T) -> Bool {
   }
 }
 
-spec fn is_match<T: Node>(outline: Outline, number: Int, node: T, in_order: Bool) -> Bool {
-  describes(outline, number, node)
-    and node.children().size == outline.child_counts[number]
-    and documents.declares_each_once(node)
-    and (not in_order or node.prefixes() == outline.used[number])
-}
-
 // The list has the tree's nodes by their numbers, as far as it goes.
 spec fn are_nodes<T: Node>(outline: Outline, tree: T, nodes: [read T]) -> Bool {
   root < nodes.size <= outline.parents.size
