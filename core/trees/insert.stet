@@ -53,7 +53,9 @@ pub fn insert<T: Node>(
 fn try_insert<T: Node>(edit document: T, path: [Int], take branch: T) -> Bool {
   claim documents.keeps_ancestors(old document, document, path, if result { 1 } else { 0 })
 
-  var wanted = ancestors_of(document, path), waiting: T? = branch
+  before = ancestors_of(document, path)
+  chain = outline_of_chain(before)
+  var child_counts: List<Int> = before.map(node => node.children().size), waiting: T? = branch
   edit_at(edit document, path[..path.size - 1], (edit parent) => {
     parent.edit_children((edit children) => {
       if waiting.take() is some(child) { children.insert(path[path.size - 1], child) }
@@ -61,48 +63,55 @@ fn try_insert<T: Node>(edit document: T, path: [Int], take branch: T) -> Bool {
   })
 
   is_inserted = waiting is none
-  if is_inserted { wanted[path.size - 1].child_count += 1 }
-  if ancestors_of(document, path) != wanted { ancestor_changed() }
+  if is_inserted { child_counts[path.size - 1] += 1 }
+  for depth, node in ancestors_of(document, path) {
+    if node.children().size != child_counts[depth]
+        or node_fit(node, chain, root + depth) == :different {
+      ancestor_changed()
+    }
+  }
+
   is_inserted
 }
 
-// What a node above a graft reports about itself.
-type Ancestor { declared: Bindings, used: Set<Text>, can_declare: Bool, child_count: Int }
-
-// Reads each node above a gap that `surroundings_of_gap` accepted, starting with the root.
-fn ancestors_of<T: Node>(document: T, path: [Int]) -> List<Ancestor> {
+// Lists the nodes above a gap that `surroundings_of_gap` accepted, starting with the root.
+fn ancestors_of<T: Node>(document: T, path: [Int]) -> List<read T> {
+  from document
   claim result.size == path.size and every depth in 0..path.size {
-    node_at(document, path[..depth]) is some(node) and result[depth].describes(node)
+    node_at(document, path[..depth]) is some(node) and identical(result[depth], node)
   }
 
-  var node: read T = document, ancestors = List<Ancestor>()
+  var ancestors = List<read T>()
   for depth in 0..path.size {
-    invariant node_at(document, path[..max(depth - 1, 0)]) is some(found) and identical(node, found)
     invariant ancestors.size == depth and every done in 0..depth {
-      node_at(document, path[..done]) is some(found) and ancestors[done].describes(found)
+      node_at(document, path[..done]) is some(node) and identical(ancestors[done], node)
     }
 
-    if depth > 0 {
-      node = node.children().get(path[depth - 1]) else ancestor_changed()
+    if depth == 0 {
+      ancestors.push(document)
+    } else {
+      ancestors.push(ancestors[depth - 1].children().get(path[depth - 1]) else ancestor_changed())
     }
-
-    declared = bindings_of(node) catch _ { ancestor_changed() }
-    ancestors.push(Ancestor {
-      declared,
-      used: Set.of(node.prefixes()),
-      can_declare: node.can_declare(),
-      child_count: node.children().size,
-    })
   }
 
   ancestors
 }
 
-spec fn Ancestor.describes<T: Node>(self, node: T) -> Bool {
-  declares(node, @declared)
-    and node.can_declare() == @can_declare
-    and node.children().size == @child_count
-    and every prefix: Text { node.prefixes().has(prefix) == @used.has(prefix) }
+// Reads just these nodes, each as the only child of the one before, so that a graft costs nothing
+// for the rest of the document.
+fn outline_of_chain<T: Node>(nodes: [read T]) -> Outline {
+  claim result.parents.size == root + nodes.size
+  claim every depth, node in nodes { describes(result, root + depth, node) }
+
+  var chain = Outline.new(Bindings())
+  for depth, node in nodes {
+    invariant chain.parents.size == root + depth
+    invariant every done in 0..depth { describes(chain, root + done, nodes[done]) }
+
+    add_node(edit chain, chain.parents.size - 1, node) catch _ { ancestor_changed() }
+  }
+
+  chain
 }
 
 fn ancestor_changed() -> never {
