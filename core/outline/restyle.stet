@@ -47,7 +47,7 @@ pub fn Outline.restyle(
   }
 
   needed_pins = @needed_pins(style, pinned)
-  @check_pins(needed_pins)
+  own_pins = @check_pins(needed_pins)
 
   prove (old self).has_no_pin_clash(style, pinned)
   proof if is_done {
@@ -57,7 +57,10 @@ pub fn Outline.restyle(
   }
 
   styling = choose_styling(@declared, style, pinned, reserved)
-  changes = @apply_styling(styling, gives_pins: not needed_pins.is_empty())
+  changes = @apply_styling(styling)
+  spec renamed = self
+  @remove_redundant_pins(needed_pins, own_pins)
+  proof dropping_pins_is_harmless(styling, trimmed, renamed, self)
   spec restyled = self
   @lift_repeated(pinned)
   proof {
@@ -69,30 +72,45 @@ pub fn Outline.restyle(
   changes
 }
 
-fn Outline.apply_styling(edit self, styling: Styling, gives_pins: Bool) -> List<Change> {
+fn Outline.apply_styling(edit self, styling: Styling) -> List<Change> {
   proved require styling.is_ready_for(@declared) and styling.keeps_all(@declared[outside])
   claim @is_harmlessly_restyled(old self, styling) and (old self).lists_changes(styling, result)
-  claim if not gives_pins and every bindings in old @declared { styling.keeps_all(bindings) } {
+  claim if every bindings in old @declared { styling.keeps_all(bindings) } {
     identical(self, old self) and result.is_empty()
   }
 
   (used, changes) = @restyled_names(styling)
-  before = replace(edit @declared, @declared.map(bindings => styling.renamed(bindings)))
+  @declared = @declared.map(bindings => styling.renamed(bindings))
   @used = used
-
   proof restyling_is_harmless(styling, old self, self)
-  spec renamed = self
+  changes
+}
 
-  // Lifting won't touch a declaration that has just been given a pinned prefix.
-  if gives_pins {
-    @remove_redundant_except(
-      (node, prefix) => not styling.pinned.has(prefix) or before[node].has(prefix)
-    )
-
-    proof dropping_pins_is_harmless(styling, old self, renamed, self)
+// Lifting won't touch a declaration that has just been given a pinned prefix, so this removes those
+// that repeat what's in scope. The document's own pinned declarations stay.
+fn Outline.remove_redundant_pins(edit self, needed_pins: Bindings, own_pins: Set<(Int, Text)>) {
+  claim if needed_pins.is_empty() { identical(self, old self) }
+  claim identical(@declared[outside], (old self).declared[outside]) and @keeps_bare_nodes(old self)
+  claim every node in 0..@parents.size {
+    every prefix: Text {
+      meaning(@parents, @declared, node, prefix)
+        == meaning(@parents, (old self).declared, node, prefix)
+    }
   }
 
-  changes
+  claim every node in root..@parents.size {
+    every prefix: Text {
+      @declared[node].get(prefix) == (old self).declared[node].get(prefix)
+        or (not @declared[node].has(prefix)
+          and needed_pins.has(prefix)
+          and not own_pins.has((node, prefix)))
+    }
+  }
+
+  if needed_pins.is_empty() { return }
+  @remove_redundant_except(
+    (node, prefix) => not needed_pins.has(prefix) or own_pins.has((node, prefix))
+  )
 }
 
 // Returns the style's pairs whose prefix is pinned, and has to be given to some declaration.
@@ -129,10 +147,13 @@ fn Outline.needed_pins(self, style: Style, pinned: Set<Text>) -> Bindings {
   needed
 }
 
-// Fails at the first declaration that has one of these prefixes for another namespace.
-fn Outline.check_pins(self, needed_pins: Bindings) fails PinClash {
+// Returns the declarations that already have these prefixes, each as its node and its prefix. Fails
+// at the first that's for another namespace.
+fn Outline.check_pins(self, needed_pins: Bindings) -> Set<(Int, Text)> fails PinClash {
   claim if succeeds {
-    every node in root..@parents.size { agrees_with(needed_pins, @declared[node]) }
+    every node in root..@parents.size {
+      agrees_with(needed_pins, @declared[node]) and @notes_pins(node, needed_pins, result)
+    }
   }
 
   claim if fails PinClash { node, prefix } {
@@ -142,13 +163,24 @@ fn Outline.check_pins(self, needed_pins: Bindings) fails PinClash {
       and @declared[node].get(prefix) != needed_pins.get(prefix)
   }
 
+  var own_pins = Set<(Int, Text)>()
   for node in root..@parents.size {
-    for prefix, namespace in @declared[node] {
-      if needed_pins.get(prefix) is some(wanted) and wanted != namespace {
-        fail PinClash { node, prefix }
+    invariant every done in root..node { @notes_pins(done, needed_pins, own_pins) }
+
+    bindings = @declared[node]
+    for prefix, namespace in bindings {
+      invariant every done in root..node { @notes_pins(done, needed_pins, own_pins) }
+      invariant every done, _ in bindings {
+        _rest.has(done) or not needed_pins.has(done) or own_pins.has((node, done))
       }
+
+      wanted = needed_pins.get(prefix) else continue
+      if wanted != namespace { fail PinClash { node, prefix } }
+      own_pins.add((node, prefix))
     }
   }
+
+  own_pins
 }
 
 fn choose_styling(

@@ -84,6 +84,11 @@ spec fn has_pin_for(
   pinned.has(prefix) or not pinned.has(wanted) or needed.get(wanted) == namespace
 }
 
+// The set has each of this node's declarations of a needed pin.
+spec fn Outline.notes_pins(self, node: Int, needed: Bindings, noted: Set<(Int, Text)>) -> Bool {
+  every prefix, _ in @declared[node] { not needed.has(prefix) or noted.has((node, prefix)) }
+}
+
 spec fn Styling.is_ready_for(self, declared: [Bindings]) -> Bool {
   @is_sound()
     and has_room_for(declared, @style, @pinned)
