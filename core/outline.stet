@@ -1,11 +1,11 @@
 // An outline is a flat copy of a tree's declarations and prefixes. Every operation works on one, so
 // none of them needs to know the user's types, or to recurse.
 
-part outline/bindings, outline/paths, outline/resolve, outline/redundant
+part outline/bindings, outline/paths, outline/resolve, outline/redundant, outline/naming
 part outline/unused, outline/rename, outline/lift, outline/relocate, outline/restyle, outline/gather
 part promises/outline/shape, promises/outline/meanings
 part promises/outline/tidy, promises/outline/restyle, promises/outline/gather
-part proofs/outline/shape, proofs/outline/meanings, proofs/outline/redundant
+part proofs/outline/shape, proofs/outline/meanings, proofs/outline/redundant, proofs/outline/naming
 part proofs/outline/rename, proofs/outline/lift, proofs/outline/tidy
 part proofs/outline/relocate, proofs/outline/restyle, proofs/outline/gather
 

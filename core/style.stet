@@ -12,6 +12,8 @@ pub type Style { pub readonly prefixes: Map<Text, Text> }
     }
   }
 
+pub fn Style.empty() -> Style { Style { prefixes: Map() } }
+
 // Fails at the first pair that makes the style bad.
 pub fn Style.of(pairs: [Declaration], built_in: Map<Text, Text>) -> Style fails Problem {
   claim if succeeds { is_good(pairs, built_in) and result.has_just(pairs) }

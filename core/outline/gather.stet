@@ -116,8 +116,7 @@ fn Outline.tops(self) -> List<Size?> {
 
 // Pairs each top with the prefixes that a name in its branch takes from above it.
 fn Outline.prefixes_from_above(self, sources: [List<Size?>], tops: [Size?]) -> Set<(Int, Text)> {
-  proved require sources.size == @parents.size and @are_tops(tops)
-  proved require every node in 0..@parents.size { @are_sources(node, sources[node]) }
+  proved require @are_all_sources(sources) and @are_tops(tops)
   claim every (top, prefix) in result { @relies_on(top, prefix) }
   claim every node in 0..@parents.size { @are_noted(node, @used[node], result) }
 

@@ -42,7 +42,7 @@ pub fn Outline.resolve(self) -> Resolution {
 }
 
 // Returns the namespace of a name that resolves, given its source.
-pub fn Outline.namespace_of(self, source: Size?, prefix: Text) -> Str {
+pub fn Outline.namespace_of(self, source: Size?, prefix: Text) -> read Text {
   @declared[source else panic("an undeclared prefix has been refused already")][prefix]
 }
 

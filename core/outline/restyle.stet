@@ -1,10 +1,6 @@
 // Gives each namespace a single prefix, which is the style's if it has one.
 part of outline
 
-// Says which prefix each declaration ends up with. The naming decides wherever the style doesn't,
-// and gives a namespace only one prefix, apart from the empty one.
-type Styling { style: read Style, pinned: read Set<Text>, naming: Naming }
-
 // This node declares a pinned prefix for one namespace, and a name has to take it for another.
 pub data PinClash { node: Size, prefix: Text }
 
@@ -56,33 +52,36 @@ pub fn Outline.restyle(
     prove needed_pins.is_empty()
   }
 
-  styling = choose_styling(@declared, style, pinned, reserved)
-  changes = @apply_styling(styling)
+  naming = choose_styling(@declared, style, pinned, reserved)
+  changes = @apply_styling(naming)
   spec renamed = self
   @remove_redundant_pins(needed_pins, own_pins)
-  proof dropping_pins_is_harmless(styling, trimmed, renamed, self)
+  proof dropping_pins_is_harmless(naming, trimmed, renamed, self)
   spec restyled = self
   @lift_repeated(pinned)
   proof {
-    steps_are_harmless(styling, old self, trimmed, restyled, self)
-    lifting_finishes_restyling(styling, trimmed, restyled, self)
-    changes_are_exact(styling, changes, trimmed, restyled)
+    steps_are_harmless(naming, old self, trimmed, restyled, self)
+    lifting_finishes_restyling(naming, trimmed, restyled, self)
+    changes_are_exact(naming, changes, trimmed, restyled)
   }
 
   changes
 }
 
-fn Outline.apply_styling(edit self, styling: Styling) -> List<Change> {
-  proved require styling.is_ready_for(@declared) and styling.keeps_all(@declared[outside])
-  claim @is_harmlessly_restyled(old self, styling) and (old self).lists_changes(styling, result)
-  claim if every bindings in old @declared { styling.keeps_all(bindings) } {
+fn Outline.apply_styling(edit self, naming: Naming) -> List<Change> {
+  proved require naming.is_ready_for(@declared) and naming.keeps_all(@declared[outside])
+  claim @is_harmlessly_restyled(old self, naming) and (old self).lists_changes(naming, result)
+  claim if every bindings in old @declared { naming.keeps_all(bindings) } {
     identical(self, old self) and result.is_empty()
   }
 
-  (used, changes) = @restyled_names(styling)
-  @declared = @declared.map(bindings => styling.renamed(bindings))
+  sources = @resolve().sources
+  used = @renamed_names(naming, sources)
+  changes = @changes_to(used, sources)
+  prove @lists_changes(naming, changes)
+  @declared = @declared.map(bindings => naming.renamed(bindings))
   @used = used
-  proof restyling_is_harmless(styling, old self, self)
+  proof restyling_is_harmless(naming, old self, self)
   changes
 }
 
@@ -188,7 +187,7 @@ fn choose_styling(
   style: Style,
   pinned: Set<Text>,
   reserved: Set<Text>,
-) -> Styling {
+) -> Naming {
   from style, pinned
   proved require declared.size > 0 and style.suits(declared[outside], pinned, reserved)
   claim result.is_for(style, pinned, reserved) and result.is_sound()
@@ -198,64 +197,54 @@ fn choose_styling(
     every bindings in declared { result.keeps_all(bindings) }
   }
 
-  var styling = Styling { style, pinned, naming: Naming { reserved } }
+  var naming = Naming { style, pinned, reserved }
 
   // The style's prefixes are taken even if the document doesn't have their namespaces.
   for namespace, prefix in style.prefixes {
-    invariant styling.is_for(style, pinned, reserved)
-    invariant every _, stand_in in styling.naming.stand_ins { not stand_in.is_empty() }
-    invariant every owned, owner in styling.naming.owners { style.prefixes.get(owner) == owned }
+    invariant naming.is_for(style, pinned, reserved)
+    invariant every _, stand_in in naming.stand_ins { not stand_in.is_empty() }
+    invariant every owned, owner in naming.owners { style.prefixes.get(owner) == owned }
     invariant every done, its_prefix in style.prefixes {
-      _rest.has(done) or pinned.has(its_prefix) or styling.naming.owners.has(its_prefix)
+      _rest.has(done) or pinned.has(its_prefix) or naming.owners.has(its_prefix)
     }
 
-    styling.naming.offer(prefix, namespace)
+    naming.offer(prefix, namespace)
   }
 
   // These namespaces were refused a prefix that a new one can be made from.
   var refused = Set<Text>()
   for node, bindings in declared {
-    invariant styling.is_for(style, pinned, reserved) and styling.is_sound()
-    invariant styling.makes_nothing_up(declared)
-    invariant every done in 0..node { styling.was_offered(declared[done]) }
+    invariant naming.is_for(style, pinned, reserved) and naming.is_sound()
+    invariant naming.makes_nothing_up(declared)
+    invariant every done in 0..node { naming.was_offered(declared[done]) }
     invariant every namespace in refused {
       any source in declared { has_stem(source, reserved, namespace) }
     }
 
-    styling.offer_all(bindings, edit refused)
+    naming.offer_one_each(bindings, edit refused)
   }
 
-  proof if is_settled { offers_settle_all(styling, declared) }
+  proof if is_settled { offers_settle_all(naming, declared) }
 
-  var next_numbers = Map<Text, Int>()
-  for node, bindings in declared {
-    invariant styling.is_for(style, pinned, reserved) and styling.is_sound()
-    invariant every done in 0..node { styling.covers_all_but(declared[done], refused) }
-    invariant if is_settled {
-      every each in declared { styling.keeps_all(each) }
-    }
-
-    styling.add_stand_ins(bindings, refused, edit next_numbers)
-  }
-
+  naming.add_stand_ins(declared, with_stems: refused)
   prove every namespace in refused {
-    style.prefixes.has(namespace) or styling.naming.stand_ins.has(namespace)
+    style.prefixes.has(namespace) or naming.stand_ins.has(namespace)
   }
 
-  styling
+  naming
 }
 
-// Gives each prefix to its namespace, if it's still free and the namespace has no other. The empty
-// prefix doesn't count as one, since no other name may be given it.
-fn Styling.offer_all(edit self, bindings: Bindings, edit refused: Set<Text>) {
+// Unlike `offer_all`, this only offers a prefix to a namespace that has none, since the aim is for
+// its names to share one. The empty prefix doesn't count, since no other name may be given it.
+fn Naming.offer_one_each(edit self, bindings: Bindings, edit refused: Set<Text>) {
   proved require @is_sound()
   claim @is_sound() and @extends(old self) and @was_offered(bindings)
-  claim every prefix, namespace in @naming.owners {
-    (old self).naming.owners.has(prefix) or bindings.get(prefix) == namespace
+  claim every prefix, namespace in @owners {
+    (old self).owners.has(prefix) or bindings.get(prefix) == namespace
   }
 
   claim every namespace in refused {
-    (old refused).has(namespace) or has_stem(bindings, @naming.reserved, namespace)
+    (old refused).has(namespace) or has_stem(bindings, @reserved, namespace)
   }
 
   for prefix, namespace in bindings {
@@ -264,119 +253,50 @@ fn Styling.offer_all(edit self, bindings: Bindings, edit refused: Set<Text>) {
       _rest.has(done) or @has_considered(done, its_namespace)
     }
 
-    invariant every owned, owner in @naming.owners {
-      (old self).naming.owners.has(owned) or bindings.get(owned) == owner
+    invariant every owned, owner in @owners {
+      (old self).owners.has(owned) or bindings.get(owned) == owner
     }
 
     invariant every each in refused {
-      (old refused).has(each) or has_stem(bindings, @naming.reserved, each)
+      (old refused).has(each) or has_stem(bindings, @reserved, each)
     }
 
     if @style.prefixes.has(namespace) { continue }
-    if prefix.is_empty() or not @naming.stand_ins.has(namespace) {
-      @naming.offer(prefix, namespace)
+    if prefix.is_empty() or not @stand_ins.has(namespace) { @offer(prefix, namespace) }
+
+    if not prefix.is_empty() and not @covers(prefix, namespace) { refused.add(namespace) }
+  }
+}
+
+// Lists the changes that giving the names these prefixes would make, once each.
+fn Outline.changes_to(self, used: [List<Text>], sources: [List<Size?>]) -> List<Change> {
+  proved require @are_all_sources(sources) and used.size == @used.size
+  claim every at, change in result {
+    @is_made_by(used, change) and every earlier in 0..at { result[earlier] != change }
+  }
+
+  claim every node in 0..@used.size {
+    every at in 0..@used[node].size {
+      if @change_at(used, node, at) is some(change) { result.has(change) }
     }
-
-    if not prefix.is_empty() and not @naming.covers(prefix, namespace) { refused.add(namespace) }
   }
-}
 
-// Makes up a prefix for each of these namespaces that still needs one. It's only made from the
-// empty prefix if the namespace had no other.
-fn Styling.add_stand_ins(
-  edit self,
-  bindings: Bindings,
-  refused: Set<Text>,
-  edit next_numbers: Map<Text, Int>,
-) {
-  proved require @is_sound()
-  claim @is_sound() and @extends(old self) and @covers_all_but(bindings, refused)
+  var changes = Set<Change>()
+  for node, prefixes in @used {
+    invariant every change in changes { @is_made_by(used, change) }
+    invariant every done in 0..node { @has_changes_for(used, done, @used[done].size, changes) }
 
-  for prefix, namespace in bindings {
-    invariant @is_sound() and @extends(old self)
-    invariant every done, its_namespace in bindings {
-      _rest.has(done)
-        or @covers(done, its_namespace)
-        or (done.is_empty() and refused.has(its_namespace))
+    for at, old_prefix in prefixes {
+      invariant every change in changes { @is_made_by(used, change) }
+      invariant every done in 0..node { @has_changes_for(used, done, @used[done].size, changes) }
+      invariant @has_changes_for(used, node, at, changes)
+
+      new_prefix = used[node][at]
+      if new_prefix == old_prefix { continue }
+      namespace = @namespace_of(sources[node][at], old_prefix)
+      changes.put(Change { old_prefix, namespace, new_prefix })
     }
-
-    if @covers(prefix, namespace) or (prefix.is_empty() and refused.has(namespace)) { continue }
-    @naming.add_stand_in(prefix, namespace, edit next_numbers)
-  }
-}
-
-fn Styling.covers(self, prefix: Text, namespace: Text) -> Bool {
-  @style.prefixes.has(namespace) or @naming.covers(prefix, namespace)
-}
-
-fn Styling.prefix_for(self, prefix: Text, namespace: Text) -> Text {
-  require @covers(prefix, namespace)
-
-  if @pinned.has(prefix) { return prefix }
-  @style.prefixes.get(namespace) else @naming.prefix_for(prefix, namespace)
-}
-
-fn Styling.renamed(self, bindings: Bindings) -> Bindings {
-  proved require @covers_all(bindings)
-  claim @renames_all(bindings, result) and @only_renames(bindings, result)
-  claim if @keeps_all(bindings) { identical(result, bindings) }
-
-  if bindings.all((prefix, namespace) => @prefix_for(prefix, namespace) == prefix) {
-    return bindings
   }
 
-  var renamed = Bindings()
-  for prefix, namespace in bindings {
-    invariant @only_renames(bindings, renamed)
-    invariant every done, its_namespace in bindings {
-      _rest.has(done)
-        or renamed.has(@prefix_for(done, its_namespace))
-        or (@pinned.has(@prefix_for(done, its_namespace))
-          and _rest.has(@prefix_for(done, its_namespace)))
-    }
-
-    new_prefix = @prefix_for(prefix, namespace)
-
-    // A pinned declaration keeps its place on the node, even if an earlier one would repeat it.
-    if new_prefix != prefix and @pinned.has(new_prefix) and bindings.has(new_prefix) { continue }
-    renamed[new_prefix] = namespace
-  }
-
-  renamed
-}
-
-// Returns each node's new prefixes, and the changes that they make.
-fn Outline.restyled_names(self, styling: Styling) -> (List<List<Text>>, List<Change>) {
-  claim result.0.size == @used.size
-  claim every node in 0..@used.size { @are_restyled(node, styling, result.0[node]) }
-  claim @lists_changes(styling, result.1)
-
-  var used = List<List<Text>>(), changes = Set<Change>()
-  for node, sources in @resolve().sources {
-    invariant used.size == node
-    invariant every done in 0..node { @are_restyled(done, styling, used[done]) }
-    invariant every change in changes { @makes(styling, change) }
-    invariant every done in 0..node { @has_changes_for(done, @used[done], styling, changes) }
-
-    var names = List<Text>()
-    for at, old_prefix in @used[node] {
-      invariant every change in changes { @makes(styling, change) }
-      invariant every done in 0..node { @has_changes_for(done, @used[done], styling, changes) }
-      invariant @has_changes_for(node, @used[node][..at], styling, changes)
-      invariant names.size == at and every done in 0..at {
-        meaning(@parents, @declared, node, @used[node][done]) is some(its_namespace)
-          and styling.covers(@used[node][done], its_namespace)
-          and names[done] == styling.prefix_for(@used[node][done], its_namespace)
-      }
-
-      namespace = @declared[sources[at] else panic("every name resolves")][old_prefix]
-      new_prefix = styling.prefix_for(old_prefix, namespace)
-      if new_prefix != old_prefix { changes.put(Change { old_prefix, namespace, new_prefix }) }
-      names.push(new_prefix)
-    }
-
-    used.push(names)
-  }
-
-  (used, changes.into_list())
+  changes.into_list()
 }

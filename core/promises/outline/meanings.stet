@@ -32,6 +32,11 @@ pub spec fn Outline.are_sources(self, node: Int, sources: [Size?]) -> Bool {
   }
 }
 
+pub spec fn Outline.are_all_sources(self, sources: [List<Size?>]) -> Bool {
+  sources.size == @parents.size
+    and every node in 0..@parents.size { @are_sources(node, sources[node]) }
+}
+
 pub spec fn Outline.is_hidden_by(self, node: Int, hidden: Scope) -> Bool {
   every prefix: Text {
     hidden.get(prefix)

@@ -1,10 +1,8 @@
 // Shows that renaming clashes keeps an outline's meanings.
 part of outline
 
-spec fn Naming.extends(self, earlier: Naming) -> Bool {
-  identical(@reserved, earlier.reserved)
-    and (every prefix, namespace in earlier.owners { @owners.get(prefix) == namespace })
-    and every namespace, _ in earlier.stand_ins { @stand_ins.has(namespace) }
+spec fn Naming.is_unstyled(self, reserved: Set<Text>) -> Bool {
+  @style.prefixes.is_empty() and @pinned.is_empty() and identical(@reserved, reserved)
 }
 
 spec fn Naming.can_keep_all(self, bindings: Bindings) -> Bool {
@@ -15,10 +13,6 @@ spec fn Naming.can_keep_unrivaled(self, bindings: Bindings, declared: [Bindings]
   every prefix, namespace in bindings {
     if has_one_meaning(declared, prefix) { @can_keep(prefix, namespace) }
   }
-}
-
-spec fn Naming.covers_all(self, bindings: Bindings) -> Bool {
-  every prefix, namespace in bindings { @covers(prefix, namespace) }
 }
 
 spec fn Naming.renames(self, before: Bindings, after: Bindings) -> Bool {
@@ -38,21 +32,6 @@ spec fn Naming.renames(self, before: Bindings, after: Bindings) -> Bool {
     }
 }
 
-spec fn Naming.only_renames(self, before: Bindings, after: Bindings) -> Bool {
-  @covers_all(before) and every prefix, _ in after {
-    any original, namespace in before { @prefix_for(original, namespace) == prefix }
-  }
-}
-
-spec fn Outline.are_renamed(self, node: Int, naming: Naming, renamed: [Text]) -> Bool {
-  renamed.size == @used[node].size and every at, prefix in @used[node] {
-    match meaning(@parents, @declared, node, prefix) {
-      some(namespace) => renamed[at] == naming.prefix_for(prefix, namespace)
-      none => renamed[at] == prefix
-    }
-  }
-}
-
 proof fn renaming_keeps_meaning(
   naming: Naming,
   parents: [Size],
@@ -62,7 +41,7 @@ proof fn renaming_keeps_meaning(
   prefix: Text,
 ) {
   require is_tree(parents) and before.size == parents.size and after.size == parents.size
-  require 0 <= node < parents.size
+  require 0 <= node < parents.size and naming.is_unstyled(naming.reserved)
   require every other in 0..parents.size { naming.renames(before[other], after[other]) }
   claim if meaning(parents, before, node, prefix) is some(namespace) {
     meaning(parents, after, node, naming.prefix_for(prefix, namespace)) == namespace
@@ -77,6 +56,7 @@ proof fn renaming_keeps_meaning(
 
 proof fn renaming_keeps_names_below(naming: Naming, before: Outline, after: Outline) {
   require after.parents == before.parents and before.has_nothing_unused(naming.reserved)
+  require naming.is_unstyled(naming.reserved)
   require every node in 0..before.parents.size {
     naming.only_renames(before.declared[node], after.declared[node])
       and before.are_renamed(node, naming, after.used[node])

@@ -2,50 +2,10 @@
 // changes that it made.
 part of outline
 
-spec fn Styling.is_for(self, style: Style, pinned: Set<Text>, reserved: Set<Text>) -> Bool {
-  identical(@style, style) and identical(@pinned, pinned) and identical(@naming.reserved, reserved)
-}
-
-// The style's prefixes are taken, and no other namespace has two, apart from the empty one.
-spec fn Styling.is_sound(self) -> Bool {
-  (every prefix in @pinned { @naming.reserved.has(prefix) })
-    and (every _, prefix in @naming.stand_ins { not prefix.is_empty() })
-    and (every namespace, prefix in @style.prefixes {
-      @pinned.has(prefix) or @naming.owners.get(prefix) == namespace
-    })
-    and every prefix, namespace in @naming.owners {
-      prefix.is_empty()
-        or @style.prefixes.has(namespace)
-        or @naming.stand_ins.get(namespace) == prefix
-    }
-}
-
-spec fn Styling.extends(self, earlier: Styling) -> Bool {
-  @is_for(earlier.style, earlier.pinned, earlier.naming.reserved)
-    and @naming.extends(earlier.naming)
-}
-
-spec fn Styling.covers_all(self, bindings: Bindings) -> Bool {
-  every prefix, namespace in bindings { @covers(prefix, namespace) }
-}
-
-// Each declaration is covered, or will be once its namespace has been given a new prefix.
-spec fn Styling.covers_all_but(self, bindings: Bindings, refused: Set<Text>) -> Bool {
-  every prefix, namespace in bindings {
-    @covers(prefix, namespace) or (prefix.is_empty() and refused.has(namespace))
-  }
-}
-
 // The namespace has a prefix here that a new one could be made from.
 spec fn has_stem(bindings: Bindings, reserved: Set<Text>, namespace: Text) -> Bool {
   any prefix, its_namespace in bindings {
     its_namespace == namespace and is_ordinary(prefix, reserved)
-  }
-}
-
-spec fn Styling.keeps_all(self, bindings: Bindings) -> Bool {
-  every prefix, namespace in bindings {
-    @covers(prefix, namespace) and @prefix_for(prefix, namespace) == prefix
   }
 }
 
@@ -89,61 +49,40 @@ spec fn Outline.notes_pins(self, node: Int, needed: Bindings, noted: Set<(Int, T
   every prefix, _ in @declared[node] { not needed.has(prefix) or noted.has((node, prefix)) }
 }
 
-spec fn Styling.is_ready_for(self, declared: [Bindings]) -> Bool {
+spec fn Naming.is_ready_for(self, declared: [Bindings]) -> Bool {
   @is_sound()
     and has_room_for(declared, @style, @pinned)
     and every bindings in declared { @covers_all(bindings) }
 }
 
-spec fn Styling.renames_all(self, before: Bindings, after: Bindings) -> Bool {
-  @covers_all(before)
-    and every prefix, namespace in before { after.has(@prefix_for(prefix, namespace)) }
-}
-
-spec fn Styling.only_renames(self, before: Bindings, after: Bindings) -> Bool {
-  @covers_all(before) and every prefix, namespace in after {
-    any original, its_namespace in before {
-      its_namespace == namespace and @prefix_for(original, namespace) == prefix
-    }
-  }
-}
-
-spec fn Outline.are_restyled(self, node: Int, styling: Styling, renamed: [Text]) -> Bool {
-  renamed.size == @used[node].size and every at, prefix in @used[node] {
-    meaning(@parents, @declared, node, prefix) is some(namespace)
-      and styling.covers(prefix, namespace)
-      and renamed[at] == styling.prefix_for(prefix, namespace)
-  }
-}
-
-// Each declaration and name comes from one in the earlier outline, and has the styling's prefix.
-spec fn Outline.is_restyled(self, earlier: Outline, styling: Styling) -> Bool {
+// Each declaration and name comes from one in the earlier outline, and has the naming's prefix.
+spec fn Outline.is_restyled(self, earlier: Outline, naming: Naming) -> Bool {
   @parents == earlier.parents and every node in 0..@parents.size {
-    styling.only_renames(earlier.declared[node], @declared[node])
-      and earlier.are_restyled(node, styling, @used[node])
+    naming.only_renames(earlier.declared[node], @declared[node])
+      and earlier.are_renamed(node, naming, @used[node])
   }
 }
 
 // Declarations only end up sharing a prefix if they shared it before, or share their namespace.
 proof fn prefixes_stay_apart(
-  styling: Styling,
+  naming: Naming,
   declared: [Bindings],
   first: Int,
   prefix: Text,
   second: Int,
   other: Text,
 ) {
-  require styling.is_ready_for(declared)
+  require naming.is_ready_for(declared)
   require 0 <= first < declared.size and declared[first].has(prefix)
   require 0 <= second < declared.size and declared[second].has(other)
-  claim if styling.prefix_for(prefix, declared[first][prefix])
-      == styling.prefix_for(other, declared[second][other]) {
+  claim if naming.prefix_for(prefix, declared[first][prefix])
+      == naming.prefix_for(other, declared[second][other]) {
     prefix == other or declared[first][prefix] == declared[second][other]
   }
 }
 
 proof fn restyling_keeps_meaning(
-  styling: Styling,
+  naming: Naming,
   parents: [Size],
   before: [Bindings],
   after: [Bindings],
@@ -151,66 +90,66 @@ proof fn restyling_keeps_meaning(
   prefix: Text,
 ) {
   require is_tree(parents) and before.size == parents.size and after.size == parents.size
-  require 0 <= node < parents.size and styling.is_ready_for(before)
+  require 0 <= node < parents.size and naming.is_ready_for(before)
   require every other in 0..parents.size {
-    styling.renames_all(before[other], after[other])
-      and styling.only_renames(before[other], after[other])
+    naming.renames_all(before[other], after[other])
+      and naming.only_renames(before[other], after[other])
   }
 
   claim if meaning(parents, before, node, prefix) is some(namespace) {
-    meaning(parents, after, node, styling.prefix_for(prefix, namespace)) == namespace
+    meaning(parents, after, node, naming.prefix_for(prefix, namespace)) == namespace
   }
 
   decreases node
 
   if declarer(parents, before, node, prefix) is some(source) {
     spec namespace = before[source][prefix]
-    spec new_prefix = styling.prefix_for(prefix, namespace)
+    spec new_prefix = naming.prefix_for(prefix, namespace)
     prove every other, its_namespace in before[node] {
-      if styling.prefix_for(other, its_namespace) == new_prefix { its_namespace == namespace }
+      if naming.prefix_for(other, its_namespace) == new_prefix { its_namespace == namespace }
     } by {
-      prefixes_stay_apart(styling, before, source, prefix, node, other)
+      prefixes_stay_apart(naming, before, source, prefix, node, other)
     }
 
     if source != node {
-      restyling_keeps_meaning(styling, parents, before, after, parents[node], prefix)
+      restyling_keeps_meaning(naming, parents, before, after, parents[node], prefix)
     }
   }
 }
 
-spec fn Outline.is_harmlessly_restyled(self, earlier: Outline, styling: Styling) -> Bool {
-  @is_restyled(earlier, styling)
+spec fn Outline.is_harmlessly_restyled(self, earlier: Outline, naming: Naming) -> Bool {
+  @is_restyled(earlier, naming)
     and @keeps_meanings(earlier)
     and @keeps_surroundings(earlier)
     and @keeps_bare_nodes(earlier)
-    and @carries_pins(earlier, styling.pinned)
+    and @carries_pins(earlier, naming.pinned)
 }
 
-proof fn restyling_is_harmless(styling: Styling, before: Outline, after: Outline) {
-  require styling.is_ready_for(before.declared) and after.is_restyled(before, styling)
+proof fn restyling_is_harmless(naming: Naming, before: Outline, after: Outline) {
+  require naming.is_ready_for(before.declared) and after.is_restyled(before, naming)
   require after.can_declare == before.can_declare
     and identical(after.declared[outside], before.declared[outside])
   require every node in 0..before.parents.size {
-    styling.renames_all(before.declared[node], after.declared[node])
+    naming.renames_all(before.declared[node], after.declared[node])
   }
 
-  claim after.is_harmlessly_restyled(before, styling)
+  claim after.is_harmlessly_restyled(before, naming)
 
   spec parents = before.parents
   prove every node in 0..parents.size {
     every prefix: Text {
       if meaning(parents, before.declared, node, prefix) is some(namespace) {
-        meaning(parents, after.declared, node, styling.prefix_for(prefix, namespace)) == namespace
+        meaning(parents, after.declared, node, naming.prefix_for(prefix, namespace)) == namespace
       }
     }
   } by {
-    restyling_keeps_meaning(styling, parents, before.declared, after.declared, node, prefix)
+    restyling_keeps_meaning(naming, parents, before.declared, after.declared, node, prefix)
   }
 
   prove after.keeps_meanings(before)
   prove after.keeps_bare_nodes(before)
   prove every node in 0..parents.size {
-    every prefix in styling.pinned {
+    every prefix in naming.pinned {
       if meaning(parents, before.declared, node, prefix) is some(namespace) {
         meaning(parents, after.declared, node, prefix) == namespace
       }
@@ -219,12 +158,12 @@ proof fn restyling_is_harmless(styling: Styling, before: Outline, after: Outline
 }
 
 proof fn dropping_pins_is_harmless(
-  styling: Styling,
+  naming: Naming,
   before: Outline,
   renamed: Outline,
   after: Outline,
 ) {
-  require renamed.is_harmlessly_restyled(before, styling) and after.keeps_bare_nodes(renamed)
+  require renamed.is_harmlessly_restyled(before, naming) and after.keeps_bare_nodes(renamed)
   require after.parents == before.parents and identical(after.used, renamed.used)
   require identical(after.declared[outside], renamed.declared[outside])
   require every node in root..after.parents.size {
@@ -241,82 +180,82 @@ proof fn dropping_pins_is_harmless(
     }
   }
 
-  claim after.is_harmlessly_restyled(before, styling)
+  claim after.is_harmlessly_restyled(before, naming)
 }
 
-proof fn restyling_leaves_no_clash(styling: Styling, before: Outline, after: Outline) {
-  require styling.is_sound() and after.is_restyled(before, styling)
-  claim after.has_no_clashes(styling.naming.reserved)
+proof fn restyling_leaves_no_clash(naming: Naming, before: Outline, after: Outline) {
+  require naming.is_sound() and after.is_restyled(before, naming)
+  claim after.has_no_clashes(naming.reserved)
 
   prove every node in 0..after.parents.size {
     every prefix, namespace in after.declared[node] {
-      styling.naming.reserved.has(prefix) or styling.naming.owners.get(prefix) == namespace
+      naming.reserved.has(prefix) or naming.owners.get(prefix) == namespace
     }
   }
 }
 
-proof fn restyling_keeps_names_below(styling: Styling, before: Outline, after: Outline) {
-  require styling.is_sound() and after.is_restyled(before, styling)
-  require before.has_nothing_unused(styling.pinned)
-  claim after.has_names_below(styling.naming.reserved)
-  claim after.uses_its_built_ins(styling.pinned, styling.naming.reserved)
+proof fn restyling_keeps_names_below(naming: Naming, before: Outline, after: Outline) {
+  require naming.is_sound() and after.is_restyled(before, naming)
+  require before.has_nothing_unused(naming.pinned)
+  claim after.has_names_below(naming.reserved)
+  claim after.uses_its_built_ins(naming.pinned, naming.reserved)
 
   spec parents = before.parents
   prove every home in root..parents.size {
     every prefix, namespace in before.declared[home] {
-      if not styling.pinned.has(prefix) {
-        after.has_name_below(home, styling.prefix_for(prefix, namespace))
+      if not naming.pinned.has(prefix) {
+        after.has_name_below(home, naming.prefix_for(prefix, namespace))
       }
     }
   } by {
-    name_stays_below(styling, before, after, home, prefix)
+    name_stays_below(naming, before, after, home, prefix)
   }
 
   prove every home in root..parents.size {
     every prefix, _ in after.declared[home] {
-      if styling.naming.reserved.has(prefix) and not styling.pinned.has(prefix) {
+      if naming.reserved.has(prefix) and not naming.pinned.has(prefix) {
         after.is_used(home, prefix)
       }
     }
   } by {
-    built_in_stays_used(styling, before, after, home, prefix)
+    built_in_stays_used(naming, before, after, home, prefix)
   }
 }
 
 proof fn name_stays_below(
-  styling: Styling,
+  naming: Naming,
   before: Outline,
   after: Outline,
   home: Int,
   prefix: Text,
 ) {
-  require after.is_restyled(before, styling) and before.is_used(home, prefix)
-  claim after.has_name_below(home, styling.prefix_for(prefix, before.declared[home][prefix]))
+  require after.is_restyled(before, naming) and before.is_used(home, prefix)
+  claim after.has_name_below(home, naming.prefix_for(prefix, before.declared[home][prefix]))
 
   prove every node in 0..before.parents.size {
     every at, name in before.used[node] {
       if name == prefix and declarer(before.parents, before.declared, node, prefix) == home {
-        after.has_name_below(home, styling.prefix_for(prefix, before.declared[home][prefix]))
+        after.has_name_below(home, naming.prefix_for(prefix, before.declared[home][prefix]))
       }
     }
   } by {
     declarer_is_above(before.parents, before.declared, node, prefix)
-    prove after.used[node][at] == styling.prefix_for(prefix, before.declared[home][prefix])
+    prove after.used[node][at] == naming.prefix_for(prefix, before.declared[home][prefix])
   }
 }
 
 // No declaration is given a built-in prefix, so one that keeps it also keeps its names.
 proof fn built_in_stays_used(
-  styling: Styling,
+  naming: Naming,
   before: Outline,
   after: Outline,
   home: Int,
   prefix: Text,
 ) {
-  require styling.is_sound() and after.is_restyled(before, styling)
-  require before.has_nothing_unused(styling.pinned)
+  require naming.is_sound() and after.is_restyled(before, naming)
+  require before.has_nothing_unused(naming.pinned)
   require root <= home < after.parents.size and after.declared[home].has(prefix)
-  require styling.naming.reserved.has(prefix) and not styling.pinned.has(prefix)
+  require naming.reserved.has(prefix) and not naming.pinned.has(prefix)
   claim after.is_used(home, prefix)
 
   spec parents = before.parents
@@ -324,7 +263,7 @@ proof fn built_in_stays_used(
     if after.declared[node].has(prefix) { before.declared[node].has(prefix) }
   }
 
-  prove styling.prefix_for(prefix, before.declared[home][prefix]) == prefix
+  prove naming.prefix_for(prefix, before.declared[home][prefix]) == prefix
   prove every node in 0..parents.size {
     every at, name in before.used[node] {
       if name == prefix and declarer(parents, before.declared, node, prefix) == home {
@@ -337,26 +276,26 @@ proof fn built_in_stays_used(
   }
 }
 
-proof fn restyling_is_in_style(styling: Styling, before: Outline, after: Outline) {
-  require styling.is_sound() and after.is_restyled(before, styling)
-  claim after.is_in_style(styling.style, styling.pinned, styling.naming.reserved)
+proof fn restyling_is_in_style(naming: Naming, before: Outline, after: Outline) {
+  require naming.is_sound() and after.is_restyled(before, naming)
+  claim after.is_in_style(naming.style, naming.pinned, naming.reserved)
 
   prove every node in 0..after.parents.size {
-    every prefix, namespace in after.declared[node] { styling.is_final(prefix, namespace) }
+    every prefix, namespace in after.declared[node] { naming.is_final(prefix, namespace) }
   }
 
   prove every prefix: Text {
     every namespace: Text {
-      if after.has_name_for(prefix, namespace) { styling.is_final(prefix, namespace) }
+      if after.has_name_for(prefix, namespace) { naming.is_final(prefix, namespace) }
     }
   }
 }
 
-// What holds of every prefix that the styling chooses.
-spec fn Styling.is_final(self, prefix: Text, namespace: Text) -> Bool {
+// What holds of every prefix that the naming chooses.
+spec fn Naming.is_final(self, prefix: Text, namespace: Text) -> Bool {
   (@pinned.has(prefix) or @style.allows(prefix, namespace))
-    and if is_ordinary(prefix, @naming.reserved) {
-      (@style.prefixes.get(namespace) else @naming.stand_ins.get(namespace)) == prefix
+    and if is_ordinary(prefix, @reserved) {
+      (@style.prefixes.get(namespace) else @stand_ins.get(namespace)) == prefix
     }
 }
 
@@ -371,39 +310,49 @@ proof fn same_names(before: Outline, after: Outline) {
   }
 }
 
-spec fn Outline.makes(self, styling: Styling, change: Change) -> Bool {
+spec fn Outline.makes(self, naming: Naming, change: Change) -> Bool {
   @has_name_for(change.old_prefix, change.namespace)
-    and styling.covers(change.old_prefix, change.namespace)
-    and change.new_prefix == styling.prefix_for(change.old_prefix, change.namespace)
+    and naming.covers(change.old_prefix, change.namespace)
+    and change.new_prefix == naming.prefix_for(change.old_prefix, change.namespace)
     and change.new_prefix != change.old_prefix
 }
 
-spec fn Outline.has_changes_for(
-  self,
-  node: Int,
-  prefixes: [Text],
-  styling: Styling,
-  changes: Set<Change>,
-) -> Bool {
-  every prefix in prefixes {
-    if meaning(@parents, @declared, node, prefix) is some(namespace)
-        and styling.prefix_for(prefix, namespace) != prefix {
-      any change in changes {
-        change.old_prefix == prefix and change.namespace == namespace
-      }
-    }
+// The change that one name would have if it took its prefix from `used`.
+spec fn Outline.change_at(self, used: [List<Text>], node: Int, at: Int) -> Change? {
+  old_prefix = try (try @used.get(node)).get(at)
+  new_prefix = try (try used.get(node)).get(at)
+  namespace = try meaning(@parents, @declared, node, old_prefix)
+  if new_prefix == old_prefix { none } else { Change { old_prefix, namespace, new_prefix } }
+}
+
+spec fn Outline.is_made_by(self, used: [List<Text>], change: Change) -> Bool {
+  any node in 0..@used.size {
+    any at in 0..@used[node].size { @change_at(used, node, at) == change }
   }
 }
 
-// The list has each change that the styling makes to a name, once, and nothing else.
-spec fn Outline.lists_changes(self, styling: Styling, changes: [Change]) -> Bool {
+// The set has the changes of this node's first few names.
+spec fn Outline.has_changes_for(
+  self,
+  used: [List<Text>],
+  node: Int,
+  count: Int,
+  changes: Set<Change>,
+) -> Bool {
+  every at in 0..count {
+    if @change_at(used, node, at) is some(change) { changes.has(change) }
+  }
+}
+
+// The list has each change that the naming makes to a name, once, and nothing else.
+spec fn Outline.lists_changes(self, naming: Naming, changes: [Change]) -> Bool {
   (every at, change in changes {
-    @makes(styling, change) and every earlier in 0..at { changes[earlier] != change }
+    @makes(naming, change) and every earlier in 0..at { changes[earlier] != change }
   })
     and every node in 0..@parents.size {
       every prefix in @used[node] {
         if meaning(@parents, @declared, node, prefix) is some(namespace)
-            and styling.prefix_for(prefix, namespace) != prefix {
+            and naming.prefix_for(prefix, namespace) != prefix {
           any change in changes {
             change.old_prefix == prefix and change.namespace == namespace
           }
@@ -412,15 +361,15 @@ spec fn Outline.lists_changes(self, styling: Styling, changes: [Change]) -> Bool
     }
 }
 
-proof fn changes_are_exact(styling: Styling, changes: [Change], before: Outline, after: Outline) {
-  require before.lists_changes(styling, changes) and after.is_restyled(before, styling)
+proof fn changes_are_exact(naming: Naming, changes: [Change], before: Outline, after: Outline) {
+  require before.lists_changes(naming, changes) and after.is_restyled(before, naming)
   claim after.differs_by(changes, before)
 
   prove are_distinct_renames(changes)
   prove every node in 0..before.parents.size {
     every prefix in before.used[node] {
       if meaning(before.parents, before.declared, node, prefix) is some(namespace) {
-        changed_prefix(changes, prefix, namespace) == styling.prefix_for(prefix, namespace)
+        changed_prefix(changes, prefix, namespace) == naming.prefix_for(prefix, namespace)
       }
     }
   }
@@ -489,68 +438,68 @@ proof fn declarations_are_in_style(
 }
 
 // Each prefix that's taken is from the style, or from a declaration.
-spec fn Styling.makes_nothing_up(self, declared: [Bindings]) -> Bool {
-  every prefix, namespace in @naming.owners {
+spec fn Naming.makes_nothing_up(self, declared: [Bindings]) -> Bool {
+  every prefix, namespace in @owners {
     @style.prefixes.get(namespace) == prefix
       or any bindings in declared { bindings.get(prefix) == namespace }
   }
 }
 
-spec fn Styling.was_offered(self, bindings: Bindings) -> Bool {
+spec fn Naming.was_offered(self, bindings: Bindings) -> Bool {
   every prefix, namespace in bindings { @has_considered(prefix, namespace) }
 }
 
 // Offering the prefix to the namespace would change nothing.
-spec fn Styling.has_considered(self, prefix: Text, namespace: Text) -> Bool {
+spec fn Naming.has_considered(self, prefix: Text, namespace: Text) -> Bool {
   @style.prefixes.has(namespace)
-    or not @naming.is_free(prefix)
-    or (not prefix.is_empty() and @naming.stand_ins.has(namespace))
+    or not @is_free(prefix)
+    or (not prefix.is_empty() and @stand_ins.has(namespace))
 }
 
-proof fn offers_settle_all(styling: Styling, declared: [Bindings]) {
-  require styling.is_sound() and styling.makes_nothing_up(declared)
-  require every bindings in declared { styling.was_offered(bindings) }
-  require are_in_style(declared, styling.style, styling.pinned, styling.naming.reserved)
-  claim every bindings in declared { styling.keeps_all(bindings) }
+proof fn offers_settle_all(naming: Naming, declared: [Bindings]) {
+  require naming.is_sound() and naming.makes_nothing_up(declared)
+  require every bindings in declared { naming.was_offered(bindings) }
+  require are_in_style(declared, naming.style, naming.pinned, naming.reserved)
+  claim every bindings in declared { naming.keeps_all(bindings) }
 }
 
 proof fn steps_are_harmless(
-  styling: Styling,
+  naming: Naming,
   original: Outline,
   trimmed: Outline,
   restyled: Outline,
   lifted: Outline,
 ) {
-  require trimmed.keeps_meanings(original) and trimmed.keeps_pins(original, styling.pinned)
-  require restyled.is_harmlessly_restyled(trimmed, styling)
-  require lifted.keeps_meanings(restyled) and lifted.keeps_pins(restyled, styling.pinned)
-  claim lifted.keeps_meanings(original) and lifted.carries_pins(original, styling.pinned)
+  require trimmed.keeps_meanings(original) and trimmed.keeps_pins(original, naming.pinned)
+  require restyled.is_harmlessly_restyled(trimmed, naming)
+  require lifted.keeps_meanings(restyled) and lifted.keeps_pins(restyled, naming.pinned)
+  claim lifted.keeps_meanings(original) and lifted.carries_pins(original, naming.pinned)
 
-  kept_pins_are_carried(original, trimmed, styling.pinned)
-  kept_pins_are_carried(restyled, lifted, styling.pinned)
+  kept_pins_are_carried(original, trimmed, naming.pinned)
+  kept_pins_are_carried(restyled, lifted, naming.pinned)
 }
 
 proof fn lifting_finishes_restyling(
-  styling: Styling,
+  naming: Naming,
   trimmed: Outline,
   restyled: Outline,
   lifted: Outline,
 ) {
-  spec pinned = styling.pinned
-  spec reserved = styling.naming.reserved
+  spec pinned = naming.pinned
+  spec reserved = naming.reserved
 
-  require styling.is_sound() and trimmed.has_nothing_unused(pinned) and trimmed.resolves_all()
-  require restyled.is_harmlessly_restyled(trimmed, styling)
+  require naming.is_sound() and trimmed.has_nothing_unused(pinned) and trimmed.resolves_all()
+  require restyled.is_harmlessly_restyled(trimmed, naming)
   require lifted.lifts_no_higher(restyled) and lifted.has_same_clashes(restyled)
   require lifted.keeps_surroundings(restyled) and identical(lifted.used, restyled.used)
   require lifted.keeps_meanings(restyled) and lifted.has_no_repeats(pinned)
 
-  claim lifted.is_tidy(pinned, reserved) and lifted.is_in_style(styling.style, pinned, reserved)
+  claim lifted.is_tidy(pinned, reserved) and lifted.is_in_style(naming.style, pinned, reserved)
 
-  restyling_leaves_no_clash(styling, trimmed, restyled)
-  restyling_keeps_names_below(styling, trimmed, restyled)
+  restyling_leaves_no_clash(naming, trimmed, restyled)
+  restyling_keeps_names_below(naming, trimmed, restyled)
   lifting_leaves_nothing_unused(restyled, lifted, pinned, reserved)
-  restyling_is_in_style(styling, trimmed, restyled)
+  restyling_is_in_style(naming, trimmed, restyled)
   all_still_resolve(trimmed, restyled)
   same_names(restyled, lifted)
 }
