@@ -51,7 +51,7 @@ pub fn Outline.new(take surroundings: Bindings) -> Outline {
 }
 
 // Adds the next node in document order, and returns its number.
-pub fn Outline.add(
+pub inline fn Outline.add(
   edit self,
   parent: Size,
   take declared: Bindings,

@@ -87,7 +87,8 @@ fn copy_outline<T: Node>(tree: T, take surroundings: Bindings, base: [Int]) -> O
   outline
 }
 
-fn add_node<T: Node>(edit outline: Outline, parent: Size, node: T) fails Contradiction {
+// This and `Outline.add` are inline since they run for every node that's read.
+inline fn add_node<T: Node>(edit outline: Outline, parent: Size, node: T) fails Contradiction {
   _ = outline.add(parent, bindings_of(node), node.prefixes(), node.can_declare())
 }
 
