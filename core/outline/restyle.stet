@@ -52,8 +52,8 @@ pub fn Outline.restyle(
     prove needed_pins.is_empty()
   }
 
-  naming = choose_styling(@declared, style, pinned, reserved)
-  changes = @apply_styling(naming)
+  naming = choose_styled_naming(@declared, style, pinned, reserved)
+  changes = @apply_styled_naming(naming)
   spec renamed = self
   @remove_redundant_pins(needed_pins, own_pins)
   proof dropping_pins_is_harmless(naming, trimmed, renamed, self)
@@ -68,7 +68,7 @@ pub fn Outline.restyle(
   changes
 }
 
-fn Outline.apply_styling(edit self, naming: Naming) -> List<Change> {
+fn Outline.apply_styled_naming(edit self, naming: Naming) -> List<Change> {
   proved require naming.is_ready_for(@declared) and naming.keeps_all(@declared[outside])
   claim @is_harmlessly_restyled(old self, naming) and (old self).lists_changes(naming, result)
   claim if every bindings in old @declared { naming.keeps_all(bindings) } {
@@ -182,7 +182,7 @@ fn Outline.check_pins(self, needed_pins: Bindings) -> Set<(Int, Text)> fails Pin
   own_pins
 }
 
-fn choose_styling(
+fn choose_styled_naming(
   declared: [Bindings],
   style: Style,
   pinned: Set<Text>,
