@@ -1,7 +1,7 @@
 import prefixes { Problem, Rules, extract, scope_at }
 import random
-import ./model { random_rules, random_tree, views }
-import ./sample { pinning, tree }
+import ./helpers/model { random_rules, random_tree, views }
+import ./helpers/sample { pinning, tree }
 
 test "a branch takes the declarations that it uses, and no others" {
   document = tree("(a=X b=Y c=Z (b=W (d=V a (b) (c=U c))))")

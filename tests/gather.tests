@@ -1,5 +1,5 @@
 import prefixes { Problem, Rules, extract, gather, restyle, tidy }
-import ./sample { Sample, pairs, pinning, tree }
+import ./helpers/sample { Sample, pairs, pinning, tree }
 
 // Also checks that gathering again, or tidying afterward, changes nothing.
 fn gathered(text: Str, rules: Rules = Rules {}) -> Sample {

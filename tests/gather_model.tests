@@ -2,8 +2,8 @@
 
 import prefixes { Declaration, Rules, gather, tidy }
 import random
-import ./model { random_rules, random_tree, views }
-import ./sample { Sample }
+import ./helpers/model { random_rules, random_tree, views }
+import ./helpers/sample { Sample }
 
 // A declaration on the node at `path`, and the highest node above that one that can declare.
 data Placed { path: List<Int>, top: List<Int>, declaration: Declaration }

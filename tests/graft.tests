@@ -1,7 +1,7 @@
 import prefixes { Problem, Rules, extract, gather, graft, tidy }
 import random
-import ./model { random_rules, random_tree, views }
-import ./sample { Sample, pinning, tree }
+import ./helpers/model { random_rules, random_tree, views }
+import ./helpers/sample { Sample, pinning, tree }
 
 fn grafted(host: Str, path: [Int], branch: Str, rules: Rules = Rules {}) -> Sample {
   var document = tree(host)

@@ -1,7 +1,7 @@
 import prefixes { Rules, lift_repeated, rename_clashes }
 import random
-import ./model { random_rules, random_tree, views }
-import ./sample { Sample, pinning, tree }
+import ./helpers/model { random_rules, random_tree, views }
+import ./helpers/sample { Sample, pinning, tree }
 
 fn lifted(text: Str, rules: Rules = Rules {}) -> Sample {
   var document = tree(text)

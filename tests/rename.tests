@@ -1,5 +1,5 @@
 import prefixes { Rules, rename_clashes }
-import ./sample { Sample, pinning, tree }
+import ./helpers/sample { Sample, pinning, tree }
 
 fn renamed(text: Str, rules: Rules = Rules {}) -> Sample {
   var document = tree(text)

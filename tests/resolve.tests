@@ -1,7 +1,7 @@
 import prefixes { Declaration, Name, Problem, Rules, each_name, resolve }
 import random
-import ./model { random_rules, random_tree, views }
-import ./sample { Sample, tree }
+import ./helpers/model { random_rules, random_tree, views }
+import ./helpers/sample { Sample, tree }
 
 test "a name means the namespace of the nearest declaration of its prefix" {
   expect resolve(tree("(a=X a (a=Y b=Z (a b)) (a))")) == [

@@ -1,5 +1,5 @@
 import prefixes { Change, Problem, Rules, restyle, tidy }
-import ./sample { Sample, pairs, pinning, tree }
+import ./helpers/sample { Sample, pairs, pinning, tree }
 
 // Returns the restyled document, and its changes written as "old namespace new".
 fn restyled(text: Str, style: Str = "", rules: Rules = Rules {}) -> (Sample, List<Text>) {

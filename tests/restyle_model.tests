@@ -2,8 +2,8 @@
 
 import prefixes { Change, Declaration, Problem, Rules, lift_repeated, restyle, tidy }
 import random
-import ./model { View, random_rules, random_style, random_tree, rest_of, views }
-import ./sample { Sample }
+import ./helpers/model { View, random_rules, random_style, random_tree, rest_of, views }
+import ./helpers/sample { Sample }
 
 // Returns the prefix of the first pair that makes a style bad.
 fn fault_in(style: [Declaration], rules: Rules) -> Text? {

@@ -2,8 +2,8 @@ import prefixes {
   Declaration, Problem, Rules, lift_repeated, remove_unused, rename_clashes, resolve, tidy,
 }
 import random
-import ./model { View, random_rules, random_tree, rest_of, views }
-import ./sample { Sample, pinning, tree }
+import ./helpers/model { View, random_rules, random_tree, rest_of, views }
+import ./helpers/sample { Sample, pinning, tree }
 
 fn tidied(take messy: Sample, rules: Rules = Rules {}) -> Sample {
   var document = messy

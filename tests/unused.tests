@@ -1,5 +1,5 @@
 import prefixes { Problem, Rules, remove_unused }
-import ./sample { Sample, pinning, tree }
+import ./helpers/sample { Sample, pinning, tree }
 
 fn without_unused(text: Str, rules: Rules = Rules {}) -> Sample {
   var document = tree(text)

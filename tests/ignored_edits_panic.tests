@@ -3,7 +3,7 @@
 import prefixes { Declaration, Node, Problem, gather, graft, restyle, tidy }
 import sim
 import tasks
-import ./sample { Sample, pairs, pinning, tree }
+import ./helpers/sample { Sample, pairs, pinning, tree }
 
 type Habit =
   | reorders

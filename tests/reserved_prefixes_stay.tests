@@ -2,8 +2,8 @@
 
 import prefixes { Declaration, Node, Rules }
 import random
-import ./model { random_rules, random_tree }
-import ./sample { Sample, tree }
+import ./helpers/model { random_rules, random_tree }
+import ./helpers/sample { Sample, tree }
 
 data Watcher {
   reserved: Set<Text>,

@@ -3,8 +3,8 @@
 
 import prefixes { Declaration, Node, Rules }
 import random
-import ./model { random_gap, random_rules, random_style, random_tree }
-import ./sample { Sample, buried }
+import ./helpers/model { random_gap, random_rules, random_style, random_tree }
+import ./helpers/sample { Sample, buried }
 
 // The README promises this much.
 const promised_levels = 256

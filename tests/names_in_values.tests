@@ -1,7 +1,7 @@
 // A name in an attribute's value, as in type="Order", may rely on the default namespace.
 
 import prefixes { Rules, gather, restyle, tidy }
-import ./sample { Sample, pairs, tree }
+import ./helpers/sample { Sample, pairs, tree }
 
 fn tidied(text: Str, rules: Rules = Rules.xml()) -> Sample {
   var document = tree(text)

@@ -5,8 +5,8 @@ import prefixes { Declaration, Node, Rules }
 import random
 import sim
 import tasks
-import ./model { random_gap, random_rules, random_style, random_tree }
-import ./sample { Sample }
+import ./helpers/model { random_gap, random_rules, random_style, random_tree }
+import ./helpers/sample { Sample }
 
 type Occasion = before_lending | after_lending | on_declaring | on_renaming
 

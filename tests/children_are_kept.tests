@@ -2,7 +2,7 @@
 // they've been edited.
 
 import prefixes { Declaration, Node, extract, gather, graft, restyle, tidy }
-import ./sample { Sample, pairs, tree }
+import ./helpers/sample { Sample, pairs, tree }
 
 data Album {
   id: Text,

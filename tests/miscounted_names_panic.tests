@@ -4,7 +4,7 @@ import prefixes { Declaration, Node, Problem, Rules, gather, graft, restyle, tid
 import random
 import sim
 import tasks
-import ./sample { pairs }
+import ./helpers/sample { pairs }
 
 type Slip = nothing | drops_a_name | renames_bare_attributes
 
