@@ -3,11 +3,9 @@
 
 import prefixes { Declaration, Node, Rules }
 import random
+import ./helpers/depth { buried, promised_levels, random_depth }
 import ./helpers/model { random_gap, random_rules, random_style, random_tree }
-import ./helpers/sample { Sample, buried }
-
-// The README promises this much.
-const promised_levels = 256
+import ./helpers/sample { Sample }
 
 data Witness {
   id: Text,
@@ -63,10 +61,8 @@ fn plain(node: Witness) -> Sample {
   }
 }
 
-// A random tree that's buried this deep is at the top, or near the limit on either side of it.
-fn random_depth(edit rng: random.Rng) -> Int {
-  if rng.below(2) == 0 { 0 } else { promised_levels - 5 + rng.below(8) }
-}
+// Nothing is lifted or gathered into a chain of these, so its length can't change an answer.
+const bare = Sample { is_bare: true }
 
 type Call = tidy | remove_unused | rename_clashes | lift_repeated | restyle | gather
 
@@ -92,16 +88,16 @@ test "each node finds all of its children in order, and depth doesn't change the
   style = random_style(edit rng, rules)
   depth = random_depth(edit rng)
   messy = random_tree(edit rng, rules)
-  var shallow = buried(messy, min(depth, 1)), document = witness(buried(messy, depth))
+  var shallow = buried(messy, min(depth, 1), bare), document = witness(buried(messy, depth, bare))
   apply(call, edit document, style, rules)
   apply(call, edit shallow, style, rules)
-  expect plain(document) == buried(shallow, max(depth - 1, 0))
+  expect plain(document) == buried(shallow, max(depth - 1, 0), bare)
 }
 
 test "so it is in a branch that's extracted" (seed: u64) {
   var rng = random.new(seed)
   rules = random_rules(edit rng)
-  branch = Sample { below: [buried(random_tree(edit rng, rules), random_depth(edit rng))] }
+  branch = Sample { below: [buried(random_tree(edit rng, rules), random_depth(edit rng), bare)] }
   declared = rules.built_in.map((prefix, namespace) => Declaration { prefix, namespace })
   document = Witness { ..witness(Sample { declared }), below: [witness(branch)] }
   expect plain(prefixes.extract(document, [0]))
@@ -115,15 +111,15 @@ test "so it is in a branch that's grafted, and above it, where its parent finds 
   rules = random_rules(edit rng)
   var alone = random_tree(edit rng, rules)
   branch = Sample {
-    below: [buried(random_tree(edit rng, rules), random_depth(edit rng))],
+    below: [buried(random_tree(edit rng, rules), random_depth(edit rng), bare)],
     content: "new",
   }
 
   depth = random_depth(edit rng)
   gap = random_gap(alone, edit rng)
   path = List.filled(depth, 0) + gap
-  var document = witness(buried(alone, depth), graft: (path, branch.content))
+  var document = witness(buried(alone, depth, bare), graft: (path, branch.content))
   prefixes.graft(edit document, path, witness(branch), rules)
   prefixes.graft(edit alone, gap, branch, rules)
-  expect plain(document) == buried(alone, depth)
+  expect plain(document) == buried(alone, depth, bare)
 }

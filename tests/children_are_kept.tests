@@ -2,6 +2,7 @@
 // they've been edited.
 
 import prefixes { Declaration, Node, extract, gather, graft, restyle, tidy }
+import ./helpers/depth { promised_levels }
 import ./helpers/sample { Sample, pairs, tree }
 
 data Album {
@@ -40,8 +41,8 @@ fn album_of(node: Sample, id: Str) -> Album {
 fn album(text: Str, id: Str = "") -> Album { album_of(tree(text), id) }
 
 // Each node is the only child of the one before it, and has these declarations and names.
-fn chain(top: Str, others: Str, size: Int) -> Text {
-  "({top} " + "({others} ".repeat(size - 1) + ")".repeat(size)
+fn chain(first: Str, others: Str, size: Int) -> Text {
+  "({first} " + "({others} ".repeat(size - 1) + ")".repeat(size)
 }
 
 const messy: Text = "(a=X z=Z a (a (a)))"
@@ -69,26 +70,30 @@ test "a graft keeps the document's captions, and the branch's" {
   expect document == wanted
 }
 
-test "a chain of 256 nodes keeps its captions through every call" {
-  long = album(chain("a=X z=Z a", "z=Z a", 256))
+test "a chain that fills the promised levels keeps its captions through every call" {
+  long = album(chain("a=X z=Z a", "z=Z a", promised_levels))
   var tidied = copy long, gathered = copy long, restyled = copy long, grafted = copy long
   tidy(edit tidied)
-  expect tidied == album(chain("a=X a", "a", 256))
+  expect tidied == album(chain("a=X a", "a", promised_levels))
   gather(edit gathered)
   expect gathered == tidied
   _ = restyle(edit restyled, pairs("x=X"))
-  expect restyled == album(chain("x=X x", "x", 256))
-  expect extract(long, [0]) == album(chain("z=Z a=X a", "z=Z a", 255), "/0")
+  expect restyled == album(chain("x=X x", "x", promised_levels))
+  expect extract(long, [0]) == album(chain("z=Z a=X a", "z=Z a", promised_levels - 1), "/0")
 
-  graft(edit grafted, List.filled(256, 0), album(chain("a=Y a", "a", 256), "new"))
+  graft(
+    edit grafted,
+    List.filled(promised_levels, 0),
+    album(chain("a=Y a", "a", promised_levels), "new"),
+  )
   var before: read Album = long, after: read Album = grafted
-  for _ in 0..255 {
+  for _ in 0..promised_levels - 1 {
     expect after.captions == before.captions
     before = before.below[0]
     after = after.below[0]
   }
 
-  expect after.below == [album(chain("a2=Y a2", "a2", 256), "new")]
+  expect after.below == [album(chain("a2=Y a2", "a2", promised_levels), "new")]
 }
 
 fn group(take node: Album) -> Album {

@@ -1,6 +1,6 @@
 import prefixes { Problem, Rules, extract, gather, graft, tidy }
 import random
-import ./helpers/model { random_rules, random_tree, views }
+import ./helpers/model { random_gap, random_rules, random_tree, views }
 import ./helpers/sample { Sample, pinning, tree }
 
 fn grafted(host: Str, path: [Int], branch: Str, rules: Rules = Rules {}) -> Sample {
@@ -106,11 +106,9 @@ test "a random graft keeps the meanings and content of both trees, and the branc
   rules = random_rules(edit rng)
   host = random_tree(edit rng, rules)
   branch = random_tree(edit rng, rules)
-  places = views(host, rules)
-  parent = places[rng.below(places.size)]
-  child_count =
-    places.count(view => view.is_under(parent.path) and view.path.size == parent.path.size + 1)
-  path = parent.path + [rng.below(child_count + 1)]
+  path = random_gap(host, edit rng)
+  parent = views(host, rules).first_where(view => view.path == path[..path.size - 1])
+    else panic("a gap has a parent")
 
   var document = copy host
   graft(edit document, path, branch, rules) catch problem {

@@ -3,6 +3,7 @@
 import prefixes { Declaration, Node, Problem, gather, graft, restyle, tidy }
 import sim
 import tasks
+import ./helpers/depth { buried, promised_levels }
 import ./helpers/sample { Sample, pairs, pinning, tree }
 
 type Habit =
@@ -79,18 +80,7 @@ fn careless(node: Sample, habit: Habit) -> Careless {
   Careless { habit, declared: node.declared, used: node.used, below }
 }
 
-// From this depth on, a node is detached from its children while they're edited.
-const deep = 256
-
-// Puts a node at the end of a chain of harmless ones.
-fn Careless.buried(take self, depth: Int) -> Careless {
-  var top = self
-  for _ in 0..depth {
-    top = Careless { habit: :reorders, declared: [], used: [], below: [top] }
-  }
-
-  top
-}
+const link = Careless { habit: :reorders, declared: [], used: [], below: [] }
 
 fn tidied(habit: Habit) -> Careless {
   var document = careless(tree("(z=X b=Y z b (z=Y y=V z z y b))"), habit)
@@ -107,10 +97,10 @@ test "a node that doesn't take a change causes a panic" {
 test "a node that loses its names, its children or their edits causes a panic" {
   habit: Habit =
     each(:hides_children, :lends_a_copy, :skips_an_empty_list, :loses_names, :loses_children)
-  depth = if habit == :skips_an_empty_list { deep } else { each(0, deep) }
+  depth = if habit == :skips_an_empty_list { promised_levels } else { each(0, promised_levels) }
   sim.allow_panics(1)
   expect tasks.isolated(() => {
-    var document = careless(tree("(a=X b=Y a (c=Z a) (a))"), habit).buried(depth)
+    var document = buried(careless(tree("(a=X b=Y a (c=Z a) (a))"), habit), depth, link)
     tidy(edit document)
   }) fails tasks.StopReport { .. }
 }
@@ -200,23 +190,23 @@ test "a graft that the document loses causes a panic, even beside a node that lo
     ([0, 0].list(), Habit.skips_an_empty_list),
   )
 
-  depth = if habit == :skips_an_empty_list { deep } else { each(0, deep) }
+  depth = if habit == :skips_an_empty_list { promised_levels } else { each(0, promised_levels) }
   sim.allow_panics(1)
   expect tasks.isolated(() => {
     var document = careless(tree("((()))"), :reorders)
     document.habit = habit
     if path.size == 1 { document.below[0].below.clear() }
-    document = document.buried(depth)
+    document = buried(document, depth, link)
     graft(edit document, List.filled(depth, 0) + path, careless(tree("()"), habit))
   }) fails tasks.StopReport { .. }
 }
 
 test "a graft that costs the document its own nodes causes a panic, even if it's refused" {
   habit: Habit = each(:skips_an_empty_list, :drops_nameless_children)
-  depth = if habit == :skips_an_empty_list { deep } else { each(0, deep) }
+  depth = if habit == :skips_an_empty_list { promised_levels } else { each(0, promised_levels) }
   sim.allow_panics(1)
   expect tasks.isolated(() => {
-    var document = careless(tree("(a=X (a) () ())"), habit).buried(depth)
+    var document = buried(careless(tree("(a=X (a) () ())"), habit), depth, link)
     graft(edit document, List.filled(depth + 2, 0), careless(tree("(a=X a)"), habit)) catch _ {}
   }) fails tasks.StopReport { .. }
 }

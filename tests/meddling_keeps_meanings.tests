@@ -5,6 +5,7 @@ import prefixes { Declaration, Node, Rules }
 import random
 import sim
 import tasks
+import ./helpers/depth { buried, random_depth }
 import ./helpers/model { random_gap, random_rules, random_style, random_tree }
 import ./helpers/sample { Sample }
 
@@ -81,30 +82,17 @@ fn meddler(node: Sample, meddling: Meddling, edit rng: random.Rng) -> Meddler {
   }
 }
 
-// Now and then, a tree is so deep that its nodes are detached from their children to be edited.
-fn random_depth(edit rng: random.Rng) -> Int {
-  if rng.below(4) == 0 { 256 } else { 0 }
-}
-
-// Puts a node at the end of a chain of those that don't meddle.
-fn Meddler.buried(take self, depth: Int) -> Meddler {
-  var top = self
-  for _ in 0..depth {
-    top = Meddler {
-      occasion: :on_renaming,
-      meddling: :nothing,
-      is_bare: false,
-      declared: [],
-      used: [],
-      below: [top],
-    }
-  }
-
-  top
+const link = Meddler {
+  occasion: :on_renaming,
+  meddling: :nothing,
+  is_bare: false,
+  declared: [],
+  used: [],
+  below: [],
 }
 
 fn random_meddler(rules: Rules, meddling: Meddling, edit rng: random.Rng) -> Meddler {
-  meddler(random_tree(edit rng, rules), meddling, edit rng).buried(random_depth(edit rng))
+  buried(meddler(random_tree(edit rng, rules), meddling, edit rng), random_depth(edit rng), link)
 }
 
 // Lists each name's id and namespace, in order of id.
@@ -188,7 +176,7 @@ test "however nodes meddle, grafting keeps both trees' names and their meanings,
   rules = random_rules(edit rng)
   plain = random_tree(edit rng, rules)
   depth = random_depth(edit rng)
-  host = meddler(plain, meddling, edit rng).buried(depth)
+  host = buried(meddler(plain, meddling, edit rng), depth, link)
   var branch = random_meddler(rules, meddling, edit rng)
   branch.is_bare = false
   path = List.filled(depth, 0) + random_gap(plain, edit rng)

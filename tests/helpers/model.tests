@@ -121,9 +121,10 @@ fn random_branch(edit rng: random.Rng, take outer: Set<Text>, depth: Int) -> Sam
   node
 }
 
-// Returns a path that a branch could be grafted at.
-pub fn random_gap(node: Sample, edit rng: random.Rng) -> List<Int> {
-  index = rng.below(node.below.size + 1)
-  child = node.below.get(index) else return [rng.below(node.below.size + 1)]
-  [index] + random_gap(child, edit rng)
+// Returns a path that a branch could be grafted at. Each node is as likely to be its parent.
+pub fn random_gap(document: Sample, edit rng: random.Rng) -> List<Int> {
+  nodes = views(document, Rules {})
+  parent = nodes[rng.below(nodes.size)].path
+  child_count = nodes.count(view => view.is_under(parent) and view.path.size == parent.size + 1)
+  parent + [rng.below(child_count + 1)]
 }

@@ -56,10 +56,3 @@ pub fn tree(text: Str) -> Sample {
 
   open[0].below[0]
 }
-
-// Returns a tree that has this one at the end of a chain of nodes, which can't declare.
-pub fn buried(take node: Sample, depth: Int) -> Sample {
-  var top = node
-  for _ in 0..depth { top = Sample { is_bare: true, below: [top] } }
-  top
-}
