@@ -3,6 +3,7 @@
 
 import prefixes { Declaration, Node, Rules }
 import random
+import ./helpers/calls { Call }
 import ./helpers/depth { buried, promised_levels, random_depth }
 import ./helpers/model { random_gap, random_rules, random_style, random_tree }
 import ./helpers/sample { Sample }
@@ -64,21 +65,6 @@ fn plain(node: Witness) -> Sample {
 // Nothing is lifted or gathered into a chain of these, so its length can't change an answer.
 const bare = Sample { is_bare: true }
 
-type Call = tidy | remove_unused | rename_clashes | lift_repeated | restyle | gather
-
-fn apply<T: Node>(call: Call, edit document: T, style: [Declaration], rules: Rules) {
-  match call {
-    :tidy => prefixes.tidy(edit document, rules)
-    :remove_unused => prefixes.remove_unused(edit document, rules)
-    :rename_clashes => prefixes.rename_clashes(edit document, rules)
-    :lift_repeated => prefixes.lift_repeated(edit document, rules)
-    :restyle => {
-      _ = prefixes.restyle(edit document, style, rules) catch _ { [] }
-    }
-    :gather => prefixes.gather(edit document, rules)
-  }
-}
-
 test "each node finds all of its children in order, and depth doesn't change the answer" (
   seed: u64,
 ) {
@@ -89,8 +75,8 @@ test "each node finds all of its children in order, and depth doesn't change the
   depth = random_depth(edit rng)
   messy = random_tree(edit rng, rules)
   var shallow = buried(messy, min(depth, 1), bare), document = witness(buried(messy, depth, bare))
-  apply(call, edit document, style, rules)
-  apply(call, edit shallow, style, rules)
+  call.apply(edit document, rules, style)
+  call.apply(edit shallow, rules, style)
   expect plain(document) == buried(shallow, max(depth - 1, 0), bare)
 }
 

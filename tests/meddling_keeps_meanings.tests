@@ -5,6 +5,7 @@ import prefixes { Declaration, Node, Rules }
 import random
 import sim
 import tasks
+import ./helpers/calls { Call }
 import ./helpers/depth { buried, random_depth }
 import ./helpers/model { random_gap, random_rules, random_style, random_tree }
 import ./helpers/sample { Sample }
@@ -112,21 +113,10 @@ fn attempt(
   tasks.isolated(call) catch tasks.StopReport { .. } { none }
 }
 
-test "however nodes meddle, tidying keeps every name and its meaning, or panics" (seed: u64) {
-  meddling = each(Meddling.all)
-  var rng = random.new(seed)
-  rules = random_rules(edit rng)
-  before = random_meddler(rules, meddling, edit rng)
-  after = attempt(meddling, () => {
-    var document = copy before
-    prefixes.tidy(edit document, rules)
-    document
-  }) else return
-
-  expect meanings(after, rules.built_in) == meanings(before, rules.built_in)
-}
-
-test "however nodes meddle, restyling keeps every name and its meaning, or panics" (seed: u64) {
+test "however nodes meddle, editing a document keeps every name and its meaning, or panics" (
+  seed: u64,
+) {
+  call: Call = each(:tidy, :restyle, :gather)
   meddling = each(Meddling.all)
   var rng = random.new(seed)
   rules = random_rules(edit rng)
@@ -134,21 +124,7 @@ test "however nodes meddle, restyling keeps every name and its meaning, or panic
   before = random_meddler(rules, meddling, edit rng)
   after = attempt(meddling, () => {
     var document = copy before
-    _ = prefixes.restyle(edit document, style, rules) catch _ { [] }
-    document
-  }) else return
-
-  expect meanings(after, rules.built_in) == meanings(before, rules.built_in)
-}
-
-test "however nodes meddle, gathering keeps every name and its meaning, or panics" (seed: u64) {
-  meddling = each(Meddling.all)
-  var rng = random.new(seed)
-  rules = random_rules(edit rng)
-  before = random_meddler(rules, meddling, edit rng)
-  after = attempt(meddling, () => {
-    var document = copy before
-    prefixes.gather(edit document, rules)
+    call.apply(edit document, rules, style)
     document
   }) else return
 

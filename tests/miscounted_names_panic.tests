@@ -1,9 +1,10 @@
 // A node that gains or loses a name when it's renamed may still have the right set of prefixes.
 
-import prefixes { Declaration, Node, Problem, Rules, gather, graft, restyle, tidy }
+import prefixes { Declaration, Node, Problem, Rules, graft, restyle }
 import random
 import sim
 import tasks
+import ./helpers/calls { Call }
 import ./helpers/sample { pairs }
 
 type Slip = nothing | drops_a_name | renames_bare_attributes
@@ -106,37 +107,23 @@ Copier is Node {
   }
 }
 
-type Call = tidy | gather | graft | merge | swap
-
-// Returns the names that a node is left with, by a call that renames all of them.
-fn renamed_names(call: Call, take node: Copier) -> List<Text> fails Problem {
-  var document = Copier { declared: pairs("a=Z b=W"), used: ["a", "b"], below: [node] }
-  match call {
-    :tidy => tidy(edit document)
-    :gather => gather(edit document)
-    :graft => graft(edit document, [0], document.below.remove(0))
-    :merge => {
-      document.below[0].declared = pairs("a=X b=X")
-      _ = restyle(edit document, pairs("x=X"))
-    }
-    :swap => { _ = restyle(edit document, pairs("a=Y b=X")) }
-  }
-
-  document.below[0].used
-}
-
 fn lists_each_once(names: [Text]) -> Bool {
   names.all(name => names.count(each => each == name) == 1)
 }
 
-test "a renamed node has as many names as before, or lists each prefix once, or there's a panic" (
-  seed: u64,
-) {
-  call = each(Call.all)
+// Returns the names that a node is left with, by a call that renames all of them.
+fn renamed_names(take node: Copier, call: fn(edit Copier) fails Problem) -> List<Text> {
+  var document = Copier { declared: pairs("a=Z b=W"), used: ["a", "b"], below: [node] }
+  call(edit document)
+  document.below[0].used
+}
+
+// Tries the call on a node that makes these declarations, and gains or loses names at random.
+fn expect_counts(seed: u64, declared: Str, call: concurrent fn(edit Copier) fails Problem) {
   var rng = random.new(seed)
   before: List<Text> = List.filled_by(1 + rng.below(3), _ => "{["a", "b"][rng.below(2)]}")
-  careful = Copier { declared: pairs("a=X b=Y"), used: before }
-  wanted = renamed_names(call, careful)
+  careful = Copier { declared: pairs(declared), used: before }
+  wanted = renamed_names(careful, call)
   expect every at, prefix in before { wanted[at] != prefix }
 
   copies: List<Size> = List.filled_by(before.size, _ => rng.below(3))
@@ -146,9 +133,33 @@ test "a renamed node has as many names as before, or lists each prefix once, or 
     or (after.size < before.size and lists_each_once(before) and lists_each_once(after))
 
   if is_counted_right and Set.of(after) == Set.of(wanted) {
-    expect renamed_names(call, careless) == after
+    expect renamed_names(careless, call) == after
   } else {
     sim.allow_panics(1)
-    expect tasks.isolated(() => renamed_names(call, careless)) fails tasks.StopReport { .. }
+    expect tasks.isolated(() => renamed_names(careless, call)) fails tasks.StopReport { .. }
   }
+}
+
+test "a renamed node has as many names as before, or lists each prefix once, or there's a panic" (
+  seed: u64,
+) {
+  (call, declared, style) = each(
+    (Call.tidy, "a=X b=Y", ""),
+    (Call.gather, "a=X b=Y", ""),
+    // A merge, and a swap.
+    (Call.restyle, "a=X b=X", "x=X"),
+    (Call.restyle, "a=X b=Y", "a=Y b=X"),
+  )
+
+  expect_counts(
+    seed,
+    declared,
+    (edit document) => call.apply(edit document, Rules {}, pairs(style)),
+  )
+}
+
+test "so it is in a branch that's grafted" (seed: u64) {
+  expect_counts(seed, "a=X b=Y", (edit document) => {
+    graft(edit document, [0], document.below.remove(0))
+  })
 }

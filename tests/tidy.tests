@@ -1,7 +1,6 @@
-import prefixes {
-  Declaration, Problem, Rules, lift_repeated, remove_unused, rename_clashes, resolve, tidy,
-}
+import prefixes { Declaration, Problem, Rules, resolve, tidy }
 import random
+import ./helpers/calls { Call }
 import ./helpers/model { View, random_rules, random_tree, rest_of, views }
 import ./helpers/sample { Sample, pinning, tree }
 
@@ -42,16 +41,8 @@ test "names resolve as the model says" (seed: u64) {
       .flat_map(view => view.used.map(prefix => (view.path, prefix, view.meaning(prefix))))
 }
 
-type Step = remove_unused | rename_clashes | lift_repeated | tidy
-
-fn Step.apply(self, edit document: Sample, rules: Rules) {
-  match self {
-    :remove_unused => remove_unused(edit document, rules)
-    :rename_clashes => rename_clashes(edit document, rules)
-    :lift_repeated => lift_repeated(edit document, rules)
-    :tidy => tidy(edit document, rules)
-  }
-}
+// Tidying, or one of its three steps.
+type Step = Call where it is not :restyle | :gather
 
 test "no step changes a meaning, a pin or any content, or does more the second time" (
   seed: u64,
