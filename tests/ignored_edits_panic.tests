@@ -1,86 +1,11 @@
 // A Node that doesn't do as it's told would change what names mean, so that has to be noticed.
 
-import prefixes { Declaration, Node, Problem, gather, graft, restyle, tidy }
+import prefixes { Declaration, Problem, gather, graft, restyle, tidy }
 import sim
 import tasks
+import ./helpers/careless { Careless, Habit, careless }
 import ./helpers/depth { buried, promised_levels }
-import ./helpers/sample { Sample, pairs, pinning, tree }
-
-type Habit =
-  | reorders
-  | lists_once
-  | leaves_out_ns1
-  | drops_declarations
-  | misses_a_name
-  | ignores_renames
-  | hides_children
-  | lends_a_copy
-  | skips_an_empty_list
-  | loses_names
-  | loses_children
-  | drops_nameless_children
-  | reverses_children
-  | reverses_names_below
-
-type Careless { habit: Habit, declared: List<Declaration>, used: List<Text>, below: List<Careless> }
-
-Careless is Node {
-  fn children(self) -> [Careless] { @below }
-  fn declarations(self) -> List<Declaration> { @declared }
-
-  fn prefixes(self) -> List<Text> {
-    match @habit {
-      :lists_once => Set.of(@used).keys()
-      :leaves_out_ns1 => @used.filter(prefix => prefix != "ns1")
-      else => @used
-    }
-  }
-
-  fn edit_children(edit self, change: fn(edit List<Careless>)) {
-    match @habit {
-      :hides_children => {}
-      :lends_a_copy => {
-        var lent = copy @below
-        change(edit lent)
-      }
-      :skips_an_empty_list if @below.is_empty() => {}
-      else => change(edit @below)
-    }
-
-    if @habit == :drops_nameless_children { @below.retain(child => not child.used.is_empty()) }
-  }
-
-  fn set_declarations(edit self, take declarations: List<Declaration>) {
-    if @habit != :drops_declarations { @declared = declarations }
-    if @habit == :loses_names { @used.clear() }
-    if @habit == :loses_children { @below.clear() }
-    if @habit == :reverses_children { @below.reverse() }
-    if @habit == :reverses_names_below {
-      for edit child in @below { child.used.reverse() }
-    }
-
-    if @habit == :reorders {
-      @declared.reverse()
-      @used.sort()
-    }
-  }
-
-  fn rename_prefixes(edit self, renamed: fn(Str) -> Text) {
-    if @habit == :ignores_renames { return }
-    for at in 0..@used.size {
-      if at > 0 or @habit != :misses_a_name { @used[at] = renamed(@used[at]) }
-    }
-
-    if @habit == :reorders { @used.sort() }
-  }
-}
-
-fn careless(node: Sample, habit: Habit) -> Careless {
-  below = node.below.map(child => careless(child, habit))
-  Careless { habit, declared: node.declared, used: node.used, below }
-}
-
-const link = Careless { habit: :reorders, declared: [], used: [], below: [] }
+import ./helpers/sample { pairs, pinning, tree }
 
 fn tidied(habit: Habit) -> Careless {
   var document = careless(tree("(z=X b=Y z b (z=Y y=V z z y b))"), habit)
@@ -95,12 +20,17 @@ test "a node that doesn't take a change causes a panic" {
 }
 
 test "a node that loses its names, its children or their edits causes a panic" {
-  habit: Habit =
-    each(:hides_children, :lends_a_copy, :skips_an_empty_list, :loses_names, :loses_children)
+  habit: Habit = each(
+    :hides_children,
+    :lends_a_copy,
+    :skips_an_empty_list,
+    :meddles(:on_declaring, :lose_names),
+    :meddles(:on_declaring, :lose_children),
+  )
   depth = if habit == :skips_an_empty_list { promised_levels } else { each(0, promised_levels) }
   sim.allow_panics(1)
   expect tasks.isolated(() => {
-    var document = buried(careless(tree("(a=X b=Y a (c=Z a) (a))"), habit), depth, link)
+    var document = buried(careless(tree("(a=X b=Y a (c=Z a) (a))"), habit), depth, Careless {})
     tidy(edit document)
   }) fails tasks.StopReport { .. }
 }
@@ -137,20 +67,20 @@ test "a root that doesn't take the declarations that are gathered causes a panic
 
 test "a node may reorder its names whenever it's edited, or list each prefix once" {
   child = tidied(each(:reorders, :lists_once)).below[0]
-  expect child.used.sorted() == ["b", "b", "b", "y"]
+  expect child.used().sorted() == ["b", "b", "b", "y"]
   expect child.declared == [Declaration { prefix: "y", namespace: "V" }]
 }
 
 test "names aren't renamed just because an edit to their parent reordered them" {
-  var document = careless(tree("(a=X b=Y c=Z (a b))"), :reverses_names_below)
+  var document = careless(tree("(a=X b=Y c=Z (a b))"), :meddles(:on_declaring, :move_names_below))
   tidy(edit document)
-  expect document.below[0].used == ["b", "a"]
+  expect document.below[0].used() == ["b", "a"]
 }
 
 test "a node that moves its children causes a panic, and they aren't given each other's names" {
   sim.allow_panics(1)
   expect tasks.isolated(() => {
-    var document = careless(tree("(c=Z (a=X a) (b=Y b))"), :reverses_children)
+    var document = careless(tree("(c=Z (a=X a) (b=Y b))"), :meddles(:on_declaring, :move_children))
     tidy(edit document)
   }) fails tasks.StopReport { .. }
 }
@@ -196,28 +126,28 @@ test "a graft that the document loses causes a panic, even beside a node that lo
     var document = careless(tree("((()))"), :reorders)
     document.habit = habit
     if path.size == 1 { document.below[0].below.clear() }
-    document = buried(document, depth, link)
+    document = buried(document, depth, Careless {})
     graft(edit document, List.filled(depth, 0) + path, careless(tree("()"), habit))
   }) fails tasks.StopReport { .. }
 }
 
 test "a graft that costs the document its own nodes causes a panic, even if it's refused" {
-  habit: Habit = each(:skips_an_empty_list, :drops_nameless_children)
+  habit: Habit = each(:skips_an_empty_list, :meddles(:after_lending, :lose_nameless_children))
   depth = if habit == :skips_an_empty_list { promised_levels } else { each(0, promised_levels) }
   sim.allow_panics(1)
   expect tasks.isolated(() => {
-    var document = buried(careless(tree("(a=X (a) () ())"), habit), depth, link)
+    var document = buried(careless(tree("(a=X (a) () ())"), habit), depth, Careless {})
     graft(edit document, List.filled(depth + 2, 0), careless(tree("(a=X a)"), habit)) catch _ {}
   }) fails tasks.StopReport { .. }
 }
 
 test "a node that reorders its names, or lists each prefix once, can still swap two" {
   branch = grafted("(a=X b=Y)", "(a=Y b=X a a b)", each(:reorders, :lists_once)).below[0]
-  expect branch.used.sorted() == ["a", "b", "b"]
+  expect branch.used().sorted() == ["a", "b", "b"]
 }
 
 test "a swap doesn't go by way of a pinned prefix, which a node needn't report" {
   var document = careless(tree("(ns1=Z a=X b=Y a b (a=Y b=X a b ns1))"), :leaves_out_ns1)
   tidy(edit document, pinning("ns1"))
-  expect document.below[0].used == ["b", "a", "ns1"]
+  expect document.below[0].used() == ["b", "a", "ns1"]
 }
