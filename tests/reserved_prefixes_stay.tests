@@ -1,46 +1,22 @@
-// Watches each rename that a node is given, since the finished tree doesn't show those on the way.
+// No name is moved from a pinned or built-in prefix, or onto one, even halfway through a swap.
 
-import prefixes { Declaration, Node, Rules }
+import prefixes { Rules }
 import random
 import ./helpers/model { random_rules, random_tree }
 import ./helpers/sample { Sample, tree }
+import ./helpers/watcher { Watcher, watcher }
 
-data Watcher {
-  reserved: Set<Text>,
-  declared: List<Declaration>,
-  used: List<Text>,
-  below: List<Watcher>,
-}
-
-Watcher is Node {
-  fn children(self) -> [Watcher] { @below }
-  fn declarations(self) -> List<Declaration> { @declared }
-  fn prefixes(self) -> List<Text> { @used }
-  fn edit_children(edit self, change: fn(edit List<Watcher>)) { change(edit @below) }
-  fn set_declarations(edit self, take declarations: List<Declaration>) { @declared = declarations }
-
-  fn rename_prefixes(edit self, renamed: fn(Str) -> Text) {
-    if @reserved.any(prefix => renamed(prefix) != prefix) { panic("a reserved prefix is renamed") }
-    for edit prefix in @used {
-      if @reserved.has(prefix) { continue }
-      prefix = renamed(prefix)
-      if @reserved.has(prefix) { panic("a name is given a reserved prefix") }
-    }
-  }
-}
-
-fn watcher(node: Sample, rules: Rules) -> Watcher {
-  Watcher {
-    reserved: Set.of(rules.built_in.keys()).union(rules.pinned),
-    declared: node.declared,
-    used: node.used,
-    below: node.below.map(child => watcher(child, rules)),
-  }
+// Every node can declare, so that no call is refused.
+fn guarding(document: Sample, rules: Rules) -> Watcher {
+  watcher(document, (edit node, _) => {
+    node.reserved = Set.of(rules.built_in.keys()).union(rules.pinned)
+    node.is_bare = false
+  })
 }
 
 test "a swap leaves a node's pinned and built-in names alone" {
   rules = Rules.xml(pinned: ["xs"])
-  var document = watcher(tree("(xs=Z a=X b=Y a b (a=Y b=X _ a xs b xml))"), rules)
+  var document = guarding(tree("(xs=Z a=X b=Y a b (a=Y b=X _ a xs b xml))"), rules)
   prefixes.tidy(edit document, rules)
   expect document.below[0].used == ["", "b", "xs", "a", "xml"]
 }
@@ -58,8 +34,8 @@ test "no name is ever moved from a pinned or built-in prefix, or onto one" (seed
     }
   }
 
-  var document = watcher(random_tree(edit rng, rules), rules)
-  branch = watcher(random_tree(edit rng, rules), rules)
+  var document = guarding(random_tree(edit rng, rules), rules)
+  branch = guarding(random_tree(edit rng, rules), rules)
   expect prefixes.graft(edit document, [0], branch, rules) succeeds
   var restyled = copy document
   expect prefixes.tidy(edit document, rules) succeeds
