@@ -265,6 +265,8 @@ pub fn restyle<T: Node>(
   trees.write_outline(edit document, original, outline, rules)
   proof {
     trees.whole_change_is_faithful(old document, original, document, outline, rules)
+
+    // The written tree is tidy because its outline is.
     trees.tidiness_is_mirrored(outline, document, rules)
     trees.style_is_mirrored(outline, document, style, checked, rules, reserved)
     trees.changes_are_mirrored(changes, old document, original, document, outline, rules)

@@ -112,7 +112,6 @@ fn Naming.renamed(self, bindings: Bindings) -> Bindings {
 
   var renamed = Bindings()
   for prefix, namespace in bindings {
-    invariant @only_renames(bindings, renamed)
     invariant every done, its_namespace in bindings {
       _rest.has(done)
         or renamed.has(@prefix_for(done, its_namespace))

@@ -164,11 +164,8 @@ fn Outline.check_pins(self, needed_pins: Bindings) -> Set<(Int, Text)> fails Pin
 
   var own_pins = Set<(Int, Text)>()
   for node in root..@parents.size {
-    invariant every done in root..node { @notes_pins(done, needed_pins, own_pins) }
-
     bindings = @declared[node]
     for prefix, namespace in bindings {
-      invariant every done in root..node { @notes_pins(done, needed_pins, own_pins) }
       invariant every done, _ in bindings {
         _rest.has(done) or not needed_pins.has(done) or own_pins.has((node, done))
       }

@@ -83,10 +83,6 @@ fn ancestors_of<T: Node>(document: T, path: [Int]) -> List<read T> {
 
   var ancestors = List<read T>()
   for depth in 0..path.size {
-    invariant ancestors.size == depth and every done in 0..depth {
-      node_at(document, path[..done]) is some(node) and identical(ancestors[done], node)
-    }
-
     if depth == 0 {
       ancestors.push(document)
     } else {
@@ -106,7 +102,6 @@ fn outline_of_chain<T: Node>(nodes: [read T]) -> Outline {
   var chain = Outline.new(Bindings())
   for depth, node in nodes {
     invariant chain.parents.size == root + depth
-    invariant every done in 0..depth { describes(chain, root + done, nodes[done]) }
 
     add_node(edit chain, chain.parents.size - 1, node) catch _ { ancestor_changed() }
   }

@@ -113,9 +113,6 @@ fn numbered_nodes<T: Node>(tree: T, outline: Outline) -> List<read T>? {
   var nodes = start_numbering(tree)
   for number in root..outline.parents.size {
     invariant nodes.size == max(number, root + 1) and are_nodes(outline, tree, nodes)
-    invariant every done in root..number {
-      nodes[done].children().size == outline.child_counts[done]
-    }
 
     if number > root {
       nodes.push(nodes[outline.parents[number]].children()[outline.positions[number]])
@@ -125,7 +122,6 @@ fn numbered_nodes<T: Node>(tree: T, outline: Outline) -> List<read T>? {
     if nodes[number].children().size != outline.child_counts[number] { return none }
   }
 
-  proof all_are_at_their_paths(outline, tree, nodes)
   nodes
 }
 

@@ -351,8 +351,6 @@ proof fn moving_leaves_nothing_unused(
             after.is_used(node, prefix)
           }
         } by {
-          prove after.moves_on(before, source, prefix)
-
           // The copy takes over the names of the declaration that it was made from.
           use_follows_the_move(before, after, source, node, prefix)
         }

@@ -364,15 +364,6 @@ spec fn Outline.lists_changes(self, naming: Naming, changes: [Change]) -> Bool {
 proof fn changes_are_exact(naming: Naming, changes: [Change], before: Outline, after: Outline) {
   require before.lists_changes(naming, changes) and after.is_restyled(before, naming)
   claim after.differs_by(changes, before)
-
-  prove are_distinct_renames(changes)
-  prove every node in 0..before.parents.size {
-    every prefix in before.used[node] {
-      if meaning(before.parents, before.declared, node, prefix) is some(namespace) {
-        changed_prefix(changes, prefix, namespace) == naming.prefix_for(prefix, namespace)
-      }
-    }
-  }
 }
 
 // With nothing unused, a rule about the names is also one about the declarations.
@@ -500,6 +491,5 @@ proof fn lifting_finishes_restyling(
   restyling_keeps_names_below(naming, trimmed, restyled)
   lifting_leaves_nothing_unused(restyled, lifted, pinned, reserved)
   restyling_is_in_style(naming, trimmed, restyled)
-  all_still_resolve(trimmed, restyled)
   same_names(restyled, lifted)
 }

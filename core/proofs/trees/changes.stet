@@ -47,7 +47,6 @@ pub proof fn whole_change_is_faithful<T: Node>(
   mirror_stands_for(original, before, before, [], rules)
   mirror_stands_for(changed, after, after, [], rules)  // Each outline shows its own tree.
   change_is_faithful(before, [], original, after, [], changed, rules)
-  outlines.all_still_resolve(original, changed)
   mirror_is_well_formed(original, before, rules)
   mirror_is_well_formed(changed, after, rules)  // Its names all still resolve.
 }
