@@ -78,9 +78,11 @@ test "names aren't renamed just because an edit to their parent reordered them" 
 }
 
 test "a node that moves its children causes a panic, and they aren't given each other's names" {
+  // Once the second pair had been written to fit, nothing would show that they'd traded places.
+  text = each("(c=Z (a=X a) (b=Y b))", "(c=Z (a=X a) (a=Y a))")
   sim.allow_panics(1)
   expect tasks.isolated(() => {
-    var document = careless(tree("(c=Z (a=X a) (b=Y b))"), :meddles(:on_declaring, :move_children))
+    var document = careless(tree(text), :meddles(:on_declaring, :move_children))
     tidy(edit document)
   }) fails tasks.StopReport { .. }
 }
