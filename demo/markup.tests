@@ -17,7 +17,7 @@ test "default namespaces may differ, and only lose their repeats" {
   expect page == element("html", [("xmlns", "urn:html")], [element("p", [], [picture])])
 }
 
-test "gathering takes a default namespace to the root, as in the README" {
+test "gathering takes a default namespace to the root" {
   size = element("u:size", [("xmlns:u", "urn:u")])
   items = [element("item", [("xmlns", "urn:o")]), element("item", [("xmlns", "urn:o")], [size])]
   var list = element("s:list", [("xmlns:s", "urn:s")], items)
@@ -27,6 +27,14 @@ test "gathering takes a default namespace to the root, as in the README" {
     [("xmlns:s", "urn:s"), ("xmlns", "urn:o"), ("xmlns:u", "urn:u")],
     [element("item"), element("item", [], [element("u:size")])],
   )
+}
+
+test "text can't be grafted under a pinned default namespace" {
+  var page = element("p", [("xmlns", "urn:html")])
+  expect prefixes.graft(edit page, [0], :text("hello"), Rules.xml(pinned: [""])) fails Problem {
+    path: [0],
+    reason: :cannot_declare(""),
+  }
 }
 
 test "text can be grafted and extracted, but can't be grafted into" {
